@@ -1,0 +1,51 @@
+// These tests run the real server on a simulated network, disk and clock.
+import server/scenarios { TestClient, anonymous, as_user, kill, start }
+
+fn with_server(scene: fn()) {
+  scenarios.run(main, settings: ["INSTALLER_TOKENS=ida:installer-token-0123456789"], scene)
+}
+
+fn with_token(name: Str) -> TestClient {
+  as_user(name).with_header("authorization", "Bearer {name}-token-0123456789")
+}
+
+fn installer() -> TestClient { with_token("installer") }
+
+// Three panels in a row. Each is 200 by 100, with 180 by 80 of glass inside a frame of 10.
+const row_of_three = """
+  \{"panels": [
+    \{"id": "a", "x": 0, "y": 0, "width": 180, "height": 80, "frame": {frame}},
+    \{"id": "b", "x": 200, "y": 0, "width": 180, "height": 80, "frame": {frame}},
+    \{"id": "c", "x": 400, "y": 0, "width": 180, "height": 80, "frame": {frame}}
+  ]}
+  """
+
+const frame = `{"top": 10, "right": 10, "bottom": 10, "left": 10}`
+
+test "a wall is saved, and outlasts a crash" with scenarios {
+  with_server(() => {
+    expect anonymous().put("/walls/ops", row_of_three).status() == 401
+    expect installer().put("/walls/ops", row_of_three).status() == 201
+    kill()
+    start([])
+    expect installer().put("/walls/ops", row_of_three).status() == 200
+  })
+}
+
+test "a wall that couldn't be built is refused" with scenarios {
+  with_server(() => {
+    overlapping = installer().put("/walls/ops", row_of_three.replace("400", "399"))
+    expect overlapping.status() == 422
+    expect overlapping.text_at("message") == "panels[1] and panels[2] overlap"
+
+    twins = installer().put("/walls/ops", row_of_three.replace(`"c"`, `"a"`))
+    expect twins.text_at("error") == "duplicate_id"
+
+    for field in [`"rotation": 45`, `"resolution": {"width": 179, "height": 80}`] {
+      body = row_of_three.replace(`"x": 0`, `"x": 0, ` + field)
+      expect installer().put("/walls/ops", body).status() == 400
+    }
+
+    expect installer().put("/walls/ops", `{"panels": []}`).status() == 400
+  })
+}

@@ -1,0 +1,45 @@
+// Rectangles with whole-number edges, on the wall, in a picture or on a screen. x grows to the
+// right and y downward. A rectangle has its left and top edges, and not its right and bottom ones.
+import json { Json }
+
+pub const max_coordinate = 2_000_000
+
+pub type Coordinate = Int where 0 <= it <= max_coordinate
+pub type Length = Int where 1 <= it <= max_coordinate
+
+pub data Extent is Json { width: Length, height: Length }
+
+pub data Rect { x: Coordinate, y: Coordinate, width: Length, height: Length }
+  where x + width <= max_coordinate and y + height <= max_coordinate, "must end by 2,000,000"
+
+pub Rect is Json
+
+pub fn Rect.right(self) -> Int { @x + @width }
+pub fn Rect.bottom(self) -> Int { @y + @height }
+
+pub spec fn Rect.has_point(self, x: Int, y: Int) -> Bool {
+  @x <= x < @x + @width and @y <= y < @y + @height
+}
+
+pub fn Rect.overlaps(self, other: Rect) -> Bool {
+  @x < other.right() and other.x < @right() and @y < other.bottom() and other.y < @bottom()
+}
+
+// The rules are stated with `overlaps`, so this pins down what it means.
+pub proof fn overlapping_is_sharing_a_point(a: Rect, b: Rect, x: Int, y: Int) {
+  claim if a.has_point(x, y) and b.has_point(x, y) { a.overlaps(b) }
+  claim if a.overlaps(b) {
+    a.has_point(max(a.x, b.x), max(a.y, b.y)) and b.has_point(max(a.x, b.x), max(a.y, b.y))
+  }
+}
+
+// Returns the positions of the first two items that clash.
+pub fn find_clash<T>(items: [T], clashes: fn(T, T) -> Bool) -> (Int, Int)? {
+  for later, item in items {
+    if items[..later].find_where(other => clashes(other, item)) is some(earlier) {
+      return (earlier, later)
+    }
+  }
+
+  none
+}
