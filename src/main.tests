@@ -2,7 +2,14 @@
 import server/scenarios { TestClient, anonymous, as_user, kill, start }
 
 fn with_server(scene: fn()) {
-  scenarios.run(main, settings: ["INSTALLER_TOKENS=ida:installer-token-0123456789"], scene)
+  scenarios.run(
+    main,
+    settings: [
+      "INSTALLER_TOKENS=ida:installer-token-0123456789",
+      "OPERATOR_TOKENS=otto:operator-token-0123456789",
+    ],
+    scene,
+  )
 }
 
 fn with_token(name: Str) -> TestClient {
@@ -10,6 +17,7 @@ fn with_token(name: Str) -> TestClient {
 }
 
 fn installer() -> TestClient { with_token("installer") }
+fn operator() -> TestClient { with_token("operator") }
 
 // Three panels in a row. Each is 200 by 100, with 180 by 80 of glass inside a frame of 10.
 const row_of_three = """
@@ -47,5 +55,30 @@ test "a wall that couldn't be built is refused" with scenarios {
     }
 
     expect installer().put("/walls/ops", `{"panels": []}`).status() == 400
+  })
+}
+
+test "an operator can see a wall, and only an installer can change or delete it" with scenarios {
+  with_server(() => {
+    expect installer().put("/walls/ops", row_of_three).status() == 201
+    expect operator().get("/walls").json_at("walls") == `["ops"]`
+    expect operator().get("/walls/ops").int_at("panels.2.x") == 400
+    expect operator().put("/walls/ops", row_of_three).status() == 403
+    expect operator().delete("/walls/ops").status() == 403
+
+    expect installer().delete("/walls/ops").status() == 204
+    expect installer().delete("/walls/ops").status() == 404
+    expect operator().get("/walls/ops").status() == 404
+  })
+}
+
+test "there's room for 100 walls" with scenarios {
+  with_server(() => {
+    for i in 0..100 {
+      expect installer().put("/walls/w{i}", row_of_three).status() == 201
+    }
+
+    expect installer().put("/walls/another", row_of_three).status() == 409
+    expect installer().put("/walls/w0", row_of_three).status() == 200
   })
 }
