@@ -1,5 +1,8 @@
 // These tests run the real server on a simulated network, disk and clock.
+import json
 import server/scenarios { TestClient, anonymous, as_user, kill, start }
+import ./rect { Extent, Rect }
+import ./scene { Picture, Priority, Scene, Window }
 
 fn with_server(scene: fn()) {
   scenarios.run(
@@ -80,5 +83,64 @@ test "there's room for 100 walls" with scenarios {
 
     expect installer().put("/walls/another", row_of_three).status() == 409
     expect installer().put("/walls/w0", row_of_three).status() == 200
+  })
+}
+
+// A window that fills the glass of one of the three panels, and may shrink to half its size.
+fn window_on(column: Int, id: Str, priority: Priority) -> Window {
+  Window {
+    id,
+    picture: Picture { source: "https://dashboards.example/{id}", width: 1800, height: 800 },
+    priority,
+    area: Rect { x: 200 * column + 10, y: 10, width: 180, height: 80 },
+    min_size: Extent { width: 90, height: 40 },
+  }
+}
+
+fn scene_of(windows: [Window]) -> Text { json.encode(Scene { windows }) }
+
+test "scenes are saved, listed and deleted, and go with their wall" with scenarios {
+  with_server(() => {
+    day = scene_of([window_on(0, "alarms", :critical)])
+    expect operator().put("/walls/ops/scenes/day", day).status() == 404
+    expect installer().put("/walls/ops", row_of_three).status() == 201
+    expect operator().put("/walls/ops/scenes/day", day).status() == 201
+    expect operator().put("/walls/ops/scenes/day", day).status() == 200
+    expect operator().put("/walls/ops/scenes/blank", scene_of([])).status() == 201
+    expect operator().get("/walls/ops/scenes/day").body == day
+    expect operator().get("/walls/ops/scenes").json_at("scenes") == `["blank","day"]`
+
+    expect operator().delete("/walls/ops/scenes/blank").status() == 204
+    expect operator().delete("/walls/ops/scenes/blank").status() == 404
+    expect installer().delete("/walls/ops").status() == 204
+    expect installer().put("/walls/ops", row_of_three).status() == 201
+    expect operator().get("/walls/ops/scenes").int_at("scenes.size") == 0
+  })
+}
+
+test "a scene that contradicts itself is refused" with scenarios {
+  with_server(() => {
+    expect installer().put("/walls/ops", row_of_three).status() == 201
+    (path, alarms) = ("/walls/ops/scenes/day", window_on(0, "alarms", :critical))
+
+    stacked = scene_of([alarms, window_on(0, "map", :normal)])
+    expect operator().put(path, stacked).text_at("error") == "overlap"
+
+    twins = scene_of([alarms, window_on(1, "alarms", :normal)])
+    expect operator().put(path, twins).text_at("error") == "duplicate_id"
+
+    too_small = scene_of([alarms]).replace(`"width":90`, `"width":181`)
+    expect operator().put(path, too_small).status() == 400
+  })
+}
+
+test "a wall has room for 500 scenes" with scenarios {
+  with_server(() => {
+    expect installer().put("/walls/ops", row_of_three).status() == 201
+    for i in 0..500 {
+      expect operator().put("/walls/ops/scenes/s{i}", scene_of([])).status() == 201
+    }
+
+    expect operator().put("/walls/ops/scenes/another", scene_of([])).status() == 409
   })
 }

@@ -42,7 +42,7 @@ fn put_wall(by: Installer, request: Request, wall_id: Name, body: WallBody) -> R
 fn delete_wall(by: Installer, request: Request, wall_id: Name) -> Response {
   database.write(request, by.caller, (state, _) => {
     state.check_wall_exists(wall_id)
-    state.walls.remove(wall_id)
+    state.remove_wall(wall_id)
     http.empty(204)
   })
 }
