@@ -14,6 +14,13 @@ pub data Rect { x: Coordinate, y: Coordinate, width: Length, height: Length }
 
 pub Rect is Json
 
+// Returns none if there's nothing between these edges.
+pub fn between(left: Coordinate, top: Coordinate, right: Coordinate, bottom: Coordinate) -> Rect? {
+  if right <= left or bottom <= top { return none }
+  Rect { x: left, y: top, width: right - left, height: bottom - top }
+}
+
+pub fn Rect.extent(self) -> Extent { Extent { width: @width, height: @height } }
 pub fn Rect.right(self) -> Int { @x + @width }
 pub fn Rect.bottom(self) -> Int { @y + @height }
 
@@ -31,6 +38,19 @@ pub proof fn overlapping_is_sharing_a_point(a: Rect, b: Rect, x: Int, y: Int) {
   claim if a.overlaps(b) {
     a.has_point(max(a.x, b.x), max(a.y, b.y)) and b.has_point(max(a.x, b.x), max(a.y, b.y))
   }
+}
+
+pub fn Rect.contains(self, other: Rect) -> Bool {
+  @x <= other.x and other.right() <= @right() and @y <= other.y and other.bottom() <= @bottom()
+}
+
+pub fn Rect.intersection(self, other: Rect) -> Rect? {
+  between(
+    max(@x, other.x),
+    max(@y, other.y),
+    min(@right(), other.right()),
+    min(@bottom(), other.bottom()),
+  )
 }
 
 // Returns the positions of the first two items that clash.
