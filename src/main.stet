@@ -7,6 +7,7 @@ import server/config
 import server/http
 import server/saved_state
 import ./access
+import ./player_routes
 import ./scene_routes
 import ./state { database }
 import ./wall_routes
@@ -14,6 +15,7 @@ import ./wall_routes
 fn add_routes(edit router: http.Router<Text>) {
   wall_routes.add_routes(edit router)
   scene_routes.add_routes(edit router)
+  player_routes.add_routes(edit router)
   router.health("/healthz", () => true)
 }
 
@@ -22,7 +24,10 @@ fn main() {
   host = settings.host("HOST") else "127.0.0.1"
   port = settings.port("PORT") else 8080
   staff = access.StaffTokens.from_env()
-  http_config = http.Config { max_body: 262_144, logged_params: ["wall_id", "scene_id"] }
+  http_config = http.Config {
+    max_body: 262_144,
+    logged_params: ["wall_id", "scene_id", "panel_id"],
+  }
 
   // Check the settings first, since opening the data may upgrade it, and that can't be undone.
   http_config.validate(host)

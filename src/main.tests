@@ -1,6 +1,6 @@
 // These tests run the real server on a simulated network, disk and clock.
 import json
-import server/scenarios { TestClient, anonymous, as_user, kill, start }
+import server/scenarios { Reply, TestClient, anonymous, as_user, kill, start }
 import ./rect { Extent, Rect }
 import ./scene { Picture, Priority, Scene, Window }
 
@@ -142,5 +142,54 @@ test "a wall has room for 500 scenes" with scenarios {
     }
 
     expect operator().put("/walls/ops/scenes/another", scene_of([])).status() == 409
+  })
+}
+
+fn new_player(panel_id: Str, wall_id: Str = "ops") -> TestClient {
+  key = installer().post("/walls/{wall_id}/panels/{panel_id}/key", "").text_at("key")
+  as_user(panel_id).with_header("authorization", "Bearer {key}")
+}
+
+fn check_in(player: TestClient, health: Str = "working") -> Reply {
+  player.post("/player/check-in", json.object().put("health", health).finish())
+}
+
+// Sets up the row of three, and returns its players, who have each checked in.
+fn working_wall() -> (TestClient, TestClient, TestClient) {
+  expect installer().put("/walls/ops", row_of_three).status() == 201
+  (a, b, c) = (new_player("a"), new_player("b"), new_player("c"))
+  for player in [a, b, c] { expect check_in(player).status() == 200 }
+  (a, b, c)
+}
+
+fn status() -> Reply { operator().get("/walls/ops") }
+
+test "each player reports the health of its own panel" with scenarios {
+  with_server(() => {
+    expect installer().put("/walls/ops", row_of_three).status() == 201
+    expect check_in(new_player("a")).text_at("panel") == "a"
+    expect check_in(new_player("b"), "failed").status() == 200
+    expect status().json_at("health") == `{"a":"working","b":"failed","c":"unseen"}`
+
+    expect check_in(installer()).status() == 403
+    expect new_player("c").get("/walls/ops").status() == 403
+    expect installer().post("/walls/ops/panels/d/key", "").status() == 404
+  })
+}
+
+test "a key ends when it's replaced, or its panel or its wall is removed" with scenarios {
+  with_server(() => {
+    (a, b, c) = working_wall()
+    _ = new_player("a")
+    expect check_in(a).status() == 401
+
+    expect installer().put("/walls/ops", row_of_three.replace(`"b"`, `"d"`)).status() == 200
+    expect installer().put("/walls/ops", row_of_three).status() == 200
+    expect status().json_at("health") == `{"a":"working","b":"unseen","c":"working"}`
+    expect check_in(b).status() == 401 and check_in(c).status() == 200
+
+    expect installer().delete("/walls/ops").status() == 204
+    expect installer().put("/walls/ops", row_of_three).status() == 201
+    expect check_in(c).status() == 401
   })
 }

@@ -3,12 +3,22 @@ import error
 import server/saved_state { Tx }
 import server/store
 import ./access
+import ./panel { Panel }
 import ./scene { Scene }
 import ./wall { Wall }
+
+pub data PlayerKey { hash: Text }
+pub data KeyIndexes { hash: store.Index<Text> }
+
+pub KeyIndexes is store.Indexes<(Text, Text), PlayerKey> {
+  fn add_keys(edit self, _panel: (Text, Text), key: PlayerKey) { @hash.add_unique(key.hash) }
+}
 
 pub type State {
   pub walls: store.Table<Text, Wall> = store.Table(),
   pub scenes: store.Table<(Text, Text), Scene> = store.Table(),  // by wall and name
+  // by wall and panel
+  pub keys: store.Table<(Text, Text), PlayerKey, store.InMemory, KeyIndexes> = store.Table(),
 }
 
 pub State is store.Tables
@@ -19,21 +29,57 @@ pub fn State.check_wall_exists(self, wall_id: Str) {
   if not @walls.has(wall_id) { fail error.not_found() }
 }
 
+pub fn State.wall(self, wall_id: Str) -> Wall { error.found(@walls.get(wall_id)) }
+
+// Returns the ids of the wall and the panel.
+pub fn State.panel_with_key(self, hash: Str) -> (Text, Text)? {
+  @keys.find(it => it.hash, hash).map(found => found.0)
+}
+
+// Saves the wall only if it has changed, which it hasn't after most check-ins.
+pub fn State.change_wall<E>(edit self, wall_id: Str, change: fn(edit Wall) fails E) {
+  saved = error.found(@walls.get(wall_id))
+  var wall = copy saved
+  change(edit wall)
+  if wall != saved { @walls.put(wall_id, wall) }
+}
+
+// Adds a wall or changes its panels. The players of the panels that are gone lose their keys.
+pub fn State.set_up_wall(edit self, wall_id: Str, panels: [Panel]) {
+  if not @walls.has(wall_id) { return @walls.insert(wall_id, Wall(panels)) }
+
+  @change_wall(wall_id, wall => wall.set_panels(panels))
+  for key in @keys.all().under(wall_id).keys() {
+    if not panels.any(panel => panel.id == key.1) { @keys.remove(key) }
+  }
+}
+
 pub fn State.remove_wall(edit self, wall_id: Str) {
-  State { walls: _, scenes: _ } = self  // A new table won't compile until it's listed here.
+  // A new table won't compile until it's listed here.
+  State { walls: _, scenes: _, keys: _ } = self
   @walls.remove(wall_id)
   _ = @scenes.remove_range(:under(wall_id))
+  _ = @keys.remove_range(:under(wall_id))
 }
 
 pub State is saved_state.Stored {
+  // A key may be revoked while a request that used it is still running.
+  fn check_caller(self, user: saved_state.AppUser, _now: Moment) {
+    hash = user.key_hash else return
+    if @panel_with_key(hash) is none { fail error.new(401, code: "key_revoked") }
+  }
+
   fn rules(before: State, after: State, edit tx: Tx) {
     // A new table won't compile until it's listed here.
-    State { walls, scenes } = after
+    State { walls, scenes, keys } = after
 
-    same_panels = walls.all_changes(before.walls, (_, was, now) => was?.panels == now?.panels)
+    same_panels = walls.all_changes(before.walls, (_, was, now) => was?.panels() == now?.panels())
     is_installer = tx.role >= access.installer_role
     tx.guard_rule("only an installer changes a wall's panels", is_installer or same_panels)
     tx.guard_rule("there are at most 100 walls", walls.size() <= 100, message: "Too many walls.")
+
+    same_keys = keys.all_changes(before.keys, (_, was, now) => was == now)
+    tx.guard_rule("only an installer changes a player's key", is_installer or same_keys)
 
     same_scenes = scenes.all_changes(before.scenes, (_, was, now) => was == now)
     tx.guard_rule("only staff change a scene", tx.role >= access.operator_role or same_scenes)

@@ -1,41 +1,47 @@
 // The routes that set up a wall and show how it's doing.
+import codec
 import error
 import json { Json }
+import server/auth
 import server/http { Request, Response }
 import server/verbs { Verbs }
 import ./access { Installer, Operator }
 import ./name { Name }
 import ./panel { Panel, Panels }
-import ./state { database }
-import ./wall { Wall }
+import ./state { PlayerKey, database }
+import ./wall { Health, Wall }
 
 pub fn add_routes(edit router: http.Router<Text>) {
   router.read("GET /walls", list_walls)
   router.read("GET /walls/:wall_id", show_wall)
   router.write("PUT /walls/:wall_id", put_wall)
   router.write("DELETE /walls/:wall_id", delete_wall)
+  router.write("POST /walls/:wall_id/panels/:panel_id/key", issue_key)
 }
 
 data WallList is Json { walls: List<Text> }
 data WallBody is Json { panels: Panels }
-data WallView is Json { id: Text, panels: List<Panel> }
+data WallView is Json { id: Text, panels: List<Panel>, health: Map<Name, Health> }
+
+fn view_of(id: Str, wall: Wall) -> WallView {
+  health = Map.of(wall.players, player => (player.panel.id, player.health))
+  WallView { id, panels: wall.panels(), health }
+}
 
 fn list_walls(_: Operator, request: Request) -> WallList {
   database.read(request, state => WallList { walls: state.walls.all().keys() })
 }
 
 fn show_wall(_: Operator, request: Request, wall_id: Name) -> WallView {
-  database.read(request, state => {
-    WallView { id: wall_id, panels: error.found(state.walls.get(wall_id)).panels }
-  })
+  database.read(request, state => view_of(wall_id, state.wall(wall_id)))
 }
 
 fn put_wall(by: Installer, request: Request, wall_id: Name, body: WallBody) -> Response {
   panel.check_panels(body.panels)
   database.write(request, by.caller, (state, _) => {
     status: u16 = if state.walls.has(wall_id) { 200 } else { 201 }
-    state.walls.put(wall_id, Wall(body.panels))
-    http.json_of(status, WallView { id: wall_id, panels: body.panels })
+    state.set_up_wall(wall_id, body.panels)
+    http.json_of(status, view_of(wall_id, state.wall(wall_id)))
   })
 }
 
@@ -44,5 +50,15 @@ fn delete_wall(by: Installer, request: Request, wall_id: Name) -> Response {
     state.check_wall_exists(wall_id)
     state.remove_wall(wall_id)
     http.empty(204)
+  })
+}
+
+// The new key replaces the panel's old one, and is shown only in this reply.
+fn issue_key(by: Installer, request: Request, wall_id: Name, panel_id: Name) -> Response {
+  key = auth.new_token()
+  database.write(request, by.caller, (state, _) => {
+    _ = error.found(state.wall(wall_id).find_player(panel_id))
+    state.keys.put((wall_id, panel_id), PlayerKey { hash: codec.hex(key.hash) })
+    http.json(201, json.object().put("panel", panel_id).finish()).with_token("key", key)
   })
 }

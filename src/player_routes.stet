@@ -1,0 +1,38 @@
+// The routes that players call. A player's key says which panel it drives.
+import json { Json }
+import server/http { Request, Response }
+import server/rules
+import server/verbs { Verbs }
+import ./access { PlayerCaller }
+import ./state { database }
+import ./wall { Health }
+
+pub fn add_routes(edit router: http.Router<Text>) {
+  router.write("POST /player/check-in", check_in)
+}
+
+table ReportedHealth | health: Health {
+  working            | :working
+  failed             | :failed
+}
+
+data CheckIn is Json { health: ReportedHealth }
+data Instructions is Json { now: Moment, wall: Text, panel: Text, health: Health }
+
+fn check_in(by: PlayerCaller, request: Request, body: CheckIn) -> Response {
+  // A stored reply would be out of date, and a check-in that was skipped would look like silence.
+  database.write(request, rules.caller(by.caller).ignore_idempotency_key(), (state, tx) => {
+    tx.allow_when_full()
+    state.change_wall(by.wall_id, wall => {
+      at = wall.find_player(by.panel_id) else panic("a key is removed with its panel")
+      wall.set_health(at, body.health.health)
+    })
+
+    http.json_of(200, Instructions {
+      now: tx.now,
+      wall: by.wall_id,
+      panel: by.panel_id,
+      health: body.health.health,
+    })
+  })
+}
