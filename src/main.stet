@@ -9,6 +9,7 @@ import server/saved_state
 import ./access
 import ./player_routes
 import ./scene_routes
+import ./silence
 import ./state { database }
 import ./wall_routes
 
@@ -16,6 +17,7 @@ fn add_routes(edit router: http.Router<Text>) {
   wall_routes.add_routes(edit router)
   scene_routes.add_routes(edit router)
   player_routes.add_routes(edit router)
+  silence.watch(edit router)
   router.health("/healthz", () => true)
 }
 
@@ -32,6 +34,7 @@ fn main() {
   // Check the settings first, since opening the data may upgrade it, and that can't be undone.
   http_config.validate(host)
   with saved_state.Store = database.open() {
+    silence.restart_deadlines()
     cores.each(config.core_count(port), _ => {
       http.serve(
         host,

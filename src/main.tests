@@ -1,6 +1,6 @@
 // These tests run the real server on a simulated network, disk and clock.
 import json
-import server/scenarios { Reply, TestClient, anonymous, as_user, kill, start }
+import server/scenarios { Reply, TestClient, anonymous, as_user, kill, start, wait }
 import ./rect { Extent, Rect }
 import ./scene { Picture, Priority, Scene, Window }
 
@@ -65,7 +65,7 @@ test "an operator can see a wall, and only an installer can change or delete it"
   with_server(() => {
     expect installer().put("/walls/ops", row_of_three).status() == 201
     expect operator().get("/walls").json_at("walls") == `["ops"]`
-    expect operator().get("/walls/ops").int_at("panels.2.x") == 400
+    expect operator().get("/walls/ops").int_at("setup.panels.2.x") == 400
     expect operator().put("/walls/ops", row_of_three).status() == 403
     expect operator().delete("/walls/ops").status() == 403
 
@@ -191,5 +191,35 @@ test "a key ends when it's replaced, or its panel or its wall is removed" with s
     expect installer().delete("/walls/ops").status() == 204
     expect installer().put("/walls/ops", row_of_three).status() == 201
     expect check_in(c).status() == 401
+  })
+}
+
+test "a player that goes quiet is dead after ten seconds, until it's back" with scenarios {
+  with_server(() => {
+    (a, b, c) = working_wall()
+    wait(9s)
+    _ = check_in(a)
+    _ = check_in(c, "failed")
+    expect status().text_at("health.b") == "working"
+
+    wait(1.1s)
+    expect status().json_at("health") == `{"a":"working","b":"silent","c":"failed"}`
+    _ = check_in(b)
+    expect status().text_at("health.b") == "working"
+  })
+}
+
+test "the time that the service is down isn't held against the players" with scenarios {
+  with_server(() => {
+    (a, _, _) = working_wall()
+    kill()
+    wait(1h)
+    start([])
+    wait(5s)
+    _ = check_in(a)
+    expect status().json_at("health") == `{"a":"working","b":"working","c":"working"}`
+
+    wait(6s)
+    expect status().json_at("health") == `{"a":"working","b":"silent","c":"silent"}`
   })
 }

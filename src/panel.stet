@@ -1,10 +1,7 @@
 // The panels of a wall, as an installer enters them. Lengths are in wall units (see README.md).
-import error
 import json { Json }
 import ./name { Name }
 import ./rect { Extent, Rect }
-
-pub const max_panels = 256
 
 pub type Position = Int where 0 <= it <= 1_000_000
 pub type Side = Int where 1 <= it <= 100_000
@@ -68,19 +65,5 @@ pub fn Panel.outline(self) -> Rect {
     y: @y,
     width: frame.left + glass.width + frame.right,
     height: frame.top + glass.height + frame.bottom,
-  }
-}
-
-pub type Panels = List<Panel> where 1 <= it.size <= max_panels, "must have 1 to 256 panels"
-
-// Fails unless these panels could all hang on one wall.
-pub fn check_panels(panels: [Panel]) {
-  if rect.find_clash(panels, (a, b) => a.id == b.id) is some((first, second)) {
-    fail error.new(422, "panels[{first}] and panels[{second}] have one id", code: "duplicate_id")
-  }
-
-  outlines = panels.map(panel => panel.outline())
-  if rect.find_clash(outlines, (a, b) => a.overlaps(b)) is some((first, second)) {
-    fail error.new(422, "panels[{first}] and panels[{second}] overlap", code: "overlap")
   }
 }

@@ -11,8 +11,3 @@ test "a panel's frame turns with it" {
   expect framed(each(0, 180)).outline() == Rect { x: 100, y: 200, width: 22, height: 13 }
   expect framed(each(90, 270)).outline() == Rect { x: 100, y: 200, width: 13, height: 22 }
 }
-
-test "frames may touch, but not overlap" {
-  check_panels([framed(0), Panel { ..framed(0), id: "b", x: 122 }])
-  expect check_panels([framed(0), Panel { ..framed(0), id: "b", x: 121 }]) fails
-}

@@ -23,11 +23,7 @@ fn check_in(by: PlayerCaller, request: Request, body: CheckIn) -> Response {
   // A stored reply would be out of date, and a check-in that was skipped would look like silence.
   database.write(request, rules.caller(by.caller).ignore_idempotency_key(), (state, tx) => {
     tx.allow_when_full()
-    state.change_wall(by.wall_id, wall => {
-      at = wall.find_player(by.panel_id) else panic("a key is removed with its panel")
-      wall.set_health(at, body.health.health)
-    })
-
+    state.check_in(by.wall_id, by.panel_id, body.health.health, tx.now)
     http.json_of(200, Instructions {
       now: tx.now,
       wall: by.wall_id,

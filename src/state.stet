@@ -3,9 +3,9 @@ import error
 import server/saved_state { Tx }
 import server/store
 import ./access
-import ./panel { Panel }
 import ./scene { Scene }
-import ./wall { Wall }
+import ./setup { Setup }
+import ./wall { Health, Wall }
 
 pub data PlayerKey { hash: Text }
 pub data KeyIndexes { hash: store.Index<Text> }
@@ -14,11 +14,21 @@ pub KeyIndexes is store.Indexes<(Text, Text), PlayerKey> {
   fn add_keys(edit self, _panel: (Text, Text), key: PlayerKey) { @hash.add_unique(key.hash) }
 }
 
+pub data DeadlineIndexes { due: store.Due }
+
+pub DeadlineIndexes is store.Indexes<(Text, Text), Moment> {
+  fn add_keys(edit self, _panel: (Text, Text), deadline: Moment) { @due.add(deadline) }
+}
+
 pub type State {
   pub walls: store.Table<Text, Wall> = store.Table(),
   pub scenes: store.Table<(Text, Text), Scene> = store.Table(),  // by wall and name
   // by wall and panel
   pub keys: store.Table<(Text, Text), PlayerKey, store.InMemory, KeyIndexes> = store.Table(),
+
+  // When each working player has to check in by. These aren't saved, so that a check-in with no
+  // news doesn't wait for the disk.
+  pub deadlines: store.Table<(Text, Text), Moment, store.Unsaved, DeadlineIndexes> = store.Table(),
 }
 
 pub State is store.Tables
@@ -44,22 +54,35 @@ pub fn State.change_wall<E>(edit self, wall_id: Str, change: fn(edit Wall) fails
   if wall != saved { @walls.put(wall_id, wall) }
 }
 
-// Adds a wall or changes its panels. The players of the panels that are gone lose their keys.
-pub fn State.set_up_wall(edit self, wall_id: Str, panels: [Panel]) {
-  if not @walls.has(wall_id) { return @walls.insert(wall_id, Wall(panels)) }
+// Adds a wall or changes it. The players of the panels that are gone lose their keys.
+pub fn State.set_up_wall(edit self, wall_id: Str, setup: Setup) {
+  if not @walls.has(wall_id) { return @walls.insert(wall_id, Wall(setup)) }
 
-  @change_wall(wall_id, wall => wall.set_panels(panels))
+  @change_wall(wall_id, wall => wall.set_up(setup))
   for key in @keys.all().under(wall_id).keys() {
-    if not panels.any(panel => panel.id == key.1) { @keys.remove(key) }
+    if not setup.has_panel(key.1) {
+      @keys.remove(key)
+      @deadlines.remove(key)
+    }
+  }
+}
+
+pub fn State.check_in(edit self, wall_id: Str, panel_id: Str, health: Health, now: Moment) {
+  @change_wall(wall_id, wall => wall.set_health(panel_id, health))
+  if health is :working {
+    @deadlines.put((wall_id, panel_id), now + @wall(wall_id).setup.allowed_silence())
+  } else {
+    @deadlines.remove((wall_id, panel_id))
   }
 }
 
 pub fn State.remove_wall(edit self, wall_id: Str) {
   // A new table won't compile until it's listed here.
-  State { walls: _, scenes: _, keys: _ } = self
+  State { walls: _, scenes: _, keys: _, deadlines: _ } = self
   @walls.remove(wall_id)
   _ = @scenes.remove_range(:under(wall_id))
   _ = @keys.remove_range(:under(wall_id))
+  _ = @deadlines.remove_range(:under(wall_id))
 }
 
 pub State is saved_state.Stored {
@@ -71,9 +94,9 @@ pub State is saved_state.Stored {
 
   fn rules(before: State, after: State, edit tx: Tx) {
     // A new table won't compile until it's listed here.
-    State { walls, scenes, keys } = after
+    State { walls, scenes, keys, deadlines: _ } = after
 
-    same_panels = walls.all_changes(before.walls, (_, was, now) => was?.panels() == now?.panels())
+    same_panels = walls.all_changes(before.walls, (_, was, now) => was?.setup == now?.setup)
     is_installer = tx.role >= access.installer_role
     tx.guard_rule("only an installer changes a wall's panels", is_installer or same_panels)
     tx.guard_rule("there are at most 100 walls", walls.size() <= 100, message: "Too many walls.")

@@ -1,30 +1,27 @@
 // One wall of screens, and the health of the player behind each.
 import server/store
-import ./panel { Panel }
+import ./setup { Setup }
 
-// A panel is dead unless it's `working`. It's `unseen` until its player first checks in.
-pub type Health = unseen | working | failed
+// A panel is dead unless it's `working`. It's `unseen` until its player first checks in, `failed`
+// if the player says so, and `silent` if the player has stopped checking in.
+pub type Health = unseen | working | failed | silent
 
-pub data Player { panel: Panel, health: Health = :unseen }
-
-pub type Wall { pub readonly players: List<Player> }
+// `health` is by panel id, and leaves out the panels that are unseen.
+pub type Wall { pub readonly setup: Setup, health: Map<Text, Health> = Map() }
 pub Wall is store.Row
 
-pub fn Wall.new(panels: [Panel]) -> Wall { Wall { players: panels.map(panel => Player { panel }) } }
+pub fn Wall.new(take setup: Setup) -> Wall { Wall { setup } }
 
-pub fn Wall.panels(self) -> List<Panel> { @players.map(player => player.panel) }
-
-// Returns the position of a panel's player.
-pub fn Wall.find_player(self, panel_id: Str) -> Size? {
-  @players.find_where(player => player.panel.id == panel_id)
-}
+pub fn Wall.health_of(self, panel_id: Str) -> Health { @health.get(panel_id) else :unseen }
 
 // A panel whose id was already there keeps its health.
-pub fn Wall.set_panels(edit self, panels: [Panel]) {
-  @players = panels.map(panel => {
-    known = @players.first_where(player => player.panel.id == panel.id)
-    Player { panel, health: known?.health else :unseen }
-  })
+pub fn Wall.set_up(edit self, take setup: Setup) {
+  @health.retain((panel_id, _) => setup.has_panel(panel_id))
+  @setup = setup
 }
 
-pub fn Wall.set_health(edit self, at: Size, health: Health) { @players[at].health = health }
+pub fn Wall.set_health(edit self, panel_id: Str, health: Health) { @health[panel_id] = health }
+
+pub fn Wall.mark_silent(edit self, panel_ids: [Text]) {
+  for panel_id in panel_ids { @health[panel_id] = :silent }
+}

@@ -7,7 +7,7 @@ import server/http { Request, Response }
 import server/verbs { Verbs }
 import ./access { Installer, Operator }
 import ./name { Name }
-import ./panel { Panel, Panels }
+import ./setup { Setup }
 import ./state { PlayerKey, database }
 import ./wall { Health, Wall }
 
@@ -20,12 +20,11 @@ pub fn add_routes(edit router: http.Router<Text>) {
 }
 
 data WallList is Json { walls: List<Text> }
-data WallBody is Json { panels: Panels }
-data WallView is Json { id: Text, panels: List<Panel>, health: Map<Name, Health> }
+data WallView is Json { id: Text, setup: Setup, health: Map<Name, Health> }
 
 fn view_of(id: Str, wall: Wall) -> WallView {
-  health = Map.of(wall.players, player => (player.panel.id, player.health))
-  WallView { id, panels: wall.panels(), health }
+  health = Map.of(wall.setup.panels, panel => (panel.id, wall.health_of(panel.id)))
+  WallView { id, setup: wall.setup, health }
 }
 
 fn list_walls(_: Operator, request: Request) -> WallList {
@@ -36,11 +35,11 @@ fn show_wall(_: Operator, request: Request, wall_id: Name) -> WallView {
   database.read(request, state => view_of(wall_id, state.wall(wall_id)))
 }
 
-fn put_wall(by: Installer, request: Request, wall_id: Name, body: WallBody) -> Response {
-  panel.check_panels(body.panels)
+fn put_wall(by: Installer, request: Request, wall_id: Name, setup: Setup) -> Response {
+  setup.check_panels()
   database.write(request, by.caller, (state, _) => {
     status: u16 = if state.walls.has(wall_id) { 200 } else { 201 }
-    state.set_up_wall(wall_id, body.panels)
+    state.set_up_wall(wall_id, setup)
     http.json_of(status, view_of(wall_id, state.wall(wall_id)))
   })
 }
@@ -57,7 +56,7 @@ fn delete_wall(by: Installer, request: Request, wall_id: Name) -> Response {
 fn issue_key(by: Installer, request: Request, wall_id: Name, panel_id: Name) -> Response {
   key = auth.new_token()
   database.write(request, by.caller, (state, _) => {
-    _ = error.found(state.wall(wall_id).find_player(panel_id))
+    if not state.wall(wall_id).setup.has_panel(panel_id) { fail error.not_found() }
     state.keys.put((wall_id, panel_id), PlayerKey { hash: codec.hex(key.hash) })
     http.json(201, json.object().put("panel", panel_id).finish()).with_token("key", key)
   })

@@ -1,0 +1,33 @@
+// All that an installer says about a wall.
+import error
+import json { Json }
+import ./panel { Panel }
+import ./rect
+
+pub type Panels = List<Panel> where 1 <= it.size <= 256, "must have 1 to 256 panels"
+pub type SilenceSeconds = Int where 2 <= it <= 3_600
+
+// A panel is dead once its player hasn't checked in for `silence_seconds`.
+pub data Setup is Json { panels: Panels, silence_seconds: SilenceSeconds = 10 }
+
+pub fn Setup.allowed_silence(self) -> Duration { Duration.from_seconds(@silence_seconds) }
+
+pub fn Setup.has_panel(self, id: Str) -> Bool { @panels.any(panel => panel.id == id) }
+
+// Fails unless the panels could all hang on one wall.
+pub fn Setup.check_panels(self) {
+  if rect.find_clash(@panels, (a, b) => a.id == b.id) is some((first, second)) {
+    fail error.new(422, "panels[{first}] and panels[{second}] have one id", code: "duplicate_id")
+  }
+
+  outlines = @panels.map(panel => panel.outline())
+  if rect.find_clash(outlines, (a, b) => a.overlaps(b)) is some((first, second)) {
+    fail error.new(422, "panels[{first}] and panels[{second}] overlap", code: "overlap")
+  }
+}
+
+test "frames may touch, but not overlap" {
+  first = Panel { id: "a", x: 0, y: 0, width: 16, height: 9, frame: panel.Frame { right: 2 } }
+  Setup { panels: [first, Panel { ..first, id: "b", x: 18 }] }.check_panels()
+  expect Setup { panels: [first, Panel { ..first, id: "b", x: 17 }] }.check_panels() fails
+}

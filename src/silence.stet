@@ -1,0 +1,40 @@
+// Notices players that have stopped checking in.
+import server/http
+import server/jobs
+import server/rules
+import server/saved_state { Tx }
+import ./state { State, database }
+
+pub fn watch(edit router: http.Router<Text>) {
+  router.background(() => {
+    jobs.when_due(database, state => state.deadlines.times(it => it.due), mark_silent)
+  })
+}
+
+// Nobody could check in while this service was down, and that mustn't count against them. So each
+// start gives every working player its full time again.
+pub fn restart_deadlines() {
+  database.change(rules.no_caller(), (state, tx) => {
+    for (wall_id, wall) in state.walls.all().to_list() {
+      for panel in wall.setup.panels {
+        if wall.health_of(panel.id) is :working {
+          state.deadlines.put((wall_id, panel.id), tx.now + wall.setup.allowed_silence())
+        }
+      }
+    }
+  })
+}
+
+// This takes all of a wall's overdue players together, since they often go quiet together.
+fn mark_silent(edit state: State, edit tx: Tx, due: (Text, Text)) {
+  tx.allow_when_full()
+  wall_id = due.0
+  overdue = state.deadlines.all()
+    .under(wall_id)
+    .to_list()
+    .filter(((_, deadline)) => deadline <= tx.now)
+    .map((((_, panel_id), _)) => panel_id)
+
+  for panel_id in overdue { state.deadlines.remove((wall_id, panel_id)) }
+  state.change_wall(wall_id, wall => wall.mark_silent(overdue))
+}
