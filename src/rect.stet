@@ -21,6 +21,7 @@ pub fn between(left: Coordinate, top: Coordinate, right: Coordinate, bottom: Coo
 }
 
 pub fn Rect.extent(self) -> Extent { Extent { width: @width, height: @height } }
+pub fn Rect.size(self) -> Int { @width * @height }
 pub fn Rect.right(self) -> Int { @x + @width }
 pub fn Rect.bottom(self) -> Int { @y + @height }
 
@@ -50,6 +51,28 @@ pub fn Rect.intersection(self, other: Rect) -> Rect? {
     max(@y, other.y),
     min(@right(), other.right()),
     min(@bottom(), other.bottom()),
+  )
+}
+
+// Returns the rectangle of this size inside this one whose center is nearest to `wanted`'s.
+pub fn Rect.nearest(self, size: Extent, wanted: Rect) -> Rect {
+  require size.width <= @width and size.height <= @height
+
+  Rect {
+    x: (wanted.x + (wanted.width - size.width) / 2).clamp(@x, @right() - size.width),
+    y: (wanted.y + (wanted.height - size.height) / 2).clamp(@y, @bottom() - size.height),
+    width: size.width,
+    height: size.height,
+  }
+}
+
+// Returns the smallest rectangle that contains them all, or none if there aren't any.
+pub fn bounds_of(parts: [Rect]) -> Rect? {
+  between(
+    left: try parts.map(part => part.x).min(),
+    top: try parts.map(part => part.y).min(),
+    right: try parts.map(part => part.right()).max(),
+    bottom: try parts.map(part => part.bottom()).max(),
   )
 }
 

@@ -1,0 +1,15 @@
+type Start = Int where 0 <= it <= 7
+type Span = Int where 1 <= it <= 4
+data Patch { x: Start, y: Start, width: Span, height: Span }
+
+fn Patch.rect(self) -> Rect { Rect { x: @x, y: @y, width: @width, height: @height } }
+
+test "a rectangle is free exactly if nothing was taken from it" (taken: List<Patch>, asked: Patch) {
+  bounds = Rect { x: 1, y: 1, width: 8, height: 8 }
+  var space = Space(bounds)
+  for patch in taken { space.remove(patch.rect()) }
+
+  is_untouched = taken.all(patch => not patch.rect().overlaps(asked.rect()))
+  expect space.is_free(asked.rect()) == (bounds.contains(asked.rect()) and is_untouched)
+  expect space.rooms.all(room => space.rooms.count(other => other.contains(room)) == 1)
+}

@@ -1,0 +1,30 @@
+import ./panel { Frame }
+
+fn at(x: Int, y: Int, width: Int, height: Int) -> Rect { Rect { x, y, width, height } }
+
+// A panel of 100 by 100, with a frame of 5.
+fn panel_at(x: Int, y: Int) -> Panel {
+  frame = Frame { top: 5, right: 5, bottom: 5, left: 5 }
+  Panel { id: "a", x, y, width: 90, height: 90, frame }
+}
+
+test "a window may span a mounting gap, but not a hole" {
+  expect Surface([panel_at(0, 0), panel_at(125, 0)], []).working.rooms == [at(0, 0, 225, 100)]
+  expect Surface([panel_at(0, 0), panel_at(126, 0)], []).working.rooms
+    == [at(0, 0, 100, 100), at(126, 0, 100, 100)]
+}
+
+test "a missing corner is as unusable as a dead one" {
+  three = [panel_at(0, 0), panel_at(100, 0), panel_at(0, 100)]
+  corner = panel_at(100, 100)
+  surface = each(Surface(three, []), Surface(three.map(it => it) + [corner], [corner.outline()]))
+  expect surface.working.rooms == [at(0, 0, 100, 200), at(0, 0, 200, 100)]
+  expect not surface.shows(corner.outline())
+  expect surface.trimmed(at(0, 0, 200, 100)) == at(5, 5, 190, 90)
+}
+
+test "a tiny window isn't put behind a frame" {
+  surface = Surface([panel_at(0, 0), panel_at(100, 0)], [])
+  placed = surface.place_in(at(0, 0, 200, 100), Extent { width: 4, height: 4 }, at(98, 50, 4, 4))
+  expect surface.shows(placed)
+}
