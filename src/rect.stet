@@ -9,6 +9,10 @@ pub type Length = Int where 1 <= it <= max_coordinate
 
 pub data Extent is Json { width: Length, height: Length }
 
+pub fn Extent.fits_in(self, other: Extent) -> Bool {
+  @width <= other.width and @height <= other.height
+}
+
 pub data Rect { x: Coordinate, y: Coordinate, width: Length, height: Length }
   where x + width <= max_coordinate and y + height <= max_coordinate, "must end by 2,000,000"
 
@@ -56,7 +60,7 @@ pub fn Rect.intersection(self, other: Rect) -> Rect? {
 
 // Returns the rectangle of this size inside this one whose center is nearest to `wanted`'s.
 pub fn Rect.nearest(self, size: Extent, wanted: Rect) -> Rect {
-  require size.width <= @width and size.height <= @height
+  require size.fits_in(@extent())
 
   Rect {
     x: (wanted.x + (wanted.width - size.width) / 2).clamp(@x, @right() - size.width),

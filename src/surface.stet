@@ -39,7 +39,7 @@ pub fn Surface.trimmed(self, room: Rect) -> Rect? {
 // Returns the place for a window of this size in `room` that's nearest to `wanted`, unless it would
 // be out of sight there, as a very small one can be behind a frame.
 pub fn Surface.place_in(self, room: Rect, size: Extent, wanted: Rect) -> Rect {
-  require size.width <= room.width and size.height <= room.height
+  require size.fits_in(room.extent())
 
   nearest = room.nearest(size, wanted)
   if @shows(nearest) { return nearest }
