@@ -70,6 +70,13 @@ pub fn Rect.nearest(self, size: Extent, wanted: Rect) -> Rect {
   }
 }
 
+// Measured between their centers, in half units.
+pub fn Rect.squared_distance(self, other: Rect) -> Int {
+  across = @x + @right() - other.x - other.right()
+  down = @y + @bottom() - other.y - other.bottom()
+  across * across + down * down
+}
+
 // Returns the smallest rectangle that contains them all, or none if there aren't any.
 pub fn bounds_of(parts: [Rect]) -> Rect? {
   between(

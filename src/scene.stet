@@ -8,11 +8,7 @@ pub const max_windows = 64
 
 // Critical and important windows are moved away from dead panels. If there's no room for one, an
 // important window may stay across them, as a normal one does, and a critical one is hidden.
-pub table Priority | rank: Int {
-  critical         | 0
-  important        | 1
-  normal           | 2
-}
+pub type Priority = critical | important | normal
 
 pub type Source = Text where 1 <= it.size <= 2_000, "must have 1 to 2,000 bytes"
 

@@ -1,0 +1,132 @@
+import ./panel { Frame }
+import ./scene { Picture }
+
+fn at(x: Int, y: Int, width: Int, height: Int) -> Rect { Rect { x, y, width, height } }
+
+// Panels of 100 by 100, frame included, row by row.
+fn grid(columns: Int, rows: Int, frame_width: Int = 0) -> List<Panel> {
+  frame = Frame { top: frame_width, right: frame_width, bottom: frame_width, left: frame_width }
+  side = 100 - 2 * frame_width
+  List.filled_by(columns * rows, i => {
+    Panel {
+      id: "p{i}",
+      x: i % columns * 100,
+      y: i / columns * 100,
+      width: side,
+      height: side,
+      frame,
+    }
+  })
+}
+
+// A window that may shrink to `least` percent of its width and its height.
+fn window(priority: Priority, area: Rect, least: Int = 50) -> Window {
+  Window {
+    id: "w",
+    picture: Picture { source: "map", width: 1000, height: 1000 },
+    priority,
+    area,
+    min_size: Extent {
+      width: (area.width * least).ceil_div(100),
+      height: (area.height * least).ceil_div(100),
+    },
+  }
+}
+
+fn cell(column: Int, row: Int = 0) -> Rect { at(100 * column, 100 * row, 100, 100) }
+
+fn areas(panels: [Panel], dead: [Rect], windows: [Window]) -> List<Rect?> {
+  arrange(panels, dead, windows).placements.map(placement => placement.area)
+}
+
+test "a critical window moves to an empty panel, though a nearer one has only a normal window" {
+  windows = [window(:critical, cell(0)), window(:normal, cell(1)), window(:normal, cell(3))]
+  expect areas(grid(4, 1), [cell(0)], windows) == [some(cell(2)), some(cell(1)), some(cell(3))]
+}
+
+test "a critical window takes the place of a normal one before that of an important one" {
+  windows = [window(:critical, cell(0)), window(:important, cell(1)), window(:normal, cell(2))]
+  expect areas(grid(3, 1), [cell(0)], windows) == [some(cell(2)), some(cell(1)), none]
+}
+
+test "a window keeps its shape as it shrinks, and its edges stay on the glass" {
+  windows = [window(:critical, at(0, 0, 200, 100), least: 40)]
+  expect areas(grid(2, 1, frame_width: 5), [cell(0)], windows) == [some(at(105, 27, 90, 45))]
+}
+
+test "with no room to move, a critical window is hidden and any other stays" {
+  whole = at(0, 0, 200, 100)
+  expect areas(grid(2, 1), [cell(0)], [window(:critical, whole, least: 51)]) == [none]
+  expect areas(grid(2, 1), [cell(0)], [window(:important, whole, least: 51)]) == [some(whole)]
+  expect areas(grid(2, 1), [cell(0)], [window(:normal, whole)]) == [some(whole)]
+}
+
+test "a normal window that's pushed aside shrinks into what's left" {
+  windows = [window(:normal, at(100, 0, 200, 100)), window(:critical, cell(0))]
+  expect areas(grid(3, 1), [cell(0)], windows) == [some(at(200, 25, 100, 50)), some(cell(1))]
+}
+
+test "everything is hidden on a wall that's all dead" {
+  expect areas(grid(1, 1), [cell(0)], [window(each(Priority.all), cell(0))]) == [none]
+}
+
+// Generated walls are 4 by 3. Their windows are on a grid of 25, so they often share an edge.
+type Fate = working | also_working | dead | missing
+type Column = Int where 0 <= it <= 15
+type Row = Int where 0 <= it <= 11
+type Span = Int where 1 <= it <= 8
+type Percent = Int where 1 <= it <= 100
+data Wish { priority: Priority, x: Column, y: Row, width: Span, height: Span, least: Percent }
+
+fn windows_for(wishes: [Wish]) -> List<Window> {
+  var windows = List<Window>()
+  for wish in wishes {
+    width = min(wish.width, 16 - wish.x)
+    height = min(wish.height, 12 - wish.y)
+    area = at(25 * wish.x, 25 * wish.y, 25 * width, 25 * height)
+    if windows.any(other => other.area.overlaps(area)) { continue }
+    windows.push(window(wish.priority, area, wish.least))
+  }
+
+  windows
+}
+
+fn panels_where(fates: [Fate; 12], test_fate: fn(Fate) -> Bool) -> List<Panel> {
+  var found = List<Panel>()
+  for i, panel in grid(4, 3, frame_width: 4) {
+    if test_fate(fates[i]) { found.push(panel) }
+  }
+
+  found
+}
+
+test "a healthy wall shows a scene just as it was arranged" (wishes: List<Wish>) {
+  windows = windows_for(wishes)
+  expect areas(grid(4, 3, frame_width: 4), [], windows) == windows.map(window => some(window.area))
+}
+
+test "whichever panels are dead or missing, what's shown can be seen" (
+  fates: [Fate; 12],
+  wishes: List<Wish>,
+) {
+  panels = panels_where(fates, fate => fate is not :missing)
+  if panels.is_empty() { return }
+  dead = panels_where(fates, fate => fate is :dead).map(panel => panel.outline())
+  dark = panels_where(fates, fate => fate is :dead | :missing).map(panel => panel.outline())
+  working = panels_where(fates, fate => fate is :working | :also_working)
+  windows = windows_for(wishes)
+
+  placements = arrange(panels, dead, windows).placements
+  expect placements.map(placement => placement.window) == windows
+  for placement in placements {
+    area = placement.area else continue
+    home = placement.window.area
+    expect working.any(panel => panel.glass().overlaps(area))
+    if placement.window.priority is :critical or area != home {
+      expect at(0, 0, 400, 300).contains(area) and not dark.any(outline => outline.overlaps(area))
+    }
+
+    skew = (area.width * home.height - area.height * home.width).abs()
+    expect skew < max(home.width, home.height)
+  }
+}
