@@ -12,8 +12,8 @@ pub fn arrange(panels: [Panel], dead: [Rect], windows: [Window]) -> Layout {
   claim result.dead == dead
 
   surface = Surface(panels, dead)
-  var draft = Draft(surface, windows)
-  for priority in protected { draft.place_tier(priority) }
+  var draft = best_draft(surface, windows)
+  for priority in protected { draft.grow_tier(priority) }
   draft.place_the_rest()
   Layout.checked(dead, draft.placements) else panic("the planner keeps the rules of a layout")
 }
@@ -21,12 +21,41 @@ pub fn arrange(panels: [Panel], dead: [Rect], windows: [Window]) -> Layout {
 // The priorities that are kept off dead panels, highest first.
 const protected: List<Priority> = [:critical, :important]
 
-// A layout in the making. `free` is the working surface, less the windows that have been placed.
-type Draft { surface: read Surface, placements: List<Placement>, free: Space }
+// Ways to fit the protected windows in, from the least upsetting to the most. They start out at
+// full size, at half size or at their minimum, where they were arranged if they can. The last way
+// packs them together at their minimum.
+type Method = full_size | half_size | minimum_size | packed
 
-fn Draft.new(surface: Surface, windows: [Window]) -> Draft {
+// Where the edges of a window that has been moved may be.
+type Edges = on_glass | on_frames_too
+
+// Returns the first draft that shows every protected window, or else the one that shows those that
+// matter most.
+fn best_draft(surface: Surface, windows: [Window]) -> Draft {
+  var best = Draft(surface, windows, :on_glass)
+  for edges in Edges.all {
+    for method in Method.all {
+      var draft = Draft(surface, windows, edges)
+      for priority in protected { draft.place_tier(priority, method) }
+      if not draft.shown_by_rank().has(false) { return draft }
+      if draft.shown_by_rank() > best.shown_by_rank() { best = draft }
+    }
+  }
+
+  best
+}
+
+// A layout in the making. `free` is the working surface, less the windows that have been placed.
+type Draft { surface: read Surface, edges: Edges, placements: List<Placement>, free: Space }
+
+fn Draft.new(surface: Surface, windows: [Window], edges: Edges) -> Draft {
   placements = windows.map(window => Placement { window, area: none })
-  Draft { surface, placements, free: surface.working }
+  Draft { surface, edges, placements, free: surface.working }
+}
+
+// Whether each protected window is shown, by priority and then in the scene's order.
+fn Draft.shown_by_rank(self) -> List<Bool> {
+  protected.flat_map(priority => @tier(priority).map(at => @placements[at].area is not none))
 }
 
 fn Draft.put(edit self, at: Size, area: Rect) {
@@ -34,31 +63,90 @@ fn Draft.put(edit self, at: Size, area: Rect) {
   @free.remove(area)
 }
 
-// Returns the positions of the windows of this priority that have no place yet.
-fn Draft.waiting(self, priority: Priority) -> List<Size> {
+fn Draft.lift(edit self, at: Size) {
+  @placements[at].area = none
+  @free = @surface.working
+  for placement in @placements {
+    if placement.area is some(area) { @free.remove(area) }
+  }
+}
+
+// Returns the positions of the windows of this priority.
+fn Draft.tier(self, priority: Priority) -> List<Size> {
   var found = List<Size>()
   for at, placement in @placements {
-    if placement.window.priority == priority and placement.area is none { found.push(at) }
+    if placement.window.priority == priority { found.push(at) }
   }
 
   found
 }
 
-// Windows that can stay go first, so that one dead panel doesn't set them all moving.
-fn Draft.place_tier(edit self, priority: Priority) {
-  for at in @waiting(priority) {
-    home = @placements[at].window.area
-    if @free.is_free(home) and @surface.shows(home) { @put(at, home) }
+fn Draft.waiting(self, priority: Priority) -> List<Size> {
+  @tier(priority).filter(at => @placements[at].area is none)
+}
+
+fn Draft.can_take(self, area: Rect) -> Bool { @free.is_free(area) and @surface.shows(area) }
+
+fn Draft.place_tier(edit self, priority: Priority, method: Method) {
+  if method is :packed {
+    for at in @waiting(priority) { @pack(at) }
+    return
   }
 
-  for at in @waiting(priority) { @relocate(at) }
+  // Windows that can stay go first, so that one dead panel doesn't set them all moving.
+  for at in @waiting(priority) {
+    window = @placements[at].window
+    size = starting_size(window, method)
+    corner = Rect { ..window.area, width: size.width, height: size.height }
+    if @can_take(corner) { @put(at, corner) }
+  }
+
+  for at in @waiting(priority) { @relocate(at, starting_size(@placements[at].window, method)) }
+}
+
+// Puts a window at its minimum size, as near to the top, and then to the left, as it will go.
+fn Draft.pack(edit self, at: Size) {
+  window = @placements[at].window
+  top_left = Rect { x: 0, y: 0, width: 1, height: 1 }
+  spots = @spots(@free, window, starting_size(window, :packed), near: top_left)
+  if spots.min_by(spot => (spot.y, spot.x)) is some(spot) { @put(at, spot) }
+}
+
+// Gives windows back the room that turned out not to be needed. Those that can return to their own
+// places do so first, before another grows into one.
+fn Draft.grow_tier(edit self, priority: Priority) {
+  for may_go_elsewhere in [false, true] {
+    for at in @tier(priority) {
+      area = @placements[at].area else continue
+      window = copy @placements[at].window
+      if area == window.area { continue }
+
+      @lift(at)
+      if @can_take(window.area) {
+        @put(at, window.area)
+      } else if may_go_elsewhere
+          and @best_spot(at, window.area.extent()) is some(spot)
+          and spot.size() >= area.size() {
+        @put(at, spot)
+      } else {
+        @put(at, area)
+      }
+    }
+  }
 }
 
 // Gives what's left to the normal windows, and to any others that found no room.
 fn Draft.place_the_rest(edit self) {
-  for at in @waiting(:important) { @keep_if_in_sight(at) }
-  for at in @waiting(:normal) { @keep_if_in_sight(at) }
-  for at in @waiting(:normal) { @relocate(at) }
+  for priority in protected { @relocate_waiting(priority) }
+  for at in @waiting(:important) + @waiting(:normal) { @keep_if_in_sight(at) }
+  @relocate_waiting(:normal)
+}
+
+fn Draft.relocate_waiting(edit self, priority: Priority) {
+  for edges in Edges.all {
+    @edges = edges
+    for at in @waiting(priority) { @relocate(at, @placements[at].window.area.extent()) }
+  }
 }
 
 // Leaves a window where it was arranged, even across dead panels, if nothing has taken its place.
@@ -68,33 +156,60 @@ fn Draft.keep_if_in_sight(edit self, at: Size) {
   if @surface.shows(home) and not is_taken { @put(at, home) }
 }
 
-// Puts a window wherever it can be largest. Between places that are as good, it prefers one that no
-// other window is waiting for, and then one that only normal windows are.
-fn Draft.relocate(edit self, at: Size) {
+fn Draft.relocate(edit self, at: Size, limit: Extent) {
+  if @best_spot(at, limit) is some(spot) { @put(at, spot) }
+}
+
+// Returns where a window can be largest, up to `limit`. Between places that are as good, it prefers
+// one that takes no room from the windows still waiting, or failing that from the higher ones.
+fn Draft.best_spot(self, at: Size, limit: Extent) -> Rect? {
   window = @placements[at].window
-  var best = @best_spot(@free, window) else return
+  var best = try @largest_spot(@free, window, limit)
   var unwanted = copy @free
   for priority in Priority.all {
     others = @waiting(priority).filter(other => other != at)
     if others.is_empty() { continue }
     for other in others { unwanted.remove(@placements[other].window.area) }
-    spot = @best_spot(unwanted, window) else break
+    spot = @largest_spot(unwanted, window, limit) else break
     if spot.size() < best.size() { break }
     best = spot
   }
 
-  @put(at, best)
+  best
 }
 
-// Returns the largest place for a window in `space`, and of those the nearest to its own.
-fn Draft.best_spot(self, space: Space, window: Window) -> Rect? {
-  spots = space.rooms.filter_map(whole_room => {
-    if not window.min_size.fits_in(whole_room.extent()) { return none }
-    room = try @surface.trimmed(whole_room)
-    @surface.place_in(room, try size_within(window, room.extent()), window.area)
-  })
-
+// Of the largest places for a window in `space`, returns the nearest to its own.
+fn Draft.largest_spot(self, space: Space, window: Window, limit: Extent) -> Rect? {
+  spots = @spots(space, window, limit, near: window.area)
   spots.min_by(spot => (-spot.size(), spot.squared_distance(window.area)))
+}
+
+// Returns a place for a window in each room that it fits in.
+fn Draft.spots(self, space: Space, window: Window, limit: Extent, near: Rect) -> List<Rect> {
+  space.rooms.filter_map(whole => {
+    if not window.min_size.fits_in(whole.extent()) { return none }
+    trimmed = try @surface.trimmed(whole)
+    room = if @edges is :on_glass { trimmed } else { whole }
+    size = Extent { width: min(room.width, limit.width), height: min(room.height, limit.height) }
+    @surface.place_in(room, try size_within(window, size), near)
+  })
+}
+
+fn starting_size(window: Window, method: Method) -> Extent {
+  (full, least) = (window.area.extent(), window.min_size)
+  (width, height) = match method {
+    :full_size => (full.width, full.height)
+    :half_size => (max(full.width / 2, least.width), max(full.height / 2, least.height))
+    :minimum_size | :packed => (least.width, least.height)
+  }
+
+  // A minimum needn't have its window's shape, so one side may have to be longer.
+  enough = Extent {
+    width: max(width, (height * full.width).ceil_div(full.height)),
+    height: max(height, (width * full.height).ceil_div(full.width)),
+  }
+
+  size_within(window, enough) else panic("a window's shape has a size that covers its minimum")
 }
 
 // Returns the largest size within `limit` that keeps a window's shape, to the nearest wall unit

@@ -70,6 +70,43 @@ test "everything is hidden on a wall that's all dead" {
   expect areas(grid(1, 1), [cell(0)], [window(each(Priority.all), cell(0))]) == [none]
 }
 
+test "two critical windows share the last panel, though one of them could have kept it" {
+  windows = [window(:critical, cell(0)), window(:critical, cell(1))]
+  placed = areas(grid(2, 1), [cell(each(0, 1))], windows)
+  expect placed.all(area => area?.extent() == Extent { width: 50, height: 50 })
+}
+
+test "a critical window shrinks for an important one, and never for a normal one" {
+  critical = window(:critical, cell(1), least: 70)
+  shared_panel = areas(grid(2, 1), [cell(0)], [window(:important, cell(0), least: 30), critical])
+  expect shared_panel.map(area => area?.width) == [some(30), some(70)]
+
+  expect areas(grid(2, 1), [cell(0)], [window(:normal, cell(0), least: 1), critical])
+    == [none, some(cell(1))]
+}
+
+test "on a full wall, only one neighbor makes room" {
+  windows = List.filled_by(16, i => window(:critical, cell(i % 4, i / 4), least: 25))
+  placements = arrange(grid(4, 4), [cell(1, 1)], windows).placements
+  expect placements.all(placement => placement.area is some(area) and area.width >= 50)
+  expect placements.count(placement => placement.area != placement.window.area) == 2
+}
+
+test "windows that can't shrink are packed together to make room" {
+  windows = [50, 175, 300].map(x => window(:critical, at(x, 0, 100, 100), least: 100))
+  expect areas(grid(4, 1), [cell(3)], windows) == [some(cell(0)), some(cell(1)), some(cell(2))]
+}
+
+test "a window goes behind the frames before it's hidden" {
+  windows = [window(each(Priority.all), cell(0), least: 100)]
+  expect areas(grid(2, 1, frame_width: 5), [cell(0)], windows) == [some(cell(1))]
+}
+
+test "between equals that can't both be shown, the one that's listed first is" {
+  windows = [window(:critical, cell(0), least: 100), window(:critical, cell(1), least: 100)]
+  expect areas(grid(2, 1), [cell(each(0, 1))], windows).map(area => area is none) == [false, true]
+}
+
 // Generated walls are 4 by 3. Their windows are on a grid of 25, so they often share an edge.
 type Fate = working | also_working | dead | missing
 type Column = Int where 0 <= it <= 15
@@ -129,4 +166,61 @@ test "whichever panels are dead or missing, what's shown can be seen" (
     skew = (area.width * home.height - area.height * home.width).abs()
     expect skew < max(home.width, home.height)
   }
+}
+
+// This tries every place on the grid of 25, for the smallest square that the window allows.
+test "the first critical window is hidden only if no working area could hold it" (
+  fates: [Fate; 12],
+  wishes: List<Wish>,
+  side: Span,
+  least: Span,
+) {
+  dead = panels_where(fates, fate => fate is :dead | :missing).map(panel => panel.outline())
+  length = 25 * min(side, least)
+  first = Window {
+    ..window(:critical, at(0, 0, 25 * side, 25 * side)),
+    min_size: Extent { width: length, height: 1 },
+  }
+
+  others = windows_for(wishes).filter(other => not other.area.overlaps(first.area))
+  var could_fit = false
+  for x in 0..=400 - length by 25 {
+    for y in 0..=300 - length by 25 {
+      if not dead.any(outline => outline.overlaps(at(x, y, length, length))) { could_fit = true }
+    }
+  }
+
+  placed = areas(grid(4, 3, frame_width: 4), dead, [first] + others)
+  expect (placed[0] is not none) == could_fit
+}
+
+test "the other windows never cost the first critical one its place" (
+  fates: [Fate; 12],
+  wishes: List<Wish>,
+) {
+  dead = panels_where(fates, fate => fate is :dead).map(panel => panel.outline())
+  windows = windows_for(wishes)
+  together = arrange(grid(4, 3), dead, windows).placements
+  first = together.first_where(placement => placement.window.priority is :critical) else return
+  alone = arrange(grid(4, 3), dead, [first.window]).placements[0]
+  expect (first.area is none) == (alone.area is none)
+}
+
+// Odd sizes and mixed panels are where rounding would show. `arrange` panics if it breaks a rule.
+test "any windows can be arranged on any panels" (
+  offered: List<(Panel, Bool)>,
+  wanted: List<Window>,
+) {
+  var panels = List<Panel>(), dead = List<Rect>(), windows = List<Window>()
+  for (panel, is_dead) in offered {
+    if panels.any(other => other.outline().overlaps(panel.outline())) { continue }
+    panels.push(panel)
+    if is_dead { dead.push(panel.outline()) }
+  }
+
+  for window in wanted {
+    if not windows.any(other => other.area.overlaps(window.area)) { windows.push(window) }
+  }
+
+  if not panels.is_empty() { _ = arrange(panels, dead, windows) }
 }
