@@ -4,8 +4,8 @@ import server/http { Request, Response }
 import server/rules
 import server/verbs { Verbs }
 import ./access { PlayerCaller }
+import ./hardware { Health }
 import ./state { database }
-import ./wall { Health }
 
 pub fn add_routes(edit router: http.Router<Text>) {
   router.write("POST /player/check-in", check_in)

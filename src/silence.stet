@@ -16,9 +16,9 @@ pub fn watch(edit router: http.Router<Text>) {
 pub fn restart_deadlines() {
   database.change(rules.no_caller(), (state, tx) => {
     for (wall_id, wall) in state.walls.all().to_list() {
-      for panel in wall.setup.panels {
-        if wall.health_of(panel.id) is :working {
-          state.deadlines.put((wall_id, panel.id), tx.now + wall.setup.allowed_silence())
+      for panel in wall.hardware.setup.panels {
+        if wall.hardware.is_working(panel.id) {
+          state.deadlines.put((wall_id, panel.id), tx.now + wall.hardware.setup.allowed_silence())
         }
       }
     }
@@ -36,5 +36,5 @@ fn mark_silent(edit state: State, edit tx: Tx, due: (Text, Text)) {
     .map((((_, panel_id), _)) => panel_id)
 
   for panel_id in overdue { state.deadlines.remove((wall_id, panel_id)) }
-  state.change_wall(wall_id, wall => wall.mark_silent(overdue))
+  _ = state.change_wall(wall_id, tx.now, wall => wall.set_health(overdue, :silent, tx.now))
 }

@@ -3,9 +3,10 @@ import error
 import server/saved_state { Tx }
 import server/store
 import ./access
+import ./hardware { Health }
 import ./scene { Scene }
 import ./setup { Setup }
-import ./wall { Health, Wall }
+import ./wall { Wall }
 
 pub data PlayerKey { hash: Text }
 pub data KeyIndexes { hash: store.Index<Text> }
@@ -39,7 +40,12 @@ pub fn State.check_wall_exists(self, wall_id: Str) {
   if not @walls.has(wall_id) { fail error.not_found() }
 }
 
-pub fn State.wall(self, wall_id: Str) -> Wall { error.found(@walls.get(wall_id)) }
+// Returns a wall as it is at `now`, even if a switch that's due hasn't been saved yet.
+pub fn State.wall(self, wall_id: Str, now: Moment) -> Wall {
+  var wall = error.found(@walls.get(wall_id))
+  wall.advance(now)
+  wall
+}
 
 // Returns the ids of the wall and the panel.
 pub fn State.panel_with_key(self, hash: Str) -> (Text, Text)? {
@@ -47,18 +53,23 @@ pub fn State.panel_with_key(self, hash: Str) -> (Text, Text)? {
 }
 
 // Saves the wall only if it has changed, which it hasn't after most check-ins.
-pub fn State.change_wall<E>(edit self, wall_id: Str, change: fn(edit Wall) fails E) {
-  saved = error.found(@walls.get(wall_id))
-  var wall = copy saved
+pub fn State.change_wall<E>(
+  edit self,
+  wall_id: Str,
+  now: Moment,
+  change: fn(edit Wall) fails E,
+) -> Wall {
+  var wall = @wall(wall_id, now)
   change(edit wall)
-  if wall != saved { @walls.put(wall_id, wall) }
+  if @walls.read(wall_id, saved => saved == wall) != true { @walls.put(wall_id, wall) }
+  wall
 }
 
 // Adds a wall or changes it. The players of the panels that are gone lose their keys.
-pub fn State.set_up_wall(edit self, wall_id: Str, setup: Setup) {
+pub fn State.set_up_wall(edit self, wall_id: Str, setup: Setup, now: Moment) {
   if not @walls.has(wall_id) { return @walls.insert(wall_id, Wall(setup)) }
 
-  @change_wall(wall_id, wall => wall.set_up(setup))
+  _ = @change_wall(wall_id, now, wall => wall.set_up(setup, now))
   for key in @keys.all().under(wall_id).keys() {
     if not setup.has_panel(key.1) {
       @keys.remove(key)
@@ -68,9 +79,9 @@ pub fn State.set_up_wall(edit self, wall_id: Str, setup: Setup) {
 }
 
 pub fn State.check_in(edit self, wall_id: Str, panel_id: Str, health: Health, now: Moment) {
-  @change_wall(wall_id, wall => wall.set_health(panel_id, health))
+  wall = @change_wall(wall_id, now, wall => wall.set_health([panel_id], health, now))
   if health is :working {
-    @deadlines.put((wall_id, panel_id), now + @wall(wall_id).setup.allowed_silence())
+    @deadlines.put((wall_id, panel_id), now + wall.hardware.setup.allowed_silence())
   } else {
     @deadlines.remove((wall_id, panel_id))
   }
@@ -96,7 +107,8 @@ pub State is saved_state.Stored {
     // A new table won't compile until it's listed here.
     State { walls, scenes, keys, deadlines: _ } = after
 
-    same_panels = walls.all_changes(before.walls, (_, was, now) => was?.setup == now?.setup)
+    same_panels =
+      walls.all_changes(before.walls, (_, was, now) => was?.hardware.setup == now?.hardware.setup)
     is_installer = tx.role >= access.installer_role
     tx.guard_rule("only an installer changes a wall's panels", is_installer or same_panels)
     tx.guard_rule("there are at most 100 walls", walls.size() <= 100, message: "Too many walls.")

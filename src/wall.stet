@@ -1,27 +1,236 @@
-// One wall of screens, and the health of the player behind each.
+// One wall of screens: what it shows, and what it will switch to.
 import server/store
+import ./hardware { Hardware, Health }
+import ./layout { Layout }
+import ./panel { Panel }
+import ./planner
+import ./scene { Window }
 import ./setup { Setup }
 
-// A panel is dead unless it's `working`. It's `unseen` until its player first checks in, `failed`
-// if the player says so, and `silent` if the player has stopped checking in.
-pub type Health = unseen | working | failed | silent
+// A switching time is this far ahead, so that players who check in every second all hear of it.
+const switch_lead = 3s
 
-// `health` is by panel id, and leaves out the panels that are unseen.
-pub type Wall { pub readonly setup: Setup, health: Map<Text, Health> = Map() }
-pub Wall is store.Row
+// A scene as it's laid out on this wall. It gets a new revision whenever its crops change.
+pub data Showing { scene_id: Text, revision: Int, layout: Layout }
 
-pub fn Wall.new(take setup: Setup) -> Wall { Wall { setup } }
-
-pub fn Wall.health_of(self, panel_id: Str) -> Health { @health.get(panel_id) else :unseen }
-
-// A panel whose id was already there keeps its health.
-pub fn Wall.set_up(edit self, take setup: Setup) {
-  @health.retain((panel_id, _) => setup.has_panel(panel_id))
-  @setup = setup
+pub fn Showing.windows(self) -> List<Window> {
+  @layout.placements.map(placement => placement.window)
 }
 
-pub fn Wall.set_health(edit self, panel_id: Str, health: Health) { @health[panel_id] = health }
+// The scene that's to come. `ready` is the panels whose players are ready for its revision.
+pub data Cue { showing: Showing, ready: List<Text> = [], switch_at: Moment? = none }
 
-pub fn Wall.mark_silent(edit self, panel_ids: [Text]) {
-  for panel_id in panel_ids { @health[panel_id] = :silent }
+pub type Refusal = switch_under_way | nothing_cued | stale_revision | panel_not_working
+
+pub type Wall {
+  pub readonly hardware: Hardware,
+  pub readonly current: Showing? = none,
+  pub readonly next: Cue? = none,
+  last_revision: Int = 0,
+}
+  // Both layouts were planned for the panels that are dead now.
+  claim if @current is some(showing) { showing.layout.dead == @hardware.dead_outlines() }
+  claim if @next is some(cue) { cue.showing.layout.dead == @hardware.dead_outlines() }
+
+  // So a revision that's above `last_revision` has never been used.
+  claim if @current is some(showing) { showing.revision <= @last_revision }
+  claim if @next is some(cue) { cue.showing.revision <= @last_revision }
+
+  // The next scene has a switching time exactly while nothing holds it back.
+  claim if @next is some(cue) {
+    (cue.switch_at is not none) == may_switch(@hardware, @current, cue.showing, cue.ready)
+  }
+
+pub Wall is store.Row
+
+pub fn Wall.new(take setup: Setup) -> Wall { Wall { hardware: Hardware { setup } } }
+
+// Returns the working panels that are involved in a switch and aren't ready for it. A panel is
+// involved if it has something to draw, or something to clear.
+pub fn awaited(hardware: Hardware, current: Showing?, next: Showing, ready: [Text]) -> List<Panel> {
+  hardware.setup.panels.filter(panel => {
+    has_to_draw = next.layout.covers_any_of(panel.glass())
+    has_to_clear = current is some(showing) and showing.layout.covers_any_of(panel.glass())
+    hardware.is_working(panel.id) and (has_to_draw or has_to_clear) and not ready.has(panel.id)
+  })
+}
+
+// A wall that's all dead waits too, or its players would come back to a scene that none had loaded.
+fn may_switch(hardware: Hardware, current: Showing?, next: Showing, ready: [Text]) -> Bool {
+  hardware.setup.panels.any(panel => hardware.is_working(panel.id))
+    and awaited(hardware, current, next, ready).is_empty()
+}
+
+// Gives a cue its switching time, lets it keep the one that it has, or withdraws it.
+fn timed(take cue: Cue, hardware: Hardware, current: Showing?, now: Moment) -> Cue {
+  if not may_switch(hardware, current, cue.showing, cue.ready) {
+    return Cue { ..cue, switch_at: none }
+  }
+
+  Cue { ..cue, switch_at: cue.switch_at else now + switch_lead }
+}
+
+// Switches to the next scene if its time has come. The players do that by their own clocks, so call
+// this before anything else that happens at `now`.
+pub fn Wall.advance(edit self, now: Moment) {
+  claim if (old self).next is some(cue) and cue.switch_at is some(time) and time <= now {
+    @current == cue.showing and @next is none
+  } else {
+    identical(self, old self)
+  }
+
+  cue = @next else return
+  if cue.switch_at is some(time) and time <= now {
+    self = Wall { ..self, current: cue.showing, next: none }
+  }
+}
+
+// Makes a scene the next one, in place of any other.
+pub fn Wall.cue(edit self, scene_id: Str, windows: [Window], now: Moment) {
+  claim if succeeds {
+    @next is some(cue) and cue.ready.is_empty() and cue.showing.revision > old @last_revision
+  }
+
+  @check_no_switch_under_way()
+  layout = planner.arrange(@hardware.setup.panels, @hardware.dead_outlines(), windows)
+  @last_revision += 1
+  showing = Showing { scene_id, revision: @last_revision, layout }
+  @next = timed(Cue { showing }, @hardware, @current, now)
+}
+
+pub fn Wall.cancel_cue(edit self) {
+  if @next is none { fail Refusal.nothing_cued }
+  @check_no_switch_under_way()
+  @next = none
+}
+
+// Some players might not hear in time that a switch was called off, so an operator can't do that.
+fn Wall.check_no_switch_under_way(self) {
+  if @next?.switch_at is not none { fail Refusal.switch_under_way }
+}
+
+pub fn Wall.report_ready(edit self, panel_id: Str, revision: Int, now: Moment) {
+  claim succeeds
+    == ((old self).next?.showing.revision == revision and @hardware.is_working(panel_id))
+  claim if fails { identical(self, old self) }
+  claim if succeeds {
+    (old self).next is some(before)
+      and @next is some(after)
+      and after.showing == before.showing
+      and after.ready.has(panel_id)
+      and after.ready.all(id => id == panel_id or before.ready.has(id))
+  }
+
+  var cue = @next else fail Refusal.nothing_cued
+  if cue.showing.revision != revision { fail Refusal.stale_revision }
+  if not @hardware.is_working(panel_id) { fail Refusal.panel_not_working }
+  cue.ready.push_unique(panel_id)
+  @next = timed(cue, @hardware, @current, now)
+}
+
+// Forgets that a panel was ready, as when its player has restarted or been replaced.
+pub fn Wall.withdraw_ready(edit self, panel_id: Str, now: Moment) {
+  var cue = @next else return
+  cue.ready.retain(id => id != panel_id)
+  @next = timed(cue, @hardware, @current, now)
+}
+
+pub fn Wall.set_up(edit self, take setup: Setup, now: Moment) {
+  @change_hardware(@hardware.with_setup(setup), now)
+}
+
+pub fn Wall.set_health(edit self, panel_ids: [Text], health: Health, now: Moment) {
+  if panel_ids.all(panel_id => @hardware.health_of(panel_id) == health) { return }
+  @change_hardware(@hardware.with_health(panel_ids, health), now)
+}
+
+// The scene that's showing is rearranged at once, without waiting for anyone.
+fn Wall.change_hardware(edit self, take hardware: Hardware, now: Moment) {
+  // A report of readiness doesn't outlast the layout that it was for, or its panel's death.
+  claim if @next is some(after) {
+    (old self).next is some(before) and every id in after.ready {
+      before.ready.has(id)
+        and @hardware.is_working(id)
+        and after.showing.layout.placements == before.showing.layout.placements
+        and @hardware.setup.panels == (old self).hardware.setup.panels
+    }
+  }
+
+  var last_revision = @last_revision, current: Showing? = none, next: Cue? = none
+  has_new_panels = hardware.setup.panels != @hardware.setup.panels
+  if @current is some(showing) {
+    current = replanned(showing, hardware, has_new_panels, edit last_revision)
+  }
+
+  if @next is some(cue) {
+    showing = replanned(cue.showing, hardware, has_new_panels, edit last_revision)
+    kept = if showing.revision == cue.showing.revision {
+      Cue {
+        showing,
+        ready: cue.ready.filter(id => hardware.is_working(id)),
+        switch_at: cue.switch_at,
+      }
+    } else {
+      Cue { showing }
+    }
+
+    next = timed(kept, hardware, current, now)
+  }
+
+  self = Wall { hardware, current, next, last_revision }
+}
+
+fn replanned(
+  showing: Showing,
+  hardware: Hardware,
+  has_new_panels: Bool,
+  edit last_revision: Int,
+) -> Showing {
+  require showing.revision <= last_revision
+
+  claim result.revision <= last_revision and last_revision >= old last_revision
+  claim result.revision == showing.revision or result.revision > old last_revision
+  claim result.layout.dead == hardware.dead_outlines()
+  claim if result.revision == showing.revision {
+    result.layout.placements == showing.layout.placements and not has_new_panels
+  }
+
+  layout = planner.arrange(hardware.setup.panels, hardware.dead_outlines(), showing.windows())
+  if not has_new_panels and layout.placements == showing.layout.placements {
+    return Showing { ..showing, layout }
+  }
+
+  last_revision += 1
+  Showing { ..showing, revision: last_revision, layout }
+}
+
+// These two restate the claims on Wall and Layout from the room's side, without their helpers.
+
+pub proof fn no_critical_window_is_on_a_dead_panel(wall: Wall, showing: Showing) {
+  require wall.current == showing or wall.next?.showing == showing
+
+  claim every panel in wall.hardware.setup.panels {
+    every placement in showing.layout.placements {
+      if placement.window.priority is :critical
+          and placement.area is some(area)
+          and area.overlaps(panel.outline()) {
+        wall.hardware.health.get(panel.id) == :working
+      }
+    }
+  }
+}
+
+pub proof fn nobody_is_switched_unready(wall: Wall, cue: Cue, showing: Showing) {
+  require wall.next == cue and cue.switch_at is not none
+  require wall.current == showing or cue.showing == showing
+
+  claim every panel in wall.hardware.setup.panels {
+    every placement in showing.layout.placements {
+      if wall.hardware.health.get(panel.id) == :working
+          and placement.area is some(area)
+          and area.overlaps(panel.glass()) {
+        cue.ready.has(panel.id)
+      }
+    }
+  }
 }

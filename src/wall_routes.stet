@@ -6,10 +6,11 @@ import server/auth
 import server/http { Request, Response }
 import server/verbs { Verbs }
 import ./access { Installer, Operator }
+import ./hardware { Health }
 import ./name { Name }
 import ./setup { Setup }
 import ./state { PlayerKey, database }
-import ./wall { Health, Wall }
+import ./wall { Wall }
 
 pub fn add_routes(edit router: http.Router<Text>) {
   router.read("GET /walls", list_walls)
@@ -23,8 +24,9 @@ data WallList is Json { walls: List<Text> }
 data WallView is Json { id: Text, setup: Setup, health: Map<Name, Health> }
 
 fn view_of(id: Str, wall: Wall) -> WallView {
-  health = Map.of(wall.setup.panels, panel => (panel.id, wall.health_of(panel.id)))
-  WallView { id, setup: wall.setup, health }
+  health =
+    Map.of(wall.hardware.setup.panels, panel => (panel.id, wall.hardware.health_of(panel.id)))
+  WallView { id, setup: wall.hardware.setup, health }
 }
 
 fn list_walls(_: Operator, request: Request) -> WallList {
@@ -32,15 +34,16 @@ fn list_walls(_: Operator, request: Request) -> WallList {
 }
 
 fn show_wall(_: Operator, request: Request, wall_id: Name) -> WallView {
-  database.read(request, state => view_of(wall_id, state.wall(wall_id)))
+  now = Clock.now()
+  database.read(request, state => view_of(wall_id, state.wall(wall_id, now)))
 }
 
 fn put_wall(by: Installer, request: Request, wall_id: Name, setup: Setup) -> Response {
   setup.check_panels()
-  database.write(request, by.caller, (state, _) => {
+  database.write(request, by.caller, (state, tx) => {
     status: u16 = if state.walls.has(wall_id) { 200 } else { 201 }
-    state.set_up_wall(wall_id, setup)
-    http.json_of(status, view_of(wall_id, state.wall(wall_id)))
+    state.set_up_wall(wall_id, setup, tx.now)
+    http.json_of(status, view_of(wall_id, state.wall(wall_id, tx.now)))
   })
 }
 
@@ -55,8 +58,8 @@ fn delete_wall(by: Installer, request: Request, wall_id: Name) -> Response {
 // The new key replaces the panel's old one, and is shown only in this reply.
 fn issue_key(by: Installer, request: Request, wall_id: Name, panel_id: Name) -> Response {
   key = auth.new_token()
-  database.write(request, by.caller, (state, _) => {
-    if not state.wall(wall_id).setup.has_panel(panel_id) { fail error.not_found() }
+  database.write(request, by.caller, (state, tx) => {
+    if not state.wall(wall_id, tx.now).hardware.setup.has_panel(panel_id) { fail error.not_found() }
     state.keys.put((wall_id, panel_id), PlayerKey { hash: codec.hex(key.hash) })
     http.json(201, json.object().put("panel", panel_id).finish()).with_token("key", key)
   })
