@@ -11,11 +11,13 @@ import ./player_routes
 import ./scene_routes
 import ./silence
 import ./state { database }
+import ./switch_routes
 import ./wall_routes
 
 fn add_routes(edit router: http.Router<Text>) {
   wall_routes.add_routes(edit router)
   scene_routes.add_routes(edit router)
+  switch_routes.add_routes(edit router)
   player_routes.add_routes(edit router)
   silence.watch(edit router)
   router.health("/healthz", () => true)

@@ -223,3 +223,103 @@ test "the time that the service is down isn't held against the players" with sce
     expect status().json_at("health") == `{"a":"working","b":"silent","c":"silent"}`
   })
 }
+
+// Saves a scene and cues it, and returns its revision.
+fn cue(scene_id: Str, windows: [Window]) -> Int {
+  expect operator().put("/walls/ops/scenes/{scene_id}", scene_of(windows)).status() == 201
+  cued = operator().post("/walls/ops/cue", json.object().put("scene", scene_id).finish())
+  expect cued.status() == 202
+  cued.int_at("next.revision")
+}
+
+fn ready(player: TestClient, revision: Int) -> Reply {
+  player.post("/player/ready", json.object().put("revision", revision).finish())
+}
+
+fn show(players: [TestClient], scene_id: Str, windows: [Window]) {
+  revision = cue(scene_id, windows)
+  for player in players { expect ready(player, revision).status() == 204 }
+  wait(3s)
+  expect status().text_at("current.scene") == scene_id
+}
+
+test "a scene gets its time when the last player involved is ready" with scenarios {
+  with_server(() => {
+    (a, b, _) = working_wall()
+    revision = cue("day", [window_on(0, "alarms", :critical), window_on(1, "map", :normal)])
+    expect status().json_at("next.waiting_for") == `["a","b"]`
+    expect ready(a, revision).status() == 204
+    expect ready(b, revision + 1).text_at("error") == "stale_revision"
+    expect status().json_at("next.switch_at") == "null"
+
+    expect ready(b, revision).status() == 204
+    expect status().json_at("next.switch_at") != "null" and status().json_at("current") == "null"
+    expect operator().delete("/walls/ops/cue").text_at("error") == "switch_under_way"
+
+    wait(3s)
+    expect status().text_at("current.scene") == "day" and status().json_at("next") == "null"
+    expect ready(b, revision).text_at("error") == "nothing_cued"
+  })
+}
+
+test "a player that restarts or is replaced has to report again" with scenarios {
+  with_server(() => {
+    (a, b, _) = working_wall()
+    revision = cue("day", [window_on(0, "alarms", :critical), window_on(1, "map", :normal)])
+    for player in [a, b] { expect ready(player, revision).status() == 204 }
+    expect a.delete("/player/ready").status() == 204
+    _ = new_player("b")
+    expect status().json_at("next.waiting_for") == `["a","b"]`
+    expect status().json_at("next.switch_at") == "null"
+
+    expect operator().delete("/walls/ops/cue").status() == 204
+    expect operator().delete("/walls/ops/cue").status() == 409
+    expect operator().post("/walls/ops/cue", `{"scene": "night"}`).status() == 404
+  })
+}
+
+fn outcomes() -> List<Text> {
+  reply = status()
+  List.filled_by(
+    reply.int_at("current.windows.size"),
+    i => reply.text_at("current.windows.{i}.outcome"),
+  )
+}
+
+test "operators are told what was moved, shrunk and hidden as panels die" with scenarios {
+  with_server(() => {
+    (a, b, c) = working_wall()
+    show([a, b, c], "day", [
+      window_on(0, "alarms", :critical),
+      window_on(1, "map", :normal),
+      window_on(2, "queue", :important),
+    ])
+    expect outcomes() == ["as_arranged", "as_arranged", "as_arranged"]
+
+    _ = check_in(a, "failed")
+    expect outcomes() == ["moved", "hidden", "as_arranged"]
+    expect status().json_at("current.windows.0.dead_panels") == `["a"]`
+    expect status().json_at("current.windows.0.shown") == `{"x":210,"y":10,"width":180,"height":80}`
+
+    _ = check_in(b)
+    wait(8s)  // c has now been silent for too long.
+    expect outcomes() == ["shrunk", "shrunk", "shrunk"]
+
+    for player in [a, b, c] { _ = check_in(player) }
+    expect outcomes() == ["as_arranged", "as_arranged", "as_arranged"]
+  })
+}
+
+test "a normal window that stays across a dead panel is reported too" with scenarios {
+  with_server(() => {
+    (a, b, c) = working_wall()
+    backdrop = Window {
+      ..window_on(0, "map", :normal),
+      area: Rect { x: 0, y: 0, width: 600, height: 100 },
+    }
+
+    show([a, b, c], "day", [backdrop])
+    _ = check_in(b, "failed")
+    expect outcomes() == ["obscured"]
+  })
+}

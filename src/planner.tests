@@ -51,7 +51,7 @@ test "a critical window takes the place of a normal one before that of an import
 
 test "a window keeps its shape as it shrinks, and its edges stay on the glass" {
   windows = [window(:critical, at(0, 0, 200, 100), least: 40)]
-  expect areas(grid(2, 1, frame_width: 5), [cell(0)], windows) == [some(at(105, 27, 90, 45))]
+  expect areas(grid(2, 1, frame_width: 5), [cell(0)], windows) == [some(at(105, 5, 90, 45))]
 }
 
 test "with no room to move, a critical window is hidden and any other stays" {
@@ -63,7 +63,7 @@ test "with no room to move, a critical window is hidden and any other stays" {
 
 test "a normal window that's pushed aside shrinks into what's left" {
   windows = [window(:normal, at(100, 0, 200, 100)), window(:critical, cell(0))]
-  expect areas(grid(3, 1), [cell(0)], windows) == [some(at(200, 25, 100, 50)), some(cell(1))]
+  expect areas(grid(3, 1), [cell(0)], windows) == [some(at(200, 0, 100, 50)), some(cell(1))]
 }
 
 test "everything is hidden on a wall that's all dead" {
@@ -74,6 +74,11 @@ test "two critical windows share the last panel, though one of them could have k
   windows = [window(:critical, cell(0)), window(:critical, cell(1))]
   placed = areas(grid(2, 1), [cell(each(0, 1))], windows)
   expect placed.all(area => area?.extent() == Extent { width: 50, height: 50 })
+}
+
+test "shrunk windows leave their spare room in one piece, for a normal window to use" {
+  windows = [window(:critical, cell(0)), window(:normal, cell(1)), window(:important, cell(2))]
+  expect areas(grid(3, 1), [cell(0), cell(2)], windows).all(area => area is not none)
 }
 
 test "a critical window shrinks for an important one, and never for a normal one" {

@@ -9,6 +9,8 @@ import ./state { database }
 
 pub fn add_routes(edit router: http.Router<Text>) {
   router.write("POST /player/check-in", check_in)
+  router.write("POST /player/ready", report_ready)
+  router.write("DELETE /player/ready", withdraw_ready)
 }
 
 table ReportedHealth | health: Health {
@@ -30,5 +32,25 @@ fn check_in(by: PlayerCaller, request: Request, body: CheckIn) -> Response {
       panel: by.panel_id,
       health: body.health.health,
     })
+  })
+}
+
+data Readiness is Json { revision: Int }
+
+fn report_ready(by: PlayerCaller, request: Request, body: Readiness) -> Response {
+  database.write(request, rules.caller(by.caller).ignore_idempotency_key(), (state, tx) => {
+    _ = state.change_wall(
+      by.wall_id,
+      tx.now,
+      wall => wall.report_ready(by.panel_id, body.revision, tx.now),
+    )
+    http.empty(204)
+  })
+}
+
+fn withdraw_ready(by: PlayerCaller, request: Request) -> Response {
+  database.write(request, rules.caller(by.caller).ignore_idempotency_key(), (state, tx) => {
+    _ = state.change_wall(by.wall_id, tx.now, wall => wall.withdraw_ready(by.panel_id, tx.now))
+    http.empty(204)
   })
 }

@@ -58,13 +58,14 @@ pub fn Rect.intersection(self, other: Rect) -> Rect? {
   )
 }
 
-// Returns the rectangle of this size inside this one whose center is nearest to `wanted`'s.
+// Returns the rectangle of this size inside this one whose top left corner is nearest to
+// `wanted`'s.
 pub fn Rect.nearest(self, size: Extent, wanted: Rect) -> Rect {
   require size.fits_in(@extent())
 
   Rect {
-    x: (wanted.x + (wanted.width - size.width) / 2).clamp(@x, @right() - size.width),
-    y: (wanted.y + (wanted.height - size.height) / 2).clamp(@y, @bottom() - size.height),
+    x: wanted.x.clamp(@x, @right() - size.width),
+    y: wanted.y.clamp(@y, @bottom() - size.height),
     width: size.width,
     height: size.height,
   }

@@ -6,7 +6,7 @@ import ./access
 import ./hardware { Health }
 import ./scene { Scene }
 import ./setup { Setup }
-import ./wall { Wall }
+import ./wall { Refusal, Wall }
 
 pub data PlayerKey { hash: Text }
 pub data KeyIndexes { hash: store.Index<Text> }
@@ -53,14 +53,14 @@ pub fn State.panel_with_key(self, hash: Str) -> (Text, Text)? {
 }
 
 // Saves the wall only if it has changed, which it hasn't after most check-ins.
-pub fn State.change_wall<E>(
+pub fn State.change_wall(
   edit self,
   wall_id: Str,
   now: Moment,
-  change: fn(edit Wall) fails E,
+  change: fn(edit Wall) fails Refusal,
 ) -> Wall {
   var wall = @wall(wall_id, now)
-  change(edit wall)
+  change(edit wall) catch refusal { fail error.conflict("{refusal.reason}", code: "{refusal}") }
   if @walls.read(wall_id, saved => saved == wall) != true { @walls.put(wall_id, wall) }
   wall
 }

@@ -20,7 +20,12 @@ pub fn Showing.windows(self) -> List<Window> {
 // The scene that's to come. `ready` is the panels whose players are ready for its revision.
 pub data Cue { showing: Showing, ready: List<Text> = [], switch_at: Moment? = none }
 
-pub type Refusal = switch_under_way | nothing_cued | stale_revision | panel_not_working
+pub table Refusal   | reason: Literal {
+  switch_under_way  | "a switch has its time already, so try again once that has passed"
+  nothing_cued      | "no scene is cued"
+  stale_revision    | "that isn't the next scene's revision"
+  panel_not_working | "this panel isn't working, so check in first"
+}
 
 pub type Wall {
   pub readonly hardware: Hardware,

@@ -6,11 +6,10 @@ import server/auth
 import server/http { Request, Response }
 import server/verbs { Verbs }
 import ./access { Installer, Operator }
-import ./hardware { Health }
 import ./name { Name }
+import ./report { WallReport }
 import ./setup { Setup }
 import ./state { PlayerKey, database }
-import ./wall { Wall }
 
 pub fn add_routes(edit router: http.Router<Text>) {
   router.read("GET /walls", list_walls)
@@ -21,21 +20,14 @@ pub fn add_routes(edit router: http.Router<Text>) {
 }
 
 data WallList is Json { walls: List<Text> }
-data WallView is Json { id: Text, setup: Setup, health: Map<Name, Health> }
-
-fn view_of(id: Str, wall: Wall) -> WallView {
-  health =
-    Map.of(wall.hardware.setup.panels, panel => (panel.id, wall.hardware.health_of(panel.id)))
-  WallView { id, setup: wall.hardware.setup, health }
-}
 
 fn list_walls(_: Operator, request: Request) -> WallList {
   database.read(request, state => WallList { walls: state.walls.all().keys() })
 }
 
-fn show_wall(_: Operator, request: Request, wall_id: Name) -> WallView {
+fn show_wall(_: Operator, request: Request, wall_id: Name) -> WallReport {
   now = Clock.now()
-  database.read(request, state => view_of(wall_id, state.wall(wall_id, now)))
+  database.read(request, state => report.of_wall(wall_id, state.wall(wall_id, now)))
 }
 
 fn put_wall(by: Installer, request: Request, wall_id: Name, setup: Setup) -> Response {
@@ -43,7 +35,7 @@ fn put_wall(by: Installer, request: Request, wall_id: Name, setup: Setup) -> Res
   database.write(request, by.caller, (state, tx) => {
     status: u16 = if state.walls.has(wall_id) { 200 } else { 201 }
     state.set_up_wall(wall_id, setup, tx.now)
-    http.json_of(status, view_of(wall_id, state.wall(wall_id, tx.now)))
+    http.json_of(status, report.of_wall(wall_id, state.wall(wall_id, tx.now)))
   })
 }
 
@@ -61,6 +53,7 @@ fn issue_key(by: Installer, request: Request, wall_id: Name, panel_id: Name) -> 
   database.write(request, by.caller, (state, tx) => {
     if not state.wall(wall_id, tx.now).hardware.setup.has_panel(panel_id) { fail error.not_found() }
     state.keys.put((wall_id, panel_id), PlayerKey { hash: codec.hex(key.hash) })
+    _ = state.change_wall(wall_id, tx.now, wall => wall.withdraw_ready(panel_id, tx.now))
     http.json(201, json.object().put("panel", panel_id).finish()).with_token("key", key)
   })
 }
