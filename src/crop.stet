@@ -2,13 +2,12 @@
 //
 // A pixel of the picture belongs to whichever panel's glass is under its center. So each is drawn
 // once, or not at all if it falls behind a frame, and panels needn't know about their neighbors.
-import json { Json }
 import ./panel { Panel }
 import ./rect { Coordinate, Extent, Length, Rect }
 
 // A player scales `crop`, which is in the picture's pixels, to fill `target`, which is in its
 // screen's. Before that, it turns the crop clockwise by `rotation` degrees.
-pub data Cut is Json { crop: Rect, target: Rect, rotation: Int }
+pub data Cut { crop: Rect, target: Rect, rotation: Int }
 
 // Returns what `panel` draws of a picture that's stretched over `area`, or none if it has no pixel
 // of it.

@@ -1,6 +1,7 @@
 // These tests run the real server on a simulated network, disk and clock.
 import json
 import server/scenarios { Reply, TestClient, anonymous, as_user, kill, start, wait }
+import ./instructions { Instructions, Tile }
 import ./rect { Extent, Rect }
 import ./scene { Picture, Priority, Scene, Window }
 
@@ -321,5 +322,75 @@ test "a normal window that stays across a dead panel is reported too" with scena
     show([a, b, c], "day", [backdrop])
     _ = check_in(b, "failed")
     expect outcomes() == ["obscured"]
+  })
+}
+
+fn told(player: TestClient, health: Str = "working") -> Instructions {
+  json.decode<Instructions>(check_in(player, health).body)
+}
+
+fn tiles(player: TestClient, health: Str = "working") -> List<Tile> {
+  told(player, health).current?.tiles else panic("a scene is showing")
+}
+
+// This has ten pixels for each wall unit, and lies across the glass of a and b.
+fn wide_alarms() -> Window {
+  Window {
+    id: "alarms",
+    picture: Picture { source: "alarms", width: 3800, height: 800 },
+    priority: :critical,
+    area: Rect { x: 10, y: 10, width: 380, height: 80 },
+    min_size: Extent { width: 95, height: 20 },
+  }
+}
+
+test "players get crops that leave out just what's behind the frames, and one time" with scenarios {
+  with_server(() => {
+    (a, b, c) = working_wall()
+    revision = cue("day", [wide_alarms()])
+    expect check_in(a).json_at("next.tiles.0.crop") == `{"x":0,"y":0,"width":1800,"height":800}`
+    expect check_in(b).json_at("next.tiles.0.crop") == `{"x":2000,"y":0,"width":1800,"height":800}`
+    expect check_in(b).json_at("next.tiles.0.target") == `{"x":0,"y":0,"width":180,"height":80}`
+    expect check_in(c).json_at("next.tiles") == "[]"
+
+    expect ready(a, revision).status() == 204
+    expect told(a).next is some(next) and next.is_ready and next.switch_at is none
+    expect ready(b, revision).status() == 204
+    first = told(a)
+    switch_at = first.next?.switch_at else panic("everyone is ready")
+    expect first.now + 2.9s < switch_at <= first.now + 3s
+
+    wait(2s)
+    expect [a, b, c].all(player => told(player).next?.switch_at == switch_at)
+    wait(1s)
+    expect tiles(a) == first.next?.tiles and told(a).current?.revision == revision
+  })
+}
+
+test "a critical window leaves a panel as soon as it fails, and comes back with it" with scenarios {
+  with_server(() => {
+    (a, b, c) = working_wall()
+    show([a, b], "day", [wide_alarms()])
+    (left, right) = (tiles(a), tiles(b))
+
+    expect tiles(a, "failed").is_empty()
+    expect tiles(b) == left and tiles(c) == right
+
+    expect tiles(b, "failed").is_empty()
+    expect tiles(c).map(tile => (tile.crop.width, tile.target.width)) == [(3800, 180)]
+
+    for player in [a, b] { _ = check_in(player) }
+    expect tiles(a) == left and tiles(b) == right and tiles(c).is_empty()
+  })
+}
+
+test "editing or deleting a scene doesn't change what's showing" with scenarios {
+  with_server(() => {
+    (a, b, _) = working_wall()
+    show([a, b], "day", [wide_alarms()])
+    before = tiles(a)
+    expect operator().put("/walls/ops/scenes/day", scene_of([])).status() == 200
+    expect operator().delete("/walls/ops/scenes/day").status() == 204
+    expect tiles(a) == before
   })
 }

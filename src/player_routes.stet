@@ -5,6 +5,7 @@ import server/rules
 import server/verbs { Verbs }
 import ./access { PlayerCaller }
 import ./hardware { Health }
+import ./instructions
 import ./state { database }
 
 pub fn add_routes(edit router: http.Router<Text>) {
@@ -13,32 +14,31 @@ pub fn add_routes(edit router: http.Router<Text>) {
   router.write("DELETE /player/ready", withdraw_ready)
 }
 
+// A player's requests are all safe to repeat. A stored reply would be out of date, and a check-in
+// that was skipped as a repeat would look like silence.
+fn author(by: PlayerCaller) -> rules.Actor<Text> {
+  rules.caller(by.caller).ignore_idempotency_key()
+}
+
 table ReportedHealth | health: Health {
   working            | :working
   failed             | :failed
 }
 
 data CheckIn is Json { health: ReportedHealth }
-data Instructions is Json { now: Moment, wall: Text, panel: Text, health: Health }
 
 fn check_in(by: PlayerCaller, request: Request, body: CheckIn) -> Response {
-  // A stored reply would be out of date, and a check-in that was skipped would look like silence.
-  database.write(request, rules.caller(by.caller).ignore_idempotency_key(), (state, tx) => {
+  database.write(request, author(by), (state, tx) => {
     tx.allow_when_full()
-    state.check_in(by.wall_id, by.panel_id, body.health.health, tx.now)
-    http.json_of(200, Instructions {
-      now: tx.now,
-      wall: by.wall_id,
-      panel: by.panel_id,
-      health: body.health.health,
-    })
+    wall = state.check_in(by.wall_id, by.panel_id, body.health.health, tx.now)
+    http.json_of(200, instructions.for_panel(by.wall_id, wall, by.panel_id, tx.now))
   })
 }
 
 data Readiness is Json { revision: Int }
 
 fn report_ready(by: PlayerCaller, request: Request, body: Readiness) -> Response {
-  database.write(request, rules.caller(by.caller).ignore_idempotency_key(), (state, tx) => {
+  database.write(request, author(by), (state, tx) => {
     _ = state.change_wall(
       by.wall_id,
       tx.now,
@@ -49,7 +49,7 @@ fn report_ready(by: PlayerCaller, request: Request, body: Readiness) -> Response
 }
 
 fn withdraw_ready(by: PlayerCaller, request: Request) -> Response {
-  database.write(request, rules.caller(by.caller).ignore_idempotency_key(), (state, tx) => {
+  database.write(request, author(by), (state, tx) => {
     _ = state.change_wall(by.wall_id, tx.now, wall => wall.withdraw_ready(by.panel_id, tx.now))
     http.empty(204)
   })

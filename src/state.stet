@@ -78,13 +78,15 @@ pub fn State.set_up_wall(edit self, wall_id: Str, setup: Setup, now: Moment) {
   }
 }
 
-pub fn State.check_in(edit self, wall_id: Str, panel_id: Str, health: Health, now: Moment) {
+pub fn State.check_in(edit self, wall_id: Str, panel_id: Str, health: Health, now: Moment) -> Wall {
   wall = @change_wall(wall_id, now, wall => wall.set_health([panel_id], health, now))
   if health is :working {
     @deadlines.put((wall_id, panel_id), now + wall.hardware.setup.allowed_silence())
   } else {
     @deadlines.remove((wall_id, panel_id))
   }
+
+  wall
 }
 
 pub fn State.remove_wall(edit self, wall_id: Str) {
