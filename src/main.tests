@@ -1,6 +1,9 @@
 // These tests run the real server on a simulated network, disk and clock.
 import json
-import server/scenarios { Reply, TestClient, anonymous, as_user, kill, start, wait }
+import tasks
+import server/access_test { Customer }
+import server/request_search
+import server/scenarios { Reply, TestClient, anonymous, as_user, kill, power_loss, start, wait }
 import ./instructions { Instructions, Tile }
 import ./rect { Extent, Rect }
 import ./scene { Picture, Priority, Scene, Window }
@@ -33,6 +36,10 @@ const row_of_three = """
   """
 
 const frame = `{"top": 10, "right": 10, "bottom": 10, "left": 10}`
+
+fn patient_row_of_three() -> Text {
+  row_of_three.replace(`"panels"`, `"silence_seconds": 3600, "panels"`)
+}
 
 test "a wall is saved, and outlasts a crash" with scenarios {
   with_server(() => {
@@ -156,8 +163,8 @@ fn check_in(player: TestClient, health: Str = "working") -> Reply {
 }
 
 // Sets up the row of three, and returns its players, who have each checked in.
-fn working_wall() -> (TestClient, TestClient, TestClient) {
-  expect installer().put("/walls/ops", row_of_three).status() == 201
+fn working_wall(setup: Str = row_of_three) -> (TestClient, TestClient, TestClient) {
+  expect installer().put("/walls/ops", setup).status() == 201
   (a, b, c) = (new_player("a"), new_player("b"), new_player("c"))
   for player in [a, b, c] { expect check_in(player).status() == 200 }
   (a, b, c)
@@ -392,5 +399,94 @@ test "editing or deleting a scene doesn't change what's showing" with scenarios 
     expect operator().put("/walls/ops/scenes/day", scene_of([])).status() == 200
     expect operator().delete("/walls/ops/scenes/day").status() == 204
     expect tiles(a) == before
+  })
+}
+
+test "a switching time outlasts a power failure" with scenarios {
+  with_server(() => {
+    (a, b, _) = working_wall()
+    revision = cue("day", [wide_alarms()])
+    for player in [a, b] { expect ready(player, revision).status() == 204 }
+    before = told(a).next
+    power_loss()
+    start([])
+    expect told(a).next == before
+    wait(3s)
+    expect tiles(a) == before?.tiles
+  })
+}
+
+test "players who report at the same moment all hear one time" with scenarios {
+  with_server(() => {
+    (a, b, c) = working_wall()
+    players = [a, b, c]
+    revision = cue("day", [wide_alarms(), window_on(2, "map", :normal)])
+    heard = simulate(only: [], () => tasks.map_index(3, i => {
+      expect ready(players[i], revision).status() == 204
+      told(players[i]).next?.switch_at
+    }))
+
+    times = heard.filter_map(time => time)
+    expect not times.is_empty() and times.all(time => time == times[0])
+  })
+}
+
+test "a failure that races the last report leaves no time for the old layout" with scenarios {
+  with_server(() => {
+    (a, b, _) = working_wall()
+    revision = cue("day", [wide_alarms()])
+    expect ready(a, revision).status() == 204
+    _ = simulate(only: [], () => tasks.map_index(2, i => {
+      if i == 0 { ready(b, revision) } else { check_in(a, "failed") }
+    }))
+
+    expect status().json_at("next.switch_at") == "null"
+    expect status().json_at("next.waiting_for") == `["b","c"]`
+  })
+}
+
+// This runs many times, with a crash, a power loss, a full disk or a failed sync at each write.
+test "whatever fails, a panel's death and the rearrangement are saved together" with scenarios {
+  with_server(() => {
+    (a, b, _) = working_wall(patient_row_of_three())
+    show([a, b], "day", [wide_alarms()])
+    reply = simulate(() => check_in(a, "failed"))
+
+    after = status()
+    is_dead = after.text_at("health.a") == "failed"
+    expect after.int_at("current.windows.0.shown.x") == if is_dead { 210 } else { 10 }
+    if reply.end is :status(200) { expect is_dead }
+  })
+}
+
+// Each wall stands for a customer: its players may reach nothing of another's. There are no
+// `leavers`, since a player's routes take no ids to try. A scene above tests revoked keys.
+fn set_up_customer(name: Str) -> Customer {
+  wall = "/walls/{name}"
+  expect installer().put(wall, patient_row_of_three()).status() == 201
+  expect operator().put(wall + "/scenes/day", scene_of([wide_alarms()])).status() == 201
+  (a, b) = (new_player("a", name), new_player("b", name))
+  for player in [a, b] { expect check_in(player).status() == 200 }
+  revision = operator().post(wall + "/cue", `{"scene": "day"}`).int_at("next.revision")
+  expect ready(a, revision).status() == 204
+
+  Customer {
+    people: [a, b],
+    staff: [installer(), operator()],
+    staff_only: ["/walls/*"],
+    refused: [(operator(), "PUT DELETE /walls/:wall_id"), (operator(), "/walls/:wall_id/panels/*")],
+  }
+}
+
+test "each route keeps players to their own wall, and staff to their roles" with scenarios {
+  set_time_limit(5m)
+  access_test.run(with_server, set_up_customer)
+}
+
+test "no sequence of requests breaks a rule" (seed: request_search.Seed) with scenarios {
+  set_time_limit(5m)
+  request_search.run(with_server, seed, name => {
+    customer = set_up_customer(name)
+    Customer { people: customer.staff + customer.people }
   })
 }

@@ -6,7 +6,7 @@ import ./access
 import ./hardware { Health }
 import ./scene { Scene }
 import ./setup { Setup }
-import ./wall { Refusal, Wall }
+import ./wall { Refusal, Showing, Wall }
 
 pub data PlayerKey { hash: Text }
 pub data KeyIndexes { hash: store.Index<Text> }
@@ -115,6 +115,17 @@ pub State is saved_state.Stored {
     tx.guard_rule("only an installer changes a wall's panels", is_installer or same_panels)
     tx.guard_rule("there are at most 100 walls", walls.size() <= 100, message: "Too many walls.")
 
+    switched_on_time = walls.all_changes(before.walls, (_, was, now) => {
+      showing = now?.current else return true
+      is_same_scene(was?.current, showing)
+        or (was?.next is some(cue)
+          and cue.switch_at is some(time)
+          and time <= tx.now
+          and is_same_scene(cue.showing, showing))
+    })
+
+    tx.guard_rule("a wall changes scene only at its switching time", switched_on_time)
+
     same_keys = keys.all_changes(before.keys, (_, was, now) => was == now)
     tx.guard_rule("only an installer changes a player's key", is_installer or same_keys)
 
@@ -125,4 +136,8 @@ pub State is saved_state.Stored {
       scenes.all_changes(before.scenes, ((wall_id, _), _, _) => scenes.count_under(wall_id) <= 500)
     tx.guard_rule("a wall has at most 500 scenes", within_quota, message: "Too many scenes.")
   }
+}
+
+fn is_same_scene(was: Showing?, now: Showing) -> Bool {
+  was?.scene_id == now.scene_id and was?.windows() == now.windows()
 }
