@@ -1,8 +1,12 @@
-// Runs the built server, on real sockets and files.
+// Runs the built server on real sockets and files, with the largest wall and scene that it allows.
 import exec
+import json
 import settings
+import tasks
+import web
 
 const installer_token = "installer-token-0123456789"
+const side = 16  // panels
 
 // Starts the server, and waits until it says that it's ready.
 fn start() -> exec.Child {
@@ -19,7 +23,78 @@ fn start() -> exec.Child {
   server
 }
 
+fn client(token: Str) -> web.Client {
+  url = settings.url("URL") else panic("URL isn't set")
+  web.Client { site: web.site(url), auth: web.bearer_from_secret(copy token, url) }
+}
+
+fn send(caller: web.Client, method: Str, path: Url, body: Str = "") -> json.Doc {
+  request = web.Request { method, body: if body == "" { :empty } else { :json(body) } }
+  reply = caller.request(path, request)
+  json.parse(if reply.status == 204 { "null".bytes } else { reply.body })
+}
+
+fn largest_wall() -> Text {
+  panels = List.filled_by(side * side, i => """
+    \{"id": "p{i}", "x": {i % side * 1940}, "y": {i / side * 1100}, "width": 1920, "height": 1080,
+      "frame": \{"top": 10, "right": 10, "bottom": 10, "left": 10}}
+    """)
+
+  "\{\"silence_seconds\": 3600, \"panels\": [{panels.join(",")}]}"
+}
+
+// 64 critical windows of four panels each, which leave no panel spare.
+fn largest_scene() -> Text {
+  windows = List.filled_by(64, i => """
+    \{"id": "w{i}", "priority": "critical",
+      "picture": \{"source": "{"s".repeat(2000)}", "width": 3840, "height": 2160},
+      "area": \{"x": {i % 8 * 3880 + 10}, "y": {i / 8 * 2200 + 10}, "width": 3860, "height": 2180},
+      "min_size": \{"width": 960, "height": 540}}
+    """)
+
+  "\{\"windows\": [{windows.join(",")}]}"
+}
+
+fn check_in(player: web.Client, health: Str) -> json.Doc {
+  send(player, "POST", "/player/check-in", json.object().put("health", health).finish())
+}
+
 fn main() {
+  var server = start()
+  installer = client(installer_token)
+  _ = send(installer, "PUT", "/walls/ops", largest_wall())
+  _ = send(installer, "PUT", "/walls/ops/scenes/day", largest_scene())
+  var players = List<web.Client>()
+  for i in 0..side * side {
+    players.push(client(send(installer, "POST", "/walls/ops/panels/p{i}/key").at("key").text()))
+  }
+
+  _ = tasks.map(players, player => check_in(player, "working"))
+  cued = send(installer, "POST", "/walls/ops/cue", `{"scene": "day"}`)
+  readiness = json.object().put("revision", cued.at("next").at("revision").int()).finish()
+  _ = tasks.map(players, player => send(player, "POST", "/player/ready", readiness))
+  times = tasks.map(players, player => {
+    copy check_in(player, "working").at("next").at("switch_at").text()
+  })
+
+  if times.any(time => time != times[0]) { panic("the players heard different times") }
+  _ = tasks.sleep(3s)
+
+  // Every seventh panel fails, and the rearrangement is really on the disk.
+  for i in 0..side * side by 7 { _ = check_in(players[i], "failed") }
+  _ = exec.stop(server, :kill, 0s)
   server = start()
+
+  for i, player in players {
+    if i % 7 != 0 { continue }
+    if check_in(player, "failed").at("current").at("tiles").json() != "[]" {
+      panic("a critical window is on a dead panel")
+    }
+  }
+
+  for window in send(installer, "GET", "/walls/ops").at("current").at("windows").items() {
+    if window.at("outcome").text() == "hidden" { panic("a window was hidden, though there's room") }
+  }
+
   if exec.stop(server, :term, 10s) is not :exited(0) { panic("the server didn't stop cleanly") }
 }
