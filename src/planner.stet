@@ -45,12 +45,25 @@ fn best_draft(surface: Surface, windows: [Window]) -> Draft {
   best
 }
 
-// A layout in the making. `free` is the working surface, less the windows that have been placed.
-type Draft { surface: read Surface, edges: Edges, placements: List<Placement>, free: Space }
+// A layout in the making. `free` is the `usable` part of the wall, less the windows that have been
+// placed.
+type Draft {
+  surface: read Surface,
+  edges: Edges,
+  placements: List<Placement>,
+  usable: Space,
+  free: Space,
+}
 
 fn Draft.new(surface: Surface, windows: [Window], edges: Edges) -> Draft {
   placements = windows.map(window => Placement { window, area: none })
-  Draft { surface, edges, placements, free: surface.working }
+  smallest = Extent {
+    width: windows.map(window => window.min_size.width).min() else 1,
+    height: windows.map(window => window.min_size.height).min() else 1,
+  }
+
+  usable = surface.working.for_at_least(smallest)
+  Draft { surface, edges, placements, usable, free: usable }
 }
 
 // Whether each protected window is shown, by priority and then in the scene's order.
@@ -65,7 +78,7 @@ fn Draft.put(edit self, at: Size, area: Rect) {
 
 fn Draft.lift(edit self, at: Size) {
   @placements[at].area = none
-  @free = @surface.working
+  @free = @usable
   for placement in @placements {
     if placement.area is some(area) { @free.remove(area) }
   }
@@ -165,7 +178,7 @@ fn Draft.relocate(edit self, at: Size, limit: Extent) {
 fn Draft.best_spot(self, at: Size, limit: Extent) -> Rect? {
   window = @placements[at].window
   var best = try @largest_spot(@free, window, limit)
-  var unwanted = copy @free
+  var unwanted = @free.for_at_least(best.extent())
   for priority in Priority.all {
     others = @waiting(priority).filter(other => other != at)
     if others.is_empty() { continue }

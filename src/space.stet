@@ -1,16 +1,31 @@
 // The free part of a rectangle, from which other rectangles are taken out.
-import ./rect { Rect }
+import ./rect { Extent, Rect }
 
-// `rooms` is every free rectangle that can't be made larger, so they often overlap. A rectangle is
-// free exactly if one room contains it.
-pub type Space { pub readonly rooms: List<Rect> }
+// `rooms` is every free rectangle that can't be made larger, so they often overlap. Those that
+// couldn't hold `smallest` are dropped, which saves most of the work. A rectangle of at least that
+// size is free exactly if one room contains it.
+pub type Space { pub readonly rooms: List<Rect>, smallest: Extent }
 
-pub fn Space.new(bounds: Rect) -> Space { Space { rooms: [bounds] } }
+pub fn Space.new(bounds: Rect) -> Space {
+  Space { rooms: [bounds], smallest: Extent { width: 1, height: 1 } }
+}
+
+// Returns this space for use with rectangles of at least this size.
+pub fn Space.for_at_least(self, smallest: Extent) -> Space {
+  Space { rooms: @rooms.filter(room => smallest.fits_in(room.extent())), smallest }
+}
 
 pub fn Space.is_free(self, area: Rect) -> Bool { @rooms.any(room => room.contains(area)) }
 
 pub fn Space.remove(edit self, taken: Rect) {
-  pieces = @rooms.filter(room => room.overlaps(taken)).flat_map(room => beside(room, taken))
+  var pieces = List<Rect>()
+  for room in @rooms {
+    if not room.overlaps(taken) { continue }
+    for side in beside(room, taken) {
+      if side is some(piece) and @smallest.fits_in(piece.extent()) { pieces.push(piece) }
+    }
+  }
+
   @rooms.retain(room => not room.overlaps(taken))
 
   // Each piece touches `taken`, so only a room that does too can contain it. Going from large to
@@ -25,15 +40,13 @@ pub fn Space.remove(edit self, taken: Rect) {
 }
 
 // Returns the parts of `room` to the left of `taken`, to its right, above it and below it.
-fn beside(room: Rect, taken: Rect) -> List<Rect> {
-  sides = [
+fn beside(room: Rect, taken: Rect) -> [Rect?; 4] {
+  [
     rect.between(room.x, room.y, taken.x, room.bottom()),
     rect.between(taken.right(), room.y, room.right(), room.bottom()),
     rect.between(room.x, room.y, room.right(), taken.y),
     rect.between(room.x, taken.bottom(), room.right(), room.bottom()),
   ]
-
-  sides.filter_map(side => side)
 }
 
 fn touches(a: Rect, b: Rect) -> Bool {

@@ -23,9 +23,10 @@ pub fn Surface.new(panels: [Panel], dead: [Rect]) -> Surface {
 // directions.
 fn holes(bounds: Rect, outlines: [Rect]) -> List<Rect> {
   shortest = outlines.map(it => min(it.width, it.height)).min() else panic("a wall has a panel")
-  var empty = Space(bounds)
+  side = shortest / 4 + 1
+  var empty = Space(bounds).for_at_least(Extent { width: side, height: side })
   for outline in outlines { empty.remove(outline) }
-  empty.rooms.filter(room => 4 * min(room.width, room.height) > shortest)
+  empty.rooms
 }
 
 // Whether any of `area` is on a working panel's glass.
