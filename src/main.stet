@@ -29,7 +29,7 @@ fn main() {
   port = settings.port("PORT") else 8080
   staff = access.StaffTokens.from_env()
   http_config = http.Config {
-    max_body: 262_144,
+    max_body: 1 << 20,
     logged_params: ["wall_id", "scene_id", "panel_id"],
   }
 

@@ -24,7 +24,8 @@ pub DeadlineIndexes is store.Indexes<(Text, Text), Moment> {
 pub type State {
   pub walls: store.Table<Text, Wall> = store.Table(),
   pub scenes: store.Table<(Text, Text), Scene> = store.Table(),  // by wall and name
-  // by wall and panel
+
+  // This and `deadlines` are by wall and panel.
   pub keys: store.Table<(Text, Text), PlayerKey, store.InMemory, KeyIndexes> = store.Table(),
 
   // When each working player has to check in by. These aren't saved, so that a check-in with no
