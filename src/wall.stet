@@ -135,6 +135,12 @@ pub fn Wall.report_ready(edit self, panel_id: Str, revision: Int, now: Moment) {
 
 // Forgets that a panel was ready, as when its player has restarted or been replaced.
 pub fn Wall.withdraw_ready(edit self, panel_id: Str, now: Moment) {
+  claim if @next is some(after) {
+    (old self).next is some(before)
+      and after.showing == before.showing
+      and after.ready.all(id => id != panel_id and before.ready.has(id))
+  }
+
   var cue = @next else return
   cue.ready.retain(id => id != panel_id)
   @next = timed(cue, @hardware, @current, now)
