@@ -20,3 +20,23 @@
 5. Every window that was moved, shrunk or hidden is reported.
 6. Only installers change a wall, only staff change what it shows, and a player speaks only for its
    own panel.
+
+## Other rules
+- A switching time is 3 seconds after the last report. Until it has passed, operators can't cue
+  another scene or call it off (409). Before there's a time, a new cue replaces the old one.
+- A working player that never reports ready holds up the switch until an operator calls it off.
+- A cue takes a copy of its scene, so an edit shows only once the scene is cued again.
+- Critical and important windows shrink toward their minimums to keep each other visible, and never
+  for a normal window. Within a priority, the one that's listed first wins.
+- The planner tries a few ways to pack windows and not all, so on a crowded wall it may hide one that
+  a cleverer packing would fit.
+- A shrunk window keeps its shape, and a moved one keeps its edges off the frames if it can.
+- A critical window keeps off a dead panel's frame as well as its glass.
+- A window may span a gap between panels. One that's over a quarter of the shortest side of any panel,
+  both across and down, is a hole. Holes and the wall's outside are treated as dead panels are.
+- Crops are whole pixels. If an enlarged picture has no pixel centered on a panel, that panel gets no
+  tile of it, so a picture needs at least a few pixels for each panel.
+- A wall whose panels overlap, a scene whose windows overlap, and a repeated id in either get 422.
+- When a wall is set up again, a panel with the same id keeps its key and its health, and a new
+  `silence_seconds` applies from each player's next check-in.
+- The time that the service is down doesn't count as a player's silence.
