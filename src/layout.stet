@@ -42,9 +42,7 @@ pub fn Layout.checked(dead: [Rect], placements: [Placement]) -> Layout? {
   claim if result is some(layout) { layout.dead == dead and layout.placements == placements }
 
   var layout = Layout { dead, placements: [] }
-  for done, placement in placements {
-    invariant layout.dead == dead and layout.placements == placements[..done]
-
+  for placement in placements {
     if not layout.allows(placement) { return none }
     layout.placements.push(placement)
   }
