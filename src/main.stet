@@ -9,9 +9,9 @@ import server/saved_state
 import ./access
 import ./player_routes
 import ./scene_routes
-import ./silence
 import ./state { database }
 import ./switch_routes
+import ./timers
 import ./wall_routes
 
 fn add_routes(edit router: http.Router<Text>) {
@@ -19,7 +19,7 @@ fn add_routes(edit router: http.Router<Text>) {
   scene_routes.add_routes(edit router)
   switch_routes.add_routes(edit router)
   player_routes.add_routes(edit router)
-  silence.watch(edit router)
+  timers.watch(edit router)
   router.health("/healthz", () => true)
 }
 
@@ -36,7 +36,7 @@ fn main() {
   // Check the settings first, since opening the data may upgrade it, and that can't be undone.
   http_config.validate(host)
   with saved_state.Store = database.open() {
-    silence.restart_deadlines()
+    timers.restart_deadlines()
     cores.each(config.core_count(port), _ => {
       http.serve(
         host,

@@ -247,7 +247,7 @@ fn ready(player: TestClient, revision: Int) -> Reply {
 fn show(players: [TestClient], scene_id: Str, windows: [Window]) {
   revision = cue(scene_id, windows)
   for player in players { expect ready(player, revision).status() == 204 }
-  wait(3s)
+  wait(3.1s)  // The report shows a switch once it has been saved.
   expect status().text_at("current.scene") == scene_id
 }
 
@@ -413,6 +413,17 @@ test "a switching time outlasts a power failure" with scenarios {
     expect told(a).next == before
     wait(3s)
     expect tiles(a) == before?.tiles
+  })
+}
+
+test "a switch stays made if the clock is set back, though no player has checked in"
+    with scenarios {
+  with_server(() => {
+    (a, b, _) = working_wall()
+    show([a, b], "day", [wide_alarms()])
+    scenarios.move_clock(-1h)
+    expect status().text_at("current.scene") == "day"
+    expect told(a).current?.scene == "day"
   })
 }
 

@@ -8,6 +8,12 @@ import ./scene { Scene }
 import ./setup { Setup }
 import ./wall { Refusal, Showing, Wall }
 
+pub data WallIndexes { switches: store.Due }
+
+pub WallIndexes is store.Indexes<Text, Wall> {
+  fn add_keys(edit self, _id: Text, wall: Wall) { @switches.add(wall.next?.switch_at) }
+}
+
 pub data PlayerKey { hash: Text }
 pub data KeyIndexes { hash: store.Index<Text> }
 
@@ -22,7 +28,7 @@ pub DeadlineIndexes is store.Indexes<(Text, Text), Moment> {
 }
 
 pub type State {
-  pub walls: store.Table<Text, Wall> = store.Table(),
+  pub walls: store.Table<Text, Wall, store.InMemory, WallIndexes> = store.Table(),
   pub scenes: store.Table<(Text, Text), Scene> = store.Table(),  // by wall and name
 
   // This and `deadlines` are by wall and panel.
@@ -41,26 +47,23 @@ pub fn State.check_wall_exists(self, wall_id: Str) {
   if not @walls.has(wall_id) { fail error.not_found() }
 }
 
-// Returns a wall as it is at `now`, even if a switch that's due hasn't been saved yet.
-pub fn State.wall(self, wall_id: Str, now: Moment) -> Wall {
-  var wall = error.found(@walls.get(wall_id))
-  wall.advance(now)
-  wall
-}
+pub fn State.wall(self, wall_id: Str) -> Wall { error.found(@walls.get(wall_id)) }
 
 // Returns the ids of the wall and the panel.
 pub fn State.panel_with_key(self, hash: Str) -> (Text, Text)? {
   @keys.find(it => it.hash, hash).map(found => found.0)
 }
 
-// Saves the wall only if it has changed, which it hasn't after most check-ins.
+// Makes any switch that's due, and then the change. Saves the wall only if it's different, which it
+// isn't after most check-ins.
 pub fn State.change_wall(
   edit self,
   wall_id: Str,
   now: Moment,
   change: fn(edit Wall) fails Refusal,
 ) -> Wall {
-  var wall = @wall(wall_id, now)
+  var wall = @wall(wall_id)
+  wall.advance(now)
   change(edit wall) catch refusal { fail error.conflict("{refusal.reason}", code: "{refusal}") }
   if @walls.read(wall_id, saved => saved == wall) != true { @walls.put(wall_id, wall) }
   wall

@@ -26,8 +26,7 @@ fn list_walls(_: Operator, request: Request) -> WallList {
 }
 
 fn show_wall(_: Operator, request: Request, wall_id: Name) -> WallReport {
-  now = Clock.now()
-  database.read(request, state => report.of_wall(wall_id, state.wall(wall_id, now)))
+  database.read(request, state => report.of_wall(wall_id, state.wall(wall_id)))
 }
 
 fn put_wall(by: Installer, request: Request, wall_id: Name, setup: Setup) -> Response {
@@ -35,7 +34,7 @@ fn put_wall(by: Installer, request: Request, wall_id: Name, setup: Setup) -> Res
   database.write(request, by.caller, (state, tx) => {
     status: u16 = if state.walls.has(wall_id) { 200 } else { 201 }
     state.set_up_wall(wall_id, setup, tx.now)
-    http.json_of(status, report.of_wall(wall_id, state.wall(wall_id, tx.now)))
+    http.json_of(status, report.of_wall(wall_id, state.wall(wall_id)))
   })
 }
 
@@ -51,7 +50,7 @@ fn delete_wall(by: Installer, request: Request, wall_id: Name) -> Response {
 fn issue_key(by: Installer, request: Request, wall_id: Name, panel_id: Name) -> Response {
   key = auth.new_token()
   database.write(request, by.caller, (state, tx) => {
-    if not state.wall(wall_id, tx.now).hardware.setup.has_panel(panel_id) { fail error.not_found() }
+    if not state.wall(wall_id).hardware.setup.has_panel(panel_id) { fail error.not_found() }
     state.keys.put((wall_id, panel_id), PlayerKey { hash: codec.hex(key.hash) })
     _ = state.change_wall(wall_id, tx.now, wall => wall.withdraw_ready(panel_id, tx.now))
     http.json(201, json.object().put("panel", panel_id).finish()).with_token("key", key)

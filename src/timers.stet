@@ -1,4 +1,4 @@
-// Notices players that have stopped checking in.
+// The changes that come with time: a scene switches, or a player has been silent for too long.
 import server/http
 import server/jobs
 import server/rules
@@ -9,6 +9,16 @@ pub fn watch(edit router: http.Router<Text>) {
   router.background(() => {
     jobs.when_due(database, state => state.deadlines.times(it => it.due), mark_silent)
   })
+
+  router.background(() => {
+    jobs.when_due(database, state => state.walls.times(it => it.switches), save_switch)
+  })
+}
+
+// Once it's saved, a switch stays made even if the clock is set back.
+fn save_switch(edit state: State, edit tx: Tx, wall_id: Str) {
+  tx.allow_when_full()
+  _ = state.change_wall(wall_id, tx.now, _ => {})
 }
 
 // Nobody could check in while this service was down, and that mustn't count against them. So each
