@@ -39,4 +39,5 @@
 - A wall whose panels overlap, a scene whose windows overlap, and a repeated id in either get 422.
 - When a wall is set up again, a panel with the same id keeps its key and its health, and a new
   `silence_seconds` applies from each player's next check-in.
-- The time that the service is down doesn't count as a player's silence.
+- The time that the service is down doesn't count as a player's silence, and setting its clock
+  neither lengthens a silence nor shortens it.

@@ -232,6 +232,36 @@ test "the time that the service is down isn't held against the players" with sce
   })
 }
 
+test "a player has just its ten seconds, whichever way the clock is set meanwhile" with scenarios {
+  with_server(() => {
+    (a, _, _) = working_wall()
+    wait(2s)
+    scenarios.move_clock(each(-1h, -30s, 30s, 1h))
+    wait(7.8s)
+    expect status().json_at("health") == `{"a":"working","b":"working","c":"working"}`
+
+    _ = check_in(a)
+    wait(300ms)
+    expect status().json_at("health") == `{"a":"working","b":"silent","c":"silent"}`
+    wait(9.8s)
+    expect status().text_at("health.a") == "silent"
+  })
+}
+
+test "silence is noticed on every wall, and recorded once the disk works again" with scenarios {
+  with_server(() => {
+    _ = working_wall()
+    expect installer().put("/walls/lobby", row_of_three).status() == 201
+    expect check_in(new_player("a", "lobby")).status() == 200
+    scenarios.set_disk_fault(:full)
+    wait(15s)
+    scenarios.set_disk_fault(:ok)
+    wait(1.1s)
+    expect status().json_at("health") == `{"a":"silent","b":"silent","c":"silent"}`
+    expect operator().get("/walls/lobby").text_at("health.a") == "silent"
+  })
+}
+
 // Saves a scene and cues it, and returns its revision.
 fn cue(scene_id: Str, windows: [Window]) -> Int {
   expect operator().put("/walls/ops/scenes/{scene_id}", scene_of(windows)).status() == 201

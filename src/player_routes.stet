@@ -30,7 +30,7 @@ data CheckIn is Json { health: ReportedHealth }
 fn check_in(by: PlayerCaller, request: Request, body: CheckIn) -> Response {
   database.write(request, author(by), (state, tx) => {
     tx.allow_when_full()
-    wall = state.check_in(by.wall_id, by.panel_id, body.health.health, tx.now)
+    wall = state.check_in(by.wall_id, by.panel_id, body.health.health, tx.now, Clock.monotonic())
     http.json_of(200, instructions.for_panel(by.wall_id, wall, by.panel_id, tx.now))
   })
 }

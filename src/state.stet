@@ -21,11 +21,18 @@ pub KeyIndexes is store.Indexes<(Text, Text), PlayerKey> {
   fn add_keys(edit self, _panel: (Text, Text), key: PlayerKey) { @hash.add_unique(key.hash) }
 }
 
-pub data DeadlineIndexes { due: store.Due }
+pub data DeadlineIndexes { due: store.Index<Int> }
 
-pub DeadlineIndexes is store.Indexes<(Text, Text), Moment> {
-  fn add_keys(edit self, _panel: (Text, Text), deadline: Moment) { @due.add(deadline) }
+pub DeadlineIndexes is store.Indexes<(Text, Text), MonotonicTime> {
+  fn add_keys(edit self, _panel: (Text, Text), deadline: MonotonicTime) {
+    @due.add(due_key(deadline))
+  }
 }
+
+// A MonotonicTime can't be an index's key itself.
+pub fn due_key(time: MonotonicTime) -> Int { (time - MonotonicTime.distant_past()).micros() }
+
+pub type Deadlines = store.Table<(Text, Text), MonotonicTime, store.Unsaved, DeadlineIndexes>
 
 pub type State {
   pub walls: store.Table<Text, Wall, store.InMemory, WallIndexes> = store.Table(),
@@ -35,8 +42,9 @@ pub type State {
   pub keys: store.Table<(Text, Text), PlayerKey, store.InMemory, KeyIndexes> = store.Table(),
 
   // When each working player has to check in by. These aren't saved, so that a check-in with no
-  // news doesn't wait for the disk.
-  pub deadlines: store.Table<(Text, Text), Moment, store.Unsaved, DeadlineIndexes> = store.Table(),
+  // news doesn't wait for the disk. They go by the monotonic clock, whose reading is called
+  // `uptime` here, so that setting the date neither hides a silence nor invents one.
+  pub deadlines: Deadlines = store.Table(),
 }
 
 pub State is store.Tables
@@ -82,15 +90,35 @@ pub fn State.set_up_wall(edit self, wall_id: Str, setup: Setup, now: Moment) {
   }
 }
 
-pub fn State.check_in(edit self, wall_id: Str, panel_id: Str, health: Health, now: Moment) -> Wall {
+pub fn State.check_in(
+  edit self,
+  wall_id: Str,
+  panel_id: Str,
+  health: Health,
+  now: Moment,
+  uptime: MonotonicTime,
+) -> Wall {
   wall = @change_wall(wall_id, now, wall => wall.set_health([panel_id], health, now))
   if health is :working {
-    @deadlines.put((wall_id, panel_id), now + wall.hardware.setup.allowed_silence())
+    @deadlines.put((wall_id, panel_id), uptime + wall.hardware.setup.allowed_silence())
   } else {
     @deadlines.remove((wall_id, panel_id))
   }
 
   wall
+}
+
+// This takes all of a wall's overdue players together, since they often go quiet together.
+pub fn State.mark_silent(edit self, wall_id: Str, now: Moment, uptime: MonotonicTime) {
+  overdue = @deadlines.all()
+    .under(wall_id)
+    .to_list()
+    .filter(((_, deadline)) => deadline <= uptime)
+    .map((((_, panel_id), _)) => panel_id)
+
+  if overdue.is_empty() { return }
+  for panel_id in overdue { @deadlines.remove((wall_id, panel_id)) }
+  _ = @change_wall(wall_id, now, wall => wall.set_health(overdue, :silent, now))
 }
 
 pub fn State.remove_wall(edit self, wall_id: Str) {

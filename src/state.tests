@@ -12,7 +12,7 @@ fn one_panel(width: Int) -> Setup {
 fn is_allowed(role: Int, make_edit: fn(edit State) fails error.Error, now: Moment = start) -> Bool {
   var before = State {}
   before.set_up_wall("ops", one_panel(100), start)
-  _ = before.check_in("ops", "a", :working, start)
+  _ = before.check_in("ops", "a", :working, start, MonotonicTime.distant_past())
   _ = before.change_wall("ops", start, wall => wall.cue("blank", [], start))
 
   var after = copy before, tx = saved_state.fake_tx("someone", now, role)

@@ -1,15 +1,13 @@
 // The changes that come with time: a scene switches, or a player has been silent for too long.
+import tasks
 import server/http
 import server/jobs
 import server/rules
 import server/saved_state { Tx }
-import ./state { State, database }
+import ./state { State, database, due_key }
 
 pub fn watch(edit router: http.Router<Text>) {
-  router.background(() => {
-    jobs.when_due(database, state => state.deadlines.times(it => it.due), mark_silent)
-  })
-
+  router.background(() => watch_for_silence())
   router.background(() => {
     jobs.when_due(database, state => state.walls.times(it => it.switches), save_switch)
   })
@@ -24,27 +22,43 @@ fn save_switch(edit state: State, edit tx: Tx, wall_id: Str) {
 // Nobody could check in while this service was down, and that mustn't count against them. So each
 // start gives every working player its full time again.
 pub fn restart_deadlines() {
-  database.change(rules.no_caller(), (state, tx) => {
+  database.change(rules.no_caller(), (state, _) => {
+    uptime = Clock.monotonic()
     for (wall_id, wall) in state.walls.all().to_list() {
       for panel in wall.hardware.setup.panels {
         if wall.hardware.is_working(panel.id) {
-          state.deadlines.put((wall_id, panel.id), tx.now + wall.hardware.setup.allowed_silence())
+          state.deadlines.put((wall_id, panel.id), uptime + wall.hardware.setup.allowed_silence())
         }
       }
     }
   })
 }
 
-// This takes all of a wall's overdue players together, since they often go quiet together.
-fn mark_silent(edit state: State, edit tx: Tx, due: (Text, Text)) {
-  tx.allow_when_full()
-  wall_id = due.0
-  overdue = state.deadlines.all()
-    .under(wall_id)
-    .to_list()
-    .filter(((_, deadline)) => deadline <= tx.now)
-    .map((((_, panel_id), _)) => panel_id)
+// This is under the shortest `silence_seconds`, so no new deadline can pass during a nap.
+const longest_nap = 1s
 
-  for panel_id in overdue { state.deadlines.remove((wall_id, panel_id)) }
-  _ = state.change_wall(wall_id, tx.now, wall => wall.set_health(overdue, :silent, tx.now))
+// `jobs.when_due` won't do here, since it goes by the date.
+fn watch_for_silence() {
+  loop {
+    uptime = Clock.monotonic()
+    overdue = database.state().deadlines.all_by(it => it.due).through(due_key(uptime)).keys()
+    for wall_id in Set.of(overdue.map(key => key.0)) { save_silence(wall_id) }
+
+    upcoming =
+      database.state().deadlines.all_by(it => it.due).after(due_key(uptime)).limit(1).values()
+    wake_at = min(upcoming.first() else MonotonicTime.distant_future(), uptime + longest_nap)
+    if tasks.sleep(wake_at - Clock.monotonic()) is not :woke { return }
+  }
+}
+
+// A wall that fails or panics holds up no others, and is still overdue in the next round.
+fn save_silence(wall_id: Str) {
+  tasks.isolated(() => {
+    database.change(rules.no_caller(), (state, tx) => {
+      tx.allow_when_full()
+      state.mark_silent(wall_id, tx.now, Clock.monotonic())
+    })
+  }) catch e {
+    Log.line("couldn't record a silent player on wall {wall_id}: {e}")
+  }
 }
