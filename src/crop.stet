@@ -13,6 +13,10 @@ pub data Cut { crop: Rect, target: Rect, rotation: Int }
 // of it.
 pub fn cut_for(panel: Panel, picture: Extent, area: Rect) -> Cut? {
   claim result?.crop == crop_for(panel.glass(), picture, area)
+  claim if result is some(cut) { is_upright(panel, cut.rotation) }
+  claim if result is some(cut) {
+    every x: Int, y: Int { cut.target.has_point(x, y) == lights_up(panel, area, x, y) }
+  }
 
   crop = try crop_for(panel.glass(), picture, area)
   part = area.intersection(panel.glass()) else panic("a crop comes from a part of its area")
@@ -44,6 +48,37 @@ pub spec fn is_over(part: Rect, picture: Extent, area: Rect, x: Int, y: Int) -> 
 // With `pixels` spread over `length`, this is `from <= (pixel + 1/2) * length / pixels < to`.
 spec fn is_centered_in(pixel: Int, pixels: Int, length: Int, from: Int, to: Int) -> Bool {
   2 * from * pixels <= (2 * pixel + 1) * length < 2 * to * pixels
+}
+
+// Whether the panel's screen has a pixel at (x, y), and the room sees its center inside `area`.
+pub spec fn lights_up(panel: Panel, area: Rect, x: Int, y: Int) -> Bool {
+  (across, down) =
+    (panel.resolution?.width else panel.width, panel.resolution?.height else panel.height)
+  (wall_x, wall_y) =
+    panel.on_wall(unit_under(x, across, panel.width), unit_under(y, down, panel.height))
+  0 <= x < across and 0 <= y < down and area.has_point(wall_x, wall_y)
+}
+
+// The wall unit that a pixel's center is on, with `pixels` spread over `length`.
+spec fn unit_under(pixel: Int, pixels: Length, length: Length) -> Int {
+  claim if 0 <= pixel < pixels { 0 <= result < length }
+
+  (2 * pixel + 1) * length / (2 * pixels)
+}
+
+// Whether a picture that's turned clockwise by `rotation` on this panel's screen has its rows
+// running to the right, as the room sees them, and its columns running down.
+pub spec fn is_upright(panel: Panel, rotation: Int) -> Bool {
+  (right, down) = match rotation {
+    0 => (1, 0)
+    90 => (0, 1)
+    180 => (-1, 0)
+    270 => (0, -1)
+    else => return false
+  }
+
+  (x, y) = panel.on_wall(0, 0)
+  panel.on_wall(right, down) == (x + 1, y) and panel.on_wall(-down, right) == (x, y + 1)
 }
 
 // No pixel is drawn by two panels.
@@ -84,6 +119,10 @@ fn pixels_before(offset: Coordinate, length: Length, pixels: Length) -> Int {
 // Returns the pixels of a panel's screen that show `part` of its glass. They're counted from the
 // screen's own top left corner, wherever that has been turned to.
 fn on_screen(panel: Panel, part: Rect) -> Rect {
+  proved require panel.glass().contains(part)
+
+  claim every x: Int, y: Int { result.has_point(x, y) == lights_up(panel, part, x, y) }
+
   glass = panel.glass()
   (left, right) = (part.x - glass.x, glass.right() - part.right())
   (top, bottom) = (part.y - glass.y, glass.bottom() - part.bottom())

@@ -39,6 +39,20 @@ pub Panel is Json
 
 pub fn Panel.is_sideways(self) -> Bool { @rotation is 90 | 270 }
 
+// Returns where on the wall one unit of a panel ends up, once the panel is turned and hung. `right`
+// and `down` count from the top left corner of its glass while it's upright. The claims go by this,
+// so it uses only what the installer entered.
+pub spec fn Panel.on_wall(self, right: Int, down: Int) -> (Int, Int) {
+  (to_left, to_right) = (@frame.left + right, @width + @frame.right - 1 - right)
+  (to_top, to_bottom) = (@frame.top + down, @height + @frame.bottom - 1 - down)
+  match @rotation {
+    0 => (@x + to_left, @y + to_top)
+    90 => (@x + to_bottom, @y + to_left)
+    180 => (@x + to_right, @y + to_bottom)
+    else => (@x + to_top, @y + to_right)
+  }
+}
+
 // The frame's sides as they hang.
 fn Panel.turned_frame(self) -> Frame {
   Frame { top, right, bottom, left } = @frame
@@ -66,4 +80,14 @@ pub fn Panel.outline(self) -> Rect {
     width: frame.left + glass.width + frame.right,
     height: frame.top + glass.height + frame.bottom,
   }
+}
+
+pub proof fn glass_and_frame_turn_together(panel: Panel, right: Int, down: Int) {
+  (x, y) = (panel.on_wall(right, down).0, panel.on_wall(right, down).1)
+
+  claim panel.glass().has_point(x, y) == (0 <= right < panel.width and 0 <= down < panel.height)
+  claim panel.outline().has_point(x, y)
+    == (-panel.frame.left <= right < panel.width + panel.frame.right
+      and -panel.frame.top <= down < panel.height + panel.frame.bottom)
+  claim panel.outline().contains(panel.glass())
 }
