@@ -204,7 +204,7 @@ fn Draft.spots(self, space: Space, window: Window, limit: Extent, near: Rect) ->
     trimmed = try @surface.trimmed(whole)
     room = if @edges is :on_glass { trimmed } else { whole }
     size = Extent { width: min(room.width, limit.width), height: min(room.height, limit.height) }
-    @surface.place_in(room, try size_within(window, size), near)
+    @surface.place_in(room, try window.size_within(size), near)
   })
 }
 
@@ -216,31 +216,5 @@ fn starting_size(window: Window, method: Method) -> Extent {
     :minimum_size | :packed => (least.width, least.height)
   }
 
-  // A minimum needn't have its window's shape, so one side may have to be longer.
-  enough = Extent {
-    width: max(width, (height * full.width).ceil_div(full.height)),
-    height: max(height, (width * full.height).ceil_div(full.width)),
-  }
-
-  size_within(window, enough) else panic("a window's shape has a size that covers its minimum")
-}
-
-// Returns the largest size within `limit` that keeps a window's shape, to the nearest wall unit
-// below, or none if that's under its minimum.
-fn size_within(window: Window, limit: Extent) -> Extent? {
-  claim if result is some(size) {
-    window.min_size.fits_in(size) and size.fits_in(limit) and size.fits_in(window.area.extent())
-  }
-
-  full = window.area.extent()
-  if full.fits_in(limit) { return full }
-
-  (width, height) = if limit.width * full.height <= limit.height * full.width {
-    (limit.width, limit.width * full.height / full.width)
-  } else {
-    (limit.height * full.width / full.height, limit.height)
-  }
-
-  if width < window.min_size.width or height < window.min_size.height { return none }
-  Extent { width, height }
+  window.size_covering(Extent { width, height })
 }

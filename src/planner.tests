@@ -97,6 +97,13 @@ test "on a full wall, only one neighbor makes room" {
   expect placements.count(placement => placement.area != placement.window.area) == 2
 }
 
+test "windows shrink for each other, though their minimums don't have their shape" {
+  min_size = Extent { width: 50, height: 1 }
+  windows =
+    [0, 100].map(x => Window { ..window(:critical, at(x, 0, 100, each(99, 100))), min_size })
+  expect areas(grid(2, 1), [cell(each(0, 1))], windows).all(area => area is not none)
+}
+
 test "windows that can't shrink are packed together to make room" {
   windows = [50, 175, 300].map(x => window(:critical, at(x, 0, 100, 100), least: 100))
   expect areas(grid(4, 1), [cell(3)], windows) == [some(cell(0)), some(cell(1)), some(cell(2))]

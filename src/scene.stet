@@ -23,6 +23,52 @@ pub data Window { id: Name, picture: Picture, priority: Priority, area: Rect, mi
 
 pub Window is Json
 
+// Whether this window may be shown at `size`. Its shape is kept if some scale gives both sides,
+// once they're rounded down to whole wall units.
+pub spec fn Window.may_have(self, size: Extent) -> Bool {
+  @min_size.width <= size.width <= @area.width
+    and @min_size.height <= size.height <= @area.height
+    and size.width * @area.height < (size.height + 1) * @area.width
+    and size.height * @area.width < (size.width + 1) * @area.height
+}
+
+// Returns the smallest size that this window may have that's at least `least`. That needn't have
+// the window's shape, so one side may have to be longer.
+pub fn Window.size_covering(self, least: Extent) -> Extent {
+  require @min_size.fits_in(least) and least.fits_in(@area.extent())
+
+  claim @may_have(result) and least.fits_in(result)
+  claim every size: Extent {
+    if @may_have(size) and least.fits_in(size) { result.fits_in(size) }
+  }
+
+  Extent {
+    width: max(least.width, least.height * @area.width / @area.height),
+    height: max(least.height, least.width * @area.height / @area.width),
+  }
+}
+
+// Returns this window's size when it's scaled down to fit `limit`, or none if it can't be.
+pub fn Window.size_within(self, limit: Extent) -> Extent? {
+  claim if result is some(size) { @may_have(size) and size.fits_in(limit) }
+  claim every size: Extent {
+    if @may_have(size) and size.fits_in(limit) { result is not none }
+  }
+
+  full = @area.extent()
+  if full.fits_in(limit) { return full }
+  if not @size_covering(@min_size).fits_in(limit) { return none }
+
+  (width, height) = if limit.width * full.height <= limit.height * full.width {
+    (limit.width, limit.width * full.height / full.width)
+  } else {
+    (limit.height * full.width / full.height, limit.height)
+  }
+
+  // Rounding down may have gone under a minimum that fits.
+  Extent { width: max(width, @min_size.width), height: max(height, @min_size.height) }
+}
+
 pub type Windows = List<Window> where it.size <= max_windows, "must have at most 64 windows"
 
 pub data Scene is Json { windows: Windows }
