@@ -6,6 +6,7 @@ import ./rect { Extent, Rect }
 import ./scene { Priority, Window }
 import ./space { Space }
 import ./surface { Surface }
+import ./vacancy { Vacancy }
 
 // `dead` is the outlines of the dead panels.
 pub fn arrange(panels: [Panel], dead: [Rect], windows: [Window]) -> Layout {
@@ -13,9 +14,19 @@ pub fn arrange(panels: [Panel], dead: [Rect], windows: [Window]) -> Layout {
 
   surface = Surface(panels, dead)
   var draft = best_draft(surface, windows)
-  for priority in protected { draft.grow_tier(priority) }
-  draft.place_the_rest()
-  Layout.checked(dead, draft.placements) else panic("the planner keeps the rules of a layout")
+
+  // Each round shows one more window, at the cost only of lower ones, so this ends. One is usual.
+  loop {
+    for priority in protected { draft.grow_tier(priority) }
+    var finished = copy draft
+    finished.place_the_rest()
+    found = vacancy.find(surface, finished.placements) else {
+      return Layout.checked(dead, finished.placements)
+        else panic("the planner keeps the rules of a layout")
+    }
+
+    draft.fill(found)
+  }
 }
 
 // The priorities that are kept off dead panels, highest first.
@@ -57,12 +68,7 @@ type Draft {
 
 fn Draft.new(surface: Surface, windows: [Window], edges: Edges) -> Draft {
   placements = windows.map(window => Placement { window, area: none })
-  smallest = Extent {
-    width: windows.map(window => window.min_size.width).min() else 1,
-    height: windows.map(window => window.min_size.height).min() else 1,
-  }
-
-  usable = surface.working.for_at_least(smallest)
+  usable = surface.working.for_at_least(scene.smallest_minimum(windows))
   Draft { surface, edges, placements, usable, free: usable }
 }
 
@@ -146,6 +152,17 @@ fn Draft.grow_tier(edit self, priority: Priority) {
       }
     }
   }
+}
+
+// Moving one window can open a place for another that had none. The lower windows that are in its
+// way start again from their minimums.
+fn Draft.fill(edit self, found: Vacancy) {
+  for at in 0..@placements.size {
+    if @placements[at].area is some(area) and area.overlaps(found.spot) { @lift(at) }
+  }
+
+  @put(found.at, found.spot)
+  @place_tier(:important, :minimum_size)
 }
 
 // Gives what's left to the normal windows, and to any others that found no room.

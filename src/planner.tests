@@ -1,3 +1,5 @@
+import arrays
+import random
 import ./panel { Frame }
 import ./scene { Picture }
 
@@ -109,6 +111,19 @@ test "windows that can't shrink are packed together to make room" {
   expect areas(grid(4, 1), [cell(3)], windows) == [some(cell(0)), some(cell(1)), some(cell(2))]
 }
 
+// Packing puts the strip across the square's only place, and the strip then goes home.
+test "a critical window takes a place that opens up late, though an important one got there first" {
+  windows = [
+    window(:critical, at(50, 0, 100, 50), least: 100),
+    window(:important, at(0, 0, 25, 75), least: 100),
+    window(:critical, at(150, 75, 150, 25), least: 100),
+    window(:critical, at(175, 0, 75, 75), least: 100),
+  ]
+
+  placed = areas(grid(3, 1), [cell(0)], windows)
+  expect placed[3] == at(200, 0, 75, 75) and placed[1] == at(275, 0, 25, 75)
+}
+
 test "a window goes behind the frames before it's hidden" {
   windows = [window(each(Priority.all), cell(0), least: 100)]
   expect areas(grid(2, 1, frame_width: 5), [cell(0)], windows) == [some(cell(1))]
@@ -216,6 +231,82 @@ test "the other windows never cost the first critical one its place" (
   first = together.first_where(placement => placement.window.priority is :critical) else return
   alone = arrange(grid(4, 3), dead, [first.window]).placements[0]
   expect (first.area is none) == (alone.area is none)
+}
+
+// Generated lists are mostly short, so this fills a wall with windows of any shape and minimum.
+fn crowd(edit rng: random.Rng) -> List<Window> {
+  var windows = List<Window>()
+  for _ in 0..40 {
+    (width, height) = (30 + rng.below(150), 30 + rng.below(150))
+    area = at(rng.below(401 - width), rng.below(301 - height), width, height)
+    if windows.any(other => other.area.overlaps(area)) { continue }
+    min_size = Extent { width: 1 + rng.below(width), height: 1 + rng.below(height) }
+    windows.push(Window { ..window(Priority.all[rng.below(3)], area), min_size })
+  }
+
+  windows
+}
+
+// Scales a window up from nothing, a unit of its longer side at a time, until it's large enough.
+fn smallest(window: Window) -> Extent {
+  (full, least) = (window.area, window.min_size)
+  longer = max(full.width, full.height)
+  for step in 1..=longer {
+    (width, height) = (full.width * step / longer, full.height * step / longer)
+    if width >= least.width and height >= least.height { return Extent { width, height } }
+  }
+
+  panic("a window's minimum fits in its area")
+}
+
+// A free place can be slid up and to the left until it meets something, so this tries just those.
+fn has_room(size: Extent, obstacles: [Rect], working: [Panel]) -> Bool {
+  for x in [0] + obstacles.map(it => it.right()) {
+    for y in [0] + obstacles.map(it => it.bottom()) {
+      spot = at(x, y, size.width, size.height)
+      if at(0, 0, 400, 300).contains(spot)
+          and not obstacles.any(it => it.overlaps(spot))
+          and working.any(panel => panel.glass().overlaps(spot)) {
+        return true
+      }
+    }
+  }
+
+  false
+}
+
+fn expect_nobody_is_overlooked(seed: Int) {
+  var rng = random.new(seed)
+  fates: [Fate; 12] = arrays.map([0; 12], _ => Fate.all[rng.below(4)])
+  panels = panels_where(fates, fate => fate is not :missing)
+  if panels.is_empty() { return }
+  dead = panels_where(fates, fate => fate is :dead).map(panel => panel.outline())
+  dark = panels_where(fates, fate => fate is :dead | :missing).map(panel => panel.outline())
+  working = panels_where(fates, fate => fate is :working | :also_working)
+
+  placements = arrange(panels, dead, crowd(edit rng)).placements
+  for placement in placements {
+    window = placement.window
+    if placement.area is some(area) {
+      if window.priority is :normal or not dark.any(it => it.overlaps(area)) { continue }
+    }
+
+    rivals = placements.filter(other => {
+      other != placement and Int(other.window.priority) <= Int(window.priority)
+    })
+
+    expect not has_room(smallest(window), dark + rivals.filter_map(other => other.area), working)
+  }
+}
+
+test "no window is hidden, nor an important one left in the dark, while a lower one has its room" (
+  seed: Int,
+) {
+  expect_nobody_is_overlooked(seed)
+}
+
+test "nobody is overlooked in 3,000 crowds, of which 373 and 1967 once failed" {
+  for seed in 0..3_000 { expect_nobody_is_overlooked(seed) }
 }
 
 // Odd sizes and mixed panels are where rounding would show. `arrange` panics if it breaks a rule.

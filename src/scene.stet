@@ -10,6 +10,12 @@ pub const max_windows = 64
 // important window may stay across them, as a normal one does, and a critical one is hidden.
 pub type Priority = critical | important | normal
 
+pub table Priority.outranks(self, other: Priority) -> Bool {
+  :critical  | :important or :normal => true
+  :important | :normal               => true
+  _          | _                     => false
+}
+
 pub type Source = Text where 1 <= it.size <= 2_000, "must have 1 to 2,000 bytes"
 
 // `source` tells a player where to get the picture, and this service never opens it. The size is in
@@ -67,6 +73,14 @@ pub fn Window.size_within(self, limit: Extent) -> Extent? {
 
   // Rounding down may have gone under a minimum that fits.
   Extent { width: max(width, @min_size.width), height: max(height, @min_size.height) }
+}
+
+// No room that's narrower or lower than this is of use to any of these windows.
+pub fn smallest_minimum(windows: [Window]) -> Extent {
+  Extent {
+    width: windows.map(window => window.min_size.width).min() else 1,
+    height: windows.map(window => window.min_size.height).min() else 1,
+  }
 }
 
 pub type Windows = List<Window> where it.size <= max_windows, "must have at most 64 windows"

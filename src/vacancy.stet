@@ -1,0 +1,45 @@
+// Looks for a hidden window that could be shown after all. The planner goes on until there's none,
+// so however its search goes, a window is hidden only for want of room.
+import ./layout { Placement }
+import ./rect { Rect }
+import ./scene { Priority, Window, smallest_minimum }
+import ./space { Space }
+import ./surface { Surface }
+
+// A place for the window at position `at`. Only windows of a lower priority are in the way.
+pub data Vacancy { at: Size, spot: Rect }
+
+// Returns a vacancy for the hidden window that matters most, of those that have one.
+pub fn find(surface: Surface, placements: [Placement]) -> Vacancy? {
+  find_for(:critical, surface, placements)
+    else find_for(:important, surface, placements)
+    else find_for(:normal, surface, placements)
+}
+
+fn find_for(priority: Priority, surface: Surface, placements: [Placement]) -> Vacancy? {
+  hidden = placements.filter(it => it.area is none and it.window.priority == priority)
+  if hidden.is_empty() { return none }
+
+  var space = surface.working.for_at_least(smallest_minimum(hidden.map(it => it.window)))
+  for other in placements {
+    if other.area is some(area) and not priority.outranks(other.window.priority) {
+      space.remove(area)
+    }
+  }
+
+  for at, placement in placements {
+    if placement.area is not none or placement.window.priority != priority { continue }
+    if spot_in(space, surface, placement.window) is some(spot) { return Vacancy { at, spot } }
+  }
+
+  none
+}
+
+// Returns the nearest place for a window at its smallest, where it pushes the least aside.
+fn spot_in(space: Space, surface: Surface, window: Window) -> Rect? {
+  size = window.size_covering(window.min_size)
+  space.rooms
+    .filter(room => size.fits_in(room.extent()) and surface.shows(room))
+    .map(room => surface.place_in(room, size, window.area))
+    .min_by(spot => spot.squared_distance(window.area))
+}
