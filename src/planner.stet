@@ -5,12 +5,13 @@ import ./panel { Panel }
 import ./rect { Extent, Rect }
 import ./scene { Priority, Window }
 import ./space { Space }
-import ./surface { Surface }
+import ./surface { Surface, is_usable }
 import ./vacancy { Vacancy }
 
 // `dead` is the outlines of the dead panels.
 pub fn arrange(panels: [Panel], dead: [Rect], windows: [Window]) -> Layout {
   claim result.dead == dead
+  claim hides_only_for_want_of_room(panels, result)
 
   surface = Surface(panels, dead)
   var draft = best_draft(surface, windows)
@@ -26,6 +27,18 @@ pub fn arrange(panels: [Panel], dead: [Rect], windows: [Window]) -> Layout {
     }
 
     draft.fill(found)
+  }
+}
+
+// Whether each hidden window would have no place even with all lower windows out of the way.
+pub spec fn hides_only_for_want_of_room(panels: [Panel], layout: Layout) -> Bool {
+  every placement in layout.placements {
+    if placement.area is none {
+      every spot: Rect {
+        not (is_usable(panels, layout.dead, spot)
+          and vacancy.could_take(placement.window, spot, layout.placements))
+      }
+    }
   }
 }
 

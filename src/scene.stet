@@ -77,6 +77,8 @@ pub fn Window.size_within(self, limit: Extent) -> Extent? {
 
 // No room that's narrower or lower than this is of use to any of these windows.
 pub fn smallest_minimum(windows: [Window]) -> Extent {
+  claim every window in windows { result.fits_in(window.min_size) }
+
   Extent {
     width: windows.map(window => window.min_size.width).min() else 1,
     height: windows.map(window => window.min_size.height).min() else 1,

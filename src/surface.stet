@@ -8,25 +8,75 @@ import ./space { Space }
 pub type Surface { pub readonly working: Space, glass: List<Rect> }
 
 pub fn Surface.new(panels: [Panel], dead: [Rect]) -> Surface {
-  outlines = panels.map(panel => panel.outline())
-  bounds = rect.bounds_of(outlines) else panic("a wall has a panel")
+  claim every area: Rect {
+    if is_usable(panels, dead, area) { result.working.is_free(area) }
+  }
+
+  claim every area: Rect {
+    if is_usable(panels, dead, area) { result.shows(area) }
+  }
+
+  bounds = bounds_of(panels)
   var working = Space(bounds)
-  for outline in dead { working.remove(outline) }
-  for hole in holes(bounds, outlines) { working.remove(hole) }
+  working.remove_all(dead)
+  working.remove_all(holes(bounds, panels))
 
   glass = panels.filter(panel => not dead.has(panel.outline())).map(panel => panel.glass())
   Surface { working, glass }
 }
 
+fn bounds_of(panels: [Panel]) -> Rect {
+  claim every area: Rect { result.contains(area) == is_within(panels, area) }
+
+  rect.bounds_of(panels.map(panel => panel.outline())) else panic("a wall has a panel")
+}
+
 // Panels are often mounted a little apart, and a window may span that as it does a frame. An empty
 // place is a hole only if it's over a quarter of the shortest side of any panel, in both
 // directions.
-fn holes(bounds: Rect, outlines: [Rect]) -> List<Rect> {
+spec fn is_hole(panels: [Panel], place: Rect) -> Bool {
+  (every panel in panels { not panel.outline().overlaps(place) }) and any panel in panels {
+    min(panel.outline().width, panel.outline().height) < 4 * min(place.width, place.height)
+  }
+}
+
+fn holes(bounds: Rect, panels: [Panel]) -> List<Rect> {
+  claim every hole in result { is_hole(panels, hole) and bounds.contains(hole) }
+
+  outlines = panels.map(panel => panel.outline())
   shortest = outlines.map(it => min(it.width, it.height)).min() else panic("a wall has a panel")
   side = shortest / 4 + 1
   var empty = Space(bounds).for_at_least(Extent { width: side, height: side })
-  for outline in outlines { empty.remove(outline) }
+  empty.remove_all(outlines)
+  prove every room in empty.rooms { empty.is_free(room) }
   empty.rooms
+}
+
+// Whether a window could be seen at `area`: it's on the wall, clear of dead panels and holes, and
+// not all behind frames.
+pub spec fn is_usable(panels: [Panel], dead: [Rect], area: Rect) -> Bool {
+  is_within(panels, area)
+    and (every outline in dead { not outline.overlaps(area) })
+    and (every place: Rect {
+      not (is_hole(panels, place) and is_within(panels, place) and place.overlaps(area))
+    })
+    and any panel in panels { panel.glass().overlaps(area) }
+}
+
+// A definition that left nothing usable would excuse hiding every window.
+pub proof fn working_glass_is_usable(panels: [Panel], dead: [Rect], panel: Panel, area: Rect) {
+  require panels.has(panel) and panel.glass().contains(area)
+  require every outline in dead { not outline.overlaps(panel.outline()) }
+
+  claim is_usable(panels, dead, area)
+}
+
+// Whether `area` goes no further than the panels do, in any direction.
+spec fn is_within(panels: [Panel], area: Rect) -> Bool {
+  (any panel in panels { panel.x <= area.x })
+    and (any panel in panels { panel.y <= area.y })
+    and (any panel in panels { area.right() <= panel.outline().right() })
+    and (any panel in panels { area.bottom() <= panel.outline().bottom() })
 }
 
 // Whether any of `area` is on a working panel's glass.
