@@ -60,6 +60,8 @@ fn Layout.allows(self, placement: Placement) -> Bool {
     and not @covers_any_of(area)
 }
 
+pub fn Layout.windows(self) -> List<Window> { @placements.map(placement => placement.window) }
+
 // Whether any window is shown on any of `area`.
 pub fn Layout.covers_any_of(self, area: Rect) -> Bool {
   @placements.any(placement => placement.area is some(shown) and shown.overlaps(area))

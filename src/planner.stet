@@ -11,6 +11,7 @@ import ./vacancy { Vacancy }
 // `dead` is the outlines of the dead panels.
 pub fn arrange(panels: [Panel], dead: [Rect], windows: [Window]) -> Layout {
   claim result.dead == dead
+  claim result.windows() == windows
   claim hides_only_for_want_of_room(panels, result)
 
   surface = Surface(panels, dead)
@@ -56,6 +57,8 @@ type Edges = on_glass | on_frames_too
 // Returns the first draft that shows every protected window, or else the one that shows those that
 // matter most.
 fn best_draft(surface: Surface, windows: [Window]) -> Draft {
+  claim result.windows() == windows
+
   var best = Draft(surface, windows, :on_glass)
   for edges in Edges.all {
     for method in Method.all {
@@ -78,6 +81,9 @@ type Draft {
   usable: Space,
   free: Space,
 }
+  claim every method { @windows() == (old self).windows() }
+
+spec fn Draft.windows(self) -> [Window] { @placements.map(placement => placement.window) }
 
 fn Draft.new(surface: Surface, windows: [Window], edges: Edges) -> Draft {
   placements = windows.map(window => Placement { window, area: none })

@@ -42,6 +42,25 @@ pub CueReport is Json { writes_null = true }
 pub WindowReport is Json { writes_null = true }
 
 pub fn of_wall(id: Str, wall: Wall) -> WallReport {
+  claim every panel in wall.hardware.setup.panels {
+    result.health.get(panel.id) == wall.hardware.health_of(panel.id)
+  }
+
+  claim (result.current is none) == (wall.current is none)
+  claim (result.next is none) == (wall.next is none)
+  claim if wall.current is some(showing) and result.current is some(told) {
+    told.scene == showing.scene_id
+      and told.revision == showing.revision
+      and tells_of_all(told.windows, showing, wall.hardware)
+  }
+
+  claim if wall.next is some(cue) and result.next is some(told) {
+    told.scene == cue.showing.scene_id
+      and told.revision == cue.showing.revision
+      and told.switch_at == cue.switch_at
+      and tells_of_all(told.windows, cue.showing, wall.hardware)
+  }
+
   hardware = wall.hardware
   WallReport {
     id,
@@ -57,6 +76,8 @@ pub fn of_wall(id: Str, wall: Wall) -> WallReport {
 }
 
 fn of_cue(of: Wall, cue: Cue) -> CueReport {
+  proved require of.next == cue
+
   CueReport {
     scene: cue.showing.scene_id,
     revision: cue.showing.revision,
@@ -68,6 +89,10 @@ fn of_cue(of: Wall, cue: Cue) -> CueReport {
 }
 
 fn of_windows(hardware: Hardware, showing: Showing) -> List<WindowReport> {
+  proved require showing.layout.dead == hardware.dead_outlines()
+
+  claim tells_of_all(result, showing, hardware)
+
   surface = Surface(hardware.setup.panels, showing.layout.dead)
   dead = hardware.setup.panels.filter(panel => not hardware.is_working(panel.id))
   showing.layout.placements.map(placement => {
@@ -83,4 +108,31 @@ fn of_windows(hardware: Hardware, showing: Showing) -> List<WindowReport> {
         .map(panel => panel.id),
     }
   })
+}
+
+spec fn tells_of_all(reports: [WindowReport], showing: Showing, hardware: Hardware) -> Bool {
+  reports.size == showing.layout.placements.size
+    and every at, placement in showing.layout.placements {
+      tells_of(reports[at], placement, hardware)
+    }
+}
+
+spec fn tells_of(report: WindowReport, placement: Placement, hardware: Hardware) -> Bool {
+  window = placement.window
+  is_truthful = match report.outcome {
+    :hidden => placement.area is none
+    :shrunk => placement.area is some(area) and area.extent() != window.area.extent()
+    :moved =>
+      placement.area is some(area) and area.extent() == window.area.extent() and area != window.area
+    :obscured => placement.area == window.area
+    :as_arranged => placement.area == window.area and every panel in hardware.setup.panels {
+      if panel.outline().overlaps(window.area) { hardware.health.get(panel.id) == :working }
+    }
+  }
+
+  is_truthful
+    and report.id == window.id
+    and report.priority == window.priority
+    and report.arranged == window.area
+    and report.shown == placement.area
 }

@@ -9,6 +9,12 @@ pub type Surface { pub readonly working: Space, glass: List<Rect> }
 
 pub fn Surface.new(panels: [Panel], dead: [Rect]) -> Surface {
   claim every area: Rect {
+    if result.working.is_free(area) {
+      every outline in dead { not outline.overlaps(area) }
+    }
+  }
+
+  claim every area: Rect {
     if is_usable(panels, dead, area) { result.working.is_free(area) }
   }
 

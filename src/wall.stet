@@ -13,9 +13,7 @@ const switch_lead = 3s
 // A scene as it's laid out on this wall. It gets a new revision whenever its crops change.
 pub data Showing { scene_id: Text, revision: Int, layout: Layout }
 
-pub fn Showing.windows(self) -> List<Window> {
-  @layout.placements.map(placement => placement.window)
-}
+pub fn Showing.windows(self) -> List<Window> { @layout.windows() }
 
 // The scene that's to come. `ready` is the panels whose players are ready for its revision.
 pub data Cue { showing: Showing, ready: List<Text> = [], switch_at: Moment? = none }
@@ -96,6 +94,15 @@ pub fn Wall.cue(edit self, scene_id: Str, windows: [Window], now: Moment) {
     @next is some(cue) and cue.ready.is_empty() and cue.showing.revision > old @last_revision
   }
 
+  claim if succeeds {
+    @next is some(cue)
+      and cue.showing.scene_id == scene_id
+      and cue.showing.windows() == windows
+      and planner.hides_only_for_want_of_room(@hardware.setup.panels, cue.showing.layout)
+  }
+
+  claim succeeds == ((old self).next?.switch_at is none)
+
   @check_no_switch_under_way()
   layout = planner.arrange(@hardware.setup.panels, @hardware.dead_outlines(), windows)
   @last_revision += 1
@@ -157,6 +164,9 @@ pub fn Wall.set_health(edit self, panel_ids: [Text], health: Health, now: Moment
 
 // The scene that's showing is rearranged at once, without waiting for anyone.
 fn Wall.change_hardware(edit self, take hardware: Hardware, now: Moment) {
+  claim is_rearranged((old self).current, @current, hardware)
+  claim is_rearranged((old self).next?.showing, @next?.showing, hardware)
+
   // A report of readiness doesn't outlast the layout that it was for, or its panel's death.
   claim if @next is some(after) {
     (old self).next is some(before) and every id in after.ready {
@@ -191,6 +201,16 @@ fn Wall.change_hardware(edit self, take hardware: Hardware, now: Moment) {
   self = Wall { hardware, current, next, last_revision }
 }
 
+// Whether `after` is the same scene as `before`, with the same windows, making the most of
+// `hardware`.
+spec fn is_rearranged(before: Showing?, after: Showing?, hardware: Hardware) -> Bool {
+  was = before else return after is none
+  after is some(now)
+    and now.scene_id == was.scene_id
+    and now.windows() == was.windows()
+    and planner.hides_only_for_want_of_room(hardware.setup.panels, now.layout)
+}
+
 fn replanned(
   showing: Showing,
   hardware: Hardware,
@@ -202,6 +222,8 @@ fn replanned(
   claim result.revision <= last_revision and last_revision >= old last_revision
   claim result.revision == showing.revision or result.revision > old last_revision
   claim result.layout.dead == hardware.dead_outlines()
+  claim result.scene_id == showing.scene_id and result.windows() == showing.windows()
+  claim planner.hides_only_for_want_of_room(hardware.setup.panels, result.layout)
   claim if result.revision == showing.revision {
     result.layout.placements == showing.layout.placements and not has_new_panels
   }
