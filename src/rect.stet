@@ -91,6 +91,10 @@ pub fn bounds_of(parts: [Rect]) -> Rect? {
 // Returns the positions of the first two items that clash.
 pub fn find_clash<T>(items: [T], clashes: fn(T, T) -> Bool) -> (Int, Int)? {
   for later, item in items {
+    invariant every done in 0..later {
+      every earlier in 0..done { not clashes(items[earlier], items[done]) }
+    }
+
     if items[..later].find_where(other => clashes(other, item)) is some(earlier) {
       return (earlier, later)
     }

@@ -89,8 +89,16 @@ pub type Windows = List<Window> where it.size <= max_windows, "must have at most
 
 pub data Scene is Json { windows: Windows }
 
+pub fn has_distinct_ids(windows: [Window]) -> Bool {
+  every later in 0..windows.size {
+    every earlier in 0..later { windows[earlier].id != windows[later].id }
+  }
+}
+
 // Fails unless these windows could all be shown together.
 pub fn Scene.check_windows(self) {
+  claim if succeeds { has_distinct_ids(@windows) }
+
   if rect.find_clash(@windows, (a, b) => a.id == b.id) is some((first, second)) {
     fail error.new(422, "windows[{first}] and windows[{second}] have one id", code: "duplicate_id")
   }

@@ -14,8 +14,19 @@ pub fn Setup.allowed_silence(self) -> Duration { Duration.from_seconds(@silence_
 
 pub fn Setup.has_panel(self, id: Str) -> Bool { @panels.any(panel => panel.id == id) }
 
-// Fails unless the panels could all hang on one wall.
+// Whether the panels could all hang on one wall, and be told apart.
+pub spec fn Setup.is_buildable(self) -> Bool {
+  every later in 0..@panels.size {
+    every earlier in 0..later {
+      @panels[earlier].id != @panels[later].id
+        and not @panels[earlier].outline().overlaps(@panels[later].outline())
+    }
+  }
+}
+
 pub fn Setup.check_panels(self) {
+  claim succeeds == @is_buildable()
+
   if rect.find_clash(@panels, (a, b) => a.id == b.id) is some((first, second)) {
     fail error.new(422, "panels[{first}] and panels[{second}] have one id", code: "duplicate_id")
   }

@@ -79,6 +79,8 @@ pub fn State.change_wall(
 
 // Adds a wall or changes it. The players of the panels that are gone lose their keys.
 pub fn State.set_up_wall(edit self, wall_id: Str, setup: Setup, now: Moment) {
+  proved require setup.is_buildable()
+
   if not @walls.has(wall_id) { return @walls.insert(wall_id, Wall(setup)) }
 
   _ = @change_wall(wall_id, now, wall => wall.set_up(setup, now))

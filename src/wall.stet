@@ -4,7 +4,7 @@ import ./hardware { Hardware, Health }
 import ./layout { Layout }
 import ./panel { Panel }
 import ./planner
-import ./scene { Window }
+import ./scene { Window, has_distinct_ids }
 import ./setup { Setup }
 
 // A switching time is this far ahead, so that players who check in every second all hear of it.
@@ -31,6 +31,11 @@ pub type Wall {
   pub readonly next: Cue? = none,
   last_revision: Int = 0,
 }
+  // No two panels overlap or share an id, and no two windows of a scene share one.
+  claim @hardware.setup.is_buildable()
+  claim if @current is some(showing) { has_distinct_ids(showing.windows()) }
+  claim if @next is some(cue) { has_distinct_ids(cue.showing.windows()) }
+
   // Both layouts were planned for the panels that are dead now.
   claim if @current is some(showing) { showing.layout.dead == @hardware.dead_outlines() }
   claim if @next is some(cue) { cue.showing.layout.dead == @hardware.dead_outlines() }
@@ -46,7 +51,11 @@ pub type Wall {
 
 pub Wall is store.Row
 
-pub fn Wall.new(take setup: Setup) -> Wall { Wall { hardware: Hardware { setup } } }
+pub fn Wall.new(take setup: Setup) -> Wall {
+  proved require setup.is_buildable()
+
+  Wall { hardware: Hardware { setup } }
+}
 
 // Returns the working panels that are involved in a switch and aren't ready for it. A panel is
 // involved if it has something to draw, or something to clear.
@@ -90,6 +99,8 @@ pub fn Wall.advance(edit self, now: Moment) {
 
 // Makes a scene the next one, in place of any other.
 pub fn Wall.cue(edit self, scene_id: Str, windows: [Window], now: Moment) {
+  require has_distinct_ids(windows)
+
   claim if succeeds {
     @next is some(cue) and cue.ready.is_empty() and cue.showing.revision > old @last_revision
   }
@@ -154,6 +165,8 @@ pub fn Wall.withdraw_ready(edit self, panel_id: Str, now: Moment) {
 }
 
 pub fn Wall.set_up(edit self, take setup: Setup, now: Moment) {
+  proved require setup.is_buildable()
+
   @change_hardware(@hardware.with_setup(setup), now)
 }
 
@@ -164,6 +177,8 @@ pub fn Wall.set_health(edit self, panel_ids: [Text], health: Health, now: Moment
 
 // The scene that's showing is rearranged at once, without waiting for anyone.
 fn Wall.change_hardware(edit self, take hardware: Hardware, now: Moment) {
+  proved require hardware.setup.is_buildable()
+
   claim is_rearranged((old self).current, @current, hardware)
   claim is_rearranged((old self).next?.showing, @next?.showing, hardware)
 

@@ -20,7 +20,7 @@ fn working_wall() -> Wall {
 
 fn window(priority: Priority, area: Rect) -> Window {
   picture = Picture { source: "map", width: 100, height: 100 }
-  Window { id: "map", picture, priority, area, min_size: Extent { width: 50, height: 50 } }
+  Window { id: "w{area.x}", picture, priority, area, min_size: Extent { width: 50, height: 50 } }
 }
 
 fn Wall.next_revision(self) -> Int { @next?.showing.revision else panic("a scene is cued") }
