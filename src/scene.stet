@@ -22,6 +22,8 @@ pub type Source = Text where 1 <= it.size <= 2_000, "must have 1 to 2,000 bytes"
 // the picture's own pixels.
 pub data Picture is Json { source: Source, width: Length, height: Length }
 
+pub fn Picture.extent(self) -> Extent { Extent { width: @width, height: @height } }
+
 // The whole picture is stretched over `area`. Both `area` and `min_size` are in wall units.
 pub data Window { id: Name, picture: Picture, priority: Priority, area: Rect, min_size: Extent }
   where min_size.width <= area.width and min_size.height <= area.height,
