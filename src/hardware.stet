@@ -18,13 +18,32 @@ pub fn Hardware.dead_outlines(self) -> List<Rect> {
 
 // A panel whose id was already there keeps its health.
 pub fn Hardware.with_setup(self, take setup: Setup) -> Hardware {
+  claim result.setup == setup
+  claim every id: Text {
+    result.health_of(id) == if setup.has_panel(id) { @health_of(id) } else { :unseen }
+  }
+
   var health = copy @health
   health.retain((panel_id, _) => setup.has_panel(panel_id))
   Hardware { setup, health }
 }
 
 pub fn Hardware.with_health(self, panel_ids: [Text], health: Health) -> Hardware {
+  claim result.is_after_news(self, panel_ids, health)
+
   var changed = copy self
   for panel_id in panel_ids { changed.health[panel_id] = health }
   changed
+}
+
+// Whether this is `before`, but for these panels having this health.
+pub spec fn Hardware.is_after_news(
+  self,
+  before: Hardware,
+  panel_ids: [Text],
+  health: Health,
+) -> Bool {
+  @setup == before.setup and every id: Text {
+    @health_of(id) == if panel_ids.has(id) { health } else { before.health_of(id) }
+  }
 }

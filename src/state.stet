@@ -100,6 +100,22 @@ pub fn State.check_in(
   now: Moment,
   uptime: MonotonicTime,
 ) -> Wall {
+  claim succeeds == (old @walls).has(wall_id)
+  claim @walls.differs_only_at(old @walls, wall_id)
+  claim @deadlines.differs_only_at(old @deadlines, (wall_id, panel_id))
+
+  // The player is answered from the wall that's saved, which has its news and nobody else's.
+  claim if succeeds {
+    @walls.row(wall_id) == result
+      and (old @walls).row(wall_id) is some(before)
+      and result.hardware.is_after_news(before.hardware, [panel_id], health)
+  }
+
+  claim if succeeds and health is :working {
+    @deadlines.row((wall_id, panel_id))
+      == uptime + Duration.from_seconds(result.hardware.setup.silence_seconds)
+  }
+
   wall = @change_wall(wall_id, now, wall => wall.set_health([panel_id], health, now))
   if health is :working {
     @deadlines.put((wall_id, panel_id), uptime + wall.hardware.setup.allowed_silence())
@@ -112,15 +128,101 @@ pub fn State.check_in(
 
 // This takes all of a wall's overdue players together, since they often go quiet together.
 pub fn State.mark_silent(edit self, wall_id: Str, now: Moment, uptime: MonotonicTime) {
-  overdue = @deadlines.all()
-    .under(wall_id)
-    .to_list()
-    .filter(((_, deadline)) => deadline <= uptime)
-    .map((((_, panel_id), _)) => panel_id)
+  claim if (old @walls).has(wall_id) { succeeds }
+  claim @walls.differs_only_at(old @walls, wall_id)
+  claim every key: (Text, Text) {
+    @deadlines.row(key)
+      == if key.0 == wall_id and is_overdue(old @deadlines, key, uptime) {
+        none
+      } else {
+        (old @deadlines).row(key)
+      }
+  }
 
+  // Each overdue player is recorded as silent, and no other.
+  claim if (old @walls).row(wall_id) is some(before) {
+    @walls.row(wall_id) is some(after) and every id: Text {
+      after.hardware.health_of(id)
+        == if is_overdue(old @deadlines, (wall_id, id), uptime) {
+          :silent
+        } else {
+          before.hardware.health_of(id)
+        }
+    }
+  }
+
+  overdue = @overdue_panels(wall_id, uptime)
   if overdue.is_empty() { return }
-  for panel_id in overdue { @deadlines.remove((wall_id, panel_id)) }
+  for done, panel_id in overdue {
+    invariant every key: (Text, Text) {
+      @deadlines.row(key)
+        == if key.0 == wall_id and overdue[..done].has(key.1) {
+          none
+        } else {
+          (old @deadlines).row(key)
+        }
+    }
+
+    @deadlines.remove((wall_id, panel_id))
+  }
+
   _ = @change_wall(wall_id, now, wall => wall.set_health(overdue, :silent, now))
+}
+
+spec fn is_overdue(deadlines: Deadlines, panel: (Text, Text), uptime: MonotonicTime) -> Bool {
+  deadlines.row(panel) is some(deadline) and deadline <= uptime
+}
+
+fn State.overdue_panels(self, wall_id: Str, uptime: MonotonicTime) -> List<Text> {
+  claim every id: Text {
+    result.has(id) == is_overdue(@deadlines, (wall_id, id), uptime)
+  }
+
+  keys = @deadlines.keys_in(:under(wall_id))
+  prove every key in keys { key.0 == wall_id }
+  prove every id: Text {
+    if @deadlines.row((wall_id, id)) is not none { keys.has((wall_id, id)) }
+  }
+
+  keys
+    .map(key => key.1)
+    .filter(id => @deadlines.get((wall_id, id)) is some(deadline) and deadline <= uptime)
+}
+
+// Nobody could check in while this service was down, and that mustn't count against them. So each
+// start gives every working player its full time again.
+pub fn State.restart_deadlines(edit self, uptime: MonotonicTime) {
+  claim every wall_id: Text {
+    if @walls.row(wall_id) is some(wall) { has_all_deadlines(@deadlines, wall_id, wall) }
+  }
+
+  claim identical(@walls, old @walls)
+
+  walls = @walls.all().to_list()
+  for done, (wall_id, wall) in walls {
+    invariant every i in 0..done { has_all_deadlines(@deadlines, walls[i].0, walls[i].1) }
+
+    give_deadlines(edit @deadlines, wall_id, wall, uptime)
+  }
+}
+
+fn give_deadlines(edit deadlines: Deadlines, wall_id: Str, wall: Wall, uptime: MonotonicTime) {
+  claim has_all_deadlines(deadlines, wall_id, wall)
+  claim every key: (Text, Text) {
+    if (old deadlines).row(key) is not none { deadlines.row(key) is not none }
+  }
+
+  for panel in wall.hardware.setup.panels {
+    if wall.hardware.is_working(panel.id) {
+      deadlines.put((wall_id, panel.id), uptime + wall.hardware.setup.allowed_silence())
+    }
+  }
+}
+
+spec fn has_all_deadlines(deadlines: Deadlines, wall_id: Str, wall: Wall) -> Bool {
+  every panel in wall.hardware.setup.panels {
+    if wall.hardware.is_working(panel.id) { deadlines.row((wall_id, panel.id)) is not none }
+  }
 }
 
 pub fn State.remove_wall(edit self, wall_id: Str) {
@@ -141,7 +243,7 @@ pub State is saved_state.Stored {
 
   fn rules(before: State, after: State, edit tx: Tx) {
     // A new table won't compile until it's listed here.
-    State { walls, scenes, keys, deadlines: _ } = after
+    State { walls, scenes, keys, deadlines } = after
 
     same_panels =
       walls.all_changes(before.walls, (_, was, now) => was?.hardware.setup == now?.hardware.setup)
@@ -159,6 +261,24 @@ pub State is saved_state.Stored {
     })
 
     tx.guard_rule("a wall changes scene only at its switching time", switched_on_time)
+
+    // A working player with no deadline could go quiet, and nobody would notice.
+    are_watched = walls.all_changes(before.walls, (wall_id, was, now) => {
+      wall = now else return true
+      wall.hardware.setup.panels.all(panel => {
+        not wall.hardware.is_working(panel.id)
+          or (was is some(earlier) and earlier.hardware.is_working(panel.id))
+          or deadlines.has((wall_id, panel.id))
+      })
+    })
+
+    stay_watched = deadlines.all_changes(before.deadlines, ((wall_id, panel_id), _, deadline) => {
+      deadline is not none
+        or walls.read(wall_id, wall => wall.hardware.is_working(panel_id)) != true
+    })
+
+    kept_watched = tx.keeps_rule("a working player has a deadline", are_watched and stay_watched)
+    proved require kept_watched
 
     same_keys = keys.all_changes(before.keys, (_, was, now) => was == now)
     tx.guard_rule("only an installer changes a player's key", is_installer or same_keys)

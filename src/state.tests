@@ -43,3 +43,7 @@ test "a wall changes scene only at its switching time" {
   expect is_allowed(access.player_role, switch, now: start + 3s)
   expect not is_allowed(access.installer_role, switch, now: start + 2999ms)
 }
+
+test "a working player can't be left without a deadline" {
+  expect not is_allowed(access.installer_role, state => state.deadlines.remove(("ops", "a")))
+}

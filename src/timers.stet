@@ -19,19 +19,8 @@ fn save_switch(edit state: State, edit tx: Tx, wall_id: Str) {
   _ = state.change_wall(wall_id, tx.now, _ => {})
 }
 
-// Nobody could check in while this service was down, and that mustn't count against them. So each
-// start gives every working player its full time again.
 pub fn restart_deadlines() {
-  database.change(rules.no_caller(), (state, _) => {
-    uptime = Clock.monotonic()
-    for (wall_id, wall) in state.walls.all().to_list() {
-      for panel in wall.hardware.setup.panels {
-        if wall.hardware.is_working(panel.id) {
-          state.deadlines.put((wall_id, panel.id), uptime + wall.hardware.setup.allowed_silence())
-        }
-      }
-    }
-  })
+  database.change(rules.no_caller(), (state, _) => state.restart_deadlines(Clock.monotonic()))
 }
 
 // This is under the shortest `silence_seconds`, so no new deadline can pass during a nap.

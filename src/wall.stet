@@ -49,6 +49,11 @@ pub type Wall {
     (cue.switch_at is not none) == may_switch(@hardware, @current, cue.showing, cue.ready)
   }
 
+  // Nothing else touches the panels or their health.
+  claim every method except [set_up, set_health, change_hardware] {
+    identical(@hardware, old @hardware)
+  }
+
 pub Wall is store.Row
 
 pub fn Wall.new(take setup: Setup) -> Wall {
@@ -167,10 +172,17 @@ pub fn Wall.withdraw_ready(edit self, panel_id: Str, now: Moment) {
 pub fn Wall.set_up(edit self, take setup: Setup, now: Moment) {
   proved require setup.is_buildable()
 
+  claim @hardware.setup == setup
+  claim every panel in setup.panels {
+    @hardware.health_of(panel.id) == (old @hardware).health_of(panel.id)
+  }
+
   @change_hardware(@hardware.with_setup(setup), now)
 }
 
 pub fn Wall.set_health(edit self, panel_ids: [Text], health: Health, now: Moment) {
+  claim @hardware.is_after_news(old @hardware, panel_ids, health)
+
   if panel_ids.all(panel_id => @hardware.health_of(panel_id) == health) { return }
   @change_hardware(@hardware.with_health(panel_ids, health), now)
 }
@@ -179,6 +191,7 @@ pub fn Wall.set_health(edit self, panel_ids: [Text], health: Health, now: Moment
 fn Wall.change_hardware(edit self, take hardware: Hardware, now: Moment) {
   proved require hardware.setup.is_buildable()
 
+  claim identical(@hardware, hardware)
   claim is_rearranged((old self).current, @current, hardware)
   claim is_rearranged((old self).next?.showing, @next?.showing, hardware)
 
