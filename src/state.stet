@@ -5,8 +5,9 @@ import server/store
 import ./access
 import ./hardware { Health }
 import ./scene { Scene }
+import ./schedule
 import ./setup { Setup }
-import ./wall { Refusal, Showing, Wall }
+import ./wall { Refusal, Wall }
 
 pub data WallIndexes { switches: store.Due }
 
@@ -109,6 +110,7 @@ pub fn State.check_in(
     @walls.row(wall_id) == result
       and (old @walls).row(wall_id) is some(before)
       and result.hardware.is_after_news(before.hardware, [panel_id], health)
+      and schedule.is_kept(before, result, now)
   }
 
   claim if succeeds and health is :working {
@@ -128,7 +130,7 @@ pub fn State.check_in(
 
 // This takes all of a wall's overdue players together, since they often go quiet together.
 pub fn State.mark_silent(edit self, wall_id: Str, now: Moment, uptime: MonotonicTime) {
-  claim if (old @walls).has(wall_id) { succeeds }
+  claim if (old @walls).has(wall_id) { succeeds } else { @walls.row(wall_id) is none }
   claim @walls.differs_only_at(old @walls, wall_id)
   claim every key: (Text, Text) {
     @deadlines.row(key)
@@ -137,6 +139,10 @@ pub fn State.mark_silent(edit self, wall_id: Str, now: Moment, uptime: Monotonic
       } else {
         (old @deadlines).row(key)
       }
+  }
+
+  claim if (old @walls).row(wall_id) is some(before) and @walls.row(wall_id) is some(after) {
+    after == before or schedule.is_kept(before, after, now)
   }
 
   // Each overdue player is recorded as silent, and no other.
@@ -251,16 +257,14 @@ pub State is saved_state.Stored {
     tx.guard_rule("only an installer changes a wall's panels", is_installer or same_panels)
     tx.guard_rule("there are at most 100 walls", walls.size() <= 100, message: "Too many walls.")
 
-    switched_on_time = walls.all_changes(before.walls, (_, was, now) => {
-      showing = now?.current else return true
-      is_same_scene(was?.current, showing)
-        or (was?.next is some(cue)
-          and cue.switch_at is some(time)
-          and time <= tx.now
-          and is_same_scene(cue.showing, showing))
+    on_schedule = walls.all_changes(before.walls, (_, was, now) => {
+      wall = now else return true
+      earlier = was else return wall.current is none and wall.next is none
+      schedule.is_kept(earlier, wall, tx.now)
     })
 
-    tx.guard_rule("a wall changes scene only at its switching time", switched_on_time)
+    kept_schedule = tx.keeps_rule("a switch keeps to the time that it was given", on_schedule)
+    proved require kept_schedule
 
     // A working player with no deadline could go quiet, and nobody would notice.
     are_watched = walls.all_changes(before.walls, (wall_id, was, now) => {
@@ -290,8 +294,4 @@ pub State is saved_state.Stored {
       scenes.all_changes(before.scenes, ((wall_id, _), _, _) => scenes.count_under(wall_id) <= 500)
     tx.guard_rule("a wall has at most 500 scenes", within_quota, message: "Too many scenes.")
   }
-}
-
-fn is_same_scene(was: Showing?, now: Showing) -> Bool {
-  was?.scene_id == now.scene_id and was?.windows() == now.windows()
 }

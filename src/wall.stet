@@ -5,6 +5,7 @@ import ./layout { Layout }
 import ./panel { Panel }
 import ./planner
 import ./scene { Window, has_distinct_ids }
+import ./schedule
 import ./setup { Setup }
 
 // A switching time is this far ahead, so that players who check in every second all hear of it.
@@ -118,6 +119,7 @@ pub fn Wall.cue(edit self, scene_id: Str, windows: [Window], now: Moment) {
   }
 
   claim succeeds == ((old self).next?.switch_at is none)
+  claim schedule.is_timed_fairly(old @next, @next, now)
 
   @check_no_switch_under_way()
   layout = planner.arrange(@hardware.setup.panels, @hardware.dead_outlines(), windows)
@@ -141,6 +143,7 @@ pub fn Wall.report_ready(edit self, panel_id: Str, revision: Int, now: Moment) {
   claim succeeds
     == ((old self).next?.showing.revision == revision and @hardware.is_working(panel_id))
   claim if fails { identical(self, old self) }
+  claim schedule.is_timed_fairly(old @next, @next, now)
   claim if succeeds {
     (old self).next is some(before)
       and @next is some(after)
@@ -158,6 +161,7 @@ pub fn Wall.report_ready(edit self, panel_id: Str, revision: Int, now: Moment) {
 
 // Forgets that a panel was ready, as when its player has restarted or been replaced.
 pub fn Wall.withdraw_ready(edit self, panel_id: Str, now: Moment) {
+  claim schedule.is_timed_fairly(old @next, @next, now)
   claim if @next is some(after) {
     (old self).next is some(before)
       and after.showing == before.showing
@@ -192,6 +196,7 @@ fn Wall.change_hardware(edit self, take hardware: Hardware, now: Moment) {
   proved require hardware.setup.is_buildable()
 
   claim identical(@hardware, hardware)
+  claim schedule.is_timed_fairly(old @next, @next, now)
   claim is_rearranged((old self).current, @current, hardware)
   claim is_rearranged((old self).next?.showing, @next?.showing, hardware)
 
