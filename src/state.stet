@@ -2,7 +2,7 @@
 import error
 import server/saved_state { Tx }
 import server/store
-import ./access
+import ./authority { Author }
 import ./hardware { Health }
 import ./scene { Scene }
 import ./schedule
@@ -250,10 +250,11 @@ pub State is saved_state.Stored {
   fn rules(before: State, after: State, edit tx: Tx) {
     // A new table won't compile until it's listed here.
     State { walls, scenes, keys, deadlines } = after
+    author = Author { id: tx.user_id, role: tx.role }
+    is_installer = author.is_installer()
 
     same_panels =
       walls.all_changes(before.walls, (_, was, now) => was?.hardware.setup == now?.hardware.setup)
-    is_installer = tx.role >= access.installer_role
     tx.guard_rule("only an installer changes a wall's panels", is_installer or same_panels)
     tx.guard_rule("there are at most 100 walls", walls.size() <= 100, message: "Too many walls.")
 
@@ -284,11 +285,37 @@ pub State is saved_state.Stored {
     kept_watched = tx.keeps_rule("a working player has a deadline", are_watched and stay_watched)
     proved require kept_watched
 
+    same_cues = walls.all_changes(before.walls, (_, was, now) => {
+      authority.leaves_cue_alone(was else return true, now else return true, tx.now)
+    })
+
+    tx.guard_rule("only staff cue a scene or call it off", author.is_staff() or same_cues)
+
+    own_health = walls.all_changes(before.walls, (wall_id, was, now) => {
+      wall = now else return true
+      earlier = was else return wall.hardware.health.is_empty()
+      author.may_set_health(wall_id, earlier.hardware, wall.hardware)
+    })
+
+    tx.guard_rule("a player reports only its own health", own_health)
+
+    own_readiness = walls.all_changes(before.walls, (wall_id, was, now) => {
+      author.may_set_readiness(wall_id, was else return true, now else return true)
+    })
+
+    tx.guard_rule("a player reports only its own readiness", own_readiness)
+
+    own_deadline = deadlines.all_changes(before.deadlines, ((wall_id, panel_id), _, deadline) => {
+      deadline is none or author.is_timer() or author.is_player_of(wall_id, panel_id)
+    })
+
+    tx.guard_rule("a player checks in only for itself", own_deadline)
+
     same_keys = keys.all_changes(before.keys, (_, was, now) => was == now)
     tx.guard_rule("only an installer changes a player's key", is_installer or same_keys)
 
     same_scenes = scenes.all_changes(before.scenes, (_, was, now) => was == now)
-    tx.guard_rule("only staff change a scene", tx.role >= access.operator_role or same_scenes)
+    tx.guard_rule("only staff change a scene", author.is_staff() or same_scenes)
 
     within_quota =
       scenes.all_changes(before.scenes, ((wall_id, _), _, _) => scenes.count_under(wall_id) <= 500)

@@ -1,75 +1,202 @@
 // These tests break each rule in `State.rules` on purpose. The routes never do, so nothing else
 // would notice if one were weakened.
+import ./access
 import ./panel { Panel }
+import ./rect { Extent, Rect }
+import ./scene { Picture, Window }
 
 const start = Moment.epoch()
 const boot = MonotonicTime.distant_past()
 
-fn one_panel(width: Int) -> Setup {
-  Setup { panels: [Panel { id: "a", x: 0, y: 0, width, height: 100 }] }
+table Who   | id: Str          | role: Int {
+  timer     | ""               | access.player_role
+  player_a  | "player:ops:a"   | access.player_role
+  player_b  | "player:ops:b"   | access.player_role
+  stranger  | "player:lobby:a" | access.player_role
+  operator  | "otto"           | access.operator_role
+  installer | "ida"            | access.installer_role
 }
 
-// Returns whether the rules let this role make an edit at `now`, to a wall that switches after 3s.
-fn is_allowed(role: Int, make_edit: fn(edit State) fails error.Error, now: Moment = start) -> Bool {
-  var before = State {}
-  before.set_up_wall("ops", one_panel(100), start)
-  _ = before.check_in("ops", "a", :working, start, boot)
-  _ = before.change_wall("ops", start, wall => wall.cue("blank", [], start))
+fn two_panels(width: Int) -> Setup {
+  a = Panel { id: "a", x: 0, y: 0, width, height: 100 }
+  Setup { panels: [a, Panel { ..a, id: "b", x: 100 }] }
+}
 
-  var after = copy before, tx = saved_state.fake_tx("someone", now, role)
+fn backdrop() -> List<Window> {
+  [
+    Window {
+      id: "map",
+      picture: Picture { source: "map", width: 200, height: 100 },
+      priority: :normal,
+      area: Rect { x: 0, y: 0, width: 200, height: 100 },
+      min_size: Extent { width: 1, height: 1 },
+    },
+  ]
+}
+
+fn State.edit_wall(edit self, change: fn(edit Wall) fails Refusal, now: Moment = start) {
+  _ = @change_wall("ops", now, change)
+}
+
+// A wall of two working panels, with a scene cued across both. These players are ready for it, so
+// if that's both, it switches after 3s.
+fn cued(ready: [Str]) -> State {
+  var state = State {}
+  state.set_up_wall("ops", two_panels(100), start)
+  for id in ["a", "b"] { _ = state.check_in("ops", id, :working, start, boot) }
+  state.edit_wall(wall => wall.cue("day", backdrop(), start))
+  for id in ready { state.edit_wall(wall => wall.report_ready(id, 1, start)) }
+  state
+}
+
+// Returns the first rule that an edit breaks, or "" if it's allowed.
+fn broken_by(
+  who: Who,
+  before: State,
+  make_edit: fn(edit State) fails error.Error,
+  now: Moment = start,
+) -> Text {
+  var after = copy before, tx = saved_state.fake_tx(who.id, now, who.role)
   make_edit(edit after)
   saved_state.run_rules(before, after, edit tx)
-  tx.broken_rule is none
+  tx.broken_rule.map(rule => "{rule.text()}") else ""
+}
+
+// Expects that just these callers may make an edit, and that it's this rule that stops the others.
+fn expect_only(
+  allowed: [Who],
+  rule: Str,
+  before: State,
+  make_edit: fn(edit State) fails error.Error,
+) {
+  for who in Who.all {
+    expect broken_by(who, before, make_edit) == if allowed.has(who) { "" } else { rule }
+  }
 }
 
 test "only an installer changes a wall's panels or its keys" {
-  role = each(access.player_role, access.operator_role, access.installer_role)
-  may = role == access.installer_role
-  expect is_allowed(role, state => state.set_up_wall("ops", one_panel(50), start)) == may
-  expect is_allowed(role, state => state.remove_wall("ops")) == may
-  expect is_allowed(role, state => state.keys.put(("ops", "a"), PlayerKey { hash: "00" })) == may
+  rule = "only an installer changes a wall's panels"
+  expect_only(
+    [:installer],
+    rule,
+    cued([]),
+    state => state.set_up_wall("ops", two_panels(50), start),
+  )
+  expect_only([:installer], rule, cued([]), state => state.remove_wall("ops"))
+  expect_only([:installer], "only an installer changes a player's key", cued([]), state => {
+    state.keys.put(("ops", "a"), PlayerKey { hash: "00" })
+  })
 }
 
 test "only staff change a scene" {
-  role = each(access.player_role, access.operator_role, access.installer_role)
-  is_saved = is_allowed(role, state => state.scenes.put(("ops", "day"), Scene { windows: [] }))
-  expect is_saved == (role != access.player_role)
+  expect_only([:operator, :installer], "only staff change a scene", cued([]), state => {
+    state.scenes.put(("ops", "day"), Scene { windows: [] })
+  })
 }
 
+test "only staff cue a scene, cue it again or call it off" {
+  (staff, rule) = ([Who.operator, :installer], "only staff cue a scene or call it off")
+  scene_id = each("day", "night")
+  var uncued = cued([])
+  uncued.edit_wall(wall => wall.cancel_cue())
+  for before in [cued(["a"]), uncued] {
+    expect_only(
+      staff,
+      rule,
+      before,
+      state => state.edit_wall(wall => wall.cue(scene_id, backdrop(), start)),
+    )
+  }
+
+  expect_only(staff, rule, cued(["a"]), state => state.edit_wall(wall => wall.cancel_cue()))
+}
+
+test "only its own player reports a panel's health, though a timer may find it silent" {
+  rule = "a player reports only its own health"
+  expect_only([:player_a], rule, cued(["a"]), state => {
+    _ = state.check_in("ops", "a", :failed, start, boot)
+  })
+
+  expect_only([:timer, :player_a], rule, cued(["a"]), state => {
+    _ = state.check_in("ops", "a", :silent, start, boot)
+  })
+
+  var failed = cued([])
+  _ = failed.check_in("ops", "a", :failed, start, boot)
+  expect_only([:player_a], rule, failed, state => {
+    _ = state.check_in("ops", "a", :working, start, boot)
+  })
+}
+
+test "only its own player keeps a panel from going silent, but for a restart" {
+  expect_only([:timer, :player_a], "a player checks in only for itself", cued([]), state => {
+    _ = state.check_in("ops", "a", :working, start, boot + 1s)
+  })
+}
+
+test "only its own player says that a panel is ready, and an installer may withdraw that" {
+  rule = "a player reports only its own readiness"
+  expect_only([:player_b], rule, cued(["a"]), state => {
+    state.edit_wall(wall => wall.report_ready("b", 1, start))
+  })
+
+  expect_only([:player_a, :installer], rule, cued(["a", "b"]), state => {
+    state.edit_wall(wall => wall.withdraw_ready("a", start))
+  })
+}
+
+test "a report of readiness isn't carried over to a new cue" {
+  expect broken_by(:operator, cued(["a"]), state => state.edit_wall(wall => {
+    wall.cue("night", backdrop(), start)
+    wall.report_ready("a", 2, start)
+  })) == "a player reports only its own readiness"
+}
+
+const on_time = "a switch keeps to the time that it was given"
+
 fn switch(edit state: State) {
-  _ = state.change_wall("ops", start + 3s, _ => {})
+  state.edit_wall(_ => {}, start + 3s)
 }
 
 test "a wall changes scene only at its switching time" {
-  expect is_allowed(access.player_role, switch, now: start + 3s)
-  expect not is_allowed(access.installer_role, switch, now: start + 2999ms)
+  expect broken_by(each(Who.all), cued(["a", "b"]), switch, now: start + 3s) == ""
+  expect broken_by(:installer, cued(["a", "b"]), switch, now: start + 2999ms) == on_time
 }
 
+fn withdraw(edit state: State) { state.edit_wall(wall => wall.withdraw_ready("a", start)) }
+
 test "a switch whose time has come can't be withdrawn" {
-  now = each(start + 2999ms, start + 3s)
-  expect is_allowed(access.player_role, state => {
-    _ = state.check_in("ops", "a", :failed, start, boot)
-  }, now: now) == (now < start + 3s)
+  expect broken_by(:player_a, cued(["a", "b"]), withdraw, now: start + 2999ms) == ""
+  expect broken_by(:player_a, cued(["a", "b"]), withdraw, now: start + 3s) == on_time
 }
 
 test "a switching time has to be just 3 seconds ahead" {
   offset = each(-1ms, 0ms, 1ms)
-  expect is_allowed(access.operator_role, state => {
-    _ = state.change_wall("ops", start + 3s, wall => wall.cue("other", [], start + 3s + offset))
-  }, now: start + 3s) == (offset == 0ms)
+  expect broken_by(:player_b, cued(["a"]), state => {
+    state.edit_wall(wall => wall.report_ready("b", 1, start + offset))
+  }) == if offset == 0ms { "" } else { on_time }
 }
 
 test "a switching time can't be put off, or its scene swapped" {
-  swaps = each(false, true)
-  expect not is_allowed(access.installer_role, state => {
-    _ = state.change_wall("ops", start + 1s, wall => {
-      wall.set_health(["a"], :failed, start + 1s)
-      if swaps { wall.cue("other", [], start + 1s) }
-      wall.set_health(["a"], :working, start + 1s)
-    })
-  }, now: start + 1s)
+  (swaps, now) = (each(false, true), start + 1s)
+  expect broken_by(
+    :installer,
+    cued(["a", "b"]),
+    state => state.edit_wall(wall => {
+      wall.withdraw_ready("a", now)
+      if swaps { wall.cue("night", [], now) } else { wall.report_ready("a", 1, now) }
+    }),
+    now,
+  ) == on_time
 }
 
 test "a working player can't be left without a deadline" {
-  expect not is_allowed(access.installer_role, state => state.deadlines.remove(("ops", "a")))
+  rule = "a working player has a deadline"
+  expect broken_by(:player_a, cued([]), state => state.deadlines.remove(("ops", "a"))) == rule
+
+  var failed = cued([])
+  _ = failed.check_in("ops", "a", :failed, start, boot)
+  expect broken_by(:player_a, failed, state => {
+    state.edit_wall(wall => wall.set_health(["a"], :working, start))
+  }) == rule
 }
