@@ -4,8 +4,11 @@ import tasks
 import server/access_test { Customer }
 import server/request_search
 import server/scenarios { Reply, TestClient, anonymous, as_user, kill, power_loss, start, wait }
+import ./crop
 import ./instructions { Instructions, Tile }
+import ./panel { Panel }
 import ./rect { Extent, Rect }
+import ./report { WallReport, WindowReport }
 import ./scene { Picture, Priority, Scene, Window }
 
 fn with_server(scene: fn()) {
@@ -498,6 +501,190 @@ test "whatever fails, a panel's death and the rearrangement are saved together" 
     expect after.int_at("current.windows.0.shown.x") == if is_dead { 210 } else { 10 }
     if reply.end is :status(200) { expect is_dead }
   })
+}
+
+// The proofs stop where the routes and the timers begin. So this plays a day in the room against
+// the server, and holds its replies to a plain account of what each caller has said.
+type Seat = a | b | c
+type Program = wide | mixed
+type Ticks = Int where 1 <= it <= 5
+
+type Event =
+  | works(Seat)
+  | breaks(Seat)
+  | is_ready(Seat)
+  | restarts(Seat)
+  | all_ready
+  | cue(Program)
+  | call_off
+  | pause(Ticks)
+  | crash
+
+type Events = List<Event> where it.size <= 24
+
+// A switch comes in the second tick after its time is given, and silence late in the fifth.
+const tick = 2.1s
+
+fn Program.windows(self) -> List<Window> {
+  match self {
+    :wide => [wide_alarms()]
+    :mixed => [
+      window_on(0, "map", :normal),
+      window_on(1, "queue", :important),
+      window_on(2, "alarms", :critical),
+    ]
+  }
+}
+
+type Player { health: Text = "working", quiet_ticks: Int = 0, ready_for: Int? = none }
+
+type Account {
+  players: List<Player> = List.filled(3, Player {}),
+  current: Program? = none,
+  next: Program? = none,
+  switch_at: Moment? = none,
+  ticks_since_timed: Int = 0,
+}
+
+fn wall_report() -> WallReport { json.decode<WallReport>(status().body) }
+
+fn Account.check_in(edit self, seat: Seat, client: TestClient, health: Str) {
+  edit player = @players[Int(seat)]
+  player = Player { health, ready_for: if health == "working" { player.ready_for } else { none } }
+
+  (heard, report) = (told(client, health), wall_report())
+  panel = report.setup.panels[Int(seat)]
+  expect heard.current?.tiles == report.current.map(it => tiles_on(panel, @current, it.windows))
+  expect heard.next?.tiles == report.next.map(it => tiles_on(panel, @next, it.windows))
+  expect heard.next?.switch_at == report.next?.switch_at
+}
+
+fn tiles_on(panel: Panel, program: Program?, reported: [WindowReport]) -> List<Tile> {
+  var tiles = List<Tile>()
+  for i, window in program?.windows() else [] {
+    area = reported[i].shown else continue
+    cut = crop.cut_for(panel, window.picture.extent(), area) else continue
+    tiles.push(Tile {
+      window: window.id,
+      picture: window.picture,
+      crop: cut.crop,
+      target: cut.target,
+      rotation: cut.rotation,
+    })
+  }
+
+  tiles
+}
+
+fn Account.report_ready(edit self, seat: Seat, client: TestClient) {
+  revision = wall_report().next?.revision else 0
+  is_taken = @next is not none and @players[Int(seat)].health == "working"
+  expect ready(client, revision).status() == if is_taken { 204 } else { 409 }
+  if is_taken { @players[Int(seat)].ready_for = revision }
+  @compare()
+}
+
+fn Account.pass_a_tick(edit self) {
+  wait(tick)
+  @ticks_since_timed += 1
+  if @switch_at is not none and @ticks_since_timed == 2 {
+    @current = @next.take()
+    @switch_at = none
+  }
+
+  for edit player in @players {
+    player.quiet_ticks += 1
+    if player.health == "working" and player.quiet_ticks == 5 {
+      player = Player { health: "silent" }
+    }
+  }
+
+  @compare()
+}
+
+fn Account.compare(edit self) {
+  report = wall_report()
+  expect report.health.values().map(health => "{health}") == @players.map(player => player.health)
+  expect report.current.map(it => it.windows.map(window => window.id))
+    == @current.map(it => it.windows().map(window => window.id))
+  expect report.next.map(it => it.windows.map(window => window.id))
+    == @next.map(it => it.windows().map(window => window.id))
+
+  windows = (report.current?.windows else []) + (report.next?.windows else [])
+  var may_switch = @next is not none and @players.any(player => player.health == "working")
+  for i, panel in report.setup.panels {
+    for window in windows {
+      area = window.shown else continue
+      if @players[i].health != "working" {
+        expect window.priority is not :critical or not area.overlaps(panel.outline())
+      } else if area.overlaps(panel.glass()) and @players[i].ready_for != report.next?.revision {
+        may_switch = false
+      }
+    }
+  }
+
+  expect (report.next?.switch_at is not none) == may_switch
+  if @switch_at is none {
+    @ticks_since_timed = 0
+  } else if may_switch {
+    expect report.next?.switch_at == @switch_at
+  }
+
+  @switch_at = report.next?.switch_at
+}
+
+fn play(events: [Event]) {
+  (a, b, c) = working_wall(
+    row_of_three.replace(
+      `"x": 200, "y": 0, "width": 180, "height": 80`,
+      `"x": 200, "y": 0, "width": 80, "height": 180, "rotation": 90`,
+    )
+  )
+
+  for program in Program.all {
+    expect operator().put("/walls/ops/scenes/{program}", scene_of(program.windows())).status()
+      == 201
+  }
+
+  clients = [a, b, c]
+  var account = Account {}
+  for event in events {
+    is_free = account.switch_at is none
+    match event {
+      :works(seat) => account.check_in(seat, clients[Int(seat)], "working")
+      :breaks(seat) => account.check_in(seat, clients[Int(seat)], "failed")
+      :is_ready(seat) => account.report_ready(seat, clients[Int(seat)])
+      :all_ready => for seat in Seat.all { account.report_ready(seat, clients[Int(seat)]) }
+      :restarts(seat) => {
+        expect clients[Int(seat)].delete("/player/ready").status() == 204
+        account.players[Int(seat)].ready_for = none
+      }
+      :cue(program) => {
+        reply = operator().post("/walls/ops/cue", json.object().put("scene", program.name).finish())
+        expect reply.status() == if is_free { 202 } else { 409 }
+        if is_free { account.next = program }
+      }
+      :call_off => {
+        is_taken = is_free and account.next is not none
+        expect operator().delete("/walls/ops/cue").status() == if is_taken { 204 } else { 409 }
+        if is_taken { account.next = none }
+      }
+      :pause(ticks) => for _ in 0..ticks { account.pass_a_tick() }
+      :crash => {
+        power_loss()
+        start([])
+        for edit player in account.players { player.quiet_ticks = 0 }
+      }
+    }
+
+    account.compare()
+  }
+}
+
+test "the server's replies agree with a plain account of the room" (events: Events) with scenarios {
+  set_time_limit(2m)
+  opening: List<Event> = each([], [:cue(:wide), :all_ready, :pause(2), :cue(:mixed)])
+  with_server(() => play(opening + events))
 }
 
 // Each wall stands for a customer: its players may reach nothing of another's. There are no
