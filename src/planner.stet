@@ -17,7 +17,7 @@ pub fn arrange(panels: [Panel], dead: [Rect], windows: [Window]) -> Layout {
   surface = Surface(panels, dead)
   var draft = best_draft(surface, windows)
 
-  // Each round shows one more window, at the cost only of lower ones, so this ends. One is usual.
+  // Each round shows one more window, at the cost only of lesser ones, so this ends. One is usual.
   loop {
     for priority in protected { draft.grow_tier(priority) }
     var finished = copy draft
@@ -31,13 +31,13 @@ pub fn arrange(panels: [Panel], dead: [Rect], windows: [Window]) -> Layout {
   }
 }
 
-// Whether each hidden window would have no place even with all lower windows out of the way.
+// Whether each hidden window would have no place, even without the windows that give way to it.
 pub spec fn hides_only_for_want_of_room(panels: [Panel], layout: Layout) -> Bool {
-  every placement in layout.placements {
+  every at, placement in layout.placements {
     if placement.area is none {
       every spot: Rect {
         not (is_usable(panels, layout.dead, spot)
-          and vacancy.could_take(placement.window, spot, layout.placements))
+          and vacancy.could_take(layout.placements, at, spot))
       }
     }
   }
@@ -87,7 +87,12 @@ spec fn Draft.windows(self) -> [Window] { @placements.map(placement => placement
 
 fn Draft.new(surface: Surface, windows: [Window], edges: Edges) -> Draft {
   placements = windows.map(window => Placement { window, area: none })
-  usable = surface.working.for_at_least(scene.smallest_minimum(windows))
+  smallest = Extent {
+    width: windows.map(window => window.min_size.width).min() else 1,
+    height: windows.map(window => window.min_size.height).min() else 1,
+  }
+
+  usable = surface.working.for_at_least(smallest)
   Draft { surface, edges, placements, usable, free: usable }
 }
 
@@ -173,15 +178,15 @@ fn Draft.grow_tier(edit self, priority: Priority) {
   }
 }
 
-// Moving one window can open a place for another that had none. The lower windows that are in its
-// way start again from their minimums.
+// Moving one window can open a place for another that had none. The windows that give way to it
+// start again from their minimums.
 fn Draft.fill(edit self, found: Vacancy) {
   for at in 0..@placements.size {
     if @placements[at].area is some(area) and area.overlaps(found.spot) { @lift(at) }
   }
 
   @put(found.at, found.spot)
-  @place_tier(:important, :minimum_size)
+  for priority in protected { @place_tier(priority, :minimum_size) }
 }
 
 // Gives what's left to the normal windows, and to any others that found no room.

@@ -285,15 +285,17 @@ fn expect_nobody_is_overlooked(seed: Int) {
   working = panels_where(fates, fate => fate is :working | :also_working)
 
   placements = arrange(panels, dead, crowd(edit rng)).placements
-  for placement in placements {
+  for position, placement in placements {
     window = placement.window
     if placement.area is some(area) {
       if window.priority is :normal or not dark.any(it => it.overlaps(area)) { continue }
     }
 
-    rivals = placements.filter(other => {
-      other != placement and Int(other.window.priority) <= Int(window.priority)
-    })
+    // A hidden window that isn't normal also comes before the later ones of its own priority.
+    has_first_pick = placement.area is none and window.priority is not :normal
+    peers = if has_first_pick { placements[..position] } else { placements[..] }
+    rivals = placements.filter(other => Int(other.window.priority) < Int(window.priority))
+      + peers.filter(other => other != placement and other.window.priority == window.priority)
 
     expect not has_room(smallest(window), dark + rivals.filter_map(other => other.area), working)
   }
@@ -305,8 +307,9 @@ test "no window is hidden, nor an important one left in the dark, while a lower 
   expect_nobody_is_overlooked(seed)
 }
 
-test "nobody is overlooked in 3,000 crowds, of which 373 and 1967 once failed" {
+test "nobody is overlooked in 3,000 crowds, or in those that once failed" {
   for seed in 0..3_000 { expect_nobody_is_overlooked(seed) }
+  for seed in [13898, 14609, 17485, 18345, 28076] { expect_nobody_is_overlooked(seed) }
 }
 
 // Odd sizes and mixed panels are where rounding would show. `arrange` panics if it breaks a rule.

@@ -77,16 +77,6 @@ pub fn Window.size_within(self, limit: Extent) -> Extent? {
   Extent { width: max(width, @min_size.width), height: max(height, @min_size.height) }
 }
 
-// No room that's narrower or lower than this is of use to any of these windows.
-pub fn smallest_minimum(windows: [Window]) -> Extent {
-  claim every window in windows { result.fits_in(window.min_size) }
-
-  Extent {
-    width: windows.map(window => window.min_size.width).min() else 1,
-    height: windows.map(window => window.min_size.height).min() else 1,
-  }
-}
-
 pub type Windows = List<Window> where it.size <= max_windows, "must have at most 64 windows"
 
 pub data Scene is Json { windows: Windows }

@@ -2,36 +2,40 @@
 // so however its search goes, a window is hidden only for want of room.
 import ./layout { Placement }
 import ./rect { Rect }
-import ./scene { Priority, Window, smallest_minimum }
+import ./scene { Priority, Window }
 import ./space { Space }
 import ./surface { Surface }
 
-// A place for the window at position `at`. Only windows of a lower priority are in the way.
+// A place for the window at position `at`. Only windows that give way to it are there.
 pub data Vacancy { at: Size, spot: Rect }
 
-// Whether `window` could take `spot`, with only windows of a lower priority to push aside.
-pub spec fn could_take(window: Window, spot: Rect, placements: [Placement]) -> Bool {
-  window.may_have(spot.extent()) and every other in placements {
-    if other.area is some(area) and area.overlaps(spot) {
-      (window.priority, other.window.priority) is (:critical, :important | :normal)
-        | (:important, :normal)
+// Whether the window at position `at` could take `spot`, by pushing aside only windows of a lower
+// priority, or later ones of its own. A normal window pushes nothing aside.
+pub spec fn could_take(placements: [Placement], at: Int, spot: Rect) -> Bool {
+  placements.get(at) is some(own)
+    and own.window.may_have(spot.extent())
+    and every other_at, other in placements {
+      if other.area is some(area) and area.overlaps(spot) {
+        match (own.window.priority, other.window.priority) {
+          (:critical, :important | :normal) | (:important, :normal) => true
+          (:critical, :critical) | (:important, :important) => at < other_at
+          else => false
+        }
+      }
     }
-  }
 }
 
-spec fn has_no_place(window: Window, surface: Surface, placements: [Placement]) -> Bool {
+spec fn has_no_place(surface: Surface, placements: [Placement], at: Int) -> Bool {
   every spot: Rect {
-    not (surface.working.is_free(spot)
-      and surface.shows(spot)
-      and could_take(window, spot, placements))
+    not (surface.working.is_free(spot) and surface.shows(spot) and could_take(placements, at, spot))
   }
 }
 
 // Returns a vacancy for the hidden window that matters most, of those that have one.
 pub fn find(surface: Surface, placements: [Placement]) -> Vacancy? {
   claim if result is none {
-    every placement in placements {
-      if placement.area is none { has_no_place(placement.window, surface, placements) }
+    every at, placement in placements {
+      if placement.area is none { has_no_place(surface, placements, at) }
     }
   }
 
@@ -42,29 +46,51 @@ pub fn find(surface: Surface, placements: [Placement]) -> Vacancy? {
 
 fn find_for(priority: Priority, surface: Surface, placements: [Placement]) -> Vacancy? {
   claim if result is none {
-    every placement in placements {
+    every at, placement in placements {
       if placement.area is none and placement.window.priority == priority {
-        has_no_place(placement.window, surface, placements)
+        has_no_place(surface, placements, at)
       }
     }
   }
 
-  hidden = placements.filter(it => it.area is none and it.window.priority == priority)
-  if hidden.is_empty() { return none }
-
-  var space = surface.working.for_at_least(smallest_minimum(hidden.map(it => it.window)))
-  space.remove_all(areas_kept_from(priority, placements))
   for at, placement in placements {
     if placement.area is not none or placement.window.priority != priority { continue }
-    if spot_in(space, surface, placement.window) is some(spot) { return Vacancy { at, spot } }
+    if spot_for(surface, placements, at) is some(spot) { return Vacancy { at, spot } }
   }
 
   none
 }
 
-// Returns the areas of the windows that one of this priority may not push aside.
-fn areas_kept_from(priority: Priority, placements: [Placement]) -> List<Rect> {
-  placements.filter(it => not priority.outranks(it.window.priority)).filter_map(it => it.area)
+fn spot_for(surface: Surface, placements: [Placement], at: Size) -> Rect? {
+  require at < placements.size
+
+  claim if result is none { has_no_place(surface, placements, at) }
+
+  window = placements[at].window
+  var space = surface.working.for_at_least(window.min_size)
+  space.remove_all(areas_kept_from(placements, at))
+  spot_in(space, surface, window)
+}
+
+// Returns the areas of the windows that don't give way to the one at position `at`.
+fn areas_kept_from(placements: [Placement], at: Size) -> List<Rect> {
+  require at < placements.size
+
+  claim every spot: Rect {
+    if could_take(placements, at, spot) {
+      every area in result { not area.overlaps(spot) }
+    }
+  }
+
+  priority = placements[at].window.priority
+  var kept = List<Rect>()
+  for other_at, other in placements {
+    area = other.area else continue
+    is_later_peer = priority is not :normal and other.window.priority == priority and other_at > at
+    if not (priority.outranks(other.window.priority) or is_later_peer) { kept.push(area) }
+  }
+
+  kept
 }
 
 // Returns the nearest place for a window at its smallest, where it pushes the least aside.
