@@ -13,6 +13,13 @@ pub fn Hardware.health_of(self, panel_id: Str) -> Health { @health.get(panel_id)
 pub fn Hardware.is_working(self, panel_id: Str) -> Bool { @health_of(panel_id) is :working }
 
 pub fn Hardware.dead_outlines(self) -> List<Rect> {
+  // No working panel is counted as dead, which would excuse hiding the windows on it.
+  claim every outline in result {
+    any panel in @setup.panels {
+      panel.outline() == outline and @health.get(panel.id) != :working
+    }
+  }
+
   @setup.panels.filter(panel => not @is_working(panel.id)).map(panel => panel.outline())
 }
 

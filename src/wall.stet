@@ -270,7 +270,7 @@ fn replanned(
   Showing { ..showing, revision: last_revision, layout }
 }
 
-// These two restate the claims on Wall and Layout from the room's side, without their helpers.
+// These restate the claims on Wall and Layout from the room's side, without their helpers.
 
 pub proof fn no_critical_window_is_on_a_dead_panel(wall: Wall, showing: Showing) {
   require wall.current == showing or wall.next?.showing == showing
@@ -299,4 +299,15 @@ pub proof fn nobody_is_switched_unready(wall: Wall, cue: Cue, showing: Showing) 
       }
     }
   }
+}
+
+pub proof fn a_ready_wall_has_its_time(wall: Wall, cue: Cue, working: Panel) {
+  require wall.next == cue
+  require wall.hardware.setup.panels.has(working)
+    and wall.hardware.health.get(working.id) == :working
+  require every panel in wall.hardware.setup.panels {
+    if wall.hardware.health.get(panel.id) == :working { cue.ready.has(panel.id) }
+  }
+
+  claim cue.switch_at is not none
 }
