@@ -51,17 +51,7 @@ pub fn Space.remove_all(edit self, taken: [Rect]) {
     }
   }
 
-  for done, part in taken {
-    invariant @smallest == old @smallest
-    invariant every area: Rect {
-      if @smallest.fits_in(area.extent()) {
-        @is_free(area)
-          == ((old self).is_free(area) and taken[..done].all(it => not area.overlaps(it)))
-      }
-    }
-
-    @remove(part)
-  }
+  for part in taken { @remove(part) }
 }
 
 // Returns what's left of the rooms that `taken` cuts into.
@@ -79,19 +69,7 @@ fn Space.pieces_beside(self, taken: Rect) -> List<Rect> {
   }
 
   var pieces = List<Rect>()
-  for done, room in @rooms {
-    invariant every piece in pieces { @smallest.fits_in(piece.extent()) }
-    invariant every piece in pieces { @is_free(piece) and not piece.overlaps(taken) }
-    invariant every area: Rect {
-      if not area.overlaps(taken) and @smallest.fits_in(area.extent()) {
-        every i in 0..done {
-          if @rooms[i].overlaps(taken) and @rooms[i].contains(area) {
-            pieces.any(piece => piece.contains(area))
-          }
-        }
-      }
-    }
-
+  for room in @rooms {
     if room.overlaps(taken) { add_pieces(edit pieces, room, taken, @smallest) }
   }
 

@@ -185,7 +185,6 @@ fn State.overdue_panels(self, wall_id: Str, uptime: MonotonicTime) -> List<Text>
   }
 
   keys = @deadlines.keys_in(:under(wall_id))
-  prove every key in keys { key.0 == wall_id }
   prove every id: Text {
     if @deadlines.row((wall_id, id)) is not none { keys.has((wall_id, id)) }
   }

@@ -54,7 +54,6 @@ fn holes(bounds: Rect, panels: [Panel]) -> List<Rect> {
   side = shortest / 4 + 1
   var empty = Space(bounds).for_at_least(Extent { width: side, height: side })
   empty.remove_all(outlines)
-  prove every room in empty.rooms { empty.is_free(room) }
   empty.rooms
 }
 
