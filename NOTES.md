@@ -8,6 +8,9 @@
 - **What if a panel dies after a switching time was given?** If that changes the coming scene, the
   time is withdrawn and the players report again. A player that doesn't check in before the old time
   switches alone, and is put right at its next check-in.
+- **What if the service's clock is set while a switch has its time?** The time stays as it was given,
+  since the players go by that clock too. So a step back delays the switch by as much, and operators
+  can't call it off meanwhile. A step forward may bring it on before every player has heard of it.
 - **Which rotations are there?** Quarter turns only, since a crop at any other angle isn't a rectangle.
 - **May windows overlap?** No. The spec has them compete for room, and says nothing of stacking.
 
@@ -20,10 +23,14 @@
 5. Every window that was moved, shrunk or hidden is reported.
 6. Only installers change a wall, only staff change what it shows, and a player speaks only for its
    own panel.
+7. A window is hidden only for want of room, and never while a lower one holds room that it could use.
+8. A player that reports a failure or misses its deadline is recorded as dead, and no other panel's
+   health changes with it.
 
 ## Other rules
-- A switching time is 3 seconds after the last report. Until it has passed, operators can't cue
-  another scene or call it off (409). Before there's a time, a new cue replaces the old one.
+- A switching time is 3 seconds after the last report, and doesn't move. Until it has passed,
+  operators can't cue another scene or call it off (409). Before there's a time, a new cue replaces
+  the old one.
 - A working player that never reports ready holds up the switch until an operator calls it off.
 - A cue takes a copy of its scene, so an edit shows only once the scene is cued again.
 - Critical and important windows shrink toward their minimums to keep each other visible, and never

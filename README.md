@@ -96,22 +96,52 @@ and an `outcome`: `as_arranged`, `obscured` (in place, but partly on a dead pane
    if the time has gone back to null.
 
 ## What's proved, and what's tested
-Proved:
-- A panel's crop is exactly the picture's pixels whose centers lie on its glass. So panels that don't
-  overlap share no pixel, and a pixel is left out only if its center is on no glass.
-- A wall's current and next layouts never have a critical window on a panel that's recorded as dead.
-  Nor do they have windows that overlap, or one under its minimum size. The planner isn't proved:
-  these rules are checked on each of its answers, and one that broke them would fail the change.
-- The next scene has a switching time only while some panel works, and every working panel with
-  something to draw or clear is recorded as ready. A report is taken only from a working panel for
-  the next scene's revision, and is forgotten if that layout changes or the panel dies.
-- A window's outcome is `hidden` exactly if it isn't shown, `shrunk` exactly if its size has changed,
-  and `as_arranged` only if it's where it was arranged.
+The proofs are about calls that return, and they take the store's word that rows read back unchanged.
 
-Checked at every change: only installers change panels and keys, only staff change scenes, and a wall
-changes scene only at its switching time.
+### Proved
+- **Crops.** A saved wall's panels have different ids and don't overlap, and each one's glass is
+  inside its outline, however it's turned. The instructions for a panel have one tile for each window
+  with a pixel centered on its glass, and no others, and the crop is exactly those pixels. So no pixel
+  goes to two players, and one is left out only if its center is on no glass.
+- **Targets.** A tile's `target` is exactly the screen's pixels that the room sees inside the window,
+  and its `rotation` makes the picture upright.
+- **Dead panels.** A wall's current and next layouts never have a critical window on a panel that's
+  recorded as dead. Nor do they have windows that overlap, or one under its minimum size. This rests
+  on a check at run time (below).
+- **Health.** A check-in records the health that it's given, and gives a working player
+  `silence_seconds` more. A sweep of a wall records each overdue player as silent. Neither changes
+  another panel's health, and nor does setting the wall up again. Each start gives every working
+  player a deadline, and no route or timer leaves one without.
+- **Windows.** A cue lays out exactly its scene's windows, and a rearrangement keeps them. Either one
+  hides a window only if, with the others where they are, it has no place at any size that it may
+  have. A critical or important window would have none even without those of a lower priority and the
+  later ones of its own.
+- **Reports.** A report has every window of both scenes, with its place as arranged and as shown. Its
+  outcome is `hidden`, `shrunk` or `moved` exactly if it was, and `as_arranged` only if it's in its
+  place and on no dead panel.
+- **Readiness.** The next scene has a switching time only while some panel works, and every working
+  panel with something to draw or clear is recorded as ready. It has one if some panel works and all
+  that do are ready. A report is taken only from a working panel for the next scene's revision, and is
+  forgotten if that layout changes or the panel dies.
+- **Switching.** For every route and timer: a time is 3 seconds ahead when it's given, and doesn't
+  move unless it's withdrawn or the revision changes. While it stands, the scene can't be replaced or
+  called off. A wall changes scene no sooner than that time, and no later than its first change after.
 
-Only tested: where a turned panel's glass and frame are, each tile's `target` and `rotation`, that
-the planner finds room and keeps off holes in the wall, noticing silence, that a ready wall gets its
-time, putting crops and outcomes into replies, who may call each route, races, and recovery from
-crashes and disk faults.
+### Checked at run time
+A change that fails one of these is refused, and saves nothing.
+- Each of the planner's answers keeps critical windows off dead panels, and windows apart and within
+  their sizes. A scene that's cued has no window id twice.
+- Only installers change panels and keys. Only staff change a scene, cue one or call one off.
+- Only a panel's own player sets its health or says that it's ready, except that a timer may find it
+  silent. Only that player, an installer, the panel's death or a new revision withdraws its readiness.
+  No other caller can put off its deadline.
+
+### Only tested
+- That the routes hand these functions the right values and send their answers as JSON, who may call
+  each route, and a report's `dead_panels` and `waiting_for`. One test plays generated events against
+  the server, and compares its replies with a plain account of the room.
+- That the timers run on time, and that silence is noticed whichever way the clock is set.
+- That the planner finishes and passes its check. Also that it keeps windows in shape and off holes,
+  leaves a healthy wall as it was arranged, shrinks or moves some windows to fit others in, and takes
+  an important window off dead panels if there's room.
+- Races, and recovery from crashes and disk faults.
