@@ -1,4 +1,3 @@
-import arrays
 import random
 import ./panel { Frame }
 import ./scene { Picture }
@@ -277,7 +276,8 @@ fn has_room(size: Extent, obstacles: [Rect], working: [Panel]) -> Bool {
 
 fn expect_nobody_is_overlooked(seed: Int) {
   var rng = random.new(seed)
-  fates: [Fate; 12] = arrays.map([0; 12], _ => Fate.all[rng.below(4)])
+  var fates = [Fate.working; 12]
+  for edit fate in fates { fate = Fate.all[rng.below(4)] }
   panels = panels_where(fates, fate => fate is not :missing)
   if panels.is_empty() { return }
   dead = panels_where(fates, fate => fate is :dead).map(panel => panel.outline())
