@@ -1,6 +1,7 @@
 // Runs the built server on real sockets and files, with the largest wall and scene that it allows.
 import exec
 import json
+import random
 import settings
 import tasks
 import web
@@ -34,11 +35,17 @@ fn send(caller: web.Client, method: Str, path: Url, body: Str = "") -> json.Doc 
   json.parse(if reply.status == 204 { "null".bytes } else { reply.body })
 }
 
-fn largest_wall() -> Text {
-  panels = List.filled_by(side * side, i => """
-    \{"id": "p{i}", "x": {i % side * 1940}, "y": {i / side * 1100}, "width": 1920, "height": 1080,
-      "frame": \{"top": 10, "right": 10, "bottom": 10, "left": 10}}
-    """)
+// Each panel hangs up to `play` units from its place on the grid.
+fn largest_wall(play: Int = 0) -> Text {
+  var rng = random.new(1)
+  panels = List.filled_by(side * side, i => {
+    x = i % side * (1940 + play) + rng.below(play + 1)
+    y = i / side * (1100 + play) + rng.below(play + 1)
+    """
+      \{"id": "p{i}", "x": {x}, "y": {y}, "width": 1920, "height": 1080,
+        "frame": \{"top": 10, "right": 10, "bottom": 10, "left": 10}}
+      """
+  })
 
   "\{\"silence_seconds\": 3600, \"panels\": [{panels.join(",")}]}"
 }
@@ -55,24 +62,53 @@ fn largest_scene() -> Text {
   "\{\"windows\": [{windows.join(",")}]}"
 }
 
+// 64 critical strips across the whole wall. The first can't shrink, and the rest can without limit.
+fn tickers() -> Text {
+  windows = List.filled_by(64, i => """
+    \{"id": "w{i}", "priority": "critical",
+      "picture": \{"source": "ticker", "width": 31000, "height": 260},
+      "area": \{"x": 0, "y": {i * 270}, "width": 31000, "height": 260},
+      "min_size": \{"width": {if i == 0 { 31000 } else { 1 }}, "height": 1}}
+    """)
+
+  "\{\"windows\": [{windows.join(",")}]}"
+}
+
 fn check_in(player: web.Client, health: Str) -> json.Doc {
   send(player, "POST", "/player/check-in", json.object().put("health", health).finish())
+}
+
+// Sets up a wall, cues a scene on it, and returns its players, who have all reported ready.
+fn ready_players(installer: web.Client, id: Str, wall: Str, scene: Str) -> List<web.Client> {
+  _ = send(installer, "PUT", "/walls/{id}", wall)
+  _ = send(installer, "PUT", "/walls/{id}/scenes/day", scene)
+  var players = List<web.Client>()
+  for i in 0..side * side {
+    players.push(client(send(installer, "POST", "/walls/{id}/panels/p{i}/key").at("key").text()))
+  }
+
+  _ = tasks.map(players, player => check_in(player, "working"))
+  cued = send(installer, "POST", "/walls/{id}/cue", `{"scene": "day"}`)
+  readiness = json.object().put("revision", cued.at("next").at("revision").int()).finish()
+  _ = tasks.map(players, player => send(player, "POST", "/player/ready", readiness))
+  players
+}
+
+// Each death rearranges two scenes, and is refused if that takes more CPU time than a change may.
+fn fail_an_uneven_wall(installer: web.Client) {
+  var players = ready_players(installer, "uneven", largest_wall(play: 130), tickers())
+  _ = tasks.sleep(3s)
+  _ = send(installer, "POST", "/walls/uneven/cue", `{"scene": "day"}`)
+
+  var rng = random.new(1)
+  rng.shuffle(edit players)
+  for player in players[..80] { _ = check_in(player, "failed") }
 }
 
 fn main() {
   var server = start()
   installer = client(installer_token)
-  _ = send(installer, "PUT", "/walls/ops", largest_wall())
-  _ = send(installer, "PUT", "/walls/ops/scenes/day", largest_scene())
-  var players = List<web.Client>()
-  for i in 0..side * side {
-    players.push(client(send(installer, "POST", "/walls/ops/panels/p{i}/key").at("key").text()))
-  }
-
-  _ = tasks.map(players, player => check_in(player, "working"))
-  cued = send(installer, "POST", "/walls/ops/cue", `{"scene": "day"}`)
-  readiness = json.object().put("revision", cued.at("next").at("revision").int()).finish()
-  _ = tasks.map(players, player => send(player, "POST", "/player/ready", readiness))
+  players = ready_players(installer, "ops", largest_wall(), largest_scene())
   times = tasks.map(players, player => {
     copy check_in(player, "working").at("next").at("switch_at").text()
   })
@@ -96,5 +132,6 @@ fn main() {
     if window.at("outcome").text() == "hidden" { panic("a window was hidden, though there's room") }
   }
 
+  fail_an_uneven_wall(installer)
   if exec.stop(server, :term, 10s) is not :exited(0) { panic("the server didn't stop cleanly") }
 }
