@@ -1,4 +1,5 @@
 import random
+import tasks
 import ./panel { Frame }
 import ./scene { Picture }
 
@@ -329,4 +330,35 @@ test "any windows can be arranged on any panels" (
   }
 
   if not panels.is_empty() { _ = arrange(panels, dead, windows) }
+}
+
+// Arranges 64 windows on 256 panels that hang unevenly, which leaves many free rectangles.
+fn arrange_the_largest(seed: Int) {
+  var rng = random.new(seed), windows = List<Window>()
+  (play, percent_dead) = (1 + rng.below(120), 1 + rng.below(30))
+  panels = List.filled_by(256, i => Panel {
+    id: "p{i}",
+    x: i % 16 * (1000 + play) + rng.below(play),
+    y: i / 16 * (1000 + play) + rng.below(play),
+    width: 1000,
+    height: 1000,
+  })
+
+  while windows.size < 64 {
+    (width, height) = (50 + rng.below(3000), 50 + rng.below(3000))
+    area = at(rng.below(16_000 - width), rng.below(16_000 - height), width, height)
+    if windows.any(other => other.area.overlaps(area)) { continue }
+    least = if rng.below(4) == 0 { 100 } else { 1 }
+    windows.push(window(protected[rng.below(2)], area, least))
+  }
+
+  var dead = panels.map(panel => panel.outline())
+  rng.shuffle(edit dead)
+  _ = arrange(panels, dead[..256 * percent_dead / 100], windows)
+}
+
+// A change to the store gets about a second, and a panel's death rearranges two scenes.
+test "the largest scene is arranged on the largest wall in good time" {
+  seed = each(0..20)
+  tasks.isolated(limits: tasks.Limits { cpu: :total(250ms) }, () => arrange_the_largest(seed))
 }
