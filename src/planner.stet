@@ -106,12 +106,16 @@ fn Draft.put(edit self, at: Size, area: Rect) {
   @free.remove(area)
 }
 
+// The only new rooms are those that take in some of the window's area.
 fn Draft.lift(edit self, at: Size) {
-  @placements[at].area = none
-  @free = @usable
+  vacated = @placements[at].area.take() else panic("only a window that's placed is lifted")
+  var opened = @usable.around(vacated)
   for placement in @placements {
-    if placement.area is some(area) { @free.remove(area) }
+    opened.remove(placement.area else continue)
+    opened = opened.around(vacated)
   }
+
+  @free.add(opened)
 }
 
 // Returns the positions of the windows of this priority.
@@ -151,8 +155,8 @@ fn Draft.place_tier(edit self, priority: Priority, method: Method) {
 fn Draft.pack(edit self, at: Size) {
   window = @placements[at].window
   top_left = Rect { x: 0, y: 0, width: 1, height: 1 }
-  spots = @spots(@free, window, starting_size(window, :packed), near: top_left)
-  if spots.min_by(spot => (spot.y, spot.x)) is some(spot) { @put(at, spot) }
+  found = @first_spot(@free, window, starting_size(window, :packed), top_left, it => (it.y, it.x))
+  if found is some(spot) { @put(at, spot) }
 }
 
 // Gives windows back the room that turned out not to be needed. Those that can return to their own
@@ -219,13 +223,20 @@ fn Draft.relocate(edit self, at: Size, limit: Extent) {
 fn Draft.best_spot(self, at: Size, limit: Extent) -> Rect? {
   window = @placements[at].window
   var best = try @largest_spot(@free, window, limit)
-  var unwanted = @free.for_at_least(best.extent())
+  var unwanted = @free.for_at_least(best.extent()), homes = List<Rect>()
   for priority in Priority.all {
-    others = @waiting(priority).filter(other => other != at)
-    if others.is_empty() { continue }
-    for other in others { unwanted.remove(@placements[other].window.area) }
-    spot = @largest_spot(unwanted, window, limit) else break
-    if spot.size() < best.size() { break }
+    for other in @waiting(priority) {
+      if other != at { homes.push(@placements[other].window.area) }
+    }
+
+    // Most of those are nowhere near, so this takes out just the ones that are in the way.
+    var spot = best
+    while homes.find_where(home => home.overlaps(spot)) is some(in_the_way) {
+      unwanted.remove(homes.swap_remove(in_the_way))
+      spot = @largest_spot(unwanted, window, limit) else return best
+      if spot.size() < best.size() { return best }
+    }
+
     best = spot
   }
 
@@ -234,19 +245,33 @@ fn Draft.best_spot(self, at: Size, limit: Extent) -> Rect? {
 
 // Of the largest places for a window in `space`, returns the nearest to its own.
 fn Draft.largest_spot(self, space: Space, window: Window, limit: Extent) -> Rect? {
-  spots = @spots(space, window, limit, near: window.area)
-  spots.min_by(spot => (-spot.size(), spot.squared_distance(window.area)))
+  home = window.area
+  @first_spot(space, window, limit, home, spot => (-spot.size(), spot.squared_distance(home)))
 }
 
-// Returns a place for a window in each room that it fits in.
-fn Draft.spots(self, space: Space, window: Window, limit: Extent, near: Rect) -> List<Rect> {
-  space.rooms.filter_map(whole => {
-    if not window.min_size.fits_in(whole.extent()) { return none }
-    trimmed = try @surface.trimmed(whole)
+// Each room that a window fits in offers it one place. This returns the one with the lowest `rank`.
+fn Draft.first_spot(
+  self,
+  space: Space,
+  window: Window,
+  limit: Extent,
+  near: Rect,
+  rank: fn(Rect) -> (Int, Int),
+) -> Rect? {
+  var first: Rect? = none
+  for whole in space.rooms {
+    // Trimming a room looks at every panel, so skip one that wouldn't win even with its frames.
+    at_most = window.size_within(whole.extent().at_most(limit)) else continue
+    if first is some(rival) and rank(whole.nearest(at_most, near)) >= rank(rival) { continue }
+
+    trimmed = @surface.trimmed(whole) else continue
     room = if @edges is :on_glass { trimmed } else { whole }
-    size = Extent { width: min(room.width, limit.width), height: min(room.height, limit.height) }
-    @surface.place_in(room, try window.size_within(size), near)
-  })
+    size = window.size_within(room.extent().at_most(limit)) else continue
+    spot = @surface.place_in(room, size, near)
+    if first is not some(rival) or rank(spot) < rank(rival) { first = spot }
+  }
+
+  first
 }
 
 fn starting_size(window: Window, method: Method) -> Extent {

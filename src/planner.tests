@@ -247,6 +247,22 @@ fn crowd(edit rng: random.Rng) -> List<Window> {
   windows
 }
 
+test "lifting a window leaves the rooms that there'd be if it had never been placed" (seed: Int) {
+  var rng = random.new(seed)
+  windows = crowd(edit rng)
+  lifted = rng.below(windows.size)
+  surface = Surface(grid(4, 3), [cell(rng.below(4), rng.below(3))])
+  var draft = Draft(surface, windows, :on_glass), without = Draft(surface, windows, :on_glass)
+  for i, window in windows {
+    draft.put(i, window.area)
+    if i != lifted { without.put(i, window.area) }
+  }
+
+  draft.lift(lifted)
+  expect draft.free.rooms.size == without.free.rooms.size
+  expect without.free.rooms.all(room => draft.free.rooms.has(room))
+}
+
 // Scales a window up from nothing, a unit of its longer side at a time, until it's large enough.
 fn smallest(window: Window) -> Extent {
   (full, least) = (window.area, window.min_size)

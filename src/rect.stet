@@ -13,6 +13,10 @@ pub fn Extent.fits_in(self, other: Extent) -> Bool {
   @width <= other.width and @height <= other.height
 }
 
+pub fn Extent.at_most(self, limit: Extent) -> Extent {
+  Extent { width: min(@width, limit.width), height: min(@height, limit.height) }
+}
+
 pub data Rect { x: Coordinate, y: Coordinate, width: Length, height: Length }
   where x + width <= max_coordinate and y + height <= max_coordinate, "must end by 2,000,000"
 

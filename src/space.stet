@@ -21,6 +21,18 @@ pub fn Space.for_at_least(self, smallest: Extent) -> Space {
   Space { rooms: @rooms.filter(room => smallest.fits_in(room.extent())), smallest }
 }
 
+// Returns just the rooms that overlap `area`.
+pub fn Space.around(self, area: Rect) -> Space {
+  Space { rooms: @rooms.filter(room => room.overlaps(area)), smallest: @smallest }
+}
+
+// Adds the rooms of `other`, in place of any that they contain.
+pub fn Space.add(edit self, other: Space) {
+  added = other.for_at_least(@smallest).rooms
+  @rooms.retain(room => not added.any(larger => larger.contains(room)))
+  @rooms.extend(added)
+}
+
 pub fn Space.is_free(self, area: Rect) -> Bool { @rooms.any(room => room.contains(area)) }
 
 pub fn Space.remove(edit self, taken: Rect) {
