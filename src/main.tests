@@ -235,6 +235,23 @@ test "the time that the service is down isn't held against the players" with sce
   })
 }
 
+// Keeps the service from hearing anyone for a while, by having it wait for the disk.
+fn stall(length: Duration) {
+  scenarios.set_disk_fault(:slow(length))
+  expect operator().with_timeout(1m).put("/walls/ops/scenes/slow", scene_of([])).status() == 201
+  scenarios.set_disk_fault(:ok)
+  expect operator().delete("/walls/ops/scenes/slow").status() == 204
+}
+
+test "the time that the service is stalled isn't held against the players" with scenarios {
+  with_server(() => {
+    _ = working_wall()
+    stall(12s)
+    wait(900ms)
+    expect status().json_at("health") == `{"a":"working","b":"working","c":"working"}`
+  })
+}
+
 test "a player has just its ten seconds, whichever way the clock is set meanwhile" with scenarios {
   with_server(() => {
     (a, _, _) = working_wall()
@@ -457,6 +474,23 @@ test "a switch stays made if the clock is set back, though no player has checked
     scenarios.move_clock(-1h)
     expect status().text_at("current.scene") == "day"
     expect told(a).current?.scene == "day"
+  })
+}
+
+test "players aren't silent for having checked in while a switch couldn't be saved" with scenarios {
+  with_server(() => {
+    (a, b, _) = working_wall()
+    revision = cue("day", [wide_alarms()])
+    for player in [a, b] { expect ready(player, revision).status() == 204 }
+    scenarios.set_disk_fault(:full)
+    for _ in 0..4 {
+      wait(4s)
+      for player in [a, b] { expect check_in(player).status() == 507 }
+    }
+
+    scenarios.set_disk_fault(:ok)
+    wait(1.1s)
+    expect status().json_at("health") == `{"a":"working","b":"working","c":"silent"}`
   })
 }
 
