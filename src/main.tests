@@ -252,6 +252,46 @@ test "the time that the service is stalled isn't held against the players" with 
   })
 }
 
+// The service runs for up to a second, and then stalls. Both are in tenths of a second.
+type Running = Int where 1 <= it <= 10
+type Stalled = Int where 1 <= it <= 250
+type Hiccups = List<(Running, Stalled)> where it.size <= 4
+
+test "whatever stalls the service, it finds the dead player and no other" (hiccups: Hiccups)
+    with scenarios {
+  allowed = each(2, 10)
+  with_server(() => {
+    (a, b, _) =
+      working_wall(row_of_three.replace(`"panels"`, "\"silence_seconds\": {allowed}, \"panels\""))
+    for (running, stalled) in hiccups {
+      wait(100ms * running)
+      stall(100ms * stalled)
+      wait(300ms)  // The check-ins that were held up needn't be the first thing that it does.
+      expect status().text_at("health.a") == "working"
+      for player in [a, b] { _ = check_in(player) }
+    }
+
+    // b dies just as a stall ends, and gets no more time for that.
+    stall(20s)
+    _ = check_in(b)
+    for _ in 0..allowed {
+      _ = check_in(a)
+      wait(1s)
+    }
+
+    wait(300ms)
+    expect status().json_at("health") == `{"a":"working","b":"silent","c":"silent"}`
+  })
+}
+
+test "a service that keeps stalling still finds a dead player" with scenarios {
+  with_server(() => {
+    _ = working_wall()
+    for _ in 0..25 { stall(2s) }
+    expect status().text_at("health.a") == "silent"
+  })
+}
+
 test "a player has just its ten seconds, whichever way the clock is set meanwhile" with scenarios {
   with_server(() => {
     (a, _, _) = working_wall()
