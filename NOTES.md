@@ -46,5 +46,7 @@
 - A wall whose panels overlap, a scene whose windows overlap, and a repeated id in either get 422.
 - When a wall is set up again, a panel with the same id keeps its key and its health, and a new
   `silence_seconds` applies from each player's next check-in.
-- The time that the service is down doesn't count as a player's silence, and setting its clock
-  neither lengthens a silence nor shortens it.
+- The time that the service is down doesn't count as a player's silence. Nor does a stall, beyond
+  about half a second, so a service that's overloaded takes longer to find a dead player. A working
+  player's check-in counts even if it can't be saved. Setting the clock neither lengthens a silence
+  nor shortens it.

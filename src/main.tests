@@ -235,11 +235,18 @@ test "the time that the service is down isn't held against the players" with sce
   })
 }
 
-// Keeps the service from hearing anyone for a while, by having it wait for the disk.
+// Keeps the service from hearing anyone for a while, by having it wait for one write to the disk.
 fn stall(length: Duration) {
   scenarios.set_disk_fault(:slow(length))
-  expect operator().with_timeout(1m).put("/walls/ops/scenes/slow", scene_of([])).status() == 201
-  scenarios.set_disk_fault(:ok)
+  _ = tasks.map_index(2, i => {
+    if i == 0 {
+      expect operator().with_timeout(1m).put("/walls/ops/scenes/slow", scene_of([])).status() == 201
+    } else {
+      _ = tasks.sleep(50ms)
+      scenarios.set_disk_fault(:ok)
+    }
+  })
+
   expect operator().delete("/walls/ops/scenes/slow").status() == 204
 }
 

@@ -32,6 +32,18 @@ fn check_in(by: PlayerCaller, request: Request, body: CheckIn) -> Response {
     tx.allow_when_full()
     wall = state.check_in(by.wall_id, by.panel_id, body.health.health, tx.now, Clock.monotonic())
     http.json_of(200, instructions.for_panel(by.wall_id, wall, by.panel_id, tx.now))
+  }) catch refusal {
+    if body.health is :working { count_as_heard(by) }
+    fail refusal
+  }
+}
+
+// A player isn't silent because its check-in couldn't be saved. This change needs no disk.
+fn count_as_heard(by: PlayerCaller) {
+  database.change(author(by), (state, tx) => {
+    tx.allow_when_full()
+    panel = (by.wall_id, by.panel_id)
+    state.put_off_deadline(panel, MonotonicTime.distant_future(), Clock.monotonic())
   })
 }
 

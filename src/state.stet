@@ -230,6 +230,29 @@ spec fn has_all_deadlines(deadlines: Deadlines, wall_id: Str, wall: Wall) -> Boo
   }
 }
 
+// Nor could anyone check in while this service was stalled, so each player gets that time back.
+pub fn State.excuse_stall(edit self, stalled: Duration, uptime: MonotonicTime) {
+  for (panel, deadline) in @deadlines.all().to_list() {
+    @put_off_deadline(panel, deadline + stalled, uptime)
+  }
+}
+
+// Gives a working player until `time`, but no longer than if it had checked in at `uptime`.
+pub fn State.put_off_deadline(
+  edit self,
+  panel: (Text, Text),
+  time: MonotonicTime,
+  uptime: MonotonicTime,
+) {
+  claim @deadlines.differs_only_at(old @deadlines, panel)
+  claim @deadlines.has(panel) == (old @deadlines).has(panel)
+
+  if not @deadlines.has(panel) { return }
+  allowed = @walls.read(panel.0, wall => wall.hardware.setup.allowed_silence())
+    else panic("a deadline is removed with its wall")
+  @deadlines.put(panel, min(time, uptime + allowed))
+}
+
 pub fn State.remove_wall(edit self, wall_id: Str) {
   // A new table won't compile until it's listed here.
   State { walls: _, scenes: _, keys: _, deadlines: _ } = self

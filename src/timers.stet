@@ -23,15 +23,23 @@ pub fn restart_deadlines() {
   database.change(rules.no_caller(), (state, _) => state.restart_deadlines(Clock.monotonic()))
 }
 
-// This is under the shortest `silence_seconds`, so no new deadline can pass during a nap.
-const longest_nap = 1s
+// Each round of the watch waits its turn to make a change, as a check-in does. If one takes longer
+// than `longest_round`, the service was stalled, and the rest of it doesn't count as silence.
+const longest_nap = 200ms
+const longest_round = 400ms
 
 // `jobs.when_due` won't do here, since it goes by the date.
 fn watch_for_silence() {
+  var uptime = Clock.monotonic()
   loop {
-    uptime = Clock.monotonic()
+    uptime = begin_round(uptime) catch e {
+      if tasks.sleep(longest_nap) is not :woke { return }
+      Log.line("couldn't look for silent players: {e}")
+      continue
+    }
+
     overdue = database.state().deadlines.all_by(it => it.due).through(due_key(uptime)).keys()
-    for wall_id in Set.of(overdue.map(key => key.0)) { save_silence(wall_id) }
+    for wall_id in Set.of(overdue.map(key => key.0)) { save_silence(wall_id, uptime) }
 
     upcoming =
       database.state().deadlines.all_by(it => it.due).after(due_key(uptime)).limit(1).values()
@@ -40,12 +48,23 @@ fn watch_for_silence() {
   }
 }
 
+// Returns the time that this round judges the deadlines by. A later one might be past a new stall.
+fn begin_round(last_round: MonotonicTime) -> MonotonicTime {
+  database.change(rules.no_caller(), (state, tx) => {
+    tx.allow_when_full()
+    uptime = Clock.monotonic()
+    stalled = uptime - last_round - longest_round
+    if stalled > 0s { state.excuse_stall(stalled, uptime) }
+    uptime
+  })
+}
+
 // A wall that fails or panics holds up no others, and is still overdue in the next round.
-fn save_silence(wall_id: Str) {
+fn save_silence(wall_id: Str, uptime: MonotonicTime) {
   tasks.isolated(() => {
     database.change(rules.no_caller(), (state, tx) => {
       tx.allow_when_full()
-      state.mark_silent(wall_id, tx.now, Clock.monotonic())
+      state.mark_silent(wall_id, tx.now, uptime)
     })
   }) catch e {
     Log.line("couldn't record a silent player on wall {wall_id}: {e}")
