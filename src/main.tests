@@ -524,6 +524,21 @@ test "a switch stays made if the clock is set back, though no player has checked
   })
 }
 
+test "setting the clock back doesn't lock operators out until an old switching time"
+    with scenarios {
+  with_server(() => {
+    (a, b, _) = working_wall()
+    revision = cue("day", [wide_alarms()])
+    for player in [a, b] { expect ready(player, revision).status() == 204 }
+    scenarios.move_clock(-1h)
+    expect told(a).next?.switch_at == told(b).next?.switch_at
+
+    wait(3.1s)
+    expect told(a).current?.scene == "day"
+    _ = cue("emergency", [])
+  })
+}
+
 test "players aren't silent for having checked in while a switch couldn't be saved" with scenarios {
   with_server(() => {
     (a, b, _) = working_wall()
