@@ -235,14 +235,21 @@ test "the time that the service is down isn't held against the players" with sce
   })
 }
 
-// Keeps the service from hearing anyone for a while, by having it wait for one write to the disk.
+// Keeps the service from hearing anyone for a while, by holding every write to the disk until then.
 fn stall(length: Duration) {
-  scenarios.set_disk_fault(:slow(length))
   _ = tasks.map_index(2, i => {
     if i == 0 {
+      began = Clock.monotonic()
       expect operator().with_timeout(1m).put("/walls/ops/scenes/slow", scene_of([])).status() == 201
+      expect Clock.monotonic() >= began + length
     } else {
-      _ = tasks.sleep(50ms)
+      var left = length
+      while left > 0s {
+        scenarios.set_disk_fault(:slow(left), optional: true)
+        _ = tasks.sleep(100ms)
+        left -= 100ms
+      }
+
       scenarios.set_disk_fault(:ok)
     }
   })
