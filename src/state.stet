@@ -113,6 +113,9 @@ pub fn State.check_in(
       and schedule.is_kept(before, result, now)
   }
 
+  // Operators are locked out until a switch, so one is never far off, whatever the clock has done.
+  claim if succeeds and result.next?.switch_at is some(time) { now < time <= now + 3s }
+
   claim if succeeds and health is :working {
     @deadlines.row((wall_id, panel_id))
       == uptime + Duration.from_seconds(result.hardware.setup.silence_seconds)
