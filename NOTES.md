@@ -8,9 +8,9 @@
 - **What if a panel dies after a switching time was given?** If that changes the coming scene, the
   time is withdrawn and the players report again. A player that doesn't check in before the old time
   switches alone, and is put right at its next check-in.
-- **What if the service's clock is set while a switch has its time?** The time stays as it was given,
-  since the players go by that clock too. So a step back delays the switch by as much, and operators
-  can't call it off meanwhile. A step forward may bring it on before every player has heard of it.
+- **What if the service's clock is set forward while a switch has its time?** The time stays as it
+  was given, so the switch may come before every player has heard of it. They catch up at their next
+  check-in. Preventing that would take a switching time that isn't a date.
 - **Which rotations are there?** Quarter turns only, since a crop at any other angle isn't a rectangle.
 - **May windows overlap?** No. The spec has them compete for room, and says nothing of stacking.
 
@@ -28,9 +28,9 @@
    health changes with it.
 
 ## Other rules
-- A switching time is 3 seconds after the last report, and doesn't move. Until it has passed,
-  operators can't cue another scene or call it off (409). Before there's a time, a new cue replaces
-  the old one.
+- A switching time is 3 seconds after the last report. If the clock is set back so that it's further
+  off than that, the next check-in brings it to 3 seconds ahead. Until it has passed, operators can't
+  cue another scene or call it off (409). Before there's a time, a new cue replaces the old one.
 - A working player that never reports ready holds up the switch until an operator calls it off.
 - A cue takes a copy of its scene, so an edit shows only once the scene is cued again.
 - Critical and important windows shrink toward their minimums to keep each other visible, and never

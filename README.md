@@ -123,9 +123,11 @@ The proofs are about calls that return, and they take the store's word that rows
   panel with something to draw or clear is recorded as ready. It has one if some panel works and all
   that do are ready. A report is taken only from a working panel for the next scene's revision, and is
   forgotten if that layout changes or the panel dies.
-- **Switching.** For every route and timer: a time is 3 seconds ahead when it's given, and doesn't
-  move unless it's withdrawn or the revision changes. While it stands, the scene can't be replaced or
-  called off. A wall changes scene no sooner than that time, and no later than its first change after.
+- **Switching.** For every route and timer: a time is 3 seconds ahead when it's given. Unless it's
+  withdrawn or the revision changes, it moves only to stay within 3 seconds of a clock that was set
+  back. While it stands, the scene can't be replaced or called off. A wall changes scene no sooner
+  than that time, and no later than its first change after. A check-in never leaves a time that's
+  more than 3 seconds away.
 
 ### Checked at run time
 A change that fails one of these is refused, and saves nothing.

@@ -14,11 +14,12 @@ fn switches_on_time(before: Wall, after: Wall, now: Moment) -> Bool {
     and is_same_scene(before.next?.showing, after.next?.showing)
 }
 
-// A switching time is 3 seconds ahead when it's given, and never moves.
+// A switching time is 3 seconds ahead when it's given, and moves only if it would be further than
+// that, which takes a clock that has been set back.
 pub fn is_timed_fairly(before: Cue?, after: Cue?, now: Moment) -> Bool {
   time = after?.switch_at else return true
   if before?.showing.revision == after?.showing.revision and before?.switch_at is some(given) {
-    time == given
+    time == min(given, now + 3s)
   } else {
     time == now + 3s
   }

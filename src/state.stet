@@ -114,7 +114,7 @@ pub fn State.check_in(
   }
 
   // Operators are locked out until a switch, so one is never far off, whatever the clock has done.
-  claim if succeeds and result.next?.switch_at is some(time) { now < time <= now + 3s }
+  claim if succeeds and result.next?.switch_at is some(time) { time <= now + 3s }
 
   claim if succeeds and health is :working {
     @deadlines.row((wall_id, panel_id))

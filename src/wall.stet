@@ -85,21 +85,28 @@ fn timed(take cue: Cue, hardware: Hardware, current: Showing?, now: Moment) -> C
     return Cue { ..cue, switch_at: none }
   }
 
-  Cue { ..cue, switch_at: cue.switch_at else now + switch_lead }
+  // If the clock has been set back, the time that was given would hold up the wall for as long.
+  latest = now + switch_lead
+  Cue { ..cue, switch_at: min(cue.switch_at else latest, latest) }
 }
 
-// Switches to the next scene if its time has come. The players do that by their own clocks, so call
-// this before anything else that happens at `now`.
+// Brings this wall up to `now`, by switching to the next scene if its time has come. The players do
+// that by their own clocks, so call this before anything else that happens at `now`.
 pub fn Wall.advance(edit self, now: Moment) {
   claim if (old self).next is some(cue) and cue.switch_at is some(time) and time <= now {
     @current == cue.showing and @next is none
+  } else if (old self).next is some(cue) and cue.switch_at is some(time) and time > now + 3s {
+    identical(@current, old @current) and identical(@next, Cue { ..cue, switch_at: now + 3s })
   } else {
     identical(self, old self)
   }
 
   cue = @next else return
-  if cue.switch_at is some(time) and time <= now {
+  time = cue.switch_at else return
+  if time <= now {
     self = Wall { ..self, current: cue.showing, next: none }
+  } else {
+    @next = timed(cue, @hardware, @current, now)
   }
 }
 
@@ -119,7 +126,8 @@ pub fn Wall.cue(edit self, scene_id: Str, windows: [Window], now: Moment) {
   }
 
   claim succeeds == ((old self).next?.switch_at is none)
-  claim schedule.is_timed_fairly(old @next, @next, now)
+  claim if fails { identical(self, old self) }
+  claim if succeeds { schedule.is_timed_fairly(old @next, @next, now) }
 
   @check_no_switch_under_way()
   layout = planner.arrange(@hardware.setup.panels, @hardware.dead_outlines(), windows)
@@ -143,7 +151,7 @@ pub fn Wall.report_ready(edit self, panel_id: Str, revision: Int, now: Moment) {
   claim succeeds
     == ((old self).next?.showing.revision == revision and @hardware.is_working(panel_id))
   claim if fails { identical(self, old self) }
-  claim schedule.is_timed_fairly(old @next, @next, now)
+  claim if succeeds { schedule.is_timed_fairly(old @next, @next, now) }
   claim if succeeds {
     (old self).next is some(before)
       and @next is some(after)
