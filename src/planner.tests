@@ -111,6 +111,12 @@ test "windows that can't shrink are packed together to make room" {
   expect areas(grid(4, 1), [cell(3)], windows) == [some(cell(0)), some(cell(1)), some(cell(2))]
 }
 
+test "a small window steps aside, if it's in the only place where a large one fits" {
+  large = window(each(Priority.critical, Priority.important), at(200, 0, 200, 100), least: 100)
+  expect areas(grid(4, 1), [cell(2)], [window(:critical, cell(0)), large])
+    == [some(cell(3)), some(at(0, 0, 200, 100))]
+}
+
 // Packing puts the strip across the square's only place, and the strip then goes home.
 test "a critical window takes a place that opens up late, though an important one got there first" {
   windows = [
