@@ -239,6 +239,35 @@ test "the other windows never cost the first critical one its place" (
   expect (first.area is none) == (alone.area is none)
 }
 
+// Every place on a grid of 50 where a window of this size would be clear of dead panels.
+fn places_for(size: Extent, dead: [Rect]) -> List<Rect> {
+  var places = List<Rect>()
+  for x in 0..=400 - size.width by 50 {
+    for y in 0..=300 - size.height by 50 { places.push(at(x, y, size.width, size.height)) }
+  }
+
+  places.filter(place => not dead.any(outline => outline.overlaps(place)))
+}
+
+test "two windows that matter are both on working panels, if there's any way for them to be" {
+  var rng = random.new(1)
+  for _ in 0..10_000 {
+    dead = List.filled_by(rng.below(7), _ => cell(rng.below(4), rng.below(3)))
+    pair = List.filled_by(2, _ => {
+      (width, height) = (1 + rng.below(6), 1 + rng.below(5))
+      area = at(50 * rng.below(9 - width), 50 * rng.below(7 - height), 50 * width, 50 * height)
+      window(protected[rng.below(2)], area, least: 100)
+    })
+
+    if pair[0].area.overlaps(pair[1].area) { continue }
+    places = pair.map(it => places_for(it.min_size, dead))
+    could_fit = places[0].any(one => places[1].any(other => not one.overlaps(other)))
+    placed = areas(grid(4, 3, frame_width: 4), dead, pair)
+    expect placed.all(it => it is some(area) and not dead.any(outline => outline.overlaps(area)))
+      == could_fit
+  }
+}
+
 // Generated lists are mostly short, so this fills a wall with windows of any shape and minimum.
 fn crowd(edit rng: random.Rng) -> List<Window> {
   var windows = List<Window>()
