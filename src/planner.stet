@@ -54,6 +54,9 @@ type Method = full_size | half_size | minimum_size | packed
 // Where the edges of a window that has been moved may be.
 type Edges = on_glass | on_frames_too
 
+// Whether windows are packed from the top of the wall, or from its left.
+type Packing = in_rows | in_columns
+
 // Returns the first draft that shows every protected window, or else the one that shows those that
 // matter most.
 fn best_draft(surface: Surface, windows: [Window]) -> Draft {
@@ -66,6 +69,19 @@ fn best_draft(surface: Surface, windows: [Window]) -> Draft {
       for priority in protected { draft.place_tier(priority, method) }
       if not draft.shown_by_rank().has(false) { return draft }
       if draft.shown_by_rank() > best.shown_by_rank() { best = draft }
+    }
+  }
+
+  // A window that could go elsewhere may be in the only place that would hold a later one.
+  left_out = protected.flat_map(priority => best.waiting(priority))
+  orders = [best.ranked(), left_out + best.ranked().filter(at => not left_out.has(at))]
+  for edges in Edges.all {
+    for order in orders {
+      for packing in Packing.all {
+        var draft = Draft(surface, windows, edges)
+        for at in order { draft.pack(at, packing) }
+        if draft.shown_by_rank() > best.shown_by_rank() { best = draft }
+      }
     }
   }
 
@@ -96,10 +112,10 @@ fn Draft.new(surface: Surface, windows: [Window], edges: Edges) -> Draft {
   Draft { surface, edges, placements, usable, free: usable }
 }
 
-// Whether each protected window is shown, by priority and then in the scene's order.
-fn Draft.shown_by_rank(self) -> List<Bool> {
-  protected.flat_map(priority => @tier(priority).map(at => @placements[at].area is not none))
-}
+// Returns the positions of the protected windows, by priority and then in the scene's order.
+fn Draft.ranked(self) -> List<Size> { protected.flat_map(priority => @tier(priority)) }
+
+fn Draft.shown_by_rank(self) -> List<Bool> { @ranked().map(at => @placements[at].area is not none) }
 
 fn Draft.put(edit self, at: Size, area: Rect) {
   @placements[at].area = area
@@ -136,7 +152,7 @@ fn Draft.can_take(self, area: Rect) -> Bool { @free.is_free(area) and @surface.s
 
 fn Draft.place_tier(edit self, priority: Priority, method: Method) {
   if method is :packed {
-    for at in @waiting(priority) { @pack(at) }
+    for at in @waiting(priority) { @pack(at, :in_rows) }
     return
   }
 
@@ -151,11 +167,14 @@ fn Draft.place_tier(edit self, priority: Priority, method: Method) {
   for at in @waiting(priority) { @relocate(at, starting_size(@placements[at].window, method)) }
 }
 
-// Puts a window at its minimum size, as near to the top, and then to the left, as it will go.
-fn Draft.pack(edit self, at: Size) {
+// Puts a window at its minimum size, as near to the top left as it will go.
+fn Draft.pack(edit self, at: Size, packing: Packing) {
   window = @placements[at].window
   top_left = Rect { x: 0, y: 0, width: 1, height: 1 }
-  found = @first_spot(@free, window, starting_size(window, :packed), top_left, it => (it.y, it.x))
+  found = @first_spot(@free, window, starting_size(window, :packed), top_left, spot => {
+    if packing is :in_rows { (spot.y, spot.x) } else { (spot.x, spot.y) }
+  })
+
   if found is some(spot) { @put(at, spot) }
 }
 

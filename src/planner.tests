@@ -117,8 +117,8 @@ test "a small window steps aside, if it's in the only place where a large one fi
     == [some(cell(3)), some(at(0, 0, 200, 100))]
 }
 
-// Packing puts the strip across the square's only place, and the strip then goes home.
-test "a critical window takes a place that opens up late, though an important one got there first" {
+// Packing in rows puts the strip across the square's only place, and the strip then goes home.
+test "a critical window isn't hidden while an important one takes the room that's left" {
   windows = [
     window(:critical, at(50, 0, 100, 50), least: 100),
     window(:important, at(0, 0, 25, 75), least: 100),
@@ -127,7 +127,7 @@ test "a critical window takes a place that opens up late, though an important on
   ]
 
   placed = areas(grid(3, 1), [cell(0)], windows)
-  expect placed[3] == at(200, 0, 75, 75) and placed[1] == at(275, 0, 25, 75)
+  expect placed[3] == at(100, 0, 75, 75) and placed[1] == at(275, 0, 25, 75)
 }
 
 test "a window goes behind the frames before it's hidden" {
@@ -362,6 +362,9 @@ test "no window is hidden, nor an important one left in the dark, while a lower 
 test "nobody is overlooked in 3,000 crowds, or in those that once failed" {
   for seed in 0..3_000 { expect_nobody_is_overlooked(seed) }
   for seed in [13898, 14609, 17485, 18345, 28076] { expect_nobody_is_overlooked(seed) }
+
+  // In these, a place opens up only after every packing has been tried.
+  for seed in [26250, 39473] { expect_nobody_is_overlooked(seed) }
 }
 
 // Odd sizes and mixed panels are where rounding would show. `arrange` panics if it breaks a rule.
