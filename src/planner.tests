@@ -130,6 +130,17 @@ test "a critical window isn't hidden while an important one takes the room that'
   expect placed[3] == at(100, 0, 75, 75) and placed[1] == at(275, 0, 25, 75)
 }
 
+test "a window doesn't stay shrunk once a later one has moved out of its way" {
+  windows = [
+    window(:important, at(184, 103, 162, 154), least: 70),
+    window(:normal, at(41, 63, 126, 51)),
+    window(:important, at(52, 179, 95, 117), least: 25),
+  ]
+
+  placed = areas(grid(4, 3), [cell(0), cell(2), cell(2, 2)], windows)
+  expect [0, 2].all(i => placed[i]?.extent() == windows[i].area.extent())
+}
+
 test "a window goes behind the frames before it's hidden" {
   windows = [window(each(Priority.all), cell(0), least: 100)]
   expect areas(grid(2, 1, frame_width: 5), [cell(0)], windows) == [some(cell(1))]
