@@ -378,6 +378,30 @@ test "nobody is overlooked in 3,000 crowds, or in those that once failed" {
   for seed in [26250, 39473] { expect_nobody_is_overlooked(seed) }
 }
 
+// These panels have no frames, since a window may also shrink to keep its edges off those.
+test "only a dead panel or another window that matters keeps one from its place or its size" {
+  var rng = random.new(1)
+  for _ in 0..3_000 {
+    dead = List.filled_by(rng.below(5), _ => cell(rng.below(4), rng.below(3)))
+    placements = arrange(grid(4, 3), dead, crowd(edit rng)).placements
+    mattering = placements.filter(placement => placement.window.priority is not :normal)
+    for placement in placements {
+      home = placement.window.area
+      if placement.area == home { continue }
+
+      rivals = mattering.filter(other => other != placement).filter_map(other => other.area)
+      if placement.window.priority is :normal {
+        expect rivals.any(it => it.overlaps(home))
+          or grid(4, 3).all(panel => dead.has(panel.outline()) or not panel.glass().overlaps(home))
+      } else {
+        expect (dead + rivals).any(it => it.overlaps(home))
+        expect placement.area?.extent() == home.extent()
+          or not has_room(home.extent(), dead + rivals, grid(4, 3))
+      }
+    }
+  }
+}
+
 // Odd sizes and mixed panels are where rounding would show. `arrange` panics if it breaks a rule.
 test "any windows can be arranged on any panels" (
   offered: List<(Panel, Bool)>,
