@@ -19,7 +19,7 @@ pub fn arrange(panels: [Panel], dead: [Rect], windows: [Window]) -> Layout {
 
   // Each round shows one more window, at the cost only of lesser ones, so this ends. One is usual.
   loop {
-    for priority in protected { draft.grow_tier(priority) }
+    draft.grow()
     var finished = copy draft
     finished.place_the_rest()
     found = vacancy.find(surface, finished.placements) else {
@@ -178,9 +178,20 @@ fn Draft.pack(edit self, at: Size, packing: Packing) {
   if found is some(spot) { @put(at, spot) }
 }
 
-// Gives windows back the room that turned out not to be needed. Those that can return to their own
-// places do so first, before another grows into one.
-fn Draft.grow_tier(edit self, priority: Priority) {
+// Gives windows back the room that turned out not to be needed. One that moves may leave room for
+// another. After the first round, a window moves only to grow or to go home, so this ends.
+fn Draft.grow(edit self) {
+  var least_gain = 0
+  loop {
+    before = @placements.map(placement => placement.area)
+    for priority in protected { @grow_tier(priority, least_gain) }
+    if @placements.map(placement => placement.area) == before { return }
+    least_gain = 1
+  }
+}
+
+// Windows that can return to their own places do so first, before another grows into one.
+fn Draft.grow_tier(edit self, priority: Priority, least_gain: Int) {
   for may_go_elsewhere in [false, true] {
     for at in @tier(priority) {
       area = @placements[at].area else continue
@@ -192,7 +203,7 @@ fn Draft.grow_tier(edit self, priority: Priority) {
         @put(at, window.area)
       } else if may_go_elsewhere
           and @best_spot(at, window.area.extent()) is some(spot)
-          and spot.size() >= area.size() {
+          and spot.size() - area.size() >= least_gain {
         @put(at, spot)
       } else {
         @put(at, area)

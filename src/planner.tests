@@ -375,7 +375,7 @@ test "nobody is overlooked in 3,000 crowds, or in those that once failed" {
   for seed in [13898, 14609, 17485, 18345, 28076] { expect_nobody_is_overlooked(seed) }
 
   // In these, a place opens up only after every packing has been tried.
-  for seed in [26250, 39473] { expect_nobody_is_overlooked(seed) }
+  for seed in [26250, 39473, 48958, 70715] { expect_nobody_is_overlooked(seed) }
 }
 
 // These panels have no frames, since a window may also shrink to keep its edges off those.
