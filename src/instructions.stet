@@ -19,7 +19,9 @@ pub Instructions is Json { writes_null = true }
 pub Next is Json { writes_null = true }
 
 pub fn for_panel(wall_id: Str, wall: Wall, panel_id: Str, now: Moment) -> Instructions {
-  claim result.now == now
+  claim result.now == now and result.wall == wall_id and result.panel == panel_id
+  claim result.current?.scene == wall.current?.scene_id
+  claim result.next?.scene == wall.next?.showing.scene_id
   claim (result.current is none) == (wall.current is none)
   claim (result.next is none) == (wall.next is none)
   claim if wall.current is some(showing) and result.current is some(told) {

@@ -89,7 +89,10 @@ pub fn has_distinct_ids(windows: [Window]) -> Bool {
 
 // Fails unless these windows could all be shown together.
 pub fn Scene.check_windows(self) {
-  claim if succeeds { has_distinct_ids(@windows) }
+  claim succeeds
+    == (has_distinct_ids(@windows) and every later in 0..@windows.size {
+      every earlier in 0..later { not @windows[earlier].area.overlaps(@windows[later].area) }
+    })
 
   if rect.find_clash(@windows, (a, b) => a.id == b.id) is some((first, second)) {
     fail error.new(422, "windows[{first}] and windows[{second}] have one id", code: "duplicate_id")

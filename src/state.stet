@@ -116,6 +116,9 @@ pub fn State.check_in(
   // Operators are locked out until a switch, so one is never far off, whatever the clock has done.
   claim if succeeds and result.next?.switch_at is some(time) { time <= now + 3s }
 
+  // Otherwise a panel that had failed would later be reported as just silent.
+  claim if succeeds and health is not :working { @deadlines.row((wall_id, panel_id)) is none }
+
   claim if succeeds and health is :working {
     @deadlines.row((wall_id, panel_id))
       == uptime + Duration.from_seconds(result.hardware.setup.silence_seconds)

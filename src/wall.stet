@@ -137,6 +137,9 @@ pub fn Wall.cue(edit self, scene_id: Str, windows: [Window], now: Moment) {
 }
 
 pub fn Wall.cancel_cue(edit self) {
+  claim succeeds == ((old self).next is some(cue) and cue.switch_at is none)
+  claim if succeeds { @next is none } else { identical(self, old self) }
+
   if @next is none { fail Refusal.nothing_cued }
   @check_no_switch_under_way()
   @next = none
@@ -157,6 +160,7 @@ pub fn Wall.report_ready(edit self, panel_id: Str, revision: Int, now: Moment) {
       and @next is some(after)
       and after.showing == before.showing
       and after.ready.has(panel_id)
+      and before.ready.all(id => after.ready.has(id))
       and after.ready.all(id => id == panel_id or before.ready.has(id))
   }
 
@@ -170,9 +174,11 @@ pub fn Wall.report_ready(edit self, panel_id: Str, revision: Int, now: Moment) {
 // Forgets that a panel was ready, as when its player has restarted or been replaced.
 pub fn Wall.withdraw_ready(edit self, panel_id: Str, now: Moment) {
   claim schedule.is_timed_fairly(old @next, @next, now)
+  claim (@next is none) == (old @next is none)
   claim if @next is some(after) {
     (old self).next is some(before)
       and after.showing == before.showing
+      and before.ready.all(id => id == panel_id or after.ready.has(id))
       and after.ready.all(id => id != panel_id and before.ready.has(id))
   }
 
@@ -265,9 +271,8 @@ fn replanned(
   claim result.layout.dead == hardware.dead_outlines()
   claim result.scene_id == showing.scene_id and result.windows() == showing.windows()
   claim planner.hides_only_for_want_of_room(hardware.setup.panels, result.layout)
-  claim if result.revision == showing.revision {
-    result.layout.placements == showing.layout.placements and not has_new_panels
-  }
+  claim (result.revision == showing.revision)
+    == (result.layout.placements == showing.layout.placements and not has_new_panels)
 
   layout = planner.arrange(hardware.setup.panels, hardware.dead_outlines(), showing.windows())
   if not has_new_panels and layout.placements == showing.layout.placements {
