@@ -592,6 +592,22 @@ test "a failure that races the last report leaves no time for the old layout" wi
   })
 }
 
+test "a check-in that races its panel's removal is answered or refused, and leaves nothing"
+    with scenarios {
+  with_server(() => {
+    (_, b, _) = working_wall()
+    without_b = row_of_three.replace(`"b"`, `"d"`)
+    replies = simulate(only: [], () => tasks.map_index(2, i => {
+      if i == 0 { check_in(b) } else { installer().put("/walls/ops", without_b) }
+    }))
+
+    expect replies[0].status() is 200 | 401 and replies[1].status() == 200
+    expect installer().put("/walls/ops", row_of_three).status() == 200
+    wait(11s)
+    expect status().text_at("health.b") == "unseen"
+  })
+}
+
 // This runs many times, with a crash, a power loss, a full disk or a failed sync at each write.
 test "whatever fails, a panel's death and the rearrangement are saved together" with scenarios {
   with_server(() => {
