@@ -5,12 +5,26 @@
   always, and a switching time only once everyone is ready. So only a change of scene waits. When a
   panel dies or comes back, the scene that's showing is rearranged at once, and neighbors may
   disagree until each has checked in again.
-- **What if a panel dies after a switching time was given?** If that changes the coming scene, the
-  time is withdrawn and the players report again. A player that doesn't check in before the old time
-  switches alone, and is put right at its next check-in.
+- **May a switching time be withdrawn at the last moment?** It is, if a death changes the coming scene,
+  or a player that's involved comes back or withdraws its report. One that doesn't check in before the
+  old time switches alone, and is put right at its next check-in. The alternative is to let the time
+  stand in its last second, and switch a player that isn't ready.
 - **What if the service's clock is set forward while a switch has its time?** The time stays as it
   was given, so the switch may come before every player has heard of it. They catch up at their next
   check-in. Preventing that would take a switching time that isn't a date.
+- **May a greatly enlarged pixel be repeated?** Not now, since the spec forbids repeats. A panel with
+  no pixel centered on it gets no tile, so a 1 by 1 picture across three panels lights only the middle
+  one, and is reported `as_arranged`. The alternative is crops in fractions of a pixel.
+- **Should a new `silence_seconds` apply at once?** It applies from each player's next check-in, so
+  lowering it from 3,600 leaves a player that has already died `working` for up to an hour.
+- **Is a window that's partly dark worth keeping room for?** An important window with no wholly working
+  place stays only if no other has moved into its area, even a later one that could have shrunk
+  elsewhere. Otherwise it's hidden. The alternative is to reserve its area.
+- **How many players, and how odd a wall?** All walls share one queue of changes, which takes about
+  5,000 check-ins a second at the largest size, though the limits allow 25,600 players. Nothing limits
+  a player's rate. A change also gets only about a second. A 16 by 16 wall takes up to a quarter of
+  that, but 256 long panels in a staircase can take more, and then a cue or a death is refused (422).
+  The alternatives are lower limits, or a queue for each wall with the planning done outside it.
 - **Which rotations are there?** Quarter turns only, since a crop at any other angle isn't a rectangle.
 - **May windows overlap?** No. The spec has them compete for room, and says nothing of stacking.
 
@@ -41,11 +55,8 @@
 - A critical window keeps off a dead panel's frame as well as its glass.
 - A window may span a gap between panels. One that's over a quarter of the shortest side of any panel,
   both across and down, is a hole. Holes and the wall's outside are treated as dead panels are.
-- Crops are whole pixels. If an enlarged picture has no pixel centered on a panel, that panel gets no
-  tile of it, so a picture needs at least a few pixels for each panel.
 - A wall whose panels overlap, a scene whose windows overlap, and a repeated id in either get 422.
-- When a wall is set up again, a panel with the same id keeps its key and its health, and a new
-  `silence_seconds` applies from each player's next check-in.
+- When a wall is set up again, a panel with the same id keeps its key and its health.
 - The time that the service is down doesn't count as a player's silence. Nor does a stall, beyond
   about half a second, so a service that's overloaded takes longer to find a dead player. A working
   player's check-in counts even if it can't be saved. Setting the clock neither lengthens a silence

@@ -96,7 +96,8 @@ and an `outcome`: `as_arranged`, `obscured` (in place, but partly on a dead pane
    if the time has gone back to null.
 
 ## What's proved, and what's tested
-The proofs are about calls that return, and they take the store's word that rows read back unchanged.
+The proofs are about calls that return, so they don't cover a change that runs out of CPU time or disk.
+They take the store's word that rows read back unchanged.
 
 ### Proved
 - **Crops.** A saved wall's panels have different ids and don't overlap, and each one's glass is
@@ -113,9 +114,9 @@ The proofs are about calls that return, and they take the store's word that rows
   another panel's health, and nor does setting the wall up again. Each start gives every working
   player a deadline, and no route or timer leaves one without.
 - **Windows.** A cue lays out exactly its scene's windows, and a rearrangement keeps them. Either one
-  hides a window only if, with the others where they are, it has no place at any size that it may
-  have. A critical or important window would have none even without those of a lower priority and the
-  later ones of its own.
+  hides a window only if, with the others where they are and as large as they are, it has no place
+  clear of dead panels and holes, at any size that it may have. A critical or important window would
+  have none even without those of a lower priority and the later ones of its own.
 - **Reports.** A report has every window of both scenes, with its place as arranged and as shown. Its
   outcome is `hidden`, `shrunk` or `moved` exactly if it was, and `as_arranged` only if it's in its
   place and on no dead panel.
@@ -142,8 +143,11 @@ A change that fails one of these is refused, and saves nothing.
 - That the routes hand these functions the right values and send their answers as JSON, who may call
   each route, and a report's `dead_panels` and `waiting_for`. One test plays generated events against
   the server, and compares its replies with a plain account of the room.
-- That the timers run on time, and that silence is noticed whichever way the clock is set.
-- That the planner finishes and passes its check. Also that it keeps windows in shape and off holes,
-  leaves a healthy wall as it was arranged, shrinks or moves some windows to fit others in, and takes
-  an important window off dead panels if there's room.
+- That the timers run on time, that silence is noticed whichever way the clock is set, and that the
+  service's own stalls and refusals aren't counted as silence.
+- That the planner passes its check, and finishes in time on uneven 16 by 16 walls. Also that it keeps
+  windows in shape and off holes, leaves a healthy wall as it was arranged, shrinks or moves some
+  windows to fit others in, and takes an important window off dead panels if there's room.
+- That it fits two critical or important windows whenever they can both fit, gives such a window its
+  place or its full size back if there's room, and leaves a normal one where any of it still shows.
 - Races, and recovery from crashes and disk faults.
