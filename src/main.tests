@@ -10,6 +10,7 @@ import ./panel { Panel }
 import ./rect { Extent, Rect }
 import ./report { WallReport, WindowReport }
 import ./scene { Picture, Priority, Scene, Window }
+import ./setup { Setup }
 
 fn with_server(scene: fn()) {
   scenarios.run(
@@ -419,6 +420,73 @@ test "operators are told what was moved, shrunk and hidden as panels die" with s
 
     for player in [a, b, c] { _ = check_in(player) }
     expect outcomes() == ["as_arranged", "as_arranged", "as_arranged"]
+  })
+}
+
+// Full HD panels with no frames, edge to edge and row by row. They're named a, b, c and so on.
+fn hd_grid(columns: Int, rows: Int, silence_seconds: Int = 3600) -> Setup {
+  panels = List.filled_by(columns * rows, i => Panel {
+    id: "{Char(u8('a' + i))}",
+    x: i % columns * 1920,
+    y: i / columns * 1080,
+    width: 1920,
+    height: 1080,
+  })
+
+  Setup { panels, silence_seconds }
+}
+
+fn hd_cells(column: Int, row: Int, across: Int = 1, down: Int = 1) -> Rect {
+  Rect { x: 1920 * column, y: 1080 * row, width: 1920 * across, height: 1080 * down }
+}
+
+// A critical window that can't shrink.
+fn rigid(id: Str, area: Rect) -> Window {
+  Window { ..window_on(0, id, :critical), area, min_size: area.extent() }
+}
+
+// Sets up a wall, and returns its players, who have each checked in.
+fn working_players(setup: Setup) -> List<TestClient> {
+  expect installer().put("/walls/ops", json.encode(setup)).status() == 201
+  players = setup.panels.map(panel => new_player(panel.id))
+  for player in players { expect check_in(player).status() == 200 }
+  players
+}
+
+fn set_up_again(setup: Setup) {
+  expect installer().put("/walls/ops", json.encode(setup)).status() == 200
+}
+
+fn shown() -> List<Rect?> {
+  wall_report().current?.windows.map(window => window.shown) else []
+}
+
+test "a lower silence_seconds applies to a player that's already gone" with scenarios {
+  with_server(() => {
+    players = working_players(hd_grid(2, 1))
+    show(players, "day", [rigid("alarms", hd_cells(0, 0))])
+    set_up_again(hd_grid(2, 1, silence_seconds: 2))
+    wait(500ms)
+    _ = check_in(players[1])
+    wait(1s)
+    _ = check_in(players[1])
+    expect status().text_at("health.a") == "working"
+
+    wait(1s)
+    expect status().json_at("health") == `{"a":"silent","b":"working"}`
+    expect outcomes() == ["moved"] and shown() == [some(hd_cells(1, 0))]
+  })
+}
+
+test "setting a wall up again gives no player more time" with scenarios {
+  with_server(() => {
+    _ = working_players(hd_grid(2, 1, silence_seconds: 10))
+    wait(8s)
+    set_up_again(hd_grid(2, 1, silence_seconds: each(5, 10, 600)))
+    wait(1.5s)
+    expect status().text_at("health.a") == "working"
+    wait(1s)
+    expect status().text_at("health.a") == "silent"
   })
 }
 
