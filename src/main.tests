@@ -490,6 +490,47 @@ test "setting a wall up again gives no player more time" with scenarios {
   })
 }
 
+type Seconds = Int where 2 <= it <= 5
+type Beat = a_checks_in | b_checks_in | set_up(Seconds) | restart | second
+type Beats = List<Beat> where it.size <= 16
+
+test "a player is silent just when its time is up, however silence_seconds changes" (beats: Beats)
+    with scenarios {
+  at_first = each(5, 3600)
+  with_server(() => {
+    var allowed = at_first, left = [at_first, at_first]
+    players = working_players(hd_grid(2, 1, allowed))
+    for beat in beats + List.filled(5, Beat.second) {
+      match beat {
+        :a_checks_in | :b_checks_in => {
+          seat = if beat is :a_checks_in { 0 } else { 1 }
+          _ = check_in(players[seat])
+          left[seat] = allowed
+        }
+        :set_up(seconds) => {
+          allowed = seconds
+          set_up_again(hd_grid(2, 1, allowed))
+          for edit time in left { time = min(time, allowed) }
+        }
+        :restart => {
+          kill()
+          start([])
+          for edit time in left {
+            if time > 0 { time = allowed }
+          }
+        }
+        :second => {
+          wait(1.1s)  // This keeps clear of the deadlines themselves.
+          for edit time in left { time -= 1 }
+        }
+      }
+
+      expect wall_report().health.values().map(health => health is :working)
+        == left.map(time => time > 0)
+    }
+  })
+}
+
 test "a normal window that stays across a dead panel is reported too" with scenarios {
   with_server(() => {
     (a, b, c) = working_wall()

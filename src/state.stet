@@ -79,8 +79,20 @@ pub fn State.change_wall(
 }
 
 // Adds a wall or changes it. The players of the panels that are gone lose their keys.
-pub fn State.set_up_wall(edit self, wall_id: Str, setup: Setup, now: Moment) {
+pub fn State.set_up_wall(edit self, wall_id: Str, setup: Setup, now: Moment, uptime: MonotonicTime) {
   proved require setup.is_buildable()
+
+  // Each player is left the shorter of the time that it had and the new `silence_seconds`.
+  claim if succeeds and (old @walls).has(wall_id) {
+    every key: (Text, Text) {
+      if key.0 != wall_id {
+        @deadlines.row(key) == (old @deadlines).row(key)
+      } else if setup.has_panel(key.1) {
+        @deadlines.row(key)
+          == (old @deadlines).row(key).map(was => min(was, latest_deadline(setup, uptime)))
+      }
+    }
+  }
 
   if not @walls.has(wall_id) { return @walls.insert(wall_id, Wall(setup)) }
 
@@ -91,6 +103,11 @@ pub fn State.set_up_wall(edit self, wall_id: Str, setup: Setup, now: Moment) {
       @deadlines.remove(key)
     }
   }
+}
+
+// No player ever has more time left than its wall's `silence_seconds`.
+spec fn latest_deadline(setup: Setup, uptime: MonotonicTime) -> MonotonicTime {
+  uptime + Duration.from_seconds(setup.silence_seconds)
 }
 
 pub fn State.check_in(

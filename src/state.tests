@@ -42,7 +42,7 @@ fn State.edit_wall(edit self, change: fn(edit Wall) fails Refusal, now: Moment =
 // if that's both, it switches after 3s.
 fn cued(ready: [Str]) -> State {
   var state = State {}
-  state.set_up_wall("ops", two_panels(100), start)
+  state.set_up_wall("ops", two_panels(100), start, boot)
   for id in ["a", "b"] { _ = state.check_in("ops", id, :working, start, boot) }
   state.edit_wall(wall => wall.cue("day", backdrop(), start))
   for id in ready { state.edit_wall(wall => wall.report_ready(id, 1, start)) }
@@ -80,7 +80,7 @@ test "only an installer changes a wall's panels or its keys" {
     [:installer],
     rule,
     cued([]),
-    state => state.set_up_wall("ops", two_panels(50), start),
+    state => state.set_up_wall("ops", two_panels(50), start, boot),
   )
   expect_only([:installer], rule, cued([]), state => state.remove_wall("ops"))
   expect_only([:installer], "only an installer changes a player's key", cued([]), state => {

@@ -33,7 +33,7 @@ fn put_wall(by: Installer, request: Request, wall_id: Name, setup: Setup) -> Res
   setup.check_panels()
   database.write(request, by.caller, (state, tx) => {
     status: u16 = if state.walls.has(wall_id) { 200 } else { 201 }
-    state.set_up_wall(wall_id, setup, tx.now)
+    state.set_up_wall(wall_id, setup, tx.now, Clock.monotonic())
     http.json_of(status, report.of_wall(wall_id, state.wall(wall_id)))
   })
 }
