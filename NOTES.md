@@ -15,8 +15,6 @@
 - **May a greatly enlarged pixel be repeated?** Not now, since the spec forbids repeats. A panel with
   no pixel centered on it gets no tile, so a 1 by 1 picture across three panels lights only the middle
   one, and is reported `as_arranged`. The alternative is crops in fractions of a pixel.
-- **Should a new `silence_seconds` apply at once?** It applies from each player's next check-in, so
-  lowering it from 3,600 leaves a player that has already died `working` for up to an hour.
 - **Is a window that's partly dark worth keeping room for?** An important window with no wholly working
   place stays only if no other has moved into its area, even a later one that could have shrunk
   elsewhere. Otherwise it's hidden. The alternative is to reserve its area.
@@ -40,6 +38,8 @@
 7. A window is hidden only for want of room, and never while a lower one holds room that it could use.
 8. A player that reports a failure or misses its deadline is recorded as dead, and no other panel's
    health changes with it.
+9. No player has more time left than its wall's present `silence_seconds`, and one that checks in on
+   time is never marked dead.
 
 ## Other rules
 - A switching time is 3 seconds after the last report. If the clock is set back so that it's further
@@ -56,7 +56,9 @@
 - A window may span a gap between panels. One that's over a quarter of the shortest side of any panel,
   both across and down, is a hole. Holes and the wall's outside are treated as dead panels are.
 - A wall whose panels overlap, a scene whose windows overlap, and a repeated id in either get 422.
-- When a wall is set up again, a panel with the same id keeps its key and its health.
+- When a wall is set up again, a panel with the same id keeps its key and its health. Its player has
+  the shorter of the time that it had left and the new `silence_seconds`, so a higher value applies
+  from its next check-in.
 - The time that the service is down doesn't count as a player's silence. Nor does a stall, beyond
   about half a second, so a service that's overloaded takes longer to find a dead player. A working
   player's check-in counts even if it can't be saved. Setting the clock neither lengthens a silence

@@ -111,8 +111,9 @@ They take the store's word that rows read back unchanged.
   on a check at run time (below).
 - **Health.** A check-in records the health that it's given, and gives a working player
   `silence_seconds` more. A sweep of a wall records each overdue player as silent. Neither changes
-  another panel's health, and nor does setting the wall up again. Each start gives every working
-  player a deadline, and no route or timer leaves one without.
+  another panel's health, and nor does setting the wall up again, which leaves each player the shorter
+  of the time that it had and the new `silence_seconds`. Each start gives every working player a
+  deadline, and no route or timer leaves one without.
 - **Windows.** A cue lays out exactly its scene's windows, and a rearrangement keeps them. Either one
   hides a window only if, with the others where they are and as large as they are, it has no place
   clear of dead panels and holes, at any size that it may have. A critical or important window would

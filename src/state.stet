@@ -79,18 +79,37 @@ pub fn State.change_wall(
 }
 
 // Adds a wall or changes it. The players of the panels that are gone lose their keys.
-pub fn State.set_up_wall(edit self, wall_id: Str, setup: Setup, now: Moment, uptime: MonotonicTime) {
+pub fn State.set_up_wall(
+  edit self,
+  wall_id: Str,
+  setup: Setup,
+  now: Moment,
+  uptime: MonotonicTime,
+) {
   proved require setup.is_buildable()
 
-  // Each player is left the shorter of the time that it had and the new `silence_seconds`.
-  claim if succeeds and (old @walls).has(wall_id) {
-    every key: (Text, Text) {
-      if key.0 != wall_id {
-        @deadlines.row(key) == (old @deadlines).row(key)
-      } else if setup.has_panel(key.1) {
-        @deadlines.row(key)
-          == (old @deadlines).row(key).map(was => min(was, latest_deadline(setup, uptime)))
+  claim @walls.differs_only_at(old @walls, wall_id)
+  claim if succeeds {
+    @walls.row(wall_id) is some(after)
+      and after.hardware.setup == setup
+      and if (old @walls).row(wall_id) is some(before) {
+        schedule.is_kept(before, after, now) and every id: Text {
+          after.hardware.health_of(id)
+            == if setup.has_panel(id) { before.hardware.health_of(id) } else { :unseen }
+        }
+      } else {
+        after.current is none and after.next is none and after.hardware.health.is_empty()
       }
+  }
+
+  claim if succeeds {
+    every key: (Text, Text) {
+      @deadlines.row(key)
+        == if key.0 == wall_id and (old @walls).has(wall_id) {
+          deadline_under(setup, key.1, (old @deadlines).row(key), uptime)
+        } else {
+          (old @deadlines).row(key)
+        }
     }
   }
 
@@ -98,11 +117,36 @@ pub fn State.set_up_wall(edit self, wall_id: Str, setup: Setup, now: Moment, upt
 
   _ = @change_wall(wall_id, now, wall => wall.set_up(setup, now))
   for key in @keys.all().under(wall_id).keys() {
-    if not setup.has_panel(key.1) {
-      @keys.remove(key)
-      @deadlines.remove(key)
+    if not setup.has_panel(key.1) { @keys.remove(key) }
+  }
+
+  panels = @deadlines.keys_in(:under(wall_id))
+  for done, panel in panels {
+    invariant every key: (Text, Text) {
+      @deadlines.row(key)
+        == if panels[..done].has(key) {
+          deadline_under(setup, key.1, (old @deadlines).row(key), uptime)
+        } else {
+          (old @deadlines).row(key)
+        }
+    }
+
+    if not setup.has_panel(panel.1) {
+      @deadlines.remove(panel)
+    } else if @deadlines.get(panel) is some(deadline) {
+      @deadlines.put(panel, min(deadline, uptime + setup.allowed_silence()))
     }
   }
+}
+
+// A new setup leaves a player the shorter of the time that it had and the new `silence_seconds`.
+spec fn deadline_under(
+  setup: Setup,
+  panel_id: Text,
+  was: MonotonicTime?,
+  uptime: MonotonicTime,
+) -> MonotonicTime? {
+  if setup.has_panel(panel_id) { min(try was, latest_deadline(setup, uptime)) } else { none }
 }
 
 // No player ever has more time left than its wall's `silence_seconds`.
@@ -350,8 +394,10 @@ pub State is saved_state.Stored {
 
     tx.guard_rule("a player reports only its own readiness", own_readiness)
 
-    own_deadline = deadlines.all_changes(before.deadlines, ((wall_id, panel_id), _, deadline) => {
-      deadline is none or author.is_timer() or author.is_player_of(wall_id, panel_id)
+    own_deadline = deadlines.all_changes(before.deadlines, ((wall_id, panel_id), was, now) => {
+      deadline = now else return true
+      is_no_later = was is some(earlier) and deadline <= earlier
+      author.is_timer() or author.is_player_of(wall_id, panel_id) or (is_installer and is_no_later)
     })
 
     tx.guard_rule("a player checks in only for itself", own_deadline)

@@ -134,6 +134,15 @@ test "only its own player keeps a panel from going silent, but for a restart" {
   })
 }
 
+test "an installer may shorten a player's time, and other callers may not" {
+  expect_only(
+    [:timer, :player_a, :installer],
+    "a player checks in only for itself",
+    cued([]),
+    state => state.deadlines.put(("ops", "a"), boot + 1s),
+  )
+}
+
 test "only its own player says that a panel is ready, and an installer may withdraw that" {
   rule = "a player reports only its own readiness"
   expect_only([:player_b], rule, cued(["a"]), state => {
