@@ -110,7 +110,8 @@ They take the store's word that rows read back unchanged.
   recorded as dead. Nor do they have windows that overlap, or one under its minimum size. This rests
   on a check at run time (below).
 - **Health.** A check-in records the health that it's given, and gives a working player
-  `silence_seconds` more. A sweep of a wall records each overdue player as silent. Neither changes
+  `silence_seconds` more. One that's refused gives it no more than that, and a refused report of
+  failure gives it none. A sweep of a wall records each overdue player as silent. None of those changes
   another panel's health, and nor does setting the wall up again, which leaves each player the shorter
   of the time that it had and the new `silence_seconds`. Each start gives every working player a
   deadline, and no route or timer leaves one without.

@@ -672,6 +672,40 @@ test "players aren't silent for having checked in while a switch couldn't be sav
   })
 }
 
+test "a check-in that can't be saved gives a player its ten seconds, and no more" with scenarios {
+  with_server(() => {
+    (a, b, _) = working_wall()
+    revision = cue("day", [wide_alarms()])
+    for player in [a, b] { expect ready(player, revision).status() == 204 }
+    scenarios.set_disk_fault(:full)
+    wait(4s)
+    expect check_in(a).status() == 507
+
+    wait(1s)
+    scenarios.set_disk_fault(:ok)
+    wait(8.5s)
+    expect status().text_at("health.a") == "working"
+    wait(1s)
+    expect status().text_at("health.a") == "silent"
+  })
+}
+
+test "a report of failure that can't be saved gives a player no more time" with scenarios {
+  with_server(() => {
+    (a, _, _) = working_wall()
+    scenarios.set_disk_fault(:full)
+    for _ in 0..2 {
+      wait(4s)
+      expect check_in(a, "failed").status() == 507
+    }
+
+    wait(1s)
+    scenarios.set_disk_fault(:ok)
+    wait(1.5s)
+    expect status().text_at("health.a") == "silent"
+  })
+}
+
 test "players who report at the same moment all hear one time" with scenarios {
   with_server(() => {
     (a, b, c) = working_wall()

@@ -28,6 +28,9 @@ table ReportedHealth | health: Health {
 data CheckIn is Json { health: ReportedHealth }
 
 fn check_in(by: PlayerCaller, request: Request, body: CheckIn) -> Response {
+  // Otherwise a player that kept reporting its failure to a full disk would stay working.
+  claim if body.health is :failed { count_as_heard never called }
+
   database.write(request, author(by), (state, tx) => {
     tx.allow_when_full()
     wall = state.check_in(by.wall_id, by.panel_id, body.health.health, tx.now, Clock.monotonic())

@@ -313,6 +313,10 @@ pub fn State.put_off_deadline(
 ) {
   claim @deadlines.differs_only_at(old @deadlines, panel)
   claim @deadlines.has(panel) == (old @deadlines).has(panel)
+  claim if @deadlines.row(panel) is some(deadline) {
+    @walls.row(panel.0) is some(wall)
+      and deadline == min(time, latest_deadline(wall.hardware.setup, uptime))
+  }
 
   if not @deadlines.has(panel) { return }
   allowed = @walls.read(panel.0, wall => wall.hardware.setup.allowed_silence())
