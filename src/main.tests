@@ -490,6 +490,40 @@ test "setting a wall up again gives no player more time" with scenarios {
   })
 }
 
+test "two strips and a clock are all shown on eight panels of nine" with scenarios {
+  with_server(() => {
+    players = working_players(hd_grid(3, 3))
+    show(players, "day", [
+      rigid("clock", hd_cells(1, 1)),
+      rigid("alarms", hd_cells(0, 0, across: 3)),
+      rigid("line", hd_cells(0, 2, across: 3)),
+    ])
+
+    _ = check_in(players[6], "failed")
+    expect shown()[0] is some(clock) and hd_cells(1, 2, across: 2).contains(clock)
+    expect [0, 1].all(row => shown()[1..].has(hd_cells(0, row, across: 3)))
+
+    _ = check_in(players[6])
+    expect outcomes() == ["as_arranged", "as_arranged", "as_arranged"]
+  })
+}
+
+test "a map and a strip change ends, so that every window is shown" with scenarios {
+  with_server(() => {
+    players = working_players(hd_grid(5, 2))
+    show(players, "day", [
+      rigid("clock", hd_cells(1, 1)),
+      rigid("map", hd_cells(3, 0, across: 2, down: 2)),
+      rigid("line", hd_cells(0, 0, across: 3)),
+    ])
+
+    _ = check_in(players[3], "failed")
+    expect shown()[0] == hd_cells(2, 0) or shown()[0] == hd_cells(4, 0)
+    expect shown()[1] == hd_cells(0, 0, across: 2, down: 2)
+    expect shown()[2] == hd_cells(2, 1, across: 3)
+  })
+}
+
 type Seconds = Int where 2 <= it <= 5
 type Beat = a_checks_in | b_checks_in | set_up(Seconds) | restart | second
 type Beats = List<Beat> where it.size <= 16
