@@ -279,6 +279,99 @@ test "two windows that matter are both on working panels, if there's any way for
   }
 }
 
+// A wall of up to 16 panels, which is small enough to look at a unit at a time. `dark` is its dead
+// panels, and every square that's empty enough to be a hole.
+data SmallWall { panels: List<Panel>, dead: List<Rect>, bounds: Rect, dark: List<Rect> }
+
+// Half of these are even grids. The others have panels of mixed sizes, frames, gaps and holes.
+fn SmallWall.new(edit rng: random.Rng) -> SmallWall {
+  columns = 2 + rng.below(4)
+  play = if rng.below(2) == 0 { 1 } else { 3 }
+  panels = List.filled_by(columns * (1 + rng.below(16 / columns)), i => {
+    (left, top, edge) = (rng.below(play), rng.below(play), rng.below(play))
+    Panel {
+      id: "p{i}",
+      x: i % columns * 7 + left,
+      y: i / columns * 7 + top,
+      width: 7 - left - 2 * edge,
+      height: 7 - top - 2 * edge,
+      frame: Frame { top: edge, right: edge, bottom: edge, left: edge },
+    }
+  })
+
+  outlines = panels.map(panel => panel.outline())
+  dead = outlines.filter(_ => rng.below(5) == 0)
+  bounds = rect.bounds_of(outlines) else panic("there are panels")
+  var dark = copy dead
+  for x in bounds.x..bounds.right() - 1 {
+    for y in bounds.y..bounds.bottom() - 1 {
+      square = at(x, y, 2, 2)  // Every panel is 5 to 7 units across, and this is over a quarter.
+      if not outlines.any(outline => outline.overlaps(square)) { dark.push(square) }
+    }
+  }
+
+  SmallWall { panels, dead, bounds, dark }
+}
+
+fn SmallWall.can_show(self, area: Rect) -> Bool {
+  @bounds.contains(area)
+    and not @dark.any(place => place.overlaps(area))
+    and @panels.any(panel => panel.glass().overlaps(area))
+}
+
+// Returns up to four places that can all be used at once. Most are grown until they're a tight fit.
+fn SmallWall.tight_packing(self, edit rng: random.Rng) -> List<Rect> {
+  var places = List<Rect>()
+  for _ in 0..12 {
+    seed = at(rng.below(@bounds.right()), rng.below(@bounds.bottom()), 1, 1)
+    if places.size < 4 and @can_show(seed) and not places.has(seed) { places.push(seed) }
+  }
+
+  for i in 0..places.size {
+    for _ in 0..[0, 20, 60, 120][rng.below(4)] {
+      Rect { x, y, width, height } = places[i]
+      larger = match rng.below(4) {
+        0 if x > 0 => at(x - 1, y, width + 1, height)
+        1 if y > 0 => at(x, y - 1, width, height + 1)
+        2 => at(x, y, width + 1, height)
+        else => at(x, y, width, height + 1)
+      }
+
+      if @can_show(larger) and places.count(it => it.overlaps(larger)) == 1 { places[i] = larger }
+    }
+  }
+
+  places
+}
+
+// The windows are cut from a packing, so they're known to fit, and then arranged anywhere else.
+fn expect_all_are_packed(seed: Int) {
+  var rng = random.new(seed), windows = List<Window>()
+  wall = SmallWall(edit rng)
+  var places = wall.tight_packing(edit rng)
+  rng.shuffle(edit places)
+  for place in places + [at(0, 0, 3, 3), at(0, 0, 5, 2)] {
+    priority = if windows.size < places.size { protected[rng.below(2)] } else { :normal }
+    scale = 1 + rng.below(2)
+    var area = at(rng.below(20), rng.below(20), scale * place.width, scale * place.height)
+    while windows.any(other => other.area.overlaps(area)) { area.y += 1 }
+    windows.push(Window { ..window(priority, area), min_size: place.extent() })
+  }
+
+  placed = areas(wall.panels, wall.dead, windows)
+  expect placed[..places.size].all(it => it is some(area) and wall.can_show(area))
+}
+
+test "on a small wall, up to four windows that matter are all shown if they can all fit" (
+  seed: Int,
+) {
+  expect_all_are_packed(seed)
+}
+
+test "no packing is missed on 10,000 small walls" {
+  for seed in 0..10_000 { expect_all_are_packed(seed) }
+}
+
 // Generated lists are mostly short, so this fills a wall with windows of any shape and minimum.
 fn crowd(edit rng: random.Rng) -> List<Window> {
   var windows = List<Window>()
