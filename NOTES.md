@@ -40,6 +40,8 @@
    health changes with it.
 9. No player has more time left than its wall's present `silence_seconds`, and one that checks in on
    time is never marked dead.
+10. On a wall of up to 16 panels, up to four critical or important windows are all shown on working
+    panels whenever they can all fit.
 
 ## Other rules
 - A switching time is 3 seconds after the last report. If the clock is set back so that it's further
@@ -49,8 +51,6 @@
 - A cue takes a copy of its scene, so an edit shows only once the scene is cued again.
 - Critical and important windows shrink toward their minimums to keep each other visible, and never
   for a normal window. Within a priority, the one that's listed first wins.
-- The planner tries a few ways to pack windows and not all. With three or more that are critical or
-  important, it may hide one that a cleverer packing would fit.
 - A shrunk window keeps its shape, and a moved one keeps its edges off the frames if it can.
 - A critical window keeps off a dead panel's frame as well as its glass.
 - A window may span a gap between panels. One that's over a quarter of the shortest side of any panel,

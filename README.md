@@ -81,6 +81,10 @@ A window stretches its `picture` over its `area`, and may be shrunk as far as it
 | `important` | The same, after the critical ones. If there's no room, it may stay, as a normal one does |
 | `normal` | It stays while any of it shows, unless a higher one needs its place. Then it gets what's left |
 
+On a wall of up to 16 panels, with up to four windows that are critical or important, those are all
+shown on working panels whenever they can all fit at sizes that they may have. Beyond that size the
+search may miss a packing, and hide a window that a cleverer one would fit.
+
 The report gives each window's place as `arranged` and as `shown`, the `dead_panels` under the first,
 and an `outcome`: `as_arranged`, `obscured` (in place, but partly on a dead panel or on none),
 `moved`, `shrunk` (and maybe moved) or `hidden`. `next.waiting_for` lists who holds up a switch.
@@ -150,6 +154,7 @@ A change that fails one of these is refused, and saves nothing.
 - That the planner passes its check, and finishes in time on uneven 16 by 16 walls. Also that it keeps
   windows in shape and off holes, leaves a healthy wall as it was arranged, shrinks or moves some
   windows to fit others in, and takes an important window off dead panels if there's room.
-- That it fits two critical or important windows whenever they can both fit, gives such a window its
-  place or its full size back if there's room, and leaves a normal one where any of it still shows.
+- That on up to 16 panels it fits up to four critical or important windows whenever they can all fit.
+  Also that it gives such a window its place or its full size back if there's room, and leaves a
+  normal one where any of it still shows.
 - Races, and recovery from crashes and disk faults.

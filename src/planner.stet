@@ -1,11 +1,12 @@
 // Rearranges a scene's windows around a wall's dead panels. The result depends only on the panels,
 // which of them are dead, and the windows, so a wall that recovers goes back to how it was.
 import ./layout { Layout, Placement }
+import ./packing
 import ./panel { Panel }
 import ./rect { Extent, Rect }
 import ./scene { Priority, Window }
 import ./space { Space }
-import ./surface { Surface, is_usable }
+import ./surface { Edges, Surface, is_usable }
 import ./vacancy { Vacancy }
 
 // `dead` is the outlines of the dead panels.
@@ -15,20 +16,33 @@ pub fn arrange(panels: [Panel], dead: [Rect], windows: [Window]) -> Layout {
   claim hides_only_for_want_of_room(panels, result)
 
   surface = Surface(panels, dead)
-  var draft = best_draft(surface, windows)
+  var placements = finish(surface, best_draft(surface, windows))
+  if panels.size <= packing.max_panels
+      and placements.any(placement => is_left_out(surface, placement))
+      and packed_draft(surface, windows) is some(draft) {
+    placements = finish(surface, draft)
+  }
+
+  Layout.checked(dead, placements) else panic("the planner keeps the rules of a layout")
+}
+
+fn finish(surface: Surface, take draft: Draft) -> List<Placement> {
+  claim result.map(placement => placement.window) == (old draft).windows()
+  claim vacancy.is_none_left(surface, result)
 
   // Each round shows one more window, at the cost only of lesser ones, so this ends. One is usual.
   loop {
     draft.grow()
     var finished = copy draft
     finished.place_the_rest()
-    found = vacancy.find(surface, finished.placements) else {
-      return Layout.checked(dead, finished.placements)
-        else panic("the planner keeps the rules of a layout")
-    }
-
-    draft.fill(found)
+    draft.fill(vacancy.find(surface, finished.placements) else return finished.placements)
   }
+}
+
+// Whether a protected window is hidden, or isn't wholly on working panels.
+fn is_left_out(surface: Surface, placement: Placement) -> Bool {
+  protected.has(placement.window.priority)
+    and not (placement.area is some(area) and surface.working.is_free(area))
 }
 
 // Whether each hidden window would have no place, even without the windows that give way to it.
@@ -50,9 +64,6 @@ const protected: List<Priority> = [:critical, :important]
 // full size, at half size or at their minimum, where they were arranged if they can. The last way
 // packs them together at their minimum.
 type Method = full_size | half_size | minimum_size | packed
-
-// Where the edges of a window that has been moved may be.
-type Edges = on_glass | on_frames_too
 
 // Whether windows are packed from the top of the wall, or from its left.
 type Packing = in_rows | in_columns
@@ -86,6 +97,23 @@ fn best_draft(surface: Surface, windows: [Window]) -> Draft {
   }
 
   best
+}
+
+// Returns a draft with every protected window at its smallest, if they're few and can all fit.
+fn packed_draft(surface: Surface, windows: [Window]) -> Draft? {
+  claim if result is some(draft) { draft.windows() == windows }
+
+  for edges in Edges.all {
+    var draft = Draft(surface, windows, edges)
+    ranked = draft.ranked()
+    if ranked.size > packing.max_windows { return none }
+    sizes = ranked.map(at => starting_size(windows[at], :packed))
+    places = packing.find(surface, draft.free, edges, sizes) else continue
+    for i, at in ranked { draft.put(at, places[i]) }
+    return draft
+  }
+
+  none
 }
 
 // A layout in the making. `free` is the `usable` part of the wall, less the windows that have been

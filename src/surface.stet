@@ -87,6 +87,9 @@ spec fn is_within(panels: [Panel], area: Rect) -> Bool {
 // Whether any of `area` is on a working panel's glass.
 pub fn Surface.shows(self, area: Rect) -> Bool { @glass.any(glass => glass.overlaps(area)) }
 
+// Where the edges of a window that has been moved may be.
+pub type Edges = on_glass | on_frames_too
+
 // Returns `room` without the frames along its edges, or none if it has no working glass.
 pub fn Surface.trimmed(self, room: Rect) -> Rect? {
   rect.bounds_of(@glass.filter_map(glass => glass.intersection(room)))
@@ -102,4 +105,17 @@ pub fn Surface.place_in(self, room: Rect, size: Extent, wanted: Rect) -> Rect {
 
   glass = @glass.first_where(glass => glass.overlaps(room)) else panic("the room has some glass")
   room.nearest(size, glass)
+}
+
+// For each working panel, returns the place in `room` that's furthest up and to the left where a
+// window of this size would be on some of its glass.
+pub fn Surface.first_in_sight(self, room: Rect, size: Extent) -> List<Rect> {
+  require size.fits_in(room.extent())
+
+  @glass.filter(glass => glass.overlaps(room)).map(glass => Rect {
+    x: max(room.x, glass.x + 1 - size.width),
+    y: max(room.y, glass.y + 1 - size.height),
+    width: size.width,
+    height: size.height,
+  })
 }

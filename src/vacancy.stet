@@ -31,13 +31,16 @@ spec fn has_no_place(surface: Surface, placements: [Placement], at: Int) -> Bool
   }
 }
 
+// Whether no hidden window has a vacancy.
+pub spec fn is_none_left(surface: Surface, placements: [Placement]) -> Bool {
+  every at, placement in placements {
+    if placement.area is none { has_no_place(surface, placements, at) }
+  }
+}
+
 // Returns a vacancy for the hidden window that matters most, of those that have one.
 pub fn find(surface: Surface, placements: [Placement]) -> Vacancy? {
-  claim if result is none {
-    every at, placement in placements {
-      if placement.area is none { has_no_place(surface, placements, at) }
-    }
-  }
+  claim if result is none { is_none_left(surface, placements) }
 
   find_for(:critical, surface, placements)
     else find_for(:important, surface, placements)
