@@ -74,6 +74,27 @@ fn tickers() -> Text {
   "\{\"windows\": [{windows.join(",")}]}"
 }
 
+// Each panel is a step to the right of the one above, which makes for very many free rectangles.
+fn staircase(width: Int) -> Text {
+  panels = List.filled_by(side * side, i => {
+    "\{\"id\": \"p{i}\", \"x\": {100 * i}, \"y\": {100 * i}, \"width\": {width}, \"height\": 100}"
+  })
+
+  "\{\"silence_seconds\": 3600, \"panels\": [{panels.join(",")}]}"
+}
+
+// 64 critical strips from the top of the staircase to its foot.
+fn banners() -> Text {
+  windows = List.filled_by(64, i => """
+    \{"id": "w{i}", "priority": "critical",
+      "picture": \{"source": "banner", "width": 400, "height": 25600},
+      "area": \{"x": {400 * i}, "y": 0, "width": 400, "height": 25600},
+      "min_size": \{"width": 1, "height": 1}}
+    """)
+
+  "\{\"windows\": [{windows.join(",")}]}"
+}
+
 fn check_in(player: web.Client, health: Str) -> json.Doc {
   send(player, "POST", "/player/check-in", json.object().put("health", health).finish())
 }
@@ -105,6 +126,27 @@ fn fail_an_uneven_wall(installer: web.Client) {
   for player in players[..80] { _ = check_in(player, "failed") }
 }
 
+fn fail_a_staircase(installer: web.Client, width: Int) {
+  id = "stairs{width}"
+  players = ready_players(installer, id, staircase(width), banners())
+  _ = tasks.sleep(3s)
+  _ = send(installer, "POST", "/walls/{id}/cue", `{"scene": "day"}`)
+  _ = check_in(players[128], "failed")
+
+  report = send(installer, "GET", "/walls/{id}")
+  if report.at("health").at("p128").text() != "failed" { panic("a death wasn't recorded") }
+  for scene in ["current", "next"] {
+    for window in report.at(scene).at("windows").items() {
+      if window.at("outcome").text() == "hidden" {
+        panic("a window was hidden, though there's room")
+      }
+
+      (top, height) = (window.at("shown").at("y").int(), window.at("shown").at("height").int())
+      if top < 12_900 and top + height > 12_800 { panic("a critical window is on a dead panel") }
+    }
+  }
+}
+
 fn main() {
   var server = start()
   installer = client(installer_token)
@@ -133,5 +175,6 @@ fn main() {
   }
 
   fail_an_uneven_wall(installer)
+  for width in [16_000, 25_600] { fail_a_staircase(installer, width) }
   if exec.stop(server, :term, 10s) is not :exited(0) { panic("the server didn't stop cleanly") }
 }
