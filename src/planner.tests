@@ -544,3 +544,82 @@ test "the largest scene is arranged on the largest wall in good time" {
   seed = each(0..20)
   tasks.isolated(limits: tasks.Limits { cpu: :total(250ms) }, () => arrange_the_largest(seed))
 }
+
+// Walls of 256 panels that have as many free rectangles, or as many holes, as could be contrived.
+type Shape = staircase | diamond | hourglass | two_diagonals | comb | sloping_grid | scattered
+
+fn outlines_of(shape: Shape, edit rng: random.Rng) -> List<Rect> {
+  (long, columns) = (8_000 + rng.below(60_000), 1 << rng.below(9))
+  (play, slope) = (1 + rng.below(300), rng.below(8))
+  List.filled_by(256, i => {
+    from_middle = (i - 128).abs()
+    match shape {
+      :staircase => at(100 * i, 100 * i, long, 100)
+      :diamond => at(100 * from_middle, 100 * i, 26_000 - 200 * from_middle, 100)
+      :hourglass => at(12_800 - 100 * from_middle, 100 * i, 400 + 200 * from_middle, 100)
+      :two_diagonals => at(100 * (255 - i), 100 * i + i / 128 * long, 100, 100)
+      :comb if i < 128 => at(0, 200 * i, 10_000 + i, 100)
+      :comb => at(200 * i, i, 100, 25_600)
+      :sloping_grid => {
+        (column, row) = (i % columns, i / columns)
+        at(
+          column * (1000 + play) + row * slope + rng.below(play),
+          row * (1000 + play) + column * slope + rng.below(play),
+          1000,
+          1000,
+        )
+      }
+      :scattered => {
+        (x, y) = (i % 16 * 2000 + rng.below(1000), i / 16 * 2000 + rng.below(1000))
+        at(x, y, 50 + rng.below(950), 50 + rng.below(950))
+      }
+    }
+  })
+}
+
+// Returns such a wall, which may be mirrored, turned on its side or listed in any order.
+fn odd_wall(shape: Shape, edit rng: random.Rng) -> List<Panel> {
+  var outlines = outlines_of(shape, edit rng)
+  if rng.below(2) == 0 {
+    outlines = outlines.map(it => Rect { ..it, x: 400_000 - it.right() })
+  }
+
+  if rng.below(2) == 0 {
+    outlines = outlines.map(it => at(it.y, it.x, it.height, it.width))
+  }
+
+  if rng.below(2) == 0 { rng.shuffle(edit outlines) }
+  outlines.map(it => Panel { id: "p", x: it.x, y: it.y, width: it.width, height: it.height })
+}
+
+// Divides `bounds` into 64 windows, from upright strips to flat ones.
+fn full_scene(bounds: Rect, edit rng: random.Rng) -> List<Window> {
+  columns = 1 << rng.below(7)
+  (width, height) = (bounds.width / columns, bounds.height * columns / 64)
+  (priorities, least) = (1 + rng.below(3), [0, 0, 5, 30][rng.below(4)])
+  List.filled_by(64, i => {
+    area = at(bounds.x + i % columns * width, bounds.y + i / columns * height, width, height)
+    min_size = Extent { width: max(1, width * least / 100), height: max(1, height * least / 100) }
+    Window { ..window(Priority.all[rng.below(priorities)], area), min_size }
+  })
+}
+
+// A panel's death rearranges two scenes, within the second that a change to the store may use.
+fn expect_in_good_time(shape: Shape, seed: Int) {
+  var rng = random.new(seed)
+  panels = odd_wall(shape, edit rng)
+  outlines = panels.map(panel => panel.outline())
+  percent_dead = [0, 1, 10, 50][rng.below(4)]
+  dead = outlines.filter(_ => rng.below(100) < percent_dead)
+  windows = full_scene(rect.bounds_of(outlines) else panic("there are panels"), edit rng)
+  limits = tasks.Limits { cpu: :total(350ms) }
+  _ = tasks.isolated(limits: limits, () => arrange(panels, dead, windows))
+}
+
+test "any scene is arranged in good time on a wall of any shape" (shape: Shape, seed: Int) {
+  expect_in_good_time(shape, seed)
+}
+
+test "each shape of wall is arranged in good time" {
+  expect_in_good_time(each(Shape.all), each(0..6))
+}
