@@ -6,7 +6,7 @@ import ./panel { Panel }
 import ./rect { Extent, Rect }
 import ./scene { Priority, Window }
 import ./space { Space }
-import ./surface { Edges, Surface, is_usable }
+import ./surface { Edges, Surface, is_usable, working_space }
 import ./vacancy { Vacancy }
 
 // `dead` is the outlines of the dead panels.
@@ -16,33 +16,34 @@ pub fn arrange(panels: [Panel], dead: [Rect], windows: [Window]) -> Layout {
   claim hides_only_for_want_of_room(panels, result)
 
   surface = Surface(panels, dead)
-  var placements = finish(surface, best_draft(surface, windows))
+  working = working_space(panels, dead)
+  var placements = finish(surface, working, best_draft(surface, working, windows))
   if panels.size <= packing.max_panels
       and placements.any(placement => is_left_out(surface, placement))
-      and packed_draft(surface, windows) is some(draft) {
-    placements = finish(surface, draft)
+      and packed_draft(surface, working, windows) is some(draft) {
+    placements = finish(surface, working, draft)
   }
 
   Layout.checked(dead, placements) else panic("the planner keeps the rules of a layout")
 }
 
-fn finish(surface: Surface, take draft: Draft) -> List<Placement> {
+fn finish(surface: Surface, working: Space, take draft: Draft) -> List<Placement> {
   claim result.map(placement => placement.window) == (old draft).windows()
-  claim vacancy.is_none_left(surface, result)
+  claim vacancy.is_none_left(surface, working, result)
 
   // Each round shows one more window, at the cost only of lesser ones, so this ends. One is usual.
   loop {
     draft.grow()
     var finished = copy draft
     finished.place_the_rest()
-    draft.fill(vacancy.find(surface, finished.placements) else return finished.placements)
+    draft.fill(vacancy.find(surface, working, finished.placements) else return finished.placements)
   }
 }
 
 // Whether a protected window is hidden, or isn't wholly on working panels.
 fn is_left_out(surface: Surface, placement: Placement) -> Bool {
   protected.has(placement.window.priority)
-    and not (placement.area is some(area) and surface.working.is_free(area))
+    and not (placement.area is some(area) and surface.is_clear(area))
 }
 
 // Whether each hidden window would have no place, even without the windows that give way to it.
@@ -70,13 +71,13 @@ type Packing = in_rows | in_columns
 
 // Returns the first draft that shows every protected window, or else the one that shows those that
 // matter most.
-fn best_draft(surface: Surface, windows: [Window]) -> Draft {
+fn best_draft(surface: Surface, working: Space, windows: [Window]) -> Draft {
   claim result.windows() == windows
 
-  var best = Draft(surface, windows, :on_glass)
+  var best = Draft(surface, working, windows, :on_glass)
   for edges in Edges.all {
     for method in Method.all {
-      var draft = Draft(surface, windows, edges)
+      var draft = Draft(surface, working, windows, edges)
       for priority in protected { draft.place_tier(priority, method) }
       if not draft.shown_by_rank().has(false) { return draft }
       if draft.shown_by_rank() > best.shown_by_rank() { best = draft }
@@ -89,7 +90,7 @@ fn best_draft(surface: Surface, windows: [Window]) -> Draft {
   for edges in Edges.all {
     for order in orders {
       for packing in Packing.all {
-        var draft = Draft(surface, windows, edges)
+        var draft = Draft(surface, working, windows, edges)
         for at in order { draft.pack(at, packing) }
         if draft.shown_by_rank() > best.shown_by_rank() { best = draft }
       }
@@ -100,11 +101,11 @@ fn best_draft(surface: Surface, windows: [Window]) -> Draft {
 }
 
 // Returns a draft with every protected window at its smallest, if they're few and can all fit.
-fn packed_draft(surface: Surface, windows: [Window]) -> Draft? {
+fn packed_draft(surface: Surface, working: Space, windows: [Window]) -> Draft? {
   claim if result is some(draft) { draft.windows() == windows }
 
   for edges in Edges.all {
-    var draft = Draft(surface, windows, edges)
+    var draft = Draft(surface, working, windows, edges)
     ranked = draft.ranked()
     if ranked.size > packing.max_windows { return none }
     sizes = ranked.map(at => starting_size(windows[at], :packed))
@@ -129,14 +130,14 @@ type Draft {
 
 spec fn Draft.windows(self) -> [Window] { @placements.map(placement => placement.window) }
 
-fn Draft.new(surface: Surface, windows: [Window], edges: Edges) -> Draft {
+fn Draft.new(surface: Surface, working: Space, windows: [Window], edges: Edges) -> Draft {
   placements = windows.map(window => Placement { window, area: none })
   smallest = Extent {
     width: windows.map(window => window.min_size.width).min() else 1,
     height: windows.map(window => window.min_size.height).min() else 1,
   }
 
-  usable = surface.working.for_at_least(smallest)
+  usable = working.for_at_least(smallest)
   Draft { surface, edges, placements, usable, free: usable }
 }
 

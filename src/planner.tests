@@ -390,8 +390,10 @@ test "lifting a window leaves the rooms that there'd be if it had never been pla
   var rng = random.new(seed)
   windows = crowd(edit rng)
   lifted = rng.below(windows.size)
-  surface = Surface(grid(4, 3), [cell(rng.below(4), rng.below(3))])
-  var draft = Draft(surface, windows, :on_glass), without = Draft(surface, windows, :on_glass)
+  dead = [cell(rng.below(4), rng.below(3))]
+  (surface, working) = (Surface(grid(4, 3), dead), working_space(grid(4, 3), dead))
+  var draft = Draft(surface, working, windows, :on_glass)
+  var without = Draft(surface, working, windows, :on_glass)
   for i, window in windows {
     draft.put(i, window.area)
     if i != lifted { without.put(i, window.area) }

@@ -100,7 +100,7 @@ fn of_windows(hardware: Hardware, showing: Showing) -> List<WindowReport> {
     WindowReport {
       id: window.id,
       priority: window.priority,
-      outcome: placement.outcome(surface.working.is_free(window.area)),
+      outcome: placement.outcome(surface.is_clear(window.area)),
       arranged: window.area,
       shown: placement.area,
       dead_panels: dead

@@ -1,21 +1,22 @@
 // The parts of a wall that windows can be shown on.
+import ./openings { is_clear_of }
 import ./panel { Panel }
 import ./rect { Extent, Rect }
 import ./space { Space }
 
-// `working` leaves out the dead panels and the wall's holes. It has the working panels' frames, and
-// the narrow gaps between them.
-pub type Surface { pub readonly working: Space, glass: List<Rect> }
+// `blocked` is the dead panels and the wall's holes. The rest of `bounds` is clear, and has the
+// working panels' frames and the narrow gaps between them.
+pub type Surface { bounds: Rect, blocked: List<Rect>, glass: List<Rect> }
 
 pub fn Surface.new(panels: [Panel], dead: [Rect]) -> Surface {
   claim every area: Rect {
-    if result.working.is_free(area) {
+    if result.is_clear(area) {
       every outline in dead { not outline.overlaps(area) }
     }
   }
 
   claim every area: Rect {
-    if is_usable(panels, dead, area) { result.working.is_free(area) }
+    if is_usable(panels, dead, area) { result.is_clear(area) }
   }
 
   claim every area: Rect {
@@ -23,12 +24,25 @@ pub fn Surface.new(panels: [Panel], dead: [Rect]) -> Surface {
   }
 
   bounds = bounds_of(panels)
+  glass = panels.filter(panel => not dead.has(panel.outline())).map(panel => panel.glass())
+  Surface { bounds, blocked: dead + holes(bounds, panels), glass }
+}
+
+pub fn Surface.is_clear(self, area: Rect) -> Bool {
+  @bounds.contains(area) and is_clear_of(area, @blocked)
+}
+
+// Returns the clear part of a wall as rooms. There may be tens of thousands of those.
+pub fn working_space(panels: [Panel], dead: [Rect]) -> Space {
+  claim every area: Rect {
+    if is_usable(panels, dead, area) { result.is_free(area) }
+  }
+
+  bounds = bounds_of(panels)
   var working = Space(bounds)
   working.remove_all(dead)
-  working.remove_all(holes(bounds, panels))
-
-  glass = panels.filter(panel => not dead.has(panel.outline())).map(panel => panel.glass())
-  Surface { working, glass }
+  working.remove_all(whole_holes(bounds, panels))
+  working
 }
 
 fn bounds_of(panels: [Panel]) -> Rect {
@@ -46,14 +60,25 @@ spec fn is_hole(panels: [Panel], place: Rect) -> Bool {
   }
 }
 
+fn smallest_hole(panels: [Panel]) -> Extent {
+  sides = panels.map(panel => min(panel.outline().width, panel.outline().height))
+  side = (sides.min() else panic("a wall has a panel")) / 4 + 1
+  Extent { width: side, height: side }
+}
+
 fn holes(bounds: Rect, panels: [Panel]) -> List<Rect> {
   claim every hole in result { is_hole(panels, hole) and bounds.contains(hole) }
 
-  outlines = panels.map(panel => panel.outline())
-  shortest = outlines.map(it => min(it.width, it.height)).min() else panic("a wall has a panel")
-  side = shortest / 4 + 1
-  var empty = Space(bounds).for_at_least(Extent { width: side, height: side })
-  empty.remove_all(outlines)
+  openings.find(bounds, smallest_hole(panels), panels.map(panel => panel.outline()))
+}
+
+// These cover what `holes` do. Their order sets that of the rooms, which settles ties between
+// places.
+fn whole_holes(bounds: Rect, panels: [Panel]) -> List<Rect> {
+  claim every hole in result { is_hole(panels, hole) and bounds.contains(hole) }
+
+  var empty = Space(bounds).for_at_least(smallest_hole(panels))
+  empty.remove_all(panels.map(panel => panel.outline()))
   empty.rooms
 }
 

@@ -25,52 +25,57 @@ pub spec fn could_take(placements: [Placement], at: Int, spot: Rect) -> Bool {
     }
 }
 
-spec fn has_no_place(surface: Surface, placements: [Placement], at: Int) -> Bool {
+spec fn has_no_place(surface: Surface, working: Space, placements: [Placement], at: Int) -> Bool {
   every spot: Rect {
-    not (surface.working.is_free(spot) and surface.shows(spot) and could_take(placements, at, spot))
+    not (working.is_free(spot) and surface.shows(spot) and could_take(placements, at, spot))
   }
 }
 
 // Whether no hidden window has a vacancy.
-pub spec fn is_none_left(surface: Surface, placements: [Placement]) -> Bool {
+pub spec fn is_none_left(surface: Surface, working: Space, placements: [Placement]) -> Bool {
   every at, placement in placements {
-    if placement.area is none { has_no_place(surface, placements, at) }
+    if placement.area is none { has_no_place(surface, working, placements, at) }
   }
 }
 
 // Returns a vacancy for the hidden window that matters most, of those that have one.
-pub fn find(surface: Surface, placements: [Placement]) -> Vacancy? {
-  claim if result is none { is_none_left(surface, placements) }
+pub fn find(surface: Surface, working: Space, placements: [Placement]) -> Vacancy? {
+  claim if result is none { is_none_left(surface, working, placements) }
 
-  find_for(:critical, surface, placements)
-    else find_for(:important, surface, placements)
-    else find_for(:normal, surface, placements)
+  find_for(:critical, surface, working, placements)
+    else find_for(:important, surface, working, placements)
+    else find_for(:normal, surface, working, placements)
 }
 
-fn find_for(priority: Priority, surface: Surface, placements: [Placement]) -> Vacancy? {
+fn find_for(
+  priority: Priority,
+  surface: Surface,
+  working: Space,
+  placements: [Placement],
+) -> Vacancy? {
   claim if result is none {
     every at, placement in placements {
       if placement.area is none and placement.window.priority == priority {
-        has_no_place(surface, placements, at)
+        has_no_place(surface, working, placements, at)
       }
     }
   }
 
   for at, placement in placements {
     if placement.area is not none or placement.window.priority != priority { continue }
-    if spot_for(surface, placements, at) is some(spot) { return Vacancy { at, spot } }
+    if spot_for(surface, working, placements, at) is some(spot) { return Vacancy { at, spot } }
   }
 
   none
 }
 
-fn spot_for(surface: Surface, placements: [Placement], at: Size) -> Rect? {
+fn spot_for(surface: Surface, working: Space, placements: [Placement], at: Size) -> Rect? {
   require at < placements.size
 
-  claim if result is none { has_no_place(surface, placements, at) }
+  claim if result is none { has_no_place(surface, working, placements, at) }
 
   window = placements[at].window
-  var space = surface.working.for_at_least(window.min_size)
+  var space = working.for_at_least(window.min_size)
   space.remove_all(areas_kept_from(placements, at))
   spot_in(space, surface, window)
 }
