@@ -18,11 +18,9 @@
 - **Is a window that's partly dark worth keeping room for?** An important window with no wholly working
   place stays only if no other has moved into its area, even a later one that could have shrunk
   elsewhere. Otherwise it's hidden. The alternative is to reserve its area.
-- **How many players, and how odd a wall?** All walls share one queue of changes, which takes about
+- **How many players?** All walls share one queue of changes, which takes about
   5,000 check-ins a second at the largest size, though the limits allow 25,600 players. Nothing limits
-  a player's rate. A change also gets only about a second. A 16 by 16 wall takes up to a quarter of
-  that, but 256 long panels in a staircase can take more, and then a cue or a death is refused (422).
-  The alternatives are lower limits, or a queue for each wall with the planning done outside it.
+  a player's rate.
 - **Which rotations are there?** Quarter turns only, since a crop at any other angle isn't a rectangle.
 - **May windows overlap?** No. The spec has them compete for room, and says nothing of stacking.
 
@@ -42,6 +40,7 @@
    time is never marked dead.
 10. On a wall of up to 16 panels, up to four critical or important windows are all shown on working
     panels whenever they can all fit.
+11. On any wall that's accepted, the work of rearranging never leaves a critical window on a dead panel.
 
 ## Other rules
 - A switching time is 3 seconds after the last report. If the clock is set back so that it's further
@@ -52,6 +51,9 @@
 - Critical and important windows shrink toward their minimums to keep each other visible, and never
   for a normal window. Within a priority, the one that's listed first wins.
 - A shrunk window keeps its shape, and a moved one keeps its edges off the frames if it can.
+- No wall is refused for its shape. Where the usual plan would be too much work, a quick one is used,
+  which keeps all the numbered rules. It may shrink or move windows further than they need, put their
+  edges on frames, and take a normal window's place though there's empty room.
 - A critical window keeps off a dead panel's frame as well as its glass.
 - A window may span a gap between panels. One that's over a quarter of the shortest side of any panel,
   both across and down, is a hole. Holes and the wall's outside are treated as dead panels are.

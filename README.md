@@ -85,6 +85,10 @@ On a wall of up to 16 panels, with up to four windows that are critical or impor
 shown on working panels whenever they can all fit at sizes that they may have. Beyond that size the
 search may miss a packing, and hide a window that a cleverer one would fit.
 
+The work of rearranging is limited, so that a death is recorded on a wall of any shape. A very
+intricate wall, such as 256 long panels in a staircase, gets a quicker and plainer plan, in which
+windows may be smaller or further from their places than they need be.
+
 The report gives each window's place as `arranged` and as `shown`, the `dead_panels` under the first,
 and an `outcome`: `as_arranged`, `obscured` (in place, but partly on a dead panel or on none),
 `moved`, `shrunk` (and maybe moved) or `hidden`. `next.waiting_for` lists who holds up a switch.
@@ -151,10 +155,10 @@ A change that fails one of these is refused, and saves nothing.
   the server, and compares its replies with a plain account of the room.
 - That the timers run on time, that silence is noticed whichever way the clock is set, and that the
   service's own stalls and refusals aren't counted as silence.
-- That the planner passes its check, and finishes in time on uneven 16 by 16 walls. Also that it keeps
-  windows in shape and off holes, leaves a healthy wall as it was arranged, shrinks or moves some
-  windows to fit others in, and takes an important window off dead panels if there's room.
+- That the planner passes its check, and finishes in time on walls of 256 panels in many shapes. Also
+  that it keeps windows in shape and off holes, leaves a healthy wall as it was arranged, shrinks or
+  moves some windows to fit others in, and takes an important window off dead panels if there's room.
 - That on up to 16 panels it fits up to four critical or important windows whenever they can all fit.
-  Also that it gives such a window its place or its full size back if there's room, and leaves a
-  normal one where any of it still shows.
+  Also that the usual plan gives such a window its place or its full size back if there's room, and
+  leaves a normal one where any of it still shows.
 - Races, and recovery from crashes and disk faults.

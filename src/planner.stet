@@ -1,6 +1,10 @@
 // Rearranges a scene's windows around a wall's dead panels. The result depends only on the panels,
 // which of them are dead, and the windows, so a wall that recovers goes back to how it was.
+part quick_plan
+
+import ./effort { Allowance, Effort, TooMuchWork }
 import ./layout { Layout, Placement }
+import ./openings { is_clear_of }
 import ./packing
 import ./panel { Panel }
 import ./rect { Extent, Rect }
@@ -9,27 +13,50 @@ import ./space { Space }
 import ./surface { Edges, Surface, is_usable, working_space }
 import ./vacancy { Vacancy }
 
+// The careful plan gets about 150 ms, since a panel's death plans two scenes, and a change to the
+// store is refused after a second.
+const max_steps = 100_000_000
+
 // `dead` is the outlines of the dead panels.
-pub fn arrange(panels: [Panel], dead: [Rect], windows: [Window]) -> Layout {
+pub fn arrange(panels: [Panel], dead: [Rect], windows: [Window], steps: Int = max_steps) -> Layout {
   claim result.dead == dead
   claim result.windows() == windows
   claim hides_only_for_want_of_room(panels, result)
 
   surface = Surface(panels, dead)
-  working = working_space(panels, dead)
-  var placements = finish(surface, working, best_draft(surface, working, windows))
-  if panels.size <= packing.max_panels
-      and placements.any(placement => is_left_out(surface, placement))
-      and packed_draft(surface, working, windows) is some(draft) {
-    placements = finish(surface, working, draft)
+  placements = with Effort = Allowance { steps } {
+    // If just listing the rooms takes more than this, there are too many to plan with.
+    working = with Effort = Allowance { steps: steps / 8 } { working_space(panels, dead) }
+    careful_plan(panels, surface, working, windows)
+  } catch TooMuchWork {} {
+    held = packed_holds(panels, dead, surface, windows) else best_holds(surface, windows)
+    quick_plan(surface, windows, held)
   }
 
   Layout.checked(dead, placements) else panic("the planner keeps the rules of a layout")
 }
 
+fn careful_plan(
+  panels: [Panel],
+  surface: Surface,
+  working: Space,
+  windows: [Window],
+) -> List<Placement> {
+  usual = finish(surface, working, best_draft(surface, working, windows))
+  if panels.size > packing.max_panels
+      or not usual.any(placement => is_left_out(surface, placement)) {
+    return usual
+  }
+
+  finish(surface, working, packed_draft(surface, working, windows) else return usual)
+}
+
 fn finish(surface: Surface, working: Space, take draft: Draft) -> List<Placement> {
-  claim result.map(placement => placement.window) == (old draft).windows()
-  claim vacancy.is_none_left(surface, working, result)
+  claim if succeeds {
+    result.map(placement => placement.window) == (old draft).windows()
+  }
+
+  claim if succeeds { vacancy.is_none_left(surface, working, result) }
 
   // Each round shows one more window, at the cost only of lesser ones, so this ends. One is usual.
   loop {
@@ -69,10 +96,12 @@ type Method = full_size | half_size | minimum_size | packed
 // Whether windows are packed from the top of the wall, or from its left.
 type Packing = in_rows | in_columns
 
+const top_left = Rect { x: 0, y: 0, width: 1, height: 1 }
+
 // Returns the first draft that shows every protected window, or else the one that shows those that
 // matter most.
 fn best_draft(surface: Surface, working: Space, windows: [Window]) -> Draft {
-  claim result.windows() == windows
+  claim if succeeds { result.windows() == windows }
 
   var best = Draft(surface, working, windows, :on_glass)
   for edges in Edges.all {
@@ -102,7 +131,7 @@ fn best_draft(surface: Surface, working: Space, windows: [Window]) -> Draft {
 
 // Returns a draft with every protected window at its smallest, if they're few and can all fit.
 fn packed_draft(surface: Surface, working: Space, windows: [Window]) -> Draft? {
-  claim if result is some(draft) { draft.windows() == windows }
+  claim if succeeds and result is some(draft) { draft.windows() == windows }
 
   for edges in Edges.all {
     var draft = Draft(surface, working, windows, edges)
@@ -177,7 +206,10 @@ fn Draft.waiting(self, priority: Priority) -> List<Size> {
   @tier(priority).filter(at => @placements[at].area is none)
 }
 
-fn Draft.can_take(self, area: Rect) -> Bool { @free.is_free(area) and @surface.shows(area) }
+fn Draft.can_take(self, area: Rect) -> Bool {
+  Effort.spend(@free.rooms.size + @surface.search_steps())
+  @free.is_free(area) and @surface.shows(area)
+}
 
 fn Draft.place_tier(edit self, priority: Priority, method: Method) {
   if method is :packed {
@@ -199,7 +231,6 @@ fn Draft.place_tier(edit self, priority: Priority, method: Method) {
 // Puts a window at its minimum size, as near to the top left as it will go.
 fn Draft.pack(edit self, at: Size, packing: Packing) {
   window = @placements[at].window
-  top_left = Rect { x: 0, y: 0, width: 1, height: 1 }
   found = @first_spot(@free, window, starting_size(window, :packed), top_left, spot => {
     if packing is :in_rows { (spot.y, spot.x) } else { (spot.x, spot.y) }
   })
@@ -266,11 +297,15 @@ fn Draft.relocate_waiting(edit self, priority: Priority) {
   }
 }
 
-// Leaves a window where it was arranged, even across dead panels, if nothing has taken its place.
 fn Draft.keep_if_in_sight(edit self, at: Size) {
-  home = @placements[at].window.area
-  is_taken = @placements.any(other => other.area is some(area) and area.overlaps(home))
-  if @surface.shows(home) and not is_taken { @put(at, home) }
+  if may_stay(@surface, @placements, at) { @put(at, @placements[at].window.area) }
+}
+
+// A window may stay where it was arranged, even across dead panels, if nothing has taken its place.
+fn may_stay(surface: Surface, placements: [Placement], at: Size) -> Bool {
+  home = placements[at].window.area
+  is_taken = placements.any(other => other.area is some(area) and area.overlaps(home))
+  surface.shows(home) and not is_taken
 }
 
 fn Draft.relocate(edit self, at: Size, limit: Extent) {
@@ -317,12 +352,14 @@ fn Draft.first_spot(
   near: Rect,
   rank: fn(Rect) -> (Int, Int),
 ) -> Rect? {
+  Effort.spend(200 + 20 * space.rooms.size)
   var first: Rect? = none
   for whole in space.rooms {
     // Trimming a room looks at every panel, so skip one that wouldn't win even with its frames.
     at_most = window.size_within(whole.extent().at_most(limit)) else continue
     if first is some(rival) and rank(whole.nearest(at_most, near)) >= rank(rival) { continue }
 
+    Effort.spend(4 * @surface.search_steps())
     trimmed = @surface.trimmed(whole) else continue
     room = if @edges is :on_glass { trimmed } else { whole }
     size = window.size_within(room.extent().at_most(limit)) else continue

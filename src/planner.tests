@@ -37,9 +37,12 @@ fn window(priority: Priority, area: Rect, least: Int = 50) -> Window {
 
 fn cell(column: Int, row: Int = 0) -> Rect { at(100 * column, 100 * row, 100, 100) }
 
-fn areas(panels: [Panel], dead: [Rect], windows: [Window]) -> List<Rect?> {
-  arrange(panels, dead, windows).placements.map(placement => placement.area)
+fn areas(panels: [Panel], dead: [Rect], windows: [Window], steps: Int = max_steps) -> List<Rect?> {
+  arrange(panels, dead, windows, steps).placements.map(placement => placement.area)
 }
+
+// With no steps to spend, a wall gets the quick plan.
+fn either_plan() -> Int { each(max_steps, 0) }
 
 test "a critical window moves to an empty panel, though a nearer one has only a normal window" {
   windows = [window(:critical, cell(0)), window(:normal, cell(1)), window(:normal, cell(3))]
@@ -183,7 +186,8 @@ fn panels_where(fates: [Fate; 12], test_fate: fn(Fate) -> Bool) -> List<Panel> {
 
 test "a healthy wall shows a scene just as it was arranged" (wishes: List<Wish>) {
   windows = windows_for(wishes)
-  expect areas(grid(4, 3, frame_width: 4), [], windows) == windows.map(window => some(window.area))
+  expect areas(grid(4, 3, frame_width: 4), [], windows, either_plan())
+    == windows.map(window => some(window.area))
 }
 
 test "whichever panels are dead or missing, what's shown can be seen" (
@@ -197,7 +201,7 @@ test "whichever panels are dead or missing, what's shown can be seen" (
   working = panels_where(fates, fate => fate is :working | :also_working)
   windows = windows_for(wishes)
 
-  placements = arrange(panels, dead, windows).placements
+  placements = arrange(panels, dead, windows, either_plan()).placements
   expect placements.map(placement => placement.window) == windows
   for placement in placements {
     area = placement.area else continue
@@ -234,7 +238,7 @@ test "the first critical window is hidden only if no working area could hold it"
     }
   }
 
-  placed = areas(grid(4, 3, frame_width: 4), dead, [first] + others)
+  placed = areas(grid(4, 3, frame_width: 4), dead, [first] + others, either_plan())
   expect (placed[0] is not none) == could_fit
 }
 
@@ -345,7 +349,7 @@ fn SmallWall.tight_packing(self, edit rng: random.Rng) -> List<Rect> {
 }
 
 // The windows are cut from a packing, so they're known to fit, and then arranged anywhere else.
-fn expect_all_are_packed(seed: Int) {
+fn expect_all_are_packed(seed: Int, steps: Int) {
   var rng = random.new(seed), windows = List<Window>()
   wall = SmallWall(edit rng)
   var places = wall.tight_packing(edit rng)
@@ -358,18 +362,20 @@ fn expect_all_are_packed(seed: Int) {
     windows.push(Window { ..window(priority, area), min_size: place.extent() })
   }
 
-  placed = areas(wall.panels, wall.dead, windows)
+  placed = areas(wall.panels, wall.dead, windows, steps)
   expect placed[..places.size].all(it => it is some(area) and wall.can_show(area))
 }
 
 test "on a small wall, up to four windows that matter are all shown if they can all fit" (
   seed: Int,
 ) {
-  expect_all_are_packed(seed)
+  expect_all_are_packed(seed, either_plan())
 }
 
 test "no packing is missed on 10,000 small walls" {
-  for seed in 0..10_000 { expect_all_are_packed(seed) }
+  set_time_limit(2m)
+  steps = either_plan()
+  for seed in 0..10_000 { expect_all_are_packed(seed, steps) }
 }
 
 // Generated lists are mostly short, so this fills a wall with windows of any shape and minimum.
@@ -386,7 +392,8 @@ fn crowd(edit rng: random.Rng) -> List<Window> {
   windows
 }
 
-test "lifting a window leaves the rooms that there'd be if it had never been placed" (seed: Int) {
+test "lifting a window leaves the rooms that there'd be if it had never been placed" (seed: Int)
+    with Effort = Allowance { steps: max_steps } {
   var rng = random.new(seed)
   windows = crowd(edit rng)
   lifted = rng.below(windows.size)
@@ -432,7 +439,7 @@ fn has_room(size: Extent, obstacles: [Rect], working: [Panel]) -> Bool {
   false
 }
 
-fn expect_nobody_is_overlooked(seed: Int) {
+fn expect_nobody_is_overlooked(seed: Int, steps: Int = max_steps) {
   var rng = random.new(seed)
   var fates = [Fate.working; 12]
   for edit fate in fates { fate = Fate.all[rng.below(4)] }
@@ -442,7 +449,7 @@ fn expect_nobody_is_overlooked(seed: Int) {
   dark = panels_where(fates, fate => fate is :dead | :missing).map(panel => panel.outline())
   working = panels_where(fates, fate => fate is :working | :also_working)
 
-  placements = arrange(panels, dead, crowd(edit rng)).placements
+  placements = arrange(panels, dead, crowd(edit rng), steps).placements
   for position, placement in placements {
     window = placement.window
     if placement.area is some(area) {
@@ -462,7 +469,7 @@ fn expect_nobody_is_overlooked(seed: Int) {
 test "no window is hidden, nor an important one left in the dark, while a lower one has its room" (
   seed: Int,
 ) {
-  expect_nobody_is_overlooked(seed)
+  expect_nobody_is_overlooked(seed, either_plan())
 }
 
 test "nobody is overlooked in 3,000 crowds, or in those that once failed" {
@@ -471,6 +478,23 @@ test "nobody is overlooked in 3,000 crowds, or in those that once failed" {
 
   // In these, a place opens up only after every packing has been tried.
   for seed in [26250, 39473, 48958, 70715] { expect_nobody_is_overlooked(seed) }
+}
+
+test "the quick plan overlooks nobody in 3,000 crowds" {
+  for seed in 0..3_000 { expect_nobody_is_overlooked(seed, steps: 0) }
+}
+
+test "in the quick plan too, just one neighbor makes room on a full wall" {
+  windows = List.filled_by(16, i => window(:critical, cell(i % 4, i / 4), least: 25))
+  placed = areas(grid(4, 4), [cell(1, 1)], windows, steps: 0)
+  expect placed.all(it => it is some(area) and area.width >= 50)
+  expect windows.count(window => placed.has(window.area)) == 14
+}
+
+test "the quick plan gives a window nearly all the room that there is" {
+  windows = [window(:critical, at(0, 0, 400, 400), least: 1), window(:normal, cell(4))]
+  placed = areas(grid(5, 4), [cell(0), cell(4, 3)], windows, steps: 0)
+  expect placed[0] is some(area) and 280 <= area.width <= 300
 }
 
 // These panels have no frames, since a window may also shrink to keep its edges off those.
@@ -513,7 +537,7 @@ test "any windows can be arranged on any panels" (
     if not windows.any(other => other.area.overlaps(window.area)) { windows.push(window) }
   }
 
-  if not panels.is_empty() { _ = arrange(panels, dead, windows) }
+  if not panels.is_empty() { _ = arrange(panels, dead, windows, either_plan()) }
 }
 
 // Arranges 64 windows on 256 panels that hang unevenly, which leaves many free rectangles.
@@ -606,7 +630,8 @@ fn full_scene(bounds: Rect, edit rng: random.Rng) -> List<Window> {
   })
 }
 
-// A panel's death rearranges two scenes, within the second that a change to the store may use.
+// A test counts this work as about six times what the built program takes. test/run.stet has the
+// real limit, which is a second for two scenes.
 fn expect_in_good_time(shape: Shape, seed: Int) {
   var rng = random.new(seed)
   panels = odd_wall(shape, edit rng)
@@ -614,14 +639,19 @@ fn expect_in_good_time(shape: Shape, seed: Int) {
   percent_dead = [0, 1, 10, 50][rng.below(4)]
   dead = outlines.filter(_ => rng.below(100) < percent_dead)
   windows = full_scene(rect.bounds_of(outlines) else panic("there are panels"), edit rng)
-  limits = tasks.Limits { cpu: :total(350ms) }
-  _ = tasks.isolated(limits: limits, () => arrange(panels, dead, windows))
+
+  // The quick plan is timed by itself too, since any wall might come to need it.
+  (steps, limit) = each((max_steps, 2s), (0, 350ms))
+  limits = tasks.Limits { cpu: :total(limit) }
+  _ = tasks.isolated(limits: limits, () => arrange(panels, dead, windows, steps))
 }
 
 test "any scene is arranged in good time on a wall of any shape" (shape: Shape, seed: Int) {
+  set_time_limit(2m)
   expect_in_good_time(shape, seed)
 }
 
 test "each shape of wall is arranged in good time" {
+  set_time_limit(2m)
   expect_in_good_time(each(Shape.all), each(0..6))
 }

@@ -1,4 +1,5 @@
 // The free part of a rectangle, from which other rectangles are taken out.
+import ./effort { Effort }
 import ./rect { Extent, Rect }
 
 // `rooms` is every free rectangle that can't be made larger, so they often overlap. Those that
@@ -23,12 +24,14 @@ pub fn Space.for_at_least(self, smallest: Extent) -> Space {
 
 // Returns just the rooms that overlap `area`.
 pub fn Space.around(self, area: Rect) -> Space {
+  Effort.spend(@rooms.size)
   Space { rooms: @rooms.filter(room => room.overlaps(area)), smallest: @smallest }
 }
 
 // Adds the rooms of `other`, in place of any that they contain.
 pub fn Space.add(edit self, other: Space) {
   added = other.for_at_least(@smallest).rooms
+  Effort.spend(@rooms.size * added.size)
   @rooms.retain(room => not added.any(larger => larger.contains(room)))
   @rooms.extend(added)
 }
@@ -38,15 +41,19 @@ pub fn Space.is_free(self, area: Rect) -> Bool { @rooms.any(room => room.contain
 pub fn Space.remove(edit self, taken: Rect) {
   claim @smallest == old @smallest
   claim every area: Rect {
-    if @is_free(area) { (old self).is_free(area) and not area.overlaps(taken) }
+    if succeeds and @is_free(area) { (old self).is_free(area) and not area.overlaps(taken) }
   }
 
   claim every area: Rect {
-    if (old self).is_free(area) and not area.overlaps(taken) and @smallest.fits_in(area.extent()) {
+    if succeeds
+        and (old self).is_free(area)
+        and not area.overlaps(taken)
+        and @smallest.fits_in(area.extent()) {
       @is_free(area)
     }
   }
 
+  Effort.spend(100 + 6 * @rooms.size)
   pieces = @pieces_beside(taken)
   @rooms.retain(room => not room.overlaps(taken))
 
@@ -58,7 +65,7 @@ pub fn Space.remove(edit self, taken: Rect) {
 pub fn Space.remove_all(edit self, taken: [Rect]) {
   claim @smallest == old @smallest
   claim every area: Rect {
-    if @smallest.fits_in(area.extent()) {
+    if succeeds and @smallest.fits_in(area.extent()) {
       @is_free(area) == ((old self).is_free(area) and taken.all(it => not area.overlaps(it)))
     }
   }
@@ -110,14 +117,20 @@ fn add_pieces(edit pieces: List<Rect>, room: Rect, taken: Rect, smallest: Extent
 
 // Leaves out the pieces that are inside another, or inside one of `neighbors`.
 fn largest_of(pieces: [Rect], neighbors: [Rect]) -> List<Rect> {
-  claim every kept in result { pieces.has(kept) }
-  claim every piece in pieces {
-    neighbors.any(room => room.contains(piece)) or result.any(room => room.contains(piece))
+  claim if succeeds {
+    every kept in result { pieces.has(kept) }
+  }
+
+  claim if succeeds {
+    every piece in pieces {
+      neighbors.any(room => room.contains(piece)) or result.any(room => room.contains(piece))
+    }
   }
 
   // Going from large to small means that no piece is contained in a later one.
   var kept = List<Rect>()
   for piece in pieces.sorted_by(piece => -piece.size()) {
+    Effort.spend(100 + (neighbors.size + kept.size) / 2)
     if not neighbors.any(room => room.contains(piece))
         and not kept.any(room => room.contains(piece)) {
       kept.push(piece)

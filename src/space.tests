@@ -1,3 +1,7 @@
+import ./effort { Allowance }
+
+with Effort = Allowance { steps: 1_000_000 }
+
 type Start = Int where 0 <= it <= 7
 type Span = Int where 1 <= it <= 4
 data Patch { x: Start, y: Start, width: Span, height: Span }

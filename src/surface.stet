@@ -35,7 +35,7 @@ pub fn Surface.is_clear(self, area: Rect) -> Bool {
 // Returns the clear part of a wall as rooms. There may be tens of thousands of those.
 pub fn working_space(panels: [Panel], dead: [Rect]) -> Space {
   claim every area: Rect {
-    if is_usable(panels, dead, area) { result.is_free(area) }
+    if succeeds and is_usable(panels, dead, area) { result.is_free(area) }
   }
 
   bounds = bounds_of(panels)
@@ -69,13 +69,15 @@ fn smallest_hole(panels: [Panel]) -> Extent {
 fn holes(bounds: Rect, panels: [Panel]) -> List<Rect> {
   claim every hole in result { is_hole(panels, hole) and bounds.contains(hole) }
 
-  openings.find(bounds, smallest_hole(panels), panels.map(panel => panel.outline()))
+  openings.all(bounds, smallest_hole(panels), panels.map(panel => panel.outline()))
 }
 
 // These cover what `holes` do. Their order sets that of the rooms, which settles ties between
 // places.
 fn whole_holes(bounds: Rect, panels: [Panel]) -> List<Rect> {
-  claim every hole in result { is_hole(panels, hole) and bounds.contains(hole) }
+  claim if succeeds {
+    every hole in result { is_hole(panels, hole) and bounds.contains(hole) }
+  }
 
   var empty = Space(bounds).for_at_least(smallest_hole(panels))
   empty.remove_all(panels.map(panel => panel.outline()))
@@ -112,6 +114,9 @@ spec fn is_within(panels: [Panel], area: Rect) -> Bool {
 // Whether any of `area` is on a working panel's glass.
 pub fn Surface.shows(self, area: Rect) -> Bool { @glass.any(glass => glass.overlaps(area)) }
 
+// The work of looking at each working panel, as `shows` and `trimmed` do.
+pub fn Surface.search_steps(self) -> Int { @glass.size }
+
 // Where the edges of a window that has been moved may be.
 pub type Edges = on_glass | on_frames_too
 
@@ -130,6 +135,48 @@ pub fn Surface.place_in(self, room: Rect, size: Extent, wanted: Rect) -> Rect {
 
   glass = @glass.first_where(glass => glass.overlaps(room)) else panic("the room has some glass")
   room.nearest(size, glass)
+}
+
+// Returns the nearest place to `wanted` that's clear, in sight and off `taken`, if there's any.
+pub fn Surface.nearest_place(self, size: Extent, wanted: Rect, taken: [Rect]) -> Rect? {
+  claim every spot: Rect {
+    if size.fits_in(spot.extent())
+        and @is_clear(spot)
+        and @shows(spot)
+        and is_clear_of(spot, taken) {
+      result is not none
+    }
+  }
+
+  var found = openings.all(@bounds, size, @blocked + taken)
+  prove every spot: Rect {
+    if size.fits_in(spot.extent())
+        and @is_clear(spot)
+        and @shows(spot)
+        and is_clear_of(spot, taken) {
+      found.any(opening => @shows(opening))
+    }
+  } by {
+    // A larger spot that's in sight has a part of just this size that is too.
+    if size.fits_in(spot.extent())
+        and @glass.first_where(glass => glass.overlaps(spot)) is some(glass) {
+      part = spot.nearest(size, glass)
+      prove part.extent() == size and spot.contains(part) and glass.overlaps(part)
+      prove if @is_clear(spot) and is_clear_of(spot, taken) {
+        found.any(opening => opening.contains(part))
+      }
+    }
+  }
+
+  found.sort_by_int(opening => opening.nearest(size, wanted).squared_distance(wanted))
+  @place_in(try found.first_where(opening => @shows(opening)), size, wanted)
+}
+
+// Returns some such place, if a short search finds one.
+pub fn Surface.easy_place(self, size: Extent, wanted: Rect, taken: [Rect]) -> Rect? {
+  var steps = 20_000
+  opening = try openings.first(@bounds, size, @blocked + taken, wanted, edit steps)
+  if @shows(opening) { @place_in(opening, size, wanted) } else { none }
 }
 
 // For each working panel, returns the place in `room` that's furthest up and to the left where a

@@ -1,5 +1,8 @@
 import random
+import ./effort { Allowance, Effort }
 import ./panel { Frame }
+
+with Effort = Allowance { steps: 1_000_000 }
 
 fn at(x: Int, y: Int, width: Int, height: Int) -> Rect { Rect { x, y, width, height } }
 

@@ -1,5 +1,6 @@
 // Looks for a hidden window that could be shown after all. The planner goes on until there's none,
 // so however its search goes, a window is hidden only for want of room.
+import ./effort { Effort }
 import ./layout { Placement }
 import ./rect { Rect }
 import ./scene { Priority, Window }
@@ -40,7 +41,7 @@ pub spec fn is_none_left(surface: Surface, working: Space, placements: [Placemen
 
 // Returns a vacancy for the hidden window that matters most, of those that have one.
 pub fn find(surface: Surface, working: Space, placements: [Placement]) -> Vacancy? {
-  claim if result is none { is_none_left(surface, working, placements) }
+  claim if succeeds and result is none { is_none_left(surface, working, placements) }
 
   find_for(:critical, surface, working, placements)
     else find_for(:important, surface, working, placements)
@@ -53,7 +54,7 @@ fn find_for(
   working: Space,
   placements: [Placement],
 ) -> Vacancy? {
-  claim if result is none {
+  claim if succeeds and result is none {
     every at, placement in placements {
       if placement.area is none and placement.window.priority == priority {
         has_no_place(surface, working, placements, at)
@@ -72,16 +73,17 @@ fn find_for(
 fn spot_for(surface: Surface, working: Space, placements: [Placement], at: Size) -> Rect? {
   require at < placements.size
 
-  claim if result is none { has_no_place(surface, working, placements, at) }
+  claim if succeeds and result is none { has_no_place(surface, working, placements, at) }
 
   window = placements[at].window
+  Effort.spend(working.rooms.size)
   var space = working.for_at_least(window.min_size)
   space.remove_all(areas_kept_from(placements, at))
   spot_in(space, surface, window)
 }
 
 // Returns the areas of the windows that don't give way to the one at position `at`.
-fn areas_kept_from(placements: [Placement], at: Size) -> List<Rect> {
+pub fn areas_kept_from(placements: [Placement], at: Size) -> List<Rect> {
   require at < placements.size
 
   claim every spot: Rect {
@@ -104,12 +106,13 @@ fn areas_kept_from(placements: [Placement], at: Size) -> List<Rect> {
 // Returns the nearest place for a window at its smallest, where it pushes the least aside.
 fn spot_in(space: Space, surface: Surface, window: Window) -> Rect? {
   claim every spot: Rect {
-    if window.may_have(spot.extent()) and space.is_free(spot) and surface.shows(spot) {
+    if succeeds and window.may_have(spot.extent()) and space.is_free(spot) and surface.shows(spot) {
       result is not none
     }
   }
 
   size = window.size_covering(window.min_size)
+  Effort.spend(space.rooms.size * surface.search_steps())
   space.rooms
     .filter(room => size.fits_in(room.extent()) and surface.shows(room))
     .map(room => surface.place_in(room, size, window.area))

@@ -1,0 +1,172 @@
+// A plainer plan, for when the careful one is too much work. It never lists the wall's rooms or
+// goes back on a choice, so each window costs a dozen short searches and at most one full one.
+part of planner
+
+// `held` has a place for each protected window that could be given one, so that the first windows
+// don't take all the room.
+fn quick_plan(surface: Surface, windows: [Window], take held: List<Rect?>) -> List<Placement> {
+  claim result.map(placement => placement.window) == windows
+  claim every at in 0..result.size { is_settled(surface, result, at) }
+
+  // Windows that can return to their own places do so first, before another grows into one.
+  for at in by_rank(windows) {
+    own = held[at].take()
+    held[at] = if is_open(surface, windows[at].area, areas_of(held)) {
+      windows[at].area
+    } else {
+      own
+    }
+  }
+
+  var placements = windows.map(window => Placement { window, area: none })
+  settle(surface, edit placements, edit held, :critical)
+  settle(surface, edit placements, edit held, :important)
+  keep_those_in_sight(surface, edit placements, :important)
+  keep_those_in_sight(surface, edit placements, :normal)
+  settle(surface, edit placements, edit held, :normal)
+  placements
+}
+
+// Whether the window at position `at` is shown, or else is hidden for want of room.
+spec fn is_settled(surface: Surface, placements: [Placement], at: Int) -> Bool {
+  placements.get(at)?.area is not none or every spot: Rect {
+    not (surface.is_clear(spot)
+      and surface.shows(spot)
+      and vacancy.could_take(placements, at, spot))
+  }
+}
+
+// Whether `after` is `before`, but for some hidden windows that have been placed.
+spec fn only_adds(before: [Placement], after: [Placement]) -> Bool {
+  after.size == before.size and every at, was in before {
+    after[at].window == was.window and (was.area is none or after[at].area == was.area)
+  }
+}
+
+// Places each hidden window of this priority. It takes what's held for another only if it has to.
+fn settle(
+  surface: Surface,
+  edit placements: List<Placement>,
+  edit held: List<Rect?>,
+  priority: Priority,
+) {
+  claim only_adds(old placements, placements)
+  claim every at, placement in placements {
+    if placement.window.priority == priority { is_settled(surface, placements, at) }
+  }
+
+  for at in 0..placements.size {
+    window = placements[at].window
+    if window.priority != priority or placements[at].area is not none { continue }
+
+    own = held[at].take()
+    taken = vacancy.areas_kept_from(placements, at)
+    placements[at].area = large_place(surface, window, own, taken + areas_of(held))
+      else surface.nearest_place(window.size_covering(window.min_size), window.area, taken)
+  }
+}
+
+fn keep_those_in_sight(surface: Surface, edit placements: List<Placement>, priority: Priority) {
+  claim only_adds(old placements, placements)
+
+  for at in 0..placements.size {
+    if placements[at].window.priority == priority
+        and placements[at].area is none
+        and may_stay(surface, placements, at) {
+      placements[at].area = placements[at].window.area
+    }
+  }
+}
+
+// Returns a large place for a window, which may be the one that was held for it.
+fn large_place(surface: Surface, window: Window, held: Rect?, taken: [Rect]) -> Rect? {
+  home = window.area
+  if is_open(surface, home, taken) { return home }
+  if surface.easy_place(home.extent(), home, taken) is some(spot) { return spot }
+
+  var best = if held is some(spot) and is_clear_of(spot, taken) {
+    spot
+  } else {
+    try surface.easy_place(window.size_covering(window.min_size), home, taken)
+  }
+
+  // This narrows down the length of its longer side.
+  var too_long = max(home.width, home.height)
+  for _ in 0..6 {
+    side = (max(best.width, best.height) * too_long).isqrt()
+    size =
+      window.size_within(Extent { width: side, height: side }) else panic("`best` is no larger")
+    if surface.easy_place(size, home, taken) is some(spot) { best = spot } else { too_long = side }
+  }
+
+  best
+}
+
+// A small wall's packing is little work, whatever its normal windows have cost the careful plan.
+fn packed_holds(
+  panels: [Panel],
+  dead: [Rect],
+  surface: Surface,
+  windows: [Window],
+) -> List<Rect?>? {
+  if panels.size > packing.max_panels { return none }
+  with Effort = Allowance { steps: max_steps } {
+    draft = try packed_draft(surface, working_space(panels, dead), windows)
+    draft.placements.map(placement => placement.area)
+  } catch TooMuchWork {} {
+    none
+  }
+}
+
+// Returns the places that the first method to fit every protected window gives them, or else those
+// of the one that fits the windows that matter most.
+fn best_holds(surface: Surface, windows: [Window]) -> List<Rect?> {
+  ranked = by_rank(windows)
+  var best = List<Rect?>.filled(windows.size, none)
+  for method in Method.all {
+    held = holds(surface, windows, method)
+    if ranked.all(at => held[at] is not none) { return held }
+    if ranked.map(at => held[at] is not none) > ranked.map(at => best[at] is not none) {
+      best = held
+    }
+  }
+
+  best
+}
+
+fn holds(surface: Surface, windows: [Window], method: Method) -> List<Rect?> {
+  var held = List<Rect?>.filled(windows.size, none)
+  for priority in protected {
+    tier = by_rank(windows).filter(at => windows[at].priority == priority)
+    for at in tier {
+      size = starting_size(windows[at], method)
+      corner = Rect { ..windows[at].area, width: size.width, height: size.height }
+      if method is not :packed and is_open(surface, corner, areas_of(held)) { held[at] = corner }
+    }
+
+    for at in tier.filter(at => held[at] is none) {
+      near = if method is :packed { top_left } else { windows[at].area }
+      held[at] = surface.easy_place(starting_size(windows[at], method), near, areas_of(held))
+    }
+  }
+
+  held
+}
+
+// Returns the positions of the protected windows, by priority and then in the scene's order.
+fn by_rank(windows: [Window]) -> List<Size> {
+  var ranked = List<Size>()
+  for priority in protected {
+    for at, window in windows {
+      if window.priority == priority { ranked.push(at) }
+    }
+  }
+
+  ranked
+}
+
+fn is_open(surface: Surface, area: Rect, taken: [Rect]) -> Bool {
+  is_clear_of(area, taken) and surface.is_clear(area) and surface.shows(area)
+}
+
+fn areas_of(held: [Rect?]) -> List<Rect> { held.filter_map(area => area) }
