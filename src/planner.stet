@@ -29,8 +29,7 @@ pub fn arrange(panels: [Panel], dead: [Rect], windows: [Window], steps: Int = ma
     working = with Effort = Allowance { steps: steps / 8 } { working_space(panels, dead) }
     careful_plan(panels, surface, working, windows)
   } catch TooMuchWork {} {
-    held = packed_holds(panels, dead, surface, windows) else best_holds(surface, windows)
-    quick_plan(surface, windows, held)
+    quick_plan(surface, windows, best_holds(panels, dead, surface, windows))
   }
 
   Layout.checked(dead, placements) else panic("the planner keeps the rules of a layout")

@@ -491,6 +491,15 @@ test "in the quick plan too, just one neighbor makes room on a full wall" {
   expect windows.count(window => placed.has(window.area)) == 14
 }
 
+test "the quick plan packs no windows that could all stay where they are" {
+  windows = [
+    window(:critical, at(0, 25, 25, 25), least: 1),
+    window(:critical, at(0, 0, 25, 25), least: 81),
+  ]
+  expect areas(grid(4, 3, frame_width: 4), [], windows, steps: 0)
+    == windows.map(it => some(it.area))
+}
+
 test "the quick plan gives a window nearly all the room that there is" {
   windows = [window(:critical, at(0, 0, 400, 400), least: 1), window(:normal, cell(4))]
   placed = areas(grid(5, 4), [cell(0), cell(4, 3)], windows, steps: 0)

@@ -102,6 +102,22 @@ fn large_place(surface: Surface, window: Window, held: Rect?, taken: [Rect]) -> 
   best
 }
 
+// Returns the places that the first method to fit every protected window gives them, or else those
+// of the one that fits the windows that matter most.
+fn best_holds(panels: [Panel], dead: [Rect], surface: Surface, windows: [Window]) -> List<Rect?> {
+  ranked = by_rank(windows)
+  var best = List<Rect?>.filled(windows.size, none)
+  for method in Method.all {
+    held = holds(surface, windows, method)
+    if ranked.all(at => held[at] is not none) { return held }
+    if ranked.map(at => held[at] is not none) > ranked.map(at => best[at] is not none) {
+      best = held
+    }
+  }
+
+  packed_holds(panels, dead, surface, windows) else best
+}
+
 // A small wall's packing is little work, whatever its normal windows have cost the careful plan.
 fn packed_holds(
   panels: [Panel],
@@ -116,22 +132,6 @@ fn packed_holds(
   } catch TooMuchWork {} {
     none
   }
-}
-
-// Returns the places that the first method to fit every protected window gives them, or else those
-// of the one that fits the windows that matter most.
-fn best_holds(surface: Surface, windows: [Window]) -> List<Rect?> {
-  ranked = by_rank(windows)
-  var best = List<Rect?>.filled(windows.size, none)
-  for method in Method.all {
-    held = holds(surface, windows, method)
-    if ranked.all(at => held[at] is not none) { return held }
-    if ranked.map(at => held[at] is not none) > ranked.map(at => best[at] is not none) {
-      best = held
-    }
-  }
-
-  best
 }
 
 fn holds(surface: Surface, windows: [Window], method: Method) -> List<Rect?> {
