@@ -30,14 +30,14 @@ pub fn between(left: Coordinate, top: Coordinate, right: Coordinate, bottom: Coo
 
 pub fn Rect.extent(self) -> Extent { Extent { width: @width, height: @height } }
 pub fn Rect.size(self) -> Int { @width * @height }
-pub fn Rect.right(self) -> Int { @x + @width }
-pub fn Rect.bottom(self) -> Int { @y + @height }
+pub inline fn Rect.right(self) -> Int { @x + @width }
+pub inline fn Rect.bottom(self) -> Int { @y + @height }
 
 pub spec fn Rect.has_point(self, x: Int, y: Int) -> Bool {
   @x <= x < @x + @width and @y <= y < @y + @height
 }
 
-pub fn Rect.overlaps(self, other: Rect) -> Bool {
+pub inline fn Rect.overlaps(self, other: Rect) -> Bool {
   @x < other.right() and other.x < @right() and @y < other.bottom() and other.y < @bottom()
 }
 

@@ -122,7 +122,7 @@ pub type Edges = on_glass | on_frames_too
 
 // Returns `room` without the frames along its edges, or none if it has no working glass.
 pub fn Surface.trimmed(self, room: Rect) -> Rect? {
-  rect.bounds_of(@glass.filter_map(glass => glass.intersection(room)))
+  room.intersection(try rect.bounds_of(@glass.filter(glass => glass.overlaps(room))))
 }
 
 // Returns the place for a window of this size in `room` that's nearest to `wanted`, unless it would
