@@ -313,6 +313,7 @@ pub fn State.put_off_deadline(
 ) {
   claim @deadlines.differs_only_at(old @deadlines, panel)
   claim @deadlines.has(panel) == (old @deadlines).has(panel)
+  claim identical(@walls, old @walls)
   claim if @deadlines.row(panel) is some(deadline) {
     @walls.row(panel.0) is some(wall)
       and deadline == min(time, latest_deadline(wall.hardware.setup, uptime))
