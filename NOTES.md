@@ -1,28 +1,9 @@
 # Notes
 
 ## Open questions
-- **Does a rearrangement wait for the players?** The spec wants a critical window off a dead panel
-  always, and a switching time only once everyone is ready. So only a change of scene waits. When a
-  panel dies or comes back, the scene that's showing is rearranged at once, and neighbors may
-  disagree until each has checked in again.
-- **May a switching time be withdrawn at the last moment?** It is, if a death changes the coming scene,
-  or a player that's involved comes back or withdraws its report. One that doesn't check in before the
-  old time switches alone, and is put right at its next check-in. The alternative is to let the time
-  stand in its last second, and switch a player that isn't ready.
-- **What if the service's clock is set forward while a switch has its time?** The time stays as it
-  was given, so the switch may come before every player has heard of it. They catch up at their next
-  check-in. Preventing that would take a switching time that isn't a date.
-- **May a greatly enlarged pixel be repeated?** Not now, since the spec forbids repeats. A panel with
-  no pixel centered on it gets no tile, so a 1 by 1 picture across three panels lights only the middle
-  one, and is reported `as_arranged`. The alternative is crops in fractions of a pixel.
-- **Is a window that's partly dark worth keeping room for?** An important window with no wholly working
-  place stays only if no other has moved into its area, even a later one that could have shrunk
-  elsewhere. Otherwise it's hidden. The alternative is to reserve its area.
-- **How many players?** All walls share one queue of changes, which takes about
-  5,000 check-ins a second at the largest size, though the limits allow 25,600 players. Nothing limits
-  a player's rate.
-- **Which rotations are there?** Quarter turns only, since a crop at any other angle isn't a rectangle.
-- **May windows overlap?** No. The spec has them compete for room, and says nothing of stacking.
+- **Should a small wall try every packing of just its critical windows?** It tries every packing of the
+  critical and important ones together. If those can't all fit, or there are more than four, the usual
+  plan stands, and that may hide one of three critical windows that would fit by themselves.
 
 ## Rules that must always hold
 1. Neighboring crops line up. No pixel of a picture is drawn twice, and none goes missing unless it's
@@ -46,14 +27,26 @@
 - A switching time is 3 seconds after the last report. If the clock is set back so that it's further
   off than that, the next check-in brings it to 3 seconds ahead. Until it has passed, operators can't
   cue another scene or call it off (409). Before there's a time, a new cue replaces the old one.
+- Only a change of scene waits for the players. When a panel dies or comes back, the scene that's
+  showing is rearranged at once, and neighbors may disagree until each has checked in again.
+- A switching time is withdrawn, even at the last moment, if a death changes the coming scene, or a
+  player that's involved comes back or withdraws its report. One that doesn't check in before the old
+  time switches alone, and is put right at its next check-in.
+- If the clock is set forward, a switching time stays as it was given. Players that hadn't heard of it
+  catch up at their next check-in.
 - A working player that never reports ready holds up the switch until an operator calls it off.
 - A cue takes a copy of its scene, so an edit shows only once the scene is cued again.
 - Critical and important windows shrink toward their minimums to keep each other visible, and never
   for a normal window. Within a priority, the one that's listed first wins.
+- No room is reserved for a partly dark window. An important one with no wholly working place stays only
+  if no other has moved into its area, even a later one that could have shrunk elsewhere.
 - A shrunk window keeps its shape, and a moved one keeps its edges off the frames if it can.
 - No wall is refused for its shape. Where the usual plan would be too much work, a quick one is used,
   which keeps all the numbered rules. It may shrink or move windows further than they need, put their
   edges on frames, and take a normal window's place though there's empty room.
+- No pixel is repeated, however far it's enlarged. A panel with no pixel centered on it gets no tile,
+  and the window is still reported `as_arranged`.
+- Panels turn only by quarter turns, and windows never overlap.
 - A critical window keeps off a dead panel's frame as well as its glass.
 - A window may span a gap between panels. One that's over a quarter of the shortest side of any panel,
   both across and down, is a hole. Holes and the wall's outside are treated as dead panels are.
@@ -61,7 +54,8 @@
 - When a wall is set up again, a panel with the same id keeps its key and its health. Its player has
   the shorter of the time that it had left and the new `silence_seconds`, so a higher value applies
   from its next check-in.
+- Nothing limits how often a player checks in.
 - The time that the service is down doesn't count as a player's silence. Nor does a stall, beyond
   about half a second, so a service that's overloaded takes longer to find a dead player. A working
-  player's check-in counts even if it can't be saved. Setting the clock neither lengthens a silence
-  nor shortens it.
+  player's check-in counts even if it can't be saved, and a report of failure that can't be saved gives
+  no more time. Setting the clock neither lengthens a silence nor shortens it.

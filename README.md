@@ -71,6 +71,8 @@ its coarsest screen as the unit.
 
 A panel is dead unless its health is `working`. It's `unseen` before its first check-in, `failed` if
 its player says so, and `silent` after the wall's `silence_seconds` (10 by default) without one.
+Setting the wall up again with a lower value applies it at once, and a higher one from each player's
+next check-in.
 
 ### Windows
 A window stretches its `picture` over its `area`, and may be shrunk as far as its `min_size`.
@@ -102,6 +104,18 @@ and an `outcome`: `as_arranged`, `obscured` (in place, but partly on a dead pane
    there are no tiles. After a restart, withdraw that report until they're loaded again.
 4. Switch at `next.switch_at`, by the service's clock. The latest reply always wins, so don't switch
    if the time has gone back to null.
+
+## Limits to plan for
+- **Check-ins.** One service takes about 5,000 a second at the largest size, for all of its walls
+  together. That's 5,000 players at one a second, though the API allows 25,600. Nothing limits a
+  player's rate, so one that checks in too often uses up the others' share.
+- **Starting up.** Each panel that comes on rearranges its wall, and every wall's check-ins wait
+  meanwhile. An uneven wall of 256 panels that starts all at once can delay them by 10 to 20 seconds.
+  That doesn't count as silence, but a player that really has died is found later.
+- **A full disk.** A death can't be recorded while the disk is full. A report of failure gets 507, and
+  the panel keeps its windows until there's room.
+- **Tiny pictures.** A pixel is never repeated, so a picture with very few pixels may leave panels
+  black. A 1 by 1 picture across three panels lights only the middle one.
 
 ## What's proved, and what's tested
 The proofs are about calls that return, so they don't cover a change that runs out of CPU time or disk.
@@ -153,8 +167,9 @@ A change that fails one of these is refused, and saves nothing.
 - That the routes hand these functions the right values and send their answers as JSON, who may call
   each route, and a report's `dead_panels` and `waiting_for`. One test plays generated events against
   the server, and compares its replies with a plain account of the room.
-- That the timers run on time, that silence is noticed whichever way the clock is set, and that the
-  service's own stalls and refusals aren't counted as silence.
+- That the timers run on time, that a start gives a player just `silence_seconds`, that silence is
+  noticed whichever way the clock is set, and that the service's own stalls and refusals aren't
+  counted as silence.
 - That the planner passes its check, and finishes in time on walls of 256 panels in many shapes. Also
   that it keeps windows in shape and off holes, leaves a healthy wall as it was arranged, shrinks or
   moves some windows to fit others in, and takes an important window off dead panels if there's room.
