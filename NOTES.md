@@ -1,11 +1,14 @@
 # Notes
 
 ## Open questions
-- **Should a small wall try every packing of just its critical windows?** It tries every packing of the
-  critical and important ones together. If those can't all fit, or there are more than four, the usual
-  plan stands, and that may hide one of three critical windows that would fit by themselves.
+- **Should deaths count while `settle_seconds` is 0?** They don't, and setting it to 0 forgets those
+  that were counted. So once it's turned on, a panel is held only at its third death from then.
+- **Should a small wall with five or more critical windows try every packing of the first four?** It
+  doesn't. Rule 12 is read as rule 10 is, as being about scenes with no more than four.
 
 ## Rules that must always hold
+A held panel counts as dead, and not as working, in all of these but 8, 9 and 15, which go by health.
+
 1. Neighboring crops line up. No pixel of a picture is drawn twice, and none goes missing unless it's
    behind a frame or off the working screens.
 2. A critical window is never laid across a dead panel.
@@ -22,22 +25,34 @@
 10. On a wall of up to 16 panels, up to four critical or important windows are all shown on working
     panels whenever they can all fit.
 11. On any wall that's accepted, the work of rearranging never leaves a critical window on a dead panel.
+12. On a wall of up to 16 panels, up to four critical windows are all shown whenever they can fit by
+    themselves, whatever other windows there are.
+13. A held panel is given nothing to draw, has no critical window on it, and holds up no switch,
+    whatever its player says.
+14. Only staff can end a hold that staff made, and making one never hides a critical window without
+    `force`.
+15. An automatic hold never keeps a working panel out while the current scene has a critical window
+    hidden, or while no panel is both working and unheld.
 
 ## Other rules
 - A switching time is 3 seconds after the last report. If the clock is set back so that it's further
   off than that, the next check-in brings it to 3 seconds ahead. Until it has passed, operators can't
   cue another scene or call it off (409). Before there's a time, a new cue replaces the old one.
-- Only a change of scene waits for the players. When a panel dies or comes back, the scene that's
-  showing is rearranged at once, and neighbors may disagree until each has checked in again.
-- A switching time is withdrawn, even at the last moment, if a death changes the coming scene, or a
-  player that's involved comes back or withdraws its report. One that doesn't check in before the old
-  time switches alone, and is put right at its next check-in.
+- Only a change of scene waits for the players. When a panel dies, comes back, is held or is released,
+  the scene that's showing is rearranged at once, and neighbors may disagree until each has checked in
+  again.
+- A switching time is withdrawn, even at the last moment, if a death or a hold changes the coming
+  scene, or a player that's involved comes back, is released or withdraws its report. One that doesn't
+  check in before the old time switches alone, and is put right at its next check-in.
 - If the clock is set forward, a switching time stays as it was given. Players that hadn't heard of it
   catch up at their next check-in.
-- A working player that never reports ready holds up the switch until an operator calls it off.
+- A working player that never reports ready holds up the switch until an operator calls it off or
+  holds its panel.
 - A cue takes a copy of its scene, so an edit shows only once the scene is cued again.
 - Critical and important windows shrink toward their minimums to keep each other visible, and never
   for a normal window. Within a priority, the one that's listed first wins.
+- A small wall packs its critical windows by themselves only if one of them would be hidden otherwise.
+  The important ones then get what's left.
 - No room is reserved for a partly dark window. An important one with no wholly working place stays only
   if no other has moved into its area, even a later one that could have shrunk elsewhere.
 - A shrunk window keeps its shape, and a moved one keeps its edges off the frames if it can.
@@ -59,3 +74,10 @@
   about half a second, so a service that's overloaded takes longer to find a dead player. A working
   player's check-in counts even if it can't be saved, and a report of failure that can't be saved gives
   no more time. Setting the clock neither lengthens a silence nor shortens it.
+- A hold forgets its panel's report of ready, as a death does.
+- Whether a hold would hide a window is judged after any automatic holds that it would end.
+- When the room needs them, the automatic holds on all working panels end together, even if one
+  would have been enough. A cued scene with a critical window hidden ends them when it comes on.
+- A `DELETE` on a panel with no hold isn't a release, so its count of deaths stands.
+- A new `settle_seconds` is measured from the deaths and the recovery that have already happened.
+- A restart keeps automatic holds, forgets the counts of deaths, and begins each wait afresh.
