@@ -67,6 +67,10 @@ pub fn Layout.covers_any_of(self, area: Rect) -> Bool {
   @placements.any(placement => placement.area is some(shown) and shown.overlaps(area))
 }
 
+pub fn Placement.is_hidden_critical(self) -> Bool {
+  @window.priority is :critical and @area is none
+}
+
 // What became of a window. One that's `obscured` is where it was arranged, but part of it is on a
 // dead panel or on none. One that's `shrunk` may have been moved too.
 pub type Outcome = as_arranged | obscured | moved | shrunk | hidden

@@ -508,6 +508,33 @@ test "two strips and a clock are all shown on eight panels of nine" with scenari
   })
 }
 
+// These fill a 3 by 3 wall, and can't all fit on eight of its panels.
+fn five_windows() -> List<Window> {
+  [
+    rigid("clock", hd_cells(1, 1)),
+    rigid("alarms", hd_cells(0, 0, across: 3)),
+    rigid("line", hd_cells(0, 2, across: 3)),
+    Window { ..rigid("x", hd_cells(0, 1)), priority: :important },
+    Window { ..rigid("y", hd_cells(2, 1)), priority: :important },
+  ]
+}
+
+fn expect_just_y_is_hidden() {
+  [clock, alarms, line, x, y] = shown() else panic("there are five windows")
+  expect [0, 1].all(row => [alarms, line].has(hd_cells(0, row, across: 3)))
+  expect [1, 2].all(column => [clock, x].has(hd_cells(column, 2)))
+  expect y is none
+}
+
+test "the critical windows are all shown, though the important ones can't be" with scenarios {
+  with_server(() => {
+    players = working_players(hd_grid(3, 3))
+    show(players, "day", five_windows())
+    _ = check_in(players[6], "failed")
+    expect_just_y_is_hidden()
+  })
+}
+
 test "a map and a strip change ends, so that every window is shown" with scenarios {
   with_server(() => {
     players = working_players(hd_grid(5, 2))

@@ -29,7 +29,13 @@ pub fn arrange(panels: [Panel], dead: [Rect], windows: [Window], steps: Int = ma
     working = with Effort = Allowance { steps: steps / 8 } { working_space(panels, dead) }
     careful_plan(panels, surface, working, windows)
   } catch TooMuchWork {} {
-    quick_plan(surface, windows, best_holds(panels, dead, surface, windows))
+    quick = quick_plan(surface, windows, best_holds(panels, dead, surface, windows))
+    if hides_critical(quick)
+        and packed_holds(panels, dead, surface, windows, [:critical]) is some(held) {
+      quick_plan(surface, windows, held)
+    } else {
+      quick
+    }
   }
 
   Layout.checked(dead, placements) else panic("the planner keeps the rules of a layout")
@@ -47,7 +53,16 @@ fn careful_plan(
     return usual
   }
 
-  finish(surface, working, packed_draft(surface, working, windows) else return usual)
+  if packed_draft(surface, working, windows, protected) is some(draft) {
+    return finish(surface, working, draft)
+  }
+
+  if not hides_critical(usual) { return usual }
+  finish(surface, working, packed_draft(surface, working, windows, [:critical]) else return usual)
+}
+
+fn hides_critical(placements: [Placement]) -> Bool {
+  placements.any(placement => placement.is_hidden_critical())
 }
 
 fn finish(surface: Surface, working: Space, take draft: Draft) -> List<Placement> {
@@ -128,17 +143,24 @@ fn best_draft(surface: Surface, working: Space, windows: [Window]) -> Draft {
   best
 }
 
-// Returns a draft with every protected window at its smallest, if they're few and can all fit.
-fn packed_draft(surface: Surface, working: Space, windows: [Window]) -> Draft? {
+// Returns a draft with every window of these priorities at its smallest, if they're few and can all
+// fit. Any other important ones get what's left, before the first grow into it.
+fn packed_draft(
+  surface: Surface,
+  working: Space,
+  windows: [Window],
+  priorities: [Priority],
+) -> Draft? {
   claim if succeeds and result is some(draft) { draft.windows() == windows }
 
   for edges in Edges.all {
     var draft = Draft(surface, working, windows, edges)
-    ranked = draft.ranked()
+    ranked = priorities.flat_map(priority => draft.tier(priority))
     if ranked.size > packing.max_windows { return none }
     sizes = ranked.map(at => starting_size(windows[at], :packed))
     places = packing.find(surface, draft.free, edges, sizes) else continue
     for i, at in ranked { draft.put(at, places[i]) }
+    draft.place_tier(:important, :minimum_size)
     return draft
   }
 

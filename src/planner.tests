@@ -378,6 +378,65 @@ test "no packing is missed on 10,000 small walls" {
   for seed in 0..10_000 { expect_all_are_packed(seed, steps) }
 }
 
+// The critical windows are cut from a packing too, but come among many others that may not fit.
+fn expect_critical_ones_are_packed(seed: Int, steps: Int) {
+  var rng = random.new(seed), windows = List<Window>()
+  wall = SmallWall(edit rng)
+  var wanted = wall.tight_packing(edit rng).map(place => (Priority.critical, place.extent()))
+  for _ in 0..[1, 2, 5, 12][rng.below(4)] {
+    size = Extent { width: 1 + rng.below(12), height: 1 + rng.below(12) }
+    wanted.push((if rng.below(4) == 0 { :normal } else { :important }, size))
+  }
+
+  rng.shuffle(edit wanted)
+  for (priority, min_size) in wanted {
+    scale = 1 + rng.below(2)
+    var area = at(rng.below(20), rng.below(20), scale * min_size.width, scale * min_size.height)
+    while windows.any(other => other.area.overlaps(area)) { area.y += 1 }
+    windows.push(Window { ..window(priority, area), min_size })
+  }
+
+  for placement in arrange(wall.panels, wall.dead, windows, steps).placements {
+    if placement.window.priority is :critical {
+      expect placement.area is some(area) and wall.can_show(area)
+    }
+  }
+}
+
+test "on a small wall, up to four critical windows are shown if they can fit by themselves" (
+  seed: Int,
+) {
+  expect_critical_ones_are_packed(seed, either_plan())
+}
+
+test "no packing of the critical windows is missed on 5,000 small walls" {
+  set_time_limit(2m)
+  steps = either_plan()
+  for seed in 0..5_000 { expect_critical_ones_are_packed(seed, steps) }
+}
+
+test "critical windows that are packed by themselves still shrink for the important ones" {
+  windows = [
+    window(:critical, cell(1, 1), least: 50),
+    window(:critical, at(0, 0, 300, 100), least: 100),
+    window(:critical, at(0, 200, 300, 100), least: 100),
+    window(:important, cell(0, 1), least: 100),
+    window(:important, cell(2, 1), least: 50),
+  ]
+
+  expect areas(grid(3, 3), [cell(0, 2)], windows, either_plan()).all(area => area is not none)
+}
+
+test "critical windows that are all shown aren't packed for an important one that has no room" {
+  windows = [
+    window(:critical, at(125, 25, 50, 50)),
+    window(:important, at(0, 100, 300, 100), least: 100),
+  ]
+
+  expect areas(grid(3, 2), [cell(0), cell(1, 1)], windows, either_plan())
+    == windows.map(it => some(it.area))
+}
+
 // Generated lists are mostly short, so this fills a wall with windows of any shape and minimum.
 fn crowd(edit rng: random.Rng) -> List<Window> {
   var windows = List<Window>()

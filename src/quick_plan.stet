@@ -115,7 +115,7 @@ fn best_holds(panels: [Panel], dead: [Rect], surface: Surface, windows: [Window]
     }
   }
 
-  packed_holds(panels, dead, surface, windows) else best
+  packed_holds(panels, dead, surface, windows, protected) else best
 }
 
 // A small wall's packing is little work, whatever its normal windows have cost the careful plan.
@@ -124,10 +124,11 @@ fn packed_holds(
   dead: [Rect],
   surface: Surface,
   windows: [Window],
+  priorities: [Priority],
 ) -> List<Rect?>? {
   if panels.size > packing.max_panels { return none }
   with Effort = Allowance { steps: max_steps } {
-    draft = try packed_draft(surface, working_space(panels, dead), windows)
+    draft = try packed_draft(surface, working_space(panels, dead), windows, priorities)
     draft.placements.map(placement => placement.area)
   } catch TooMuchWork {} {
     none
