@@ -35,8 +35,14 @@ pub fn Author.may_set_health(self, wall_id: Str, before: Hardware, after: Hardwa
   })
 }
 
+// Whether every hold by staff is as it was, and there's no new one.
+pub fn leaves_staff_holds_alone(before: Hardware, after: Hardware) -> Bool {
+  before.holds.all((id, hold) => hold.by is none or after.holds.get(id) == hold)
+    and after.holds.all((id, hold) => hold.by is none or before.holds.get(id) == hold)
+}
+
 // Only a panel's own player says that it's ready. Its report lapses if the revision changes or the
-// panel dies, and an installer withdraws it by replacing the player.
+// panel dies or is held, and an installer withdraws it by replacing the player.
 pub fn Author.may_set_readiness(self, wall_id: Str, before: Wall, after: Wall) -> Bool {
   cue = after.next else return true
   earlier = if before.next is some(it) and it.showing.revision == cue.showing.revision {
@@ -48,6 +54,6 @@ pub fn Author.may_set_readiness(self, wall_id: Str, before: Wall, after: Wall) -
   later = Set.of(cue.ready)
   later.difference(earlier).all(id => @is_player_of(wall_id, id))
     and earlier.difference(later).all(id => {
-      @is_player_of(wall_id, id) or @is_installer() or not after.hardware.is_working(id)
+      @is_player_of(wall_id, id) or @is_installer() or not after.hardware.is_in_service(id)
     })
 }

@@ -1,38 +1,72 @@
-// A wall's panels, and what's known of their health.
+// A wall's panels, what's known of their health, and which are held out of service.
+import json { Json }
 import ./rect { Rect }
 import ./setup { Setup }
 
-// A panel is dead unless it's `working`. It's `unseen` until its player first checks in, `failed`
-// if the player says so, and `silent` if the player has stopped checking in.
+// A panel is `unseen` until its player first checks in, `failed` if the player says so, and
+// `silent` if the player has stopped checking in.
 pub type Health = unseen | working | failed | silent
 
-// `health` is by panel id, and leaves out the panels that are unseen.
-pub data Hardware { setup: Setup, health: Map<Text, Health> = Map() }
+// `by` names the member of staff who made a hold, and is none for an automatic one.
+pub data Hold { reason: Text, since: Moment, by: Text? }
+pub Hold is Json { writes_null = true }
+
+// `health` and `holds` are by panel id, and `health` leaves out the panels that are unseen.
+pub data Hardware {
+  setup: Setup,
+  health: Map<Text, Health> = Map(),
+  holds: Map<Text, Hold> = Map(),
+}
 
 pub fn Hardware.health_of(self, panel_id: Str) -> Health { @health.get(panel_id) else :unseen }
 pub fn Hardware.is_working(self, panel_id: Str) -> Bool { @health_of(panel_id) is :working }
+pub fn Hardware.is_held(self, panel_id: Str) -> Bool { @holds.has(panel_id) }
+
+// A panel that isn't in service counts as dead.
+pub fn Hardware.is_in_service(self, panel_id: Str) -> Bool {
+  claim result == (@health.get(panel_id) == :working and not @holds.has(panel_id))
+
+  @is_working(panel_id) and not @is_held(panel_id)
+}
 
 pub fn Hardware.dead_outlines(self) -> List<Rect> {
-  // No working panel is counted as dead, which would excuse hiding the windows on it.
+  // No other panel is counted as dead, which would excuse hiding the windows on it.
   claim every outline in result {
     any panel in @setup.panels {
-      panel.outline() == outline and @health.get(panel.id) != :working
+      panel.outline() == outline and (@health.get(panel.id) != :working or @holds.has(panel.id))
     }
   }
 
-  @setup.panels.filter(panel => not @is_working(panel.id)).map(panel => panel.outline())
+  @setup.panels.filter(panel => not @is_in_service(panel.id)).map(panel => panel.outline())
 }
 
-// A panel whose id was already there keeps its health.
+// A panel whose id was already there keeps its health and its hold.
 pub fn Hardware.with_setup(self, take setup: Setup) -> Hardware {
   claim result.setup == setup
   claim every id: Text {
     result.health_of(id) == if setup.has_panel(id) { @health_of(id) } else { :unseen }
   }
 
-  var health = copy @health
+  claim every id: Text {
+    result.holds.get(id) == if setup.has_panel(id) { @holds.get(id) } else { none }
+  }
+
+  var health = copy @health, holds = copy @holds
   health.retain((panel_id, _) => setup.has_panel(panel_id))
-  Hardware { setup, health }
+  holds.retain((panel_id, _) => setup.has_panel(panel_id))
+  Hardware { setup, health, holds }
+}
+
+pub fn Hardware.with_hold(self, panel_id: Str, take hold: Hold) -> Hardware {
+  var changed = copy self
+  changed.holds[panel_id] = hold
+  changed
+}
+
+pub fn Hardware.without_holds(self, panel_ids: [Text]) -> Hardware {
+  var changed = copy self
+  changed.holds.retain((panel_id, _) => not panel_ids.has(panel_id))
+  changed
 }
 
 pub fn Hardware.with_health(self, panel_ids: [Text], health: Health) -> Hardware {
@@ -43,7 +77,7 @@ pub fn Hardware.with_health(self, panel_ids: [Text], health: Health) -> Hardware
   changed
 }
 
-// Whether this is `before`, but for these panels having this health.
+// Whether this has the panels and the health of `before`, but for these panels having this health.
 pub spec fn Hardware.is_after_news(
   self,
   before: Hardware,

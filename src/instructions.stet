@@ -8,7 +8,15 @@ import ./scene { Picture }
 import ./wall { Showing, Wall }
 
 // `now` is the service's clock, which `switch_at` goes by.
-pub data Instructions { now: Moment, wall: Text, panel: Text, current: Current?, next: Next? }
+pub data Instructions {
+  now: Moment,
+  wall: Text,
+  panel: Text,
+  held: Bool,
+  current: Current?,
+  next: Next?,
+}
+
 pub data Current { scene: Text, revision: Int, tiles: List<Tile> }
 pub data Next { scene: Text, revision: Int, is_ready: Bool, switch_at: Moment?, tiles: List<Tile> }
 
@@ -20,13 +28,20 @@ pub Next is Json { writes_null = true }
 
 pub fn for_panel(wall_id: Str, wall: Wall, panel_id: Str, now: Moment) -> Instructions {
   claim result.now == now and result.wall == wall_id and result.panel == panel_id
+  claim result.held == wall.hardware.holds.has(panel_id)
+  claim if result.held {
+    result.tiles(false).is_empty() and result.tiles(true).is_empty()
+  }
+
   claim result.current?.scene == wall.current?.scene_id
   claim result.next?.scene == wall.next?.showing.scene_id
   claim (result.current is none) == (wall.current is none)
   claim (result.next is none) == (wall.next is none)
   claim if wall.current is some(showing) and result.current is some(told) {
     told.revision == showing.revision and every panel in wall.hardware.setup.panels {
-      if panel.id == panel_id { draws(told.tiles, panel, showing.layout.placements) }
+      if panel.id == panel_id and not result.held {
+        draws(told.tiles, panel, showing.layout.placements)
+      }
     }
   }
 
@@ -35,28 +50,32 @@ pub fn for_panel(wall_id: Str, wall: Wall, panel_id: Str, now: Moment) -> Instru
       and told.switch_at == cue.switch_at
       and told.is_ready == cue.ready.has(panel_id)
       and every panel in wall.hardware.setup.panels {
-        if panel.id == panel_id { draws(told.tiles, panel, cue.showing.layout.placements) }
+        if panel.id == panel_id and not result.held {
+          draws(told.tiles, panel, cue.showing.layout.placements)
+        }
       }
   }
 
   panel = wall.hardware.setup.panels.first_where(panel => panel.id == panel_id)
     else panic("a key is removed with its panel")
 
+  held = wall.hardware.is_held(panel_id)
   Instructions {
     now,
     wall: wall_id,
     panel: panel_id,
+    held,
     current: wall.current.map(showing => Current {
       scene: showing.scene_id,
       revision: showing.revision,
-      tiles: tiles_for(panel, showing),
+      tiles: if held { [] } else { tiles_for(panel, showing) },
     }),
     next: wall.next.map(cue => Next {
       scene: cue.showing.scene_id,
       revision: cue.showing.revision,
       is_ready: cue.ready.has(panel_id),
       switch_at: cue.switch_at,
-      tiles: tiles_for(panel, cue.showing),
+      tiles: if held { [] } else { tiles_for(panel, cue.showing) },
     }),
   }
 }
@@ -194,7 +213,7 @@ pub proof fn no_pixel_on_glass_is_left_out(
   y: Int,
   now: Moment,
 ) {
-  require wall.hardware.setup.panels.has(panel)
+  require wall.hardware.setup.panels.has(panel) and not wall.hardware.holds.has(panel.id)
   require shown(wall, is_next).has(placement)
   require is_on(panel, placement, x, y)
 

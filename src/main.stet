@@ -7,6 +7,7 @@ import server/config
 import server/http
 import server/saved_state
 import ./access
+import ./hold_routes
 import ./player_routes
 import ./scene_routes
 import ./state { database }
@@ -18,6 +19,7 @@ fn add_routes(edit router: http.Router<Text>) {
   wall_routes.add_routes(edit router)
   scene_routes.add_routes(edit router)
   switch_routes.add_routes(edit router)
+  hold_routes.add_routes(edit router)
   player_routes.add_routes(edit router)
   timers.watch(edit router)
   router.health("/healthz", () => true)

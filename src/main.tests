@@ -826,6 +826,168 @@ test "whatever fails, a panel's death and the rearrangement are saved together" 
   })
 }
 
+fn hold(panel_id: Str, body: Str = `{"reason": "cracked"}`) -> Reply {
+  operator().put("/walls/ops/panels/{panel_id}/hold", body)
+}
+
+fn release(panel_id: Str) -> Reply { operator().delete("/walls/ops/panels/{panel_id}/hold") }
+
+// Sets up two panels with a critical window on the first, and returns their players.
+fn pair_with_alarms(setup: Setup = hd_grid(2, 1)) -> (TestClient, TestClient) {
+  [a, b] = working_players(Setup { ..setup, silence_seconds: 3600 }) else panic("there are two")
+  show([a, b], "day", [rigid("alarms", hd_cells(0, 0))])
+  set_up_again(setup)
+  (a, b)
+}
+
+fn expect_a_is_held_by_otto(a: TestClient) {
+  expect outcomes() == ["moved"] and shown() == [some(hd_cells(1, 0))]
+  expect status().json_at("current.windows.0.dead_panels") == `["a"]`
+  expect status().text_at("health.a") == "working"
+  expect status().text_at("holds.a.reason") == "cracked"
+    and status().text_at("holds.a.by") == "otto"
+  expect check_in(a).json_at("held") == "true" and tiles(a).is_empty()
+}
+
+test "a held panel counts as dead until it's released, whatever else happens" with scenarios {
+  with_server(() => {
+    (a, b) = pair_with_alarms()
+    began = told(a).now
+    held = hold("a")
+    expect held.status() == 200 and held.body == status().body
+    expect wall_report().holds.get("a") is some(it) and began <= it.since <= told(a).now
+    expect_a_is_held_by_otto(a)
+    expect check_in(b).json_at("held") == "false" and tiles(b).size == 1
+
+    power_loss()
+    start([])
+    expect_a_is_held_by_otto(a)
+    new_a = new_player("a")
+    expect_a_is_held_by_otto(new_a)
+    set_up_again(hd_grid(2, 1))
+    expect_a_is_held_by_otto(new_a)
+
+    released = release("a")
+    expect released.status() == 200 and released.json_at("holds") == `{}`
+    expect outcomes() == ["as_arranged"] and not told(new_a).held and tiles(new_a).size == 1
+    expect release("a").body == released.body
+  })
+}
+
+test "a hold replaces the one that a panel has" with scenarios {
+  with_server(() => {
+    _ = pair_with_alarms()
+    first = hold("a")
+    wait(1s)
+    second = installer().put("/walls/ops/panels/a/hold", `{"reason": "on order"}`)
+    expect second.text_at("holds.a.reason") == "on order" and second.text_at("holds.a.by") == "ida"
+    expect second.text_at("holds.a.since") != first.text_at("holds.a.since")
+    expect second.json_at("current") == first.json_at("current")
+    expect installer().delete("/walls/ops/panels/a/hold").json_at("holds") == `{}`
+  })
+}
+
+test "a held panel holds up no switch, and draws none of an obscured window" with scenarios {
+  with_server(() => {
+    [a, b] = working_players(hd_grid(2, 1)) else panic("there are two")
+    revision = cue("day", [Window { ..rigid("map", hd_cells(0, 0, across: 2)), priority: :normal }])
+    expect ready(a, revision).status() == 204
+
+    held = hold("b")
+    expect held.int_at("next.revision") == revision and held.json_at("next.waiting_for") == "[]"
+    expect held.text_at("next.windows.0.outcome") == "obscured"
+    heard = told(b)
+    expect heard.next?.switch_at is some(time) and heard.now + 2.9s < time <= heard.now + 3s
+    expect heard.next?.tiles.size == 0 and ready(b, revision).status() == 409
+
+    wait(1s)
+    released = release("b")
+    expect released.json_at("next.switch_at") == "null"
+    expect released.json_at("next.waiting_for") == `["b"]`
+
+    _ = hold("b")
+    wait(3.1s)
+    expect outcomes() == ["obscured"] and tiles(a).size == 1 and tiles(b).is_empty()
+  })
+}
+
+test "a hold that changes the next scene withdraws its time" with scenarios {
+  with_server(() => {
+    players = working_players(hd_grid(2, 1))
+    revision = cue("day", [rigid("alarms", hd_cells(0, 0))])
+    for player in players { expect ready(player, revision).status() == 204 }
+    held = hold("a")
+    expect held.int_at("next.revision") > revision and held.json_at("next.switch_at") == "null"
+    expect held.json_at("next.waiting_for") == `["b"]`
+  })
+}
+
+test "a held panel's silence is recorded, and keeps it dead once it's released" with scenarios {
+  with_server(() => {
+    (a, b) = pair_with_alarms(hd_grid(2, 1, silence_seconds: 2))
+    _ = hold("a")
+    for _ in 0..5 {
+      wait(500ms)
+      _ = check_in(b)
+    }
+
+    expect status().text_at("health.a") == "silent" and status().text_at("holds.a.by") == "otto"
+    expect release("a").status() == 200 and shown() == [some(hd_cells(1, 0))]
+    _ = check_in(a)
+    expect outcomes() == ["as_arranged"]
+  })
+}
+
+test "only staff hold or release a panel, which has to exist, and a hold needs a reason"
+    with scenarios {
+  with_server(() => {
+    (a, _) = pair_with_alarms()
+    body = `{"reason": "cracked"}`
+    for (client, path, refusal) in [
+      (a, "/walls/ops/panels/a/hold", 403),
+      (operator(), "/walls/lobby/panels/a/hold", 404),
+      (operator(), "/walls/ops/panels/c/hold", 404),
+    ] {
+      expect client.put(path, body).status() == refusal and client.delete(path).status() == refusal
+    }
+
+    for reason in ["", "é".repeat(201)] {
+      expect hold("a", body.replace("cracked", reason)).status() == 400
+    }
+
+    expect hold("a", `{}`).status() == 400 and status().json_at("holds") == `{}`
+    expect hold("a", body.replace("cracked", "é".repeat(200))).status() == 200
+  })
+}
+
+test "a hold goes with its panel" with scenarios {
+  with_server(() => {
+    _ = pair_with_alarms()
+    expect hold("b").status() == 200
+    set_up_again(hd_grid(1, 1))
+    set_up_again(hd_grid(2, 1))
+    expect status().text_at("health.b") == "unseen" and status().json_at("holds") == `{}`
+  })
+}
+
+test "holding a panel rearranges the wall as its death would" with scenarios {
+  with_server(() => {
+    show(working_players(hd_grid(3, 3)), "day", five_windows())
+    expect hold("g").status() == 200
+    expect_just_y_is_hidden()
+  })
+}
+
+test "whatever fails, a hold and the rearrangement are saved together" with scenarios {
+  with_server(() => {
+    _ = pair_with_alarms()
+    reply = simulate(() => hold("a"))
+    is_held = wall_report().holds.has("a")
+    expect outcomes() == [if is_held { "moved" } else { "as_arranged" }]
+    if reply.end is :status(200) { expect is_held }
+  })
+}
+
 // The proofs stop where the routes and the timers begin. So this plays a day in the room against
 // the server, and holds its replies to a plain account of what each caller has said.
 type Seat = a | b | c
@@ -1025,7 +1187,10 @@ fn set_up_customer(name: Str) -> Customer {
     people: [a, b],
     staff: [installer(), operator()],
     staff_only: ["/walls/*"],
-    refused: [(operator(), "PUT DELETE /walls/:wall_id"), (operator(), "/walls/:wall_id/panels/*")],
+    refused: [
+      (operator(), "PUT DELETE /walls/:wall_id"),
+      (operator(), "/walls/:wall_id/panels/:panel_id/key"),
+    ],
   }
 }
 

@@ -1,6 +1,6 @@
 // What operators are told about a wall.
 import json { Json }
-import ./hardware { Hardware, Health }
+import ./hardware { Hardware, Health, Hold }
 import ./layout { Outcome, Placement }
 import ./name { Name }
 import ./rect { Rect }
@@ -13,6 +13,7 @@ pub data WallReport {
   id: Text,
   setup: Setup,
   health: Map<Name, Health>,
+  holds: Map<Text, Hold>,
   current: SceneReport?,
   next: CueReport?,
 }
@@ -46,6 +47,7 @@ pub fn of_wall(id: Str, wall: Wall) -> WallReport {
     result.health.get(panel.id) == wall.hardware.health_of(panel.id)
   }
 
+  claim result.holds == wall.hardware.holds
   claim (result.current is none) == (wall.current is none)
   claim (result.next is none) == (wall.next is none)
   claim if wall.current is some(showing) and result.current is some(told) {
@@ -66,6 +68,7 @@ pub fn of_wall(id: Str, wall: Wall) -> WallReport {
     id,
     setup: hardware.setup,
     health: Map.of(hardware.setup.panels, panel => (panel.id, hardware.health_of(panel.id))),
+    holds: hardware.holds,
     current: wall.current.map(showing => SceneReport {
       scene: showing.scene_id,
       revision: showing.revision,
@@ -94,7 +97,7 @@ fn of_windows(hardware: Hardware, showing: Showing) -> List<WindowReport> {
   claim tells_of_all(result, showing, hardware)
 
   surface = Surface(hardware.setup.panels, showing.layout.dead)
-  dead = hardware.setup.panels.filter(panel => not hardware.is_working(panel.id))
+  dead = hardware.setup.panels.filter(panel => not hardware.is_in_service(panel.id))
   showing.layout.placements.map(placement => {
     window = placement.window
     WindowReport {
@@ -126,7 +129,9 @@ spec fn tells_of(report: WindowReport, placement: Placement, hardware: Hardware)
       placement.area is some(area) and area.extent() == window.area.extent() and area != window.area
     :obscured => placement.area == window.area
     :as_arranged => placement.area == window.area and every panel in hardware.setup.panels {
-      if panel.outline().overlaps(window.area) { hardware.health.get(panel.id) == :working }
+      if panel.outline().overlaps(window.area) {
+        hardware.health.get(panel.id) == :working and not hardware.holds.has(panel.id)
+      }
     }
   }
 

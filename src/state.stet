@@ -56,6 +56,12 @@ pub fn State.check_wall_exists(self, wall_id: Str) {
   if not @walls.has(wall_id) { fail error.not_found() }
 }
 
+pub fn State.check_panel_exists(self, wall_id: Str, panel_id: Str) {
+  if @walls.read(wall_id, wall => wall.hardware.setup.has_panel(panel_id)) != true {
+    fail error.not_found()
+  }
+}
+
 pub fn State.wall(self, wall_id: Str) -> Wall { error.found(@walls.get(wall_id)) }
 
 // Returns the ids of the wall and the panel.
@@ -384,6 +390,15 @@ pub State is saved_state.Stored {
     })
 
     tx.guard_rule("only staff cue a scene or call it off", author.is_staff() or same_cues)
+
+    same_holds = walls.all_changes(before.walls, (_, was, now) => {
+      authority.leaves_staff_holds_alone(
+        was?.hardware else return true,
+        now?.hardware else return true,
+      )
+    })
+
+    tx.guard_rule("only staff make or end a hold of theirs", author.is_staff() or same_holds)
 
     own_health = walls.all_changes(before.walls, (wall_id, was, now) => {
       wall = now else return true

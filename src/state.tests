@@ -111,6 +111,19 @@ test "only staff cue a scene, cue it again or call it off" {
   expect_only(staff, rule, cued(["a"]), state => state.edit_wall(wall => wall.cancel_cue()))
 }
 
+test "only staff make a hold in someone's name, replace it or end it" {
+  (staff, rule) = ([Who.operator, :installer], "only staff make or end a hold of theirs")
+  var held = cued(["a"])
+  held.edit_wall(wall => wall.hold("a", "cracked", "otto", start))
+  for before in [cued(["a"]), copy held] {
+    expect_only(staff, rule, before, state => {
+      state.edit_wall(wall => wall.hold("a", "dim", "otto", start))
+    })
+  }
+
+  expect_only(staff, rule, held, state => state.edit_wall(wall => wall.release(["a"], start)))
+}
+
 test "only its own player reports a panel's health, though a timer may find it silent" {
   rule = "a player reports only its own health"
   expect_only([:player_a], rule, cued(["a"]), state => {

@@ -1,6 +1,6 @@
 // One wall of screens: what it shows, and what it will switch to.
 import server/store
-import ./hardware { Hardware, Health }
+import ./hardware { Hardware, Health, Hold }
 import ./layout { Layout }
 import ./panel { Panel }
 import ./planner
@@ -50,8 +50,8 @@ pub type Wall {
     (cue.switch_at is not none) == may_switch(@hardware, @current, cue.showing, cue.ready)
   }
 
-  // Nothing else touches the panels or their health.
-  claim every method except [set_up, set_health, change_hardware] {
+  // Nothing else touches the panels, their health or their holds.
+  claim every method except [set_up, set_health, hold, release, change_hardware] {
     identical(@hardware, old @hardware)
   }
 
@@ -63,19 +63,19 @@ pub fn Wall.new(take setup: Setup) -> Wall {
   Wall { hardware: Hardware { setup } }
 }
 
-// Returns the working panels that are involved in a switch and aren't ready for it. A panel is
+// Returns the panels in service that are involved in a switch and aren't ready for it. A panel is
 // involved if it has something to draw, or something to clear.
 pub fn awaited(hardware: Hardware, current: Showing?, next: Showing, ready: [Text]) -> List<Panel> {
   hardware.setup.panels.filter(panel => {
     has_to_draw = next.layout.covers_any_of(panel.glass())
     has_to_clear = current is some(showing) and showing.layout.covers_any_of(panel.glass())
-    hardware.is_working(panel.id) and (has_to_draw or has_to_clear) and not ready.has(panel.id)
+    hardware.is_in_service(panel.id) and (has_to_draw or has_to_clear) and not ready.has(panel.id)
   })
 }
 
 // A wall that's all dead waits too, or its players would come back to a scene that none had loaded.
 fn may_switch(hardware: Hardware, current: Showing?, next: Showing, ready: [Text]) -> Bool {
-  hardware.setup.panels.any(panel => hardware.is_working(panel.id))
+  hardware.setup.panels.any(panel => hardware.is_in_service(panel.id))
     and awaited(hardware, current, next, ready).is_empty()
 }
 
@@ -152,7 +152,7 @@ fn Wall.check_no_switch_under_way(self) {
 
 pub fn Wall.report_ready(edit self, panel_id: Str, revision: Int, now: Moment) {
   claim succeeds
-    == ((old self).next?.showing.revision == revision and @hardware.is_working(panel_id))
+    == ((old self).next?.showing.revision == revision and @hardware.is_in_service(panel_id))
   claim if fails { identical(self, old self) }
   claim if succeeds { schedule.is_timed_fairly(old @next, @next, now) }
   claim if succeeds {
@@ -166,7 +166,7 @@ pub fn Wall.report_ready(edit self, panel_id: Str, revision: Int, now: Moment) {
 
   var cue = @next else fail Refusal.nothing_cued
   if cue.showing.revision != revision { fail Refusal.stale_revision }
-  if not @hardware.is_working(panel_id) { fail Refusal.panel_not_working }
+  if not @hardware.is_in_service(panel_id) { fail Refusal.panel_not_working }
   cue.ready.push_unique(panel_id)
   @next = timed(cue, @hardware, @current, now)
 }
@@ -205,6 +205,20 @@ pub fn Wall.set_health(edit self, panel_ids: [Text], health: Health, now: Moment
   @change_hardware(@hardware.with_health(panel_ids, health), now)
 }
 
+// Holds a panel out of service for a member of staff, in place of any hold that it has.
+pub fn Wall.hold(edit self, panel_id: Str, reason: Str, by: Str, now: Moment) {
+  claim @hardware.holds.get(panel_id) == Hold { reason, since: now, by }
+
+  @change_hardware(@hardware.with_hold(panel_id, Hold { reason, since: now, by }), now)
+}
+
+pub fn Wall.release(edit self, panel_ids: [Text], now: Moment) {
+  claim every id in panel_ids { not @hardware.holds.has(id) }
+
+  if not panel_ids.any(panel_id => @hardware.is_held(panel_id)) { return }
+  @change_hardware(@hardware.without_holds(panel_ids), now)
+}
+
 // The scene that's showing is rearranged at once, without waiting for anyone.
 fn Wall.change_hardware(edit self, take hardware: Hardware, now: Moment) {
   proved require hardware.setup.is_buildable()
@@ -214,11 +228,11 @@ fn Wall.change_hardware(edit self, take hardware: Hardware, now: Moment) {
   claim is_rearranged((old self).current, @current, hardware)
   claim is_rearranged((old self).next?.showing, @next?.showing, hardware)
 
-  // A report of readiness doesn't outlast the layout that it was for, or its panel's death.
+  // A report of readiness doesn't outlast the layout that it was for, or its panel's death or hold.
   claim if @next is some(after) {
     (old self).next is some(before) and every id in after.ready {
       before.ready.has(id)
-        and @hardware.is_working(id)
+        and @hardware.is_in_service(id)
         and after.showing.layout.placements == before.showing.layout.placements
         and @hardware.setup.panels == (old self).hardware.setup.panels
     }
@@ -235,7 +249,7 @@ fn Wall.change_hardware(edit self, take hardware: Hardware, now: Moment) {
     kept = if showing.revision == cue.showing.revision {
       Cue {
         showing,
-        ready: cue.ready.filter(id => hardware.is_working(id)),
+        ready: cue.ready.filter(id => hardware.is_in_service(id)),
         switch_at: cue.switch_at,
       }
     } else {
@@ -293,7 +307,7 @@ pub proof fn no_critical_window_is_on_a_dead_panel(wall: Wall, showing: Showing)
       if placement.window.priority is :critical
           and placement.area is some(area)
           and area.overlaps(panel.outline()) {
-        wall.hardware.health.get(panel.id) == :working
+        wall.hardware.health.get(panel.id) == :working and not wall.hardware.holds.has(panel.id)
       }
     }
   }
@@ -306,6 +320,7 @@ pub proof fn nobody_is_switched_unready(wall: Wall, cue: Cue, showing: Showing) 
   claim every panel in wall.hardware.setup.panels {
     every placement in showing.layout.placements {
       if wall.hardware.health.get(panel.id) == :working
+          and not wall.hardware.holds.has(panel.id)
           and placement.area is some(area)
           and area.overlaps(panel.glass()) {
         cue.ready.has(panel.id)
@@ -318,8 +333,11 @@ pub proof fn a_ready_wall_has_its_time(wall: Wall, cue: Cue, working: Panel) {
   require wall.next == cue
   require wall.hardware.setup.panels.has(working)
     and wall.hardware.health.get(working.id) == :working
+    and not wall.hardware.holds.has(working.id)
   require every panel in wall.hardware.setup.panels {
-    if wall.hardware.health.get(panel.id) == :working { cue.ready.has(panel.id) }
+    if wall.hardware.health.get(panel.id) == :working and not wall.hardware.holds.has(panel.id) {
+      cue.ready.has(panel.id)
+    }
   }
 
   claim cue.switch_at is not none

@@ -1,6 +1,5 @@
 // The routes that set up a wall and show how it's doing.
 import codec
-import error
 import json { Json }
 import server/auth
 import server/http { Request, Response }
@@ -50,7 +49,7 @@ fn delete_wall(by: Installer, request: Request, wall_id: Name) -> Response {
 fn issue_key(by: Installer, request: Request, wall_id: Name, panel_id: Name) -> Response {
   key = auth.new_token()
   database.write(request, by.caller, (state, tx) => {
-    if not state.wall(wall_id).hardware.setup.has_panel(panel_id) { fail error.not_found() }
+    state.check_panel_exists(wall_id, panel_id)
     state.keys.put((wall_id, panel_id), PlayerKey { hash: codec.hex(key.hash) })
     _ = state.change_wall(wall_id, tx.now, wall => wall.withdraw_ready(panel_id, tx.now))
     http.json(201, json.object().put("panel", panel_id).finish()).with_token("key", key)
