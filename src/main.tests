@@ -978,6 +978,68 @@ test "holding a panel rearranges the wall as its death would" with scenarios {
   })
 }
 
+const forced = `{"reason": "cracked", "force": true}`
+const previewed = `{"reason": "cracked", "preview": true}`
+
+fn alarms_and_map() -> List<Window> {
+  [rigid("alarms", hd_cells(0, 0)), rigid("map", hd_cells(1, 0))]
+}
+
+test "a hold that would hide a critical window can be previewed, and has to be forced"
+    with scenarios {
+  scene = each("current", "next")
+  with_server(() => {
+    players = working_players(hd_grid(2, 1))
+    if scene == "current" {
+      show(players, "day", alarms_and_map())
+    } else {
+      _ = cue("day", alarms_and_map())
+    }
+
+    before = status().body
+
+    refused = hold("a")
+    expect refused.status() == 409 and refused.text_at("error") == "would_hide_critical"
+    expect refused.text_at("message") == "that would hide these critical windows: map"
+
+    preview = hold("a", previewed)
+    expect preview.status() == 200 and preview.text_at("holds.a.by") == "otto"
+    expect preview.text_at("{scene}.windows.0.outcome") == "moved"
+    expect preview.text_at("{scene}.windows.1.outcome") == "hidden"
+    expect hold("a", `{"reason": "cracked", "preview": true, "force": true}`).status() == 200
+    expect hold("c", previewed).status() == 404
+    expect status().body == before
+
+    expect hold("a", forced).status() == 200 and wall_report().holds.has("a")
+    expect status().json_at(scene) == preview.json_at(scene)
+  })
+}
+
+test "a refusal names each window that's shown now and would be hidden, in either scene"
+    with scenarios {
+  with_server(() => {
+    show(working_players(hd_grid(2, 1)), "day", alarms_and_map())
+    _ = cue("night", [rigid("clock", hd_cells(0, 0)), rigid("line", hd_cells(1, 0))])
+    expect hold("a").text_at("message").ends_with(": map, line")
+    _ = cue("evening", alarms_and_map())
+    expect hold("a").text_at("message").ends_with(": map")
+
+    // A window that's hidden already doesn't stand in the way.
+    expect hold("a", forced).status() == 200 and hold("a").status() == 200
+    expect hold("b").text_at("message").ends_with(": alarms")
+  })
+}
+
+test "of two holds at once that together would hide a critical window, one is refused"
+    with scenarios {
+  with_server(() => {
+    _ = pair_with_alarms()
+    replies = simulate(only: [], () => tasks.map_index(2, i => hold(["a", "b"][i])))
+    expect replies.map(reply => reply.status()).sorted() == [200, 409]
+    expect wall_report().holds.size == 1 and shown()[0] is not none
+  })
+}
+
 test "whatever fails, a hold and the rearrangement are saved together" with scenarios {
   with_server(() => {
     _ = pair_with_alarms()

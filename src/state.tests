@@ -114,10 +114,10 @@ test "only staff cue a scene, cue it again or call it off" {
 test "only staff make a hold in someone's name, replace it or end it" {
   (staff, rule) = ([Who.operator, :installer], "only staff make or end a hold of theirs")
   var held = cued(["a"])
-  held.edit_wall(wall => wall.hold("a", "cracked", "otto", start))
+  held.edit_wall(wall => { _ = wall.hold("a", "cracked", "otto", start) })
   for before in [cued(["a"]), copy held] {
     expect_only(staff, rule, before, state => {
-      state.edit_wall(wall => wall.hold("a", "dim", "otto", start))
+      state.edit_wall(wall => { _ = wall.hold("a", "dim", "otto", start) })
     })
   }
 

@@ -205,11 +205,63 @@ pub fn Wall.set_health(edit self, panel_ids: [Text], health: Health, now: Moment
   @change_hardware(@hardware.with_health(panel_ids, health), now)
 }
 
-// Holds a panel out of service for a member of staff, in place of any hold that it has.
-pub fn Wall.hold(edit self, panel_id: Str, reason: Str, by: Str, now: Moment) {
-  claim @hardware.holds.get(panel_id) == Hold { reason, since: now, by }
+// Holds a panel out of service for a member of staff, in place of any hold that it has. Unless it's
+// forced, this does nothing if it would hide critical windows, and returns their ids.
+pub fn Wall.hold(
+  edit self,
+  panel_id: Str,
+  reason: Str,
+  by: Str,
+  now: Moment,
+  force: Bool = false,
+) -> List<Text> {
+  claim if force { result.is_empty() }
+  claim if result.is_empty() {
+    @hardware.holds.get(panel_id) == Hold { reason, since: now, by }
+  } else {
+    identical(self, old self)
+  }
 
-  @change_hardware(@hardware.with_hold(panel_id, Hold { reason, since: now, by }), now)
+  claim if not force {
+    keeps_critical((old self).current, @current)
+      and keeps_critical((old self).next?.showing, @next?.showing)
+  }
+
+  var held = copy self
+  held.change_hardware(@hardware.with_hold(panel_id, Hold { reason, since: now, by }), now)
+  if not force {
+    lost = critical_lost(@current, held.current) + critical_lost(@next?.showing, held.next?.showing)
+    if not lost.is_empty() { return lost }
+  }
+
+  self = held
+  []
+}
+
+// Returns the critical windows that are shown in `before`, and hidden once it has been rearranged.
+fn critical_lost(before: Showing?, after: Showing?) -> List<Text> {
+  was = before else return []
+  now = after else panic("a rearrangement keeps its scene")
+  var lost = List<Text>()
+  for at, placement in was.layout.placements {
+    if placement.area is not none and now.layout.placements[at].is_hidden_critical() {
+      lost.push(placement.window.id)
+    }
+  }
+
+  lost
+}
+
+// Whether each critical window that's shown in `before` is shown in `after` too.
+spec fn keeps_critical(before: Showing?, after: Showing?) -> Bool {
+  was = before else return true
+  every at, placement in was.layout.placements {
+    if placement.window.priority is :critical and placement.area is not none {
+      after?.layout.placements.get(at) is some(kept)
+        and kept.window == placement.window
+        and kept.area is not none
+    }
+  }
 }
 
 pub fn Wall.release(edit self, panel_ids: [Text], now: Moment) {
