@@ -29,6 +29,13 @@ pub fn Hardware.is_in_service(self, panel_id: Str) -> Bool {
   @is_working(panel_id) and not @is_held(panel_id)
 }
 
+// Whether nothing but an automatic hold keeps this panel out of service.
+pub fn Hardware.is_settling(self, panel_id: Str) -> Bool {
+  @is_working(panel_id) and @holds.get(panel_id) is some(hold) and hold.by is none
+}
+
+pub fn Hardware.settling(self) -> List<Text> { @holds.keys().filter(id => @is_settling(id)) }
+
 pub fn Hardware.dead_outlines(self) -> List<Rect> {
   // No other panel is counted as dead, which would excuse hiding the windows on it.
   claim every outline in result {
@@ -40,7 +47,8 @@ pub fn Hardware.dead_outlines(self) -> List<Rect> {
   @setup.panels.filter(panel => not @is_in_service(panel.id)).map(panel => panel.outline())
 }
 
-// A panel whose id was already there keeps its health and its hold.
+// A panel whose id was already there keeps its health and its hold, unless that's automatic and
+// those are now turned off.
 pub fn Hardware.with_setup(self, take setup: Setup) -> Hardware {
   claim result.setup == setup
   claim every id: Text {
@@ -48,18 +56,38 @@ pub fn Hardware.with_setup(self, take setup: Setup) -> Hardware {
   }
 
   claim every id: Text {
-    result.holds.get(id) == if setup.has_panel(id) { @holds.get(id) } else { none }
+    result.holds.get(id)
+      == if setup.has_panel(id) and (setup.settle_seconds > 0 or @holds.get(id)?.by is not none) {
+        @holds.get(id)
+      } else {
+        none
+      }
   }
 
   var health = copy @health, holds = copy @holds
   health.retain((panel_id, _) => setup.has_panel(panel_id))
-  holds.retain((panel_id, _) => setup.has_panel(panel_id))
+  holds.retain(
+    (panel_id, hold) => setup.has_panel(panel_id)
+      and (setup.settle_seconds > 0 or hold.by is not none)
+  )
   Hardware { setup, health, holds }
 }
 
 pub fn Hardware.with_hold(self, panel_id: Str, take hold: Hold) -> Hardware {
   var changed = copy self
   changed.holds[panel_id] = hold
+  changed
+}
+
+// A panel that has a hold keeps it.
+pub fn Hardware.with_automatic_holds(self, panel_ids: [Text], now: Moment) -> Hardware {
+  var changed = copy self
+  for panel_id in panel_ids {
+    if not @is_held(panel_id) {
+      changed.holds[panel_id] = Hold { reason: "flapping", since: now, by: none }
+    }
+  }
+
   changed
 }
 
@@ -86,5 +114,13 @@ pub spec fn Hardware.is_after_news(
 ) -> Bool {
   @setup == before.setup and every id: Text {
     @health_of(id) == if panel_ids.has(id) { health } else { before.health_of(id) }
+  }
+}
+
+// Whether this is `before`, but that the automatic holds on some working panels may have ended.
+pub spec fn Hardware.is_after_settling(self, before: Hardware) -> Bool {
+  identical(@setup, before.setup) and identical(@health, before.health) and every id: Text {
+    @holds.get(id) == before.holds.get(id)
+      or (not @holds.has(id) and before.holds.get(id)?.by is none and @health.get(id) == :working)
   }
 }

@@ -36,6 +36,7 @@ fn hold_panel(
     })
 
     if not at_risk.is_empty() { return would_hide(at_risk) }
+    state.flapping.forget_deaths((wall_id, panel_id))
     http.json_of(200, report.of_wall(wall_id, changed))
   })
 }

@@ -71,6 +71,10 @@ pub fn Placement.is_hidden_critical(self) -> Bool {
   @window.priority is :critical and @area is none
 }
 
+pub fn hides_critical(placements: [Placement]) -> Bool {
+  placements.any(placement => placement.is_hidden_critical())
+}
+
 // What became of a window. One that's `obscured` is where it was arranged, but part of it is on a
 // dead panel or on none. One that's `shrunk` may have been moved too.
 pub type Outcome = as_arranged | obscured | moved | shrunk | hidden

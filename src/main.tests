@@ -853,8 +853,8 @@ test "a held panel counts as dead until it's released, whatever else happens" wi
   with_server(() => {
     (a, b) = pair_with_alarms()
     began = told(a).now
-    held = hold("a")
-    expect held.status() == 200 and held.body == status().body
+    reply = hold("a")
+    expect reply.status() == 200 and reply.body == status().body
     expect wall_report().holds.get("a") is some(it) and began <= it.since <= told(a).now
     expect_a_is_held_by_otto(a)
     expect check_in(b).json_at("held") == "false" and tiles(b).size == 1
@@ -893,9 +893,9 @@ test "a held panel holds up no switch, and draws none of an obscured window" wit
     revision = cue("day", [Window { ..rigid("map", hd_cells(0, 0, across: 2)), priority: :normal }])
     expect ready(a, revision).status() == 204
 
-    held = hold("b")
-    expect held.int_at("next.revision") == revision and held.json_at("next.waiting_for") == "[]"
-    expect held.text_at("next.windows.0.outcome") == "obscured"
+    reply = hold("b")
+    expect reply.int_at("next.revision") == revision and reply.json_at("next.waiting_for") == "[]"
+    expect reply.text_at("next.windows.0.outcome") == "obscured"
     heard = told(b)
     expect heard.next?.switch_at is some(time) and heard.now + 2.9s < time <= heard.now + 3s
     expect heard.next?.tiles.size == 0 and ready(b, revision).status() == 409
@@ -916,9 +916,9 @@ test "a hold that changes the next scene withdraws its time" with scenarios {
     players = working_players(hd_grid(2, 1))
     revision = cue("day", [rigid("alarms", hd_cells(0, 0))])
     for player in players { expect ready(player, revision).status() == 204 }
-    held = hold("a")
-    expect held.int_at("next.revision") > revision and held.json_at("next.switch_at") == "null"
-    expect held.json_at("next.waiting_for") == `["b"]`
+    reply = hold("a")
+    expect reply.int_at("next.revision") > revision and reply.json_at("next.switch_at") == "null"
+    expect reply.json_at("next.waiting_for") == `["b"]`
   })
 }
 
@@ -1047,6 +1047,166 @@ test "whatever fails, a hold and the rearrangement are saved together" with scen
     is_held = wall_report().holds.has("a")
     expect outcomes() == [if is_held { "moved" } else { "as_arranged" }]
     if reply.end is :status(200) { expect is_held }
+  })
+}
+
+fn settling_pair(settle_seconds: Int = 5) -> Setup { Setup { ..hd_grid(2, 1), settle_seconds } }
+
+fn flap(player: TestClient, times: Int) {
+  for _ in 0..times {
+    for health in ["failed", "working"] { expect check_in(player, health).status() == 200 }
+  }
+}
+
+fn held() -> List<Text> { wall_report().holds.keys().sorted() }
+fn current_revision() -> Int { status().int_at("current.revision") }
+
+test "a loose cable rearranges the wall five times, and not twenty" with scenarios {
+  (settle_seconds, rearrangements) = each((5, 5), (0, 20))
+  with_server(() => {
+    (a, _) = pair_with_alarms(settling_pair(settle_seconds))
+    before = current_revision()
+    flap(a, 10)
+    expect current_revision() == before + rearrangements
+    if settle_seconds == 0 {
+      expect held().is_empty()
+    } else {
+      expect status().text_at("holds.a.reason") == "flapping"
+      expect status().json_at("holds.a.by") == "null" and told(a).held
+    }
+  })
+}
+
+test "settle_seconds is 0 unless it's given, and at most an hour" with scenarios {
+  with_server(() => {
+    expect installer().put("/walls/ops", row_of_three).int_at("setup.settle_seconds") == 0
+    for (seconds, answer) in [(-1, 400), (3600, 200), (3601, 400)] {
+      body = row_of_three.replace(`"panels"`, "\"settle_seconds\": {seconds}, \"panels\"")
+      expect installer().put("/walls/ops", body).status() == answer
+    }
+  })
+}
+
+test "it takes three deaths within settle_seconds, whichever way the clock is set" with scenarios {
+  with_server(() => {
+    (a, _) = pair_with_alarms(settling_pair())
+    flap(a, 1)
+    wait(2s)
+    flap(a, 1)
+    scenarios.move_clock(each(-1h, 0s, 1h))
+    wait(3.1s)
+    for _ in 0..3 { _ = check_in(a, "failed") }
+    expect held().is_empty()
+
+    _ = check_in(a)
+    scenarios.move_clock(each(-1h, 1h))
+    wait(1.7s)
+    _ = check_in(a, "failed")
+    expect held() == ["a"]
+  })
+}
+
+test "silence counts as a death, and a bad network doesn't black out the room" with scenarios {
+  with_server(() => {
+    [a, b] =
+      working_players(Setup { ..settling_pair(60), silence_seconds: 2 }) else panic("there are two")
+    for _ in 0..3 {
+      expect held().is_empty()
+      for player in [a, b] { _ = check_in(player) }
+      wait(2.1s)
+    }
+
+    expect held() == ["a", "b"]
+    expect not told(a).held and told(b).held and held() == ["b"]
+  })
+}
+
+test "a release clears a panel's count, and its deaths while it's held aren't counted"
+    with scenarios {
+  with_server(() => {
+    (a, _) = pair_with_alarms(settling_pair())
+    flap(a, 2)
+    if each(true, false) { _ = hold("a") }
+    flap(a, 2)
+    expect release("a").json_at("holds") == `{}`
+
+    flap(a, 2)
+    expect release("a").json_at("holds") == `{}` and hold("a", previewed).status() == 200
+    flap(a, 1)
+    expect held() == ["a"]
+  })
+}
+
+test "an automatic hold ends when a critical window needs the panel, and staff's doesn't"
+    with scenarios {
+  is_replaced = each(false, true)
+  with_server(() => {
+    (a, b) = pair_with_alarms(settling_pair())
+    flap(a, 10)
+    if is_replaced { expect hold("a").status() == 200 }
+    wait(1s)
+    before = current_revision()
+    _ = check_in(b, "failed")
+    expect current_revision() == before + 1
+    if is_replaced {
+      expect outcomes() == ["hidden"]
+      wait(1m)
+      expect status().text_at("holds.a.by") == "otto"
+    } else {
+      expect held().is_empty() and outcomes() == ["as_arranged"]
+    }
+  })
+}
+
+test "a hold by staff needs no force if a flapping panel can take the window" with scenarios {
+  with_server(() => {
+    (a, _) = pair_with_alarms(settling_pair())
+    flap(a, 3)
+    expect hold("b").status() == 200 and held() == ["b"] and outcomes() == ["as_arranged"]
+  })
+}
+
+test "an automatic hold ends when a scene comes on with a critical window hidden" with scenarios {
+  with_server(() => {
+    (a, b) = pair_with_alarms(settling_pair(60))
+    flap(a, 3)
+    expect ready(b, cue("night", alarms_and_map())).status() == 204
+    wait(2.9s)
+    expect held() == ["a"] and status().text_at("next.windows.1.outcome") == "hidden"
+    wait(200ms)
+    expect held().is_empty() and outcomes() == ["as_arranged", "as_arranged"]
+
+    // The panel is needed, so it's held again only for as long as it's dead.
+    flap(a, 2)
+    expect told(a, "failed").held and not told(a).held
+  })
+}
+
+test "a settle_seconds of 0 ends the automatic holds, and no others" with scenarios {
+  with_server(() => {
+    [a, b, _] =
+      working_players(Setup { ..hd_grid(3, 1), settle_seconds: 60 }) else panic("there are three")
+    for player in [a, b] { flap(player, 3) }
+    _ = check_in(a, each("working", "failed"))
+    _ = hold("b")
+    set_up_again(hd_grid(3, 1))
+    expect held() == ["b"]
+  })
+}
+
+test "a count doesn't outlast its panel, its wall or being turned off" with scenarios {
+  with_server(() => {
+    flap(working_players(settling_pair())[1], 2)
+    match each(0..3) {
+      0 => set_up_again(Setup { ..hd_grid(1, 1), settle_seconds: 5 })
+      1 => set_up_again(settling_pair(0))
+      else => expect installer().delete("/walls/ops").status() == 204
+    }
+
+    _ = installer().put("/walls/ops", json.encode(settling_pair()))
+    b = new_player("b")
+    _ = check_in(b)
+    expect not told(b, "failed").held
   })
 }
 

@@ -3,7 +3,7 @@
 part quick_plan
 
 import ./effort { Allowance, Effort, TooMuchWork }
-import ./layout { Layout, Placement }
+import ./layout { Layout, Placement, hides_critical }
 import ./openings { is_clear_of }
 import ./packing
 import ./panel { Panel }
@@ -59,10 +59,6 @@ fn careful_plan(
 
   if not hides_critical(usual) { return usual }
   finish(surface, working, packed_draft(surface, working, windows, [:critical]) else return usual)
-}
-
-fn hides_critical(placements: [Placement]) -> Bool {
-  placements.any(placement => placement.is_hidden_critical())
 }
 
 fn finish(surface: Surface, working: Space, take draft: Draft) -> List<Placement> {

@@ -6,9 +6,15 @@ import ./rect
 
 pub type Panels = List<Panel> where 1 <= it.size <= 256, "must have 1 to 256 panels"
 pub type SilenceSeconds = Int where 2 <= it <= 3_600
+pub type SettleSeconds = Int where 0 <= it <= 3_600
 
-// A panel is dead once its player hasn't checked in for `silence_seconds`.
-pub data Setup is Json { panels: Panels, silence_seconds: SilenceSeconds = 10 }
+// A panel is dead once its player hasn't checked in for `silence_seconds`. One that dies three
+// times within `settle_seconds` is held automatically, unless that's 0.
+pub data Setup is Json {
+  panels: Panels,
+  silence_seconds: SilenceSeconds = 10,
+  settle_seconds: SettleSeconds = 0,
+}
 
 pub fn Setup.allowed_silence(self) -> Duration { Duration.from_seconds(@silence_seconds) }
 

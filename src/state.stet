@@ -3,6 +3,7 @@ import error
 import server/saved_state { Tx }
 import server/store
 import ./authority { Author }
+import ./flapping { Flapping }
 import ./hardware { Health }
 import ./scene { Scene }
 import ./schedule
@@ -46,6 +47,8 @@ pub type State {
   // news doesn't wait for the disk. They go by the monotonic clock, whose reading is called
   // `uptime` here, so that setting the date neither hides a silence nor invents one.
   pub deadlines: Deadlines = store.Table(),
+
+  pub flapping: Flapping = Flapping(),
 }
 
 pub State is store.Tables
@@ -121,6 +124,7 @@ pub fn State.set_up_wall(
 
   if not @walls.has(wall_id) { return @walls.insert(wall_id, Wall(setup)) }
 
+  @flapping.set_up_again(wall_id, setup)
   _ = @change_wall(wall_id, now, wall => wall.set_up(setup, now))
   for key in @keys.all().under(wall_id).keys() {
     if not setup.has_panel(key.1) { @keys.remove(key) }
@@ -191,7 +195,8 @@ pub fn State.check_in(
       == uptime + Duration.from_seconds(result.hardware.setup.silence_seconds)
   }
 
-  wall = @change_wall(wall_id, now, wall => wall.set_health([panel_id], health, now))
+  flapping = if health is :working { [] } else { @count_deaths(wall_id, [panel_id], uptime) }
+  wall = @change_wall(wall_id, now, wall => wall.set_health([panel_id], health, now, flapping))
   if health is :working {
     @deadlines.put((wall_id, panel_id), uptime + wall.hardware.setup.allowed_silence())
   } else {
@@ -245,7 +250,28 @@ pub fn State.mark_silent(edit self, wall_id: Str, now: Moment, uptime: Monotonic
     @deadlines.remove((wall_id, panel_id))
   }
 
-  _ = @change_wall(wall_id, now, wall => wall.set_health(overdue, :silent, now))
+  flapping = @count_deaths(wall_id, overdue, uptime)
+  _ = @change_wall(wall_id, now, wall => wall.set_health(overdue, :silent, now, flapping))
+}
+
+// These panels are about to be recorded as dead. This counts the deaths of those that are in
+// service, and returns the ones that are to be held.
+fn State.count_deaths(
+  edit self,
+  wall_id: Str,
+  panel_ids: [Text],
+  uptime: MonotonicTime,
+) -> List<Text> {
+  (dying, settle_seconds) = error.found(@walls.read(wall_id, wall => {
+    (panel_ids.filter(id => wall.hardware.is_in_service(id)), wall.hardware.setup.settle_seconds)
+  }))
+
+  var flapping = List<Text>()
+  for id in dying {
+    if @flapping.count_death((wall_id, id), settle_seconds, uptime) { flapping.push(id) }
+  }
+
+  flapping
 }
 
 spec fn is_overdue(deadlines: Deadlines, panel: (Text, Text), uptime: MonotonicTime) -> Bool {
@@ -333,11 +359,12 @@ pub fn State.put_off_deadline(
 
 pub fn State.remove_wall(edit self, wall_id: Str) {
   // A new table won't compile until it's listed here.
-  State { walls: _, scenes: _, keys: _, deadlines: _ } = self
+  State { walls: _, scenes: _, keys: _, deadlines: _, flapping: _ } = self
   @walls.remove(wall_id)
   _ = @scenes.remove_range(:under(wall_id))
   _ = @keys.remove_range(:under(wall_id))
   _ = @deadlines.remove_range(:under(wall_id))
+  @flapping.remove_wall(wall_id)
 }
 
 pub State is saved_state.Stored {
@@ -349,7 +376,7 @@ pub State is saved_state.Stored {
 
   fn rules(before: State, after: State, edit tx: Tx) {
     // A new table won't compile until it's listed here.
-    State { walls, scenes, keys, deadlines } = after
+    State { walls, scenes, keys, deadlines, flapping: _ } = after
     author = Author { id: tx.user_id, role: tx.role }
     is_installer = author.is_installer()
 

@@ -1,7 +1,7 @@
 // One wall of screens: what it shows, and what it will switch to.
 import server/store
 import ./hardware { Hardware, Health, Hold }
-import ./layout { Layout }
+import ./layout { Layout, hides_critical }
 import ./panel { Panel }
 import ./planner
 import ./scene { Window, has_distinct_ids }
@@ -50,8 +50,11 @@ pub type Wall {
     (cue.switch_at is not none) == may_switch(@hardware, @current, cue.showing, cue.ready)
   }
 
+  // A bad network mustn't black out the room.
+  claim not must_end_automatic_holds(@hardware, @current)
+
   // Nothing else touches the panels, their health or their holds.
-  claim every method except [set_up, set_health, hold, release, change_hardware] {
+  claim every method except [advance, set_up, set_health, hold, release, change_hardware] {
     identical(@hardware, old @hardware)
   }
 
@@ -79,6 +82,13 @@ fn may_switch(hardware: Hardware, current: Showing?, next: Showing, ready: [Text
     and awaited(hardware, current, next, ready).is_empty()
 }
 
+// Whether the room can't spare the working panels that are held automatically, if there are any.
+fn must_end_automatic_holds(hardware: Hardware, current: Showing?) -> Bool {
+  if hardware.settling().is_empty() { return false }
+  if current is some(showing) and hides_critical(showing.layout.placements) { return true }
+  not hardware.setup.panels.any(panel => hardware.is_in_service(panel.id))
+}
+
 // Gives a cue its switching time, lets it keep the one that it has, or withdraws it.
 fn timed(take cue: Cue, hardware: Hardware, current: Showing?, now: Moment) -> Cue {
   if not may_switch(hardware, current, cue.showing, cue.ready) {
@@ -94,19 +104,32 @@ fn timed(take cue: Cue, hardware: Hardware, current: Showing?, now: Moment) -> C
 // that by their own clocks, so call this before anything else that happens at `now`.
 pub fn Wall.advance(edit self, now: Moment) {
   claim if (old self).next is some(cue) and cue.switch_at is some(time) and time <= now {
-    @current == cue.showing and @next is none
+    @next is none
+      and if must_end_automatic_holds(old @hardware, cue.showing) {
+        @hardware.is_after_settling(old @hardware)
+          and is_rearranged(cue.showing, @current, @hardware)
+      } else {
+        identical(@hardware, old @hardware) and @current == cue.showing
+      }
   } else if (old self).next is some(cue) and cue.switch_at is some(time) and time > now + 3s {
-    identical(@current, old @current) and identical(@next, Cue { ..cue, switch_at: now + 3s })
+    identical(@hardware, old @hardware)
+      and identical(@current, old @current)
+      and identical(@next, Cue { ..cue, switch_at: now + 3s })
   } else {
     identical(self, old self)
   }
 
   cue = @next else return
   time = cue.switch_at else return
-  if time <= now {
-    self = Wall { ..self, current: cue.showing, next: none }
-  } else {
+  if time > now {
     @next = timed(cue, @hardware, @current, now)
+  } else if must_end_automatic_holds(@hardware, cue.showing) {
+    var last_revision = @last_revision
+    hardware = @hardware.without_holds(@hardware.settling())
+    current = replanned(cue.showing, hardware, false, edit last_revision)
+    self = Wall { hardware, current, next: none, last_revision }
+  } else {
+    self = Wall { ..self, current: cue.showing, next: none }
   }
 }
 
@@ -198,11 +221,21 @@ pub fn Wall.set_up(edit self, take setup: Setup, now: Moment) {
   @change_hardware(@hardware.with_setup(setup), now)
 }
 
-pub fn Wall.set_health(edit self, panel_ids: [Text], health: Health, now: Moment) {
+// `flapping` is those of the panels that are to be held for this death.
+pub fn Wall.set_health(
+  edit self,
+  panel_ids: [Text],
+  health: Health,
+  now: Moment,
+  flapping: [Text] = [],
+) {
   claim @hardware.is_after_news(old @hardware, panel_ids, health)
 
   if panel_ids.all(panel_id => @hardware.health_of(panel_id) == health) { return }
-  @change_hardware(@hardware.with_health(panel_ids, health), now)
+  @change_hardware(
+    @hardware.with_health(panel_ids, health).with_automatic_holds(flapping, now),
+    now,
+  )
 }
 
 // Holds a panel out of service for a member of staff, in place of any hold that it has. Unless it's
@@ -271,14 +304,15 @@ pub fn Wall.release(edit self, panel_ids: [Text], now: Moment) {
   @change_hardware(@hardware.without_holds(panel_ids), now)
 }
 
-// The scene that's showing is rearranged at once, without waiting for anyone.
-fn Wall.change_hardware(edit self, take hardware: Hardware, now: Moment) {
-  proved require hardware.setup.is_buildable()
+// The scene that's showing is rearranged at once, without waiting for anyone. Any automatic holds
+// that this ends go in the same step, so no revision is spent on a layout that nobody sees.
+fn Wall.change_hardware(edit self, wanted: Hardware, now: Moment) {
+  proved require wanted.setup.is_buildable()
 
-  claim identical(@hardware, hardware)
+  claim @hardware.is_after_settling(wanted)
   claim schedule.is_timed_fairly(old @next, @next, now)
-  claim is_rearranged((old self).current, @current, hardware)
-  claim is_rearranged((old self).next?.showing, @next?.showing, hardware)
+  claim is_rearranged((old self).current, @current, @hardware)
+  claim is_rearranged((old self).next?.showing, @next?.showing, @hardware)
 
   // A report of readiness doesn't outlast the layout that it was for, or its panel's death or hold.
   claim if @next is some(after) {
@@ -290,10 +324,19 @@ fn Wall.change_hardware(edit self, take hardware: Hardware, now: Moment) {
     }
   }
 
-  var last_revision = @last_revision, current: Showing? = none, next: Cue? = none
+  var hardware = copy wanted, last_revision = @last_revision
+  var current: Showing? = none, next: Cue? = none
   has_new_panels = hardware.setup.panels != @hardware.setup.panels
   if @current is some(showing) {
     current = replanned(showing, hardware, has_new_panels, edit last_revision)
+  }
+
+  if must_end_automatic_holds(hardware, current) {
+    hardware = hardware.without_holds(hardware.settling())
+    last_revision = @last_revision
+    if @current is some(showing) {
+      current = replanned(showing, hardware, has_new_panels, edit last_revision)
+    }
   }
 
   if @next is some(cue) {
@@ -362,6 +405,21 @@ pub proof fn no_critical_window_is_on_a_dead_panel(wall: Wall, showing: Showing)
         wall.hardware.health.get(panel.id) == :working and not wall.hardware.holds.has(panel.id)
       }
     }
+  }
+}
+
+pub proof fn no_automatic_hold_darkens_the_room(wall: Wall, panel_id: Text, hold: Hold) {
+  require wall.hardware.holds.get(panel_id) == hold and hold.by is none
+  require wall.hardware.health.get(panel_id) == :working
+
+  claim if wall.current is some(showing) {
+    every placement in showing.layout.placements {
+      if placement.window.priority is :critical { placement.area is not none }
+    }
+  }
+
+  claim any panel in wall.hardware.setup.panels {
+    wall.hardware.health.get(panel.id) == :working and not wall.hardware.holds.has(panel.id)
   }
 }
 
