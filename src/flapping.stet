@@ -1,13 +1,19 @@
-// What it takes to tell that a panel is flapping. The holds themselves are saved with their wall.
-// This isn't saved, and goes by the monotonic clock, so that setting the date changes none of it.
+// What it takes to tell that a panel is flapping, and when it has settled. The holds themselves are
+// saved with their wall. This isn't saved, and goes by the monotonic clock, so that setting the
+// date changes none of it.
 import server/store
 import ./setup { SettleSeconds, Setup }
+import ./state { Deadlines }
 
-// The table is by wall and panel.
+// The tables are by wall and panel.
 pub type Flapping {
   // A panel's last two deaths, oldest first, however long ago, since `settle_seconds` may be
   // raised. They're forgotten when it's held, so it has none when it's released.
   deaths: store.Table<(Text, Text), List<MonotonicTime>, store.Unsaved> = store.Table(),
+
+  // When each working panel with an automatic hold will have settled. If its hold ends some other
+  // way, its row stays until that time or its next death.
+  pub readonly settle_times: Deadlines = store.Table(),
 }
 
 pub Flapping is store.Tables { may edit }
@@ -34,10 +40,40 @@ pub fn Flapping.count_death(
 
 pub fn Flapping.forget_deaths(edit self, panel: (Text, Text)) { @deaths.remove(panel) }
 
-pub fn Flapping.set_up_again(edit self, wall_id: Str, setup: Setup) {
+// Begins a working panel's wait, unless it has begun already.
+pub fn Flapping.begin_wait(edit self, panel: (Text, Text), setup: Setup, uptime: MonotonicTime) {
+  if not @settle_times.has(panel) {
+    @settle_times.put(panel, uptime + Duration.from_seconds(setup.settle_seconds))
+  }
+}
+
+pub fn Flapping.break_wait(edit self, panel: (Text, Text)) { @settle_times.remove(panel) }
+
+// Ends the waits that are over on a wall, and returns the ids of their panels.
+pub fn Flapping.take_settled(edit self, wall_id: Str, uptime: MonotonicTime) -> List<Text> {
+  var settled = List<Text>()
+  for (panel, time) in @settle_times.all().under(wall_id).to_list() {
+    if time > uptime { continue }
+    @settle_times.remove(panel)
+    settled.push(panel.1)
+  }
+
+  settled
+}
+
+// A wait that has begun is measured from the same start, by the new `settle_seconds`.
+pub fn Flapping.set_up_again(edit self, wall_id: Str, was: Setup, setup: Setup) {
+  longer_by = Duration.from_seconds(setup.settle_seconds - was.settle_seconds)
+  for (panel, time) in @settle_times.all().under(wall_id).to_list() {
+    @settle_times.put(panel, time + longer_by)
+  }
+
   for panel in @deaths.keys_in(:under(wall_id)) {
     if setup.settle_seconds == 0 or not setup.has_panel(panel.1) { @forget_deaths(panel) }
   }
 }
 
-pub fn Flapping.remove_wall(edit self, wall_id: Str) { _ = @deaths.remove_range(:under(wall_id)) }
+pub fn Flapping.remove_wall(edit self, wall_id: Str) {
+  _ = @deaths.remove_range(:under(wall_id))
+  _ = @settle_times.remove_range(:under(wall_id))
+}

@@ -91,9 +91,21 @@ pub fn Hardware.with_automatic_holds(self, panel_ids: [Text], now: Moment) -> Ha
   changed
 }
 
-pub fn Hardware.without_holds(self, panel_ids: [Text]) -> Hardware {
+pub fn Hardware.without_hold(self, panel_id: Str) -> Hardware {
   var changed = copy self
-  changed.holds.retain((panel_id, _) => not panel_ids.has(panel_id))
+  changed.holds.retain((id, _) => id != panel_id)
+  changed
+}
+
+// Ends the holds of just those of these panels that are settling.
+pub fn Hardware.with_settled(self, panel_ids: [Text]) -> Hardware {
+  claim result.is_after_settling(self)
+  claim every id: Text {
+    result.is_settling(id) == (@is_settling(id) and not panel_ids.has(id))
+  }
+
+  var changed = copy self
+  changed.holds.retain((id, _) => not (panel_ids.has(id) and @is_settling(id)))
   changed
 }
 

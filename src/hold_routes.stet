@@ -68,7 +68,7 @@ fn release_panel(by: Operator, request: Request, wall_id: Name, panel_id: Name) 
   database.write(request, by.caller, (state, tx) => {
     tx.allow_when_full()
     state.check_panel_exists(wall_id, panel_id)
-    changed = state.change_wall(wall_id, tx.now, wall => wall.release([panel_id], tx.now))
+    changed = state.change_wall(wall_id, tx.now, wall => wall.release(panel_id, tx.now))
     http.json_of(200, report.of_wall(wall_id, changed))
   })
 }

@@ -1210,6 +1210,89 @@ test "a count doesn't outlast its panel, its wall or being turned off" with scen
   })
 }
 
+fn expect_a_is_released_in(time: Duration) {
+  wait(time - 100ms)
+  expect held() == ["a"] and outcomes() == ["moved"]
+  wait(200ms)
+  expect held().is_empty() and outcomes() == ["as_arranged"]
+}
+
+test "a flapping panel is released once it has settled, whichever way the clock is set"
+    with scenarios {
+  with_server(() => {
+    (a, _) = pair_with_alarms(settling_pair())
+    flap(a, 10)
+    wait(1s)
+    _ = check_in(a)
+    scenarios.move_clock(each(-1h, 0s, 1h))
+    expect_a_is_released_in(4s)
+  })
+}
+
+test "a panel settles only while it's working, and without a break" with scenarios {
+  with_server(() => {
+    (a, _) = pair_with_alarms(settling_pair())
+    flap(a, 3)
+    wait(4s)
+    _ = check_in(a, "failed")
+    wait(each(100ms, 1m))
+    _ = check_in(a)
+    expect_a_is_released_in(5s)
+  })
+}
+
+test "a new settle_seconds applies at once to a wait that has begun" with scenarios {
+  with_server(() => {
+    (a, _) = pair_with_alarms(settling_pair())
+    flap(a, 3)
+    wait(3s)
+    seconds = each(2, 4, 5, 60)
+    reply = installer().put("/walls/ops", json.encode(settling_pair(seconds)))
+    if seconds == 2 {
+      expect reply.json_at("holds") == `{}` and outcomes() == ["as_arranged"]
+    } else {
+      expect_a_is_released_in(1s * (seconds - 3))
+    }
+  })
+}
+
+test "an automatic hold outlasts a restart, and its wait begins afresh" with scenarios {
+  with_server(() => {
+    (a, _) = pair_with_alarms(settling_pair())
+    flap(a, 3)
+    wait(3s)
+    power_loss()
+    start([])
+    expect_a_is_released_in(5s)
+  })
+}
+
+test "a panel that settles while the disk is full is released once there's room" with scenarios {
+  with_server(() => {
+    (a, _) = pair_with_alarms(settling_pair())
+    flap(a, 3)
+    scenarios.set_disk_fault(:full)
+    wait(10s)
+    scenarios.set_disk_fault(:ok)
+    wait(1.1s)
+    expect held().is_empty()
+  })
+}
+
+test "a hold by staff stands, whatever the panel's player does at the same moment" with scenarios {
+  with_server(() => {
+    (a, b) = pair_with_alarms(settling_pair())
+    flap(a, 2)
+    _ = simulate(only: [], () => tasks.map_index(2, i => {
+      if i == 0 { expect hold("a").status() == 200 } else { flap(a, 1) }
+    }))
+
+    _ = check_in(b, "failed")
+    wait(6s)
+    expect status().text_at("holds.a.by") == "otto" and outcomes() == ["hidden"]
+  })
+}
+
 // The proofs stop where the routes and the timers begin. So this plays a day in the room against
 // the server, and holds its replies to a plain account of what each caller has said.
 type Seat = a | b | c

@@ -124,8 +124,9 @@ pub fn State.set_up_wall(
 
   if not @walls.has(wall_id) { return @walls.insert(wall_id, Wall(setup)) }
 
-  @flapping.set_up_again(wall_id, setup)
-  _ = @change_wall(wall_id, now, wall => wall.set_up(setup, now))
+  @flapping.set_up_again(wall_id, @wall(wall_id).hardware.setup, setup)
+  settled = @flapping.take_settled(wall_id, uptime)
+  _ = @change_wall(wall_id, now, wall => wall.set_up(setup, now, settled))
   for key in @keys.all().under(wall_id).keys() {
     if not setup.has_panel(key.1) { @keys.remove(key) }
   }
@@ -199,6 +200,9 @@ pub fn State.check_in(
   wall = @change_wall(wall_id, now, wall => wall.set_health([panel_id], health, now, flapping))
   if health is :working {
     @deadlines.put((wall_id, panel_id), uptime + wall.hardware.setup.allowed_silence())
+    if wall.hardware.is_settling(panel_id) {
+      @flapping.begin_wait((wall_id, panel_id), wall.hardware.setup, uptime)
+    }
   } else {
     @deadlines.remove((wall_id, panel_id))
   }
@@ -254,8 +258,8 @@ pub fn State.mark_silent(edit self, wall_id: Str, now: Moment, uptime: Monotonic
   _ = @change_wall(wall_id, now, wall => wall.set_health(overdue, :silent, now, flapping))
 }
 
-// These panels are about to be recorded as dead. This counts the deaths of those that are in
-// service, and returns the ones that are to be held.
+// These panels are about to be recorded as dead. This breaks off their waits, counts the deaths of
+// those that are in service, and returns the ones that are to be held.
 fn State.count_deaths(
   edit self,
   wall_id: Str,
@@ -266,12 +270,30 @@ fn State.count_deaths(
     (panel_ids.filter(id => wall.hardware.is_in_service(id)), wall.hardware.setup.settle_seconds)
   }))
 
+  for id in panel_ids { @flapping.break_wait((wall_id, id)) }
   var flapping = List<Text>()
   for id in dying {
     if @flapping.count_death((wall_id, id), settle_seconds, uptime) { flapping.push(id) }
   }
 
   flapping
+}
+
+// Ends the automatic holds on a wall's panels that have been working for `settle_seconds`.
+pub fn State.release_settled(edit self, wall_id: Str, now: Moment, uptime: MonotonicTime) {
+  settled = @flapping.take_settled(wall_id, uptime)
+  if not settled.is_empty() {
+    _ = @change_wall(wall_id, now, wall => wall.settle(settled, now))
+  }
+}
+
+// The waits weren't saved, so each start begins them afresh.
+pub fn State.restart_waits(edit self, uptime: MonotonicTime) {
+  for (wall_id, wall) in @walls.all().to_list() {
+    for id in wall.hardware.settling() {
+      @flapping.begin_wait((wall_id, id), wall.hardware.setup, uptime)
+    }
+  }
 }
 
 spec fn is_overdue(deadlines: Deadlines, panel: (Text, Text), uptime: MonotonicTime) -> Bool {

@@ -121,7 +121,7 @@ test "only staff make a hold in someone's name, replace it or end it" {
     })
   }
 
-  expect_only(staff, rule, held, state => state.edit_wall(wall => wall.release(["a"], start)))
+  expect_only(staff, rule, held, state => state.edit_wall(wall => wall.release("a", start)))
 }
 
 test "only its own player reports a panel's health, though a timer may find it silent" {

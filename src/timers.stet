@@ -1,13 +1,14 @@
-// The changes that come with time: a scene switches, or a player has been silent for too long.
+// The changes that come with time: a scene switches, a player has been silent for too long, or a
+// flapping panel has settled.
 import tasks
 import server/http
 import server/jobs
 import server/rules
 import server/saved_state { Tx }
-import ./state { State, database, due_key }
+import ./state { Deadlines, State, database, due_key }
 
 pub fn watch(edit router: http.Router<Text>) {
-  router.background(() => watch_for_silence())
+  router.background(() => watch_panels())
   router.background(() => {
     jobs.when_due(database, state => state.walls.times(it => it.switches), save_switch)
   })
@@ -20,7 +21,10 @@ fn save_switch(edit state: State, edit tx: Tx, wall_id: Str) {
 }
 
 pub fn restart_deadlines() {
-  database.change(rules.no_caller(), (state, _) => state.restart_deadlines(Clock.monotonic()))
+  database.change(rules.no_caller(), (state, _) => {
+    state.restart_deadlines(Clock.monotonic())
+    state.restart_waits(Clock.monotonic())
+  })
 }
 
 // Each round of the watch waits its turn to make a change, as a check-in does. If one takes longer
@@ -29,7 +33,7 @@ const longest_nap = 200ms
 const longest_round = 400ms
 
 // `jobs.when_due` won't do here, since it goes by the date.
-fn watch_for_silence() {
+fn watch_panels() {
   var uptime = Clock.monotonic()
   loop {
     uptime = begin_round(uptime) catch e {
@@ -38,14 +42,28 @@ fn watch_for_silence() {
       continue
     }
 
-    overdue = database.state().deadlines.all_by(it => it.due).through(due_key(uptime)).keys()
-    for wall_id in Set.of(overdue.map(key => key.0)) { save_silence(wall_id, uptime) }
+    // Silence comes first, so that a panel that has just gone quiet isn't released.
+    for wall_id in walls_due(database.state().deadlines, uptime) { save_silence(wall_id, uptime) }
+    for wall_id in walls_due(database.state().flapping.settle_times, uptime) {
+      save_settling(wall_id, uptime)
+    }
 
-    upcoming =
-      database.state().deadlines.all_by(it => it.due).after(due_key(uptime)).limit(1).values()
-    wake_at = min(upcoming.first() else MonotonicTime.distant_future(), uptime + longest_nap)
+    wake_at = min(
+      next_wake(database.state().deadlines, uptime),
+      next_wake(database.state().flapping.settle_times, uptime),
+    )
+
     if tasks.sleep(wake_at - Clock.monotonic()) is not :woke { return }
   }
+}
+
+fn walls_due(times: Deadlines, uptime: MonotonicTime) -> Set<Text> {
+  Set.of(times.all_by(it => it.due).through(due_key(uptime)).keys().map(key => key.0))
+}
+
+fn next_wake(times: Deadlines, uptime: MonotonicTime) -> MonotonicTime {
+  upcoming = times.all_by(it => it.due).after(due_key(uptime)).limit(1).values()
+  min(upcoming.first() else MonotonicTime.distant_future(), uptime + longest_nap)
 }
 
 // Returns the time that this round judges the deadlines by. A later one might be past a new stall.
@@ -68,5 +86,16 @@ fn save_silence(wall_id: Str, uptime: MonotonicTime) {
     })
   }) catch e {
     Log.line("couldn't record a silent player on wall {wall_id}: {e}")
+  }
+}
+
+fn save_settling(wall_id: Str, uptime: MonotonicTime) {
+  tasks.isolated(() => {
+    database.change(rules.no_caller(), (state, tx) => {
+      tx.allow_when_full()
+      state.release_settled(wall_id, tx.now, uptime)
+    })
+  }) catch e {
+    Log.line("couldn't release a settled panel on wall {wall_id}: {e}")
   }
 }

@@ -54,7 +54,7 @@ pub type Wall {
   claim not must_end_automatic_holds(@hardware, @current)
 
   // Nothing else touches the panels, their health or their holds.
-  claim every method except [advance, set_up, set_health, hold, release, change_hardware] {
+  claim every method except [advance, set_up, set_health, hold, release, settle, change_hardware] {
     identical(@hardware, old @hardware)
   }
 
@@ -125,7 +125,7 @@ pub fn Wall.advance(edit self, now: Moment) {
     @next = timed(cue, @hardware, @current, now)
   } else if must_end_automatic_holds(@hardware, cue.showing) {
     var last_revision = @last_revision
-    hardware = @hardware.without_holds(@hardware.settling())
+    hardware = @hardware.with_settled(@hardware.settling())
     current = replanned(cue.showing, hardware, false, edit last_revision)
     self = Wall { hardware, current, next: none, last_revision }
   } else {
@@ -210,7 +210,8 @@ pub fn Wall.withdraw_ready(edit self, panel_id: Str, now: Moment) {
   @next = timed(cue, @hardware, @current, now)
 }
 
-pub fn Wall.set_up(edit self, take setup: Setup, now: Moment) {
+// `settled` is the panels that have been working for the new `settle_seconds`.
+pub fn Wall.set_up(edit self, take setup: Setup, now: Moment, settled: [Text] = []) {
   proved require setup.is_buildable()
 
   claim @hardware.setup == setup
@@ -218,7 +219,7 @@ pub fn Wall.set_up(edit self, take setup: Setup, now: Moment) {
     @hardware.health_of(panel.id) == (old @hardware).health_of(panel.id)
   }
 
-  @change_hardware(@hardware.with_setup(setup), now)
+  @change_hardware(@hardware.with_setup(setup).with_settled(settled), now)
 }
 
 // `flapping` is those of the panels that are to be held for this death.
@@ -297,11 +298,20 @@ spec fn keeps_critical(before: Showing?, after: Showing?) -> Bool {
   }
 }
 
-pub fn Wall.release(edit self, panel_ids: [Text], now: Moment) {
-  claim every id in panel_ids { not @hardware.holds.has(id) }
+pub fn Wall.release(edit self, panel_id: Str, now: Moment) {
+  claim not @hardware.holds.has(panel_id)
+  claim if not (old @hardware).holds.has(panel_id) { identical(self, old self) }
 
-  if not panel_ids.any(panel_id => @hardware.is_held(panel_id)) { return }
-  @change_hardware(@hardware.without_holds(panel_ids), now)
+  if @hardware.is_held(panel_id) { @change_hardware(@hardware.without_hold(panel_id), now) }
+}
+
+// Ends any automatic holds on these panels, which have been working for long enough.
+pub fn Wall.settle(edit self, panel_ids: [Text], now: Moment) {
+  claim @hardware.is_after_settling(old @hardware)
+  claim every id in panel_ids { not @hardware.is_settling(id) }
+
+  if not panel_ids.any(id => @hardware.is_settling(id)) { return }
+  @change_hardware(@hardware.with_settled(panel_ids), now)
 }
 
 // The scene that's showing is rearranged at once, without waiting for anyone. Any automatic holds
@@ -332,7 +342,7 @@ fn Wall.change_hardware(edit self, wanted: Hardware, now: Moment) {
   }
 
   if must_end_automatic_holds(hardware, current) {
-    hardware = hardware.without_holds(hardware.settling())
+    hardware = hardware.with_settled(hardware.settling())
     last_revision = @last_revision
     if @current is some(showing) {
       current = replanned(showing, hardware, has_new_panels, edit last_revision)
