@@ -1304,6 +1304,8 @@ type Event =
   | breaks(Seat)
   | is_ready(Seat)
   | restarts(Seat)
+  | is_held(Seat)
+  | is_released(Seat)
   | all_ready
   | cue(Program)
   | call_off
@@ -1330,10 +1332,15 @@ type Player { health: Text = "working", quiet_ticks: Int = 0, ready_for: Int? = 
 
 type Account {
   players: List<Player> = List.filled(3, Player {}),
+  held: Set<Seat> = Set(),
   current: Program? = none,
   next: Program? = none,
   switch_at: Moment? = none,
   ticks_since_timed: Int = 0,
+}
+
+fn Account.is_live(self, seat: Seat) -> Bool {
+  @players[Int(seat)].health == "working" and not @held.has(seat)
 }
 
 fn wall_report() -> WallReport { json.decode<WallReport>(status().body) }
@@ -1344,8 +1351,10 @@ fn Account.check_in(edit self, seat: Seat, client: TestClient, health: Str) {
 
   (heard, report) = (told(client, health), wall_report())
   panel = report.setup.panels[Int(seat)]
-  expect heard.current?.tiles == report.current.map(it => tiles_on(panel, @current, it.windows))
-  expect heard.next?.tiles == report.next.map(it => tiles_on(panel, @next, it.windows))
+  (current, next) = if @held.has(seat) { (none, none) } else { (@current, @next) }
+  expect heard.held == @held.has(seat)
+  expect heard.current?.tiles == report.current.map(it => tiles_on(panel, current, it.windows))
+  expect heard.next?.tiles == report.next.map(it => tiles_on(panel, next, it.windows))
   expect heard.next?.switch_at == report.next?.switch_at
 }
 
@@ -1368,7 +1377,7 @@ fn tiles_on(panel: Panel, program: Program?, reported: [WindowReport]) -> List<T
 
 fn Account.report_ready(edit self, seat: Seat, client: TestClient) {
   revision = wall_report().next?.revision else 0
-  is_taken = @next is not none and @players[Int(seat)].health == "working"
+  is_taken = @next is not none and @is_live(seat)
   expect ready(client, revision).status() == if is_taken { 204 } else { 409 }
   if is_taken { @players[Int(seat)].ready_for = revision }
   @compare()
@@ -1401,11 +1410,11 @@ fn Account.compare(edit self) {
     == @next.map(it => it.windows().map(window => window.id))
 
   windows = (report.current?.windows else []) + (report.next?.windows else [])
-  var may_switch = @next is not none and @players.any(player => player.health == "working")
+  var may_switch = @next is not none and Seat.all.any(seat => @is_live(seat))
   for i, panel in report.setup.panels {
     for window in windows {
       area = window.shown else continue
-      if @players[i].health != "working" {
+      if not @is_live(Seat.all[i]) {
         expect window.priority is not :critical or not area.overlaps(panel.outline())
       } else if area.overlaps(panel.glass()) and @players[i].ready_for != report.next?.revision {
         may_switch = false
@@ -1449,6 +1458,15 @@ fn play(events: [Event]) {
         expect clients[Int(seat)].delete("/player/ready").status() == 204
         account.players[Int(seat)].ready_for = none
       }
+      :is_held(seat) => {
+        expect hold(seat.name, forced).status() == 200
+        _ = account.held.add(seat)
+        account.players[Int(seat)].ready_for = none
+      }
+      :is_released(seat) => {
+        expect release(seat.name).status() == 200
+        account.held.retain(other => other != seat)
+      }
       :cue(program) => {
         reply = operator().post("/walls/ops/cue", json.object().put("scene", program.name).finish())
         expect reply.status() == if is_free { 202 } else { 409 }
@@ -1475,6 +1493,147 @@ test "the server's replies agree with a plain account of the room" (events: Even
   set_time_limit(2m)
   opening: List<Event> = each([], [:cue(:wide), :all_ready, :pause(2), :cue(:mixed)])
   with_server(() => play(opening + events))
+}
+
+// This is a plain account of holds, in the ticket's words. Three panels show some critical windows
+// that take a whole panel each. Time passes in steps of 1.1s, which keep clear of whole seconds.
+type Settle = Int where 0 <= it <= 6
+type Flaps = Int where 1 <= it <= 3
+
+type HoldEvent =
+  | works(Seat)
+  | breaks(Seat)
+  | flaps(Seat, Flaps)
+  | hold(Seat, Bool)
+  | release(Seat)
+  | set_up(Settle)
+  | pause(Ticks)
+  | crash
+
+type HoldEvents = List<HoldEvent> where it.size <= 24
+type Holder = nobody | staff | service
+
+// `deaths` and `working_since` are in steps.
+type Screen {
+  works: Bool = true,
+  holder: Holder = :nobody,
+  deaths: List<Int> = [],
+  working_since: Int = 0,
+}
+
+fn Screen.release(edit self) {
+  @holder = :nobody
+  @deaths = []
+}
+
+type HoldAccount {
+  critical: Int,
+  settle: Int,
+  step: Int = 0,
+  screens: List<Screen> = List.filled(3, Screen {}),
+}
+
+fn HoldAccount.live(self) -> Int {
+  @screens.count(screen => screen.works and screen.holder is :nobody)
+}
+
+fn HoldAccount.hidden(self) -> Int { max(@critical - @live(), 0) }
+
+fn HoldAccount.end_automatic_holds(edit self) {
+  is_needed = @hidden() > 0 or @live() == 0
+  for edit screen in @screens {
+    has_settled = @step - screen.working_since >= @settle
+    if screen.holder is :service
+        and (@settle == 0 or (screen.works and (is_needed or has_settled))) {
+      screen.release()
+    }
+  }
+}
+
+fn HoldAccount.check_in(edit self, seat: Seat, client: TestClient, works: Bool) {
+  edit screen = @screens[Int(seat)]
+  if works and not screen.works { screen.working_since = @step }
+  if screen.works and not works and screen.holder is :nobody and @settle > 0 {
+    screen.deaths.push(@step)
+    if screen.deaths.count(step => @step - step < @settle) >= 3 { screen.holder = :service }
+  }
+
+  screen.works = works
+  @end_automatic_holds()
+  expect told(client, if works { "working" } else { "failed" }).held
+    == (@screens[Int(seat)].holder is not :nobody)
+}
+
+fn HoldAccount.hold(edit self, seat: Seat, force: Bool) {
+  var after = copy self
+  after.screens[Int(seat)].holder = :staff
+  after.end_automatic_holds()
+  after.compare(hold(seat.name, previewed))
+
+  is_made = force or after.hidden() <= @hidden()
+  reply = if force { hold(seat.name, forced) } else { hold(seat.name) }
+  expect reply.status() == if is_made { 200 } else { 409 }
+  if is_made { self = after }
+}
+
+fn HoldAccount.compare(self, reply: Reply) {
+  report = json.decode<WallReport>(reply.body)
+  holders = Seat.all.map(seat => match report.holds.get(seat.name) {
+    none => Holder.nobody
+    some(it) => if it.by is none { :service } else { :staff }
+  })
+
+  expect holders == @screens.map(screen => screen.holder)
+  expect report.current?.windows.count(window => window.outcome is :hidden) == @hidden()
+}
+
+fn play_holds(critical: Int, events: [HoldEvent]) {
+  var account = HoldAccount { critical, settle: 4 }
+  clients = working_players(Setup { ..hd_grid(3, 1), settle_seconds: account.settle })
+  show(clients, "day", List.filled_by(critical, i => rigid("w{i}", hd_cells(i, 0))))
+  for event in events {
+    match event {
+      :works(seat) => account.check_in(seat, clients[Int(seat)], true)
+      :breaks(seat) => account.check_in(seat, clients[Int(seat)], false)
+      :flaps(seat, times) => for _ in 0..times {
+        for works in [false, true] { account.check_in(seat, clients[Int(seat)], works) }
+      }
+      :hold(seat, force) => account.hold(seat, force)
+      :release(seat) => {
+        expect release(seat.name).status() == 200
+        edit screen = account.screens[Int(seat)]
+        if screen.holder is not :nobody { screen.release() }
+      }
+      :set_up(seconds) => {
+        set_up_again(Setup { ..hd_grid(3, 1), settle_seconds: seconds })
+        account.settle = seconds
+        for edit screen in account.screens {
+          if seconds == 0 { screen.deaths = [] }
+        }
+      }
+      :pause(steps) => {
+        wait(1.1s * steps)
+        account.step += steps
+      }
+      :crash => {
+        power_loss()
+        start([])
+        for edit screen in account.screens {
+          screen = Screen { ..screen, deaths: [], working_since: account.step }
+        }
+      }
+    }
+
+    account.end_automatic_holds()
+    account.compare(status())
+  }
+}
+
+test "the server's holds agree with a plain account of them" (events: HoldEvents) with scenarios {
+  set_time_limit(2m)
+  critical = each(0, 1, 2)
+  opening: List<HoldEvent> = each([], [:flaps(:a, 3), :pause(1), :flaps(:b, 2)])
+  with_server(() => play_holds(critical, opening + events))
 }
 
 // Each wall stands for a customer: its players may reach nothing of another's. There are no
