@@ -47,7 +47,7 @@ fn largest_wall(play: Int = 0) -> Text {
       """
   })
 
-  "\{\"silence_seconds\": 3600, \"panels\": [{panels.join(",")}]}"
+  "\{\"silence_seconds\": 3600, \"settle_seconds\": 3600, \"panels\": [{panels.join(",")}]}"
 }
 
 // 64 critical windows of four panels each, which leave no panel spare.
@@ -124,6 +124,35 @@ fn fail_an_uneven_wall(installer: web.Client) {
   var rng = random.new(1)
   rng.shuffle(edit players)
   for player in players[..80] { _ = check_in(player, "failed") }
+  flap_where_needed(players[80])
+  hold_and_release(installer, "uneven", players[81])
+}
+
+// The first ticker is hidden by now, so the hold ends as the panel comes back. That's the most work
+// that a check-in can be, since it plans the current scene twice.
+fn flap_where_needed(player: web.Client) {
+  for death in 1..=3 {
+    if check_in(player, "failed").at("held").bool() != (death == 3) {
+      panic("a flap was miscounted")
+    }
+
+    if check_in(player, "working").at("held").bool() { panic("a panel that's needed is held") }
+  }
+}
+
+fn hold_and_release(installer: web.Client, wall_id: Str, player: web.Client) {
+  panel_id = copy check_in(player, "working").at("panel").text()
+  path: Url = "/walls/{wall_id}/panels/{panel_id}/hold"
+  preview = send(installer, "PUT", path, `{"reason": "cracked", "preview": true}`)
+  made = send(installer, "PUT", path, `{"reason": "cracked", "force": true}`)
+  for scene in ["current", "next"] {
+    if made.at(scene).json() != preview.at(scene).json() { panic("a preview was wrong") }
+    if check_in(player, "working").at(scene).at("tiles").json() != "[]" {
+      panic("a held panel has tiles")
+    }
+  }
+
+  if send(installer, "DELETE", path).at("holds").json() != `{}` { panic("a hold wasn't released") }
 }
 
 fn fail_a_staircase(installer: web.Client, width: Int) {
@@ -145,6 +174,8 @@ fn fail_a_staircase(installer: web.Client, width: Int) {
       if top < 12_900 and top + height > 12_800 { panic("a critical window is on a dead panel") }
     }
   }
+
+  hold_and_release(installer, id, players[64])
 }
 
 fn main() {
