@@ -34,7 +34,11 @@ pub fn Hardware.is_settling(self, panel_id: Str) -> Bool {
   @is_working(panel_id) and @holds.get(panel_id) is some(hold) and hold.by is none
 }
 
-pub fn Hardware.settling(self) -> List<Text> { @holds.keys().filter(id => @is_settling(id)) }
+pub fn Hardware.settling(self) -> List<Text> {
+  claim every id: Text { result.has(id) == @is_settling(id) }
+
+  @holds.keys().filter(id => @is_settling(id))
+}
 
 pub fn Hardware.dead_outlines(self) -> List<Rect> {
   // No other panel is counted as dead, which would excuse hiding the windows on it.
@@ -107,6 +111,12 @@ pub fn Hardware.with_settled(self, panel_ids: [Text]) -> Hardware {
   var changed = copy self
   changed.holds.retain((id, _) => not (panel_ids.has(id) and @is_settling(id)))
   changed
+}
+
+pub fn Hardware.with_all_settled(self) -> Hardware {
+  claim result.is_after_settling(self) and result.settling().is_empty()
+
+  @with_settled(@settling())
 }
 
 pub fn Hardware.with_health(self, panel_ids: [Text], health: Health) -> Hardware {

@@ -266,9 +266,12 @@ fn State.count_deaths(
   panel_ids: [Text],
   uptime: MonotonicTime,
 ) -> List<Text> {
-  (dying, settle_seconds) = error.found(@walls.read(wall_id, wall => {
+  claim succeeds == (old @walls).has(wall_id)
+  claim identical(self, State { ..old self, flapping: @flapping })
+
+  (dying, settle_seconds) = @walls.read(wall_id, wall => {
     (panel_ids.filter(id => wall.hardware.is_in_service(id)), wall.hardware.setup.settle_seconds)
-  }))
+  }) else fail error.not_found()
 
   for id in panel_ids { @flapping.break_wait((wall_id, id)) }
   var flapping = List<Text>()

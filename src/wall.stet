@@ -53,6 +53,15 @@ pub type Wall {
   // A bad network mustn't black out the room.
   claim not must_end_automatic_holds(@hardware, @current)
 
+  // Neither a player's news nor the passing of time makes or ends a hold by staff.
+  claim every method except [set_up, hold, release, change_hardware] {
+    every id: Text {
+      if (old @hardware).holds.get(id)?.by is not none or @hardware.holds.get(id)?.by is not none {
+        @hardware.holds.get(id) == (old @hardware).holds.get(id)
+      }
+    }
+  }
+
   // Nothing else touches the panels, their health or their holds.
   claim every method except [advance, set_up, set_health, hold, release, settle, change_hardware] {
     identical(@hardware, old @hardware)
@@ -125,7 +134,7 @@ pub fn Wall.advance(edit self, now: Moment) {
     @next = timed(cue, @hardware, @current, now)
   } else if must_end_automatic_holds(@hardware, cue.showing) {
     var last_revision = @last_revision
-    hardware = @hardware.with_settled(@hardware.settling())
+    hardware = @hardware.with_all_settled()
     current = replanned(cue.showing, hardware, false, edit last_revision)
     self = Wall { hardware, current, next: none, last_revision }
   } else {
@@ -274,6 +283,10 @@ pub fn Wall.hold(
 
 // Returns the critical windows that are shown in `before`, and hidden once it has been rearranged.
 fn critical_lost(before: Showing?, after: Showing?) -> List<Text> {
+  proved require before?.windows() == after?.windows()
+
+  claim result.is_empty() == keeps_critical(before, after)
+
   was = before else return []
   now = after else panic("a rearrangement keeps its scene")
   var lost = List<Text>()
@@ -342,7 +355,7 @@ fn Wall.change_hardware(edit self, wanted: Hardware, now: Moment) {
   }
 
   if must_end_automatic_holds(hardware, current) {
-    hardware = hardware.with_settled(hardware.settling())
+    hardware = hardware.with_all_settled()
     last_revision = @last_revision
     if @current is some(showing) {
       current = replanned(showing, hardware, has_new_panels, edit last_revision)
