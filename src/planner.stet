@@ -13,8 +13,8 @@ import ./space { Space }
 import ./surface { Edges, Surface, is_usable, working_space }
 import ./vacancy { Vacancy }
 
-// The careful plan gets about 150 ms, since a panel's death plans two scenes, and a change to the
-// store is refused after a second.
+// The careful plan gets about 150 ms, since a change to the store is refused after a second. A
+// panel's death plans two scenes, and the current one again if it ends an automatic hold.
 const max_steps = 100_000_000
 
 // `dead` is the outlines of the dead panels.

@@ -379,11 +379,11 @@ test "no packing is missed on 10,000 small walls" {
 }
 
 // The critical windows are cut from a packing too, but come among many others that may not fit.
-fn expect_critical_ones_are_packed(seed: Int, steps: Int) {
+fn expect_critical_ones_are_packed(seed: Int, steps: Int, others: Int? = none) {
   var rng = random.new(seed), windows = List<Window>()
   wall = SmallWall(edit rng)
   var wanted = wall.tight_packing(edit rng).map(place => (Priority.critical, place.extent()))
-  for _ in 0..[1, 2, 5, 12][rng.below(4)] {
+  for _ in 0..(others else [1, 2, 5, 12][rng.below(4)]) {
     size = Extent { width: 1 + rng.below(12), height: 1 + rng.below(12) }
     wanted.push((if rng.below(4) == 0 { :normal } else { :important }, size))
   }
@@ -413,6 +413,14 @@ test "no packing of the critical windows is missed on 5,000 small walls" {
   set_time_limit(2m)
   steps = either_plan()
   for seed in 0..5_000 { expect_critical_ones_are_packed(seed, steps) }
+}
+
+test "the critical windows are packed in good time among sixty others" {
+  set_time_limit(2m)
+  (steps, limits) = (either_plan(), tasks.Limits { cpu: :total(250ms) })
+  for seed in 0..300 {
+    tasks.isolated(limits: limits, () => expect_critical_ones_are_packed(seed, steps, others: 60))
+  }
 }
 
 test "critical windows that are packed by themselves still shrink for the important ones" {
