@@ -2,7 +2,8 @@
 
 An HTTP service that tells each player behind a wall of screens which part of each picture to draw.
 When a panel dies, it moves important windows onto working panels, and reports what it had to shrink
-or hide. A new scene gets one switching time for all players, once they're ready for it.
+or hide. A new scene gets one switching time for all players, once they're ready for it. Staff
+can hold a bad panel out of service, and one that keeps dropping out can be held automatically.
 
 ## Running it
     stet build
@@ -47,7 +48,8 @@ operator may. An error is `{"error": CODE, "message": …}`. Names are 1 to 64 o
 | Installer | `PUT`, `DELETE /walls/:wall` | Sets up or removes a wall |
 | Installer | `POST /walls/:wall/panels/:panel/key` | Issues the player's `key`, and revokes its old one |
 | Operator | `GET /walls` | Lists the walls |
-| Operator | `GET /walls/:wall` | Reports each panel's health, and the `current` and `next` scenes |
+| Operator | `GET /walls/:wall` | Reports each panel's health, the `holds`, and the `current` and `next` scenes |
+| Operator | `PUT`, `DELETE /walls/:wall/panels/:panel/hold` | Holds a panel out of service for `{"reason": …}`, or releases it |
 | Operator | `GET /walls/:wall/scenes` | Lists the scenes |
 | Operator | `GET`, `PUT`, `DELETE /walls/:wall/scenes/:scene` | Reads, saves or removes a scene |
 | Operator | `POST`, `DELETE /walls/:wall/cue` | Makes `{"scene": …}` the next scene, or calls that off |
@@ -69,10 +71,32 @@ its coarsest screen as the unit.
 | `rotation` | How far it's turned clockwise: 0 (the default), 90, 180 or 270 |
 | `resolution` | Its `width` and `height` in pixels, if it has more than one for each unit |
 
-A panel is dead unless its health is `working`. It's `unseen` before its first check-in, `failed` if
-its player says so, and `silent` after the wall's `silence_seconds` (10 by default) without one.
-Setting the wall up again with a lower value applies it at once, and a higher one from each player's
-next check-in.
+A panel is dead if it's held, or its health isn't `working`. It's `unseen` before its first check-in,
+`failed` if its player says so, and `silent` after the wall's `silence_seconds` (10 by default) without
+one. Setting the wall up again with a lower value applies it at once, and a higher one from each
+player's next check-in.
+
+### Holds
+Hold a panel whose screen is cracked, say, or whose player never reports ready. It counts as dead at
+once, in both scenes and even while a switch has its time, though its health is still recorded. The
+hold outlasts a restart, a new key and a new setup. It ends when staff release it or remove the panel.
+Both routes reply with the wall's report, whose `holds` has each one's `reason`, `since` and `by`.
+
+| Field | Meaning |
+|-|-|
+| `reason` | 1 to 200 characters. The hold replaces any that the panel has |
+| `force` | If it's true, the hold is made even if it hides a critical window that's now shown in either scene. Otherwise that gets 409 `would_hide_critical`, and the message names the windows |
+| `preview` | If it's true, nothing changes, and the reply is the report that a forced hold would give |
+
+A wall's setup may have `settle_seconds`, up to 3600. A panel that goes from `working` to `failed` or
+`silent` three times within that is held automatically, with the `reason` "flapping" and a null `by`.
+Deaths while it's held don't count, and a release clears its count. Such a hold ends when:
+- the panel has been `working` for `settle_seconds` without a break, or
+- staff release it, or replace it with their own, or
+- the panel is `working` and the room needs it, because the current scene has a critical window
+  hidden, or no other panel is both working and unheld.
+
+A new `settle_seconds` applies at once. The default is 0, which turns this off and ends any such holds.
 
 ### Windows
 A window stretches its `picture` over its `area`, and may be shrunk as far as its `min_size`.
@@ -84,8 +108,9 @@ A window stretches its `picture` over its `area`, and may be shrunk as far as it
 | `normal` | It stays while any of it shows, unless a higher one needs its place. Then it gets what's left |
 
 On a wall of up to 16 panels, with up to four windows that are critical or important, those are all
-shown on working panels whenever they can all fit at sizes that they may have. Beyond that size the
-search may miss a packing, and hide a window that a cleverer one would fit.
+shown on working panels whenever they can all fit at sizes that they may have. If it has up to four
+critical windows, those are all shown whenever they can fit by themselves, whatever others there are.
+Beyond that size the search may miss a packing, and hide a window that a cleverer one would fit.
 
 The work of rearranging is limited, so that a death is recorded on a wall of any shape. A very
 intricate wall, such as 256 long panels in a staircase, gets a quicker and plainer plan, in which
@@ -104,6 +129,8 @@ and an `outcome`: `as_arranged`, `obscured` (in place, but partly on a dead pane
    there are no tiles. After a restart, withdraw that report until they're loaded again.
 4. Switch at `next.switch_at`, by the service's clock. The latest reply always wins, so don't switch
    if the time has gone back to null.
+5. While the reply's `held` is true, there are no tiles, so show black. Keep checking in with the
+   panel's true health, but skip step 3, since a report of ready gets 409 `panel_not_working`.
 
 ## Limits to plan for
 - **Check-ins.** One service takes about 5,000 a second at the largest size, for all of its walls
@@ -114,6 +141,7 @@ and an `outcome`: `as_arranged`, `obscured` (in place, but partly on a dead pane
   That doesn't count as silence, but a player that really has died is found later.
 - **A full disk.** A death can't be recorded while the disk is full. A report of failure gets 507, and
   the panel keeps its windows until there's room.
+- **Going back.** A build from before holds can't open the data once this one has saved a wall.
 - **Tiny pictures.** A pixel is never repeated, so a picture with very few pixels may leave panels
   black. A 1 by 1 picture across three panels lights only the middle one.
 
@@ -123,14 +151,19 @@ They take the store's word that rows read back unchanged.
 
 ### Proved
 - **Crops.** A saved wall's panels have different ids and don't overlap, and each one's glass is
-  inside its outline, however it's turned. The instructions for a panel have one tile for each window
-  with a pixel centered on its glass, and no others, and the crop is exactly those pixels. So no pixel
-  goes to two players, and one is left out only if its center is on no glass.
+  inside its outline, however it's turned. The instructions for an unheld panel have one tile for each
+  window with a pixel centered on its glass, and no others, and the crop is exactly those pixels. So no
+  pixel goes to two players, and one is left out only if its center is on no unheld panel's glass.
 - **Targets.** A tile's `target` is exactly the screen's pixels that the room sees inside the window,
   and its `rotation` makes the picture upright.
 - **Dead panels.** A wall's current and next layouts never have a critical window on a panel that's
-  recorded as dead. Nor do they have windows that overlap, or one under its minimum size. This rests
-  on a check at run time (below).
+  held or recorded as dead. Nor do they have windows that overlap, or one under its minimum size. This
+  rests on a check at run time (below).
+- **Holds.** A held panel's instructions say that it's held, and have no tiles. A hold by staff is
+  either made or leaves the wall as it was. A forced one is always made, and any other hides no
+  critical window that was shown, in either scene. No change of health, switch or settling makes or
+  ends a hold by staff. No wall has an automatic hold on a working panel while its current scene has a
+  critical window hidden, or while no panel is both working and unheld.
 - **Health.** A check-in records the health that it's given, and gives a working player
   `silence_seconds` more. One that's refused gives it no more than that, and a refused report of
   failure gives it none. A sweep of a wall records each overdue player as silent. None of those changes
@@ -141,13 +174,13 @@ They take the store's word that rows read back unchanged.
   hides a window only if, with the others where they are and as large as they are, it has no place
   clear of dead panels and holes, at any size that it may have. A critical or important window would
   have none even without those of a lower priority and the later ones of its own.
-- **Reports.** A report has every window of both scenes, with its place as arranged and as shown. Its
-  outcome is `hidden`, `shrunk` or `moved` exactly if it was, and `as_arranged` only if it's in its
-  place and on no dead panel.
+- **Reports.** A report has every hold, and every window of both scenes, with its place as arranged and
+  as shown. Its outcome is `hidden`, `shrunk` or `moved` exactly if it was, and `as_arranged` only if
+  it's in its place and on no dead panel.
 - **Readiness.** The next scene has a switching time only while some panel works, and every working
   panel with something to draw or clear is recorded as ready. It has one if some panel works and all
   that do are ready. A report is taken only from a working panel for the next scene's revision, and is
-  forgotten if that layout changes or the panel dies.
+  forgotten if that layout changes or the panel dies. In all of this, a held panel counts as dead.
 - **Switching.** For every route and timer: a time is 3 seconds ahead when it's given. Unless it's
   withdrawn or the revision changes, it moves only to stay within 3 seconds of a clock that was set
   back. While it stands, the scene can't be replaced or called off. A wall changes scene no sooner
@@ -158,22 +191,28 @@ They take the store's word that rows read back unchanged.
 A change that fails one of these is refused, and saves nothing.
 - Each of the planner's answers keeps critical windows off dead panels, and windows apart and within
   their sizes. A scene that's cued has no window id twice.
-- Only installers change panels and keys. Only staff change a scene, cue one or call one off.
+- Only installers change panels and keys. Only staff change a scene, cue one or call one off, and
+  only staff make or end a hold in someone's name.
 - Only a panel's own player sets its health or says that it's ready, except that a timer may find it
-  silent. Only that player, an installer, the panel's death or a new revision withdraws its readiness.
-  No other caller can put off its deadline.
+  silent. Only that player, an installer, the panel's death or hold, or a new revision withdraws its
+  readiness. No other caller can put off its deadline.
 
 ### Only tested
 - That the routes hand these functions the right values and send their answers as JSON, who may call
   each route, and a report's `dead_panels` and `waiting_for`. One test plays generated events against
   the server, and compares its replies with a plain account of the room.
+- When a panel is held automatically, that such a hold lasts until it should and no longer, and that a
+  hold outlasts a restart and a new setup. Also previews, that a hold is refused only if it would hide
+  a critical window, and which ones the refusal names. Generated events test most of this against a
+  plain account of holds.
 - That the timers run on time, that a start gives a player just `silence_seconds`, that silence is
   noticed whichever way the clock is set, and that the service's own stalls and refusals aren't
   counted as silence.
 - That the planner passes its check, and finishes in time on walls of 256 panels in many shapes. Also
   that it keeps windows in shape and off holes, leaves a healthy wall as it was arranged, shrinks or
   moves some windows to fit others in, and takes an important window off dead panels if there's room.
-- That on up to 16 panels it fits up to four critical or important windows whenever they can all fit.
-  Also that the usual plan gives such a window its place or its full size back if there's room, and
-  leaves a normal one where any of it still shows.
+- That on up to 16 panels it fits up to four critical or important windows whenever they can all fit,
+  and up to four critical ones whenever they can fit by themselves. Also that the usual plan gives such
+  a window its place or its full size back if there's room, and leaves a normal one where any of it
+  still shows.
 - Races, and recovery from crashes and disk faults.
