@@ -1,10 +1,8 @@
 # Notes
 
 ## Open questions
-- **Should deaths count while `settle_seconds` is 0?** They don't, and setting it to 0 forgets those
-  that were counted. So once it's turned on, a panel is held only at its third death from then.
-- **Should a small wall with five or more critical windows try every packing of the first four?** It
-  doesn't. Rule 12 is read as rule 10 is, as being about scenes with no more than four.
+- **Should a scene come on at its `at` though a player isn't ready?** It doesn't, since rule 3 outranks
+  the ticket. It comes on 3 seconds after the last report, however late that is, unless it's called off.
 
 ## Rules that must always hold
 A held panel counts as dead, and not as working, in all of these but 8, 9 and 15, which go by health.
@@ -26,18 +24,25 @@ A held panel counts as dead, and not as working, in all of these but 8, 9 and 15
     panels whenever they can all fit.
 11. On any wall that's accepted, the work of rearranging never leaves a critical window on a dead panel.
 12. On a wall of up to 16 panels, up to four critical windows are all shown whenever they can fit by
-    themselves, whatever other windows there are.
+    themselves, whatever other windows there are. A scene with five or more isn't promised that packing.
 13. A held panel is given nothing to draw, has no critical window on it, and holds up no switch,
     whatever its player says.
 14. Only staff can end a hold that staff made, and making one never hides a critical window without
     `force`.
 15. An automatic hold never keeps a working panel out while the current scene has a critical window
     hidden, or while no panel is both working and unheld.
+16. A scene never comes on before its `at`, unless the clock is set back once it has a switching time.
+17. A cue that was called off or replaced never comes on, whatever its `at` was.
 
 ## Other rules
-- A switching time is 3 seconds after the last report. If the clock is set back so that it's further
-  off than that, the next check-in brings it to 3 seconds ahead. Until it has passed, operators can't
-  cue another scene or call it off (409). Before there's a time, a new cue replaces the old one.
+- A switching time is 3 seconds ahead when it's given. That's at the last report, or 3 seconds before
+  the cue's `at` if that's later. If the clock is set back so that it's further off than that, the next
+  check-in brings it to 3 seconds ahead, even if that's before `at`. Until it has passed, operators
+  can't cue another scene or call it off (409). Before there's a time, a new cue replaces the old one.
+- A cue keeps its `at` through a restart and any rearranging, and a new cue drops it. If the service
+  is down 3 seconds before `at`, or the clock jumps past that, the 3 seconds start as soon as they can.
+- An `at` that's under 3 seconds ahead gets 422 `too_soon`, even while a switch is under way. It may be
+  any distance beyond that, and have any UTC offset. A null `at` makes an ordinary cue.
 - Only a change of scene waits for the players. When a panel dies, comes back, is held or is released,
   the scene that's showing is rearranged at once, and neighbors may disagree until each has checked in
   again.
@@ -79,5 +84,6 @@ A held panel counts as dead, and not as working, in all of these but 8, 9 and 15
 - When the room needs them, the automatic holds on all working panels end together, even if one
   would have been enough. A cued scene with a critical window hidden ends them when it comes on.
 - A `DELETE` on a panel with no hold isn't a release, so its count of deaths stands.
+- Deaths don't count while `settle_seconds` is 0, and setting it to 0 forgets those that were counted.
 - A new `settle_seconds` is measured from the deaths and the recovery that have already happened.
 - A restart keeps automatic holds, forgets the counts of deaths, and begins each wait afresh.
