@@ -82,7 +82,10 @@ pub fn State.change_wall(
 ) -> Wall {
   var wall = @wall(wall_id)
   wall.advance(now)
-  change(edit wall) catch refusal { fail error.conflict("{refusal.reason}", code: "{refusal}") }
+  change(edit wall) catch refusal {
+    fail error.new(refusal.status, "{refusal.reason}", code: "{refusal}")
+  }
+
   if @walls.read(wall_id, saved => saved == wall) != true { @walls.put(wall_id, wall) }
   wall
 }

@@ -16,14 +16,21 @@ pub data Showing { scene_id: Text, revision: Int, layout: Layout }
 
 pub fn Showing.windows(self) -> List<Window> { @layout.windows() }
 
-// The scene that's to come. `ready` is the panels whose players are ready for its revision.
-pub data Cue { showing: Showing, ready: List<Text> = [], switch_at: Moment? = none }
+// The scene that's to come. `ready` is the panels whose players are ready for its revision. `at` is
+// the time that an operator set for it, if any, and `switch_at` is the one that players are given.
+pub data Cue {
+  showing: Showing,
+  ready: List<Text> = [],
+  switch_at: Moment? = none,
+  at: Moment? = none,
+}
 
-pub table Refusal   | reason: Literal {
-  switch_under_way  | "a switch has its time already, so try again once that has passed"
-  nothing_cued      | "no scene is cued"
-  stale_revision    | "that isn't the next scene's revision"
-  panel_not_working | "this panel isn't working, so check in first"
+pub table Refusal   | status: u16 | reason: Literal {
+  switch_under_way  | 409         | "a switch has its time already, so try again once that has passed"
+  nothing_cued      | 409         | "no scene is cued"
+  stale_revision    | 409         | "that isn't the next scene's revision"
+  panel_not_working | 409         | "this panel isn't working, so check in first"
+  too_soon          | 422         | "a set time has to be at least 3 seconds ahead"
 }
 
 pub type Wall {
@@ -45,8 +52,9 @@ pub type Wall {
   claim if @current is some(showing) { showing.revision <= @last_revision }
   claim if @next is some(cue) { cue.showing.revision <= @last_revision }
 
-  // The next scene has a switching time exactly while nothing holds it back.
-  claim if @next is some(cue) {
+  // The next scene has a switching time exactly while nothing holds it back, except that one with a
+  // set time may still be waiting for that.
+  claim if @next is some(cue) and (cue.at is none or cue.switch_at is not none) {
     (cue.switch_at is not none) == may_switch(@hardware, @current, cue.showing, cue.ready)
   }
 
@@ -98,15 +106,33 @@ fn must_end_automatic_holds(hardware: Hardware, current: Showing?) -> Bool {
   not hardware.setup.panels.any(panel => hardware.is_in_service(panel.id))
 }
 
-// Gives a cue its switching time, lets it keep the one that it has, or withdraws it.
+// Gives a cue its switching time unless that would be before its `at`, lets it keep the one that it
+// has, or withdraws it.
 fn timed(take cue: Cue, hardware: Hardware, current: Showing?, now: Moment) -> Cue {
   if not may_switch(hardware, current, cue.showing, cue.ready) {
     return Cue { ..cue, switch_at: none }
   }
 
-  // If the clock has been set back, the time that was given would hold up the wall for as long.
   latest = now + switch_lead
+  if cue.switch_at is none and cue.at is some(at) and latest < at { return cue }
+
+  // If the clock has been set back, the time that was given would hold up the wall for as long.
   Cue { ..cue, switch_at: min(cue.switch_at else latest, latest) }
+}
+
+// Returns when the next scene is to get its switching time, if it's waiting for nothing but that.
+pub fn Wall.countdown_time(self) -> Moment? {
+  cue = try @next
+  at = try cue.at
+  is_waiting = cue.switch_at is none and may_switch(@hardware, @current, cue.showing, cue.ready)
+  if is_waiting { at - switch_lead } else { none }
+}
+
+// Gives the next scene its switching time, if `countdown_time` has come. `advance` doesn't, or a
+// cue that's still reported with no time could refuse to be called off.
+pub fn Wall.start_countdown(edit self, now: Moment) {
+  cue = @next else return
+  @next = timed(cue, @hardware, @current, now)
 }
 
 // Brings this wall up to `now`, by switching to the next scene if its time has come. The players do
@@ -142,8 +168,8 @@ pub fn Wall.advance(edit self, now: Moment) {
   }
 }
 
-// Makes a scene the next one, in place of any other.
-pub fn Wall.cue(edit self, scene_id: Str, windows: [Window], now: Moment) {
+// Makes a scene the next one, in place of any other. If there's an `at`, it waits until then.
+pub fn Wall.cue(edit self, scene_id: Str, windows: [Window], now: Moment, at: Moment? = none) {
   require has_distinct_ids(windows)
 
   claim if succeeds {
@@ -154,18 +180,21 @@ pub fn Wall.cue(edit self, scene_id: Str, windows: [Window], now: Moment) {
     @next is some(cue)
       and cue.showing.scene_id == scene_id
       and cue.showing.windows() == windows
+      and cue.at == at
       and planner.hides_only_for_want_of_room(@hardware.setup.panels, cue.showing.layout)
   }
 
-  claim succeeds == ((old self).next?.switch_at is none)
+  claim succeeds
+    == ((old self).next?.switch_at is none and not (at is some(time) and time < now + 3s))
   claim if fails { identical(self, old self) }
   claim if succeeds { schedule.is_timed_fairly(old @next, @next, now) }
 
+  if at is some(time) and time < now + switch_lead { fail Refusal.too_soon }
   @check_no_switch_under_way()
   layout = planner.arrange(@hardware.setup.panels, @hardware.dead_outlines(), windows)
   @last_revision += 1
   showing = Showing { scene_id, revision: @last_revision, layout }
-  @next = timed(Cue { showing }, @hardware, @current, now)
+  @next = timed(Cue { showing, at }, @hardware, @current, now)
 }
 
 pub fn Wall.cancel_cue(edit self) {
@@ -365,13 +394,9 @@ fn Wall.change_hardware(edit self, wanted: Hardware, now: Moment) {
   if @next is some(cue) {
     showing = replanned(cue.showing, hardware, has_new_panels, edit last_revision)
     kept = if showing.revision == cue.showing.revision {
-      Cue {
-        showing,
-        ready: cue.ready.filter(id => hardware.is_in_service(id)),
-        switch_at: cue.switch_at,
-      }
+      Cue { ..cue, showing, ready: cue.ready.filter(id => hardware.is_in_service(id)) }
     } else {
-      Cue { showing }
+      Cue { showing, at: cue.at }
     }
 
     next = timed(kept, hardware, current, now)

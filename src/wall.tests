@@ -92,3 +92,80 @@ test "turning a panel gives both scenes a new revision" {
   wall.set_up(setup, start + 4s)
   expect wall.current?.revision == 3 and wall.next_revision() == 4 and wall.next?.switch_at is none
 }
+
+const evening = start + 1h
+
+// Its one window is on a.
+fn cued_for_evening() -> Wall {
+  var wall = working_wall()
+  wall.cue("night", [window(:critical, cell(0))], start, at: evening)
+  wall
+}
+
+test "a scene with a set time gets its switching time 3 seconds before, and no sooner" {
+  var wall = cued_for_evening()
+  wall.ready("a")
+  expect wall.countdown_time() == evening - 3s
+  wall.start_countdown(evening - 3s - 1us)
+  expect wall.next?.switch_at is none
+
+  late = each(0s, 1us, 1h)
+  wall.start_countdown(evening - 3s + late)
+  expect wall.next?.switch_at == evening + late and wall.countdown_time() is none
+}
+
+test "a set time has to be at least 3 seconds ahead" {
+  var wall = cued_for_evening()
+  before = copy wall
+  expect wall.cue("drill", [], start, at: start + each(-1h, 0s, 3s - 1us)) fails :too_soon
+  expect wall == before
+
+  wall.cue("drill", [], start, at: start + 3s)
+  expect wall.next?.switch_at == start + 3s
+}
+
+test "a set time doesn't switch a player that isn't ready" {
+  var wall = cued_for_evening()
+  expect wall.countdown_time() is none
+  wall.start_countdown(evening)
+  expect wall.next?.switch_at is none
+  wall.ready("a", evening + 1m)
+  expect wall.next?.switch_at == evening + 1m + 3s
+}
+
+test "a cue can be called off until it has its switching time, even after its set time" {
+  var wall = cued_for_evening()
+  wall.ready("a")
+  wall.advance(evening + 1m)
+  wall.cancel_cue()
+  wall.start_countdown(evening + 1m)
+  expect wall.next is none and wall.current is none
+}
+
+test "a set time outlasts every kind of rearranging" {
+  var wall = cued_for_evening(), setup = row_of_three()
+  setup.panels[0].rotation = 180
+  match each(0..4) {
+    0 => wall.set_health(["a"], :failed, start)
+    1 => wall.set_health(["c"], :silent, start)
+    2 => expect wall.hold("a", "cracked", "otto", start).is_empty()
+    else => wall.set_up(setup, start)
+  }
+
+  for id in ids {
+    if wall.hardware.is_in_service(id) { wall.ready(id) }
+  }
+
+  expect wall.next?.at == evening and wall.next?.switch_at is none
+}
+
+test "a switching time stands if the clock is set back, but once it's withdrawn, at holds again" {
+  var wall = cued_for_evening()
+  wall.ready("a", evening - 3s)
+  wall.advance(start)
+  expect wall.next?.switch_at == start + 3s
+
+  wall.withdraw_ready("a", start)
+  wall.ready("a", start)
+  expect wall.next?.switch_at is none and wall.countdown_time() == evening - 3s
+}
