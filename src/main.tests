@@ -1293,6 +1293,182 @@ test "a hold by staff stands, whatever the panel's player does at the same momen
   })
 }
 
+fn two_windows(scene_id: Str) -> List<Window> {
+  [
+    rigid("{scene_id}-alarms", hd_cells(0, 0)),
+    Window { ..rigid("{scene_id}-map", hd_cells(1, 0)), priority: :normal },
+  ]
+}
+
+fn cue_at(scene_id: Str, at: Moment?, wall_id: Str = "ops") -> Reply {
+  operator()
+    .post("/walls/{wall_id}/cue", json.object().put("scene", scene_id).put("at", at).finish())
+}
+
+// Two panels that show day, and have night cued for 8 seconds after `began`.
+type Handover { a: TestClient, b: TestClient, began: Moment }
+
+fn Handover.new() -> Handover {
+  [a, b] = working_players(hd_grid(2, 1, silence_seconds: 600)) else panic("there are two")
+  show([a, b], "day", two_windows("day"))
+  for id in ["night", "drill"] {
+    expect operator().put("/walls/ops/scenes/{id}", scene_of(two_windows(id))).status() == 201
+  }
+
+  handover = Handover { a, b, began: told(a).now }
+  cued = cue_at("night", handover.at())
+  expect cued.status() == 202 and cued.text_at("next.at") == "{handover.at()}"
+  expect cued.json_at("next.switch_at") == "null"
+  for (player, window) in [(a, "night-alarms"), (b, "night-map")] {
+    expect told(player).next?.tiles.map(tile => tile.window) == [window]
+    expect ready(player, cued.int_at("next.revision")).status() == 204
+  }
+
+  handover
+}
+
+fn Handover.at(self) -> Moment { @began + 8s }
+fn Handover.wait_until(self, time: Duration) { wait(@began + time - Clock.now()) }
+
+fn Handover.expect_showing(self, scene_id: Str, time: Duration) {
+  @wait_until(time)
+  expect status().text_at("current.scene") == scene_id
+}
+
+fn Handover.expect_a_time_at_6(self) {
+  @wait_until(4.5s)
+  expect wall_report().next?.at == @at() and status().json_at("next.switch_at") == "null"
+
+  @wait_until(6s)
+  expect wall_report().next?.switch_at is some(time) and @at() <= time <= @at() + 500ms
+}
+
+fn Handover.expect_night_at_8(self) {
+  @expect_showing("day", 7.5s)
+  @expect_showing("night", 9s)
+  expect status().json_at("next") == "null"
+}
+
+test "a scene with a set time comes on then, and players hear of it 3 seconds before"
+    with scenarios {
+  with_server(() => {
+    handover = Handover()
+    expect not check_in(handover.a).contains(`"at"`)
+    handover.expect_a_time_at_6()
+    for player in [handover.a, handover.b] {
+      expect told(player).next?.switch_at == wall_report().next?.switch_at
+    }
+
+    handover.expect_night_at_8()
+  })
+}
+
+test "a scene comes on at its set time though nobody calls" with scenarios {
+  with_server(() => Handover().expect_showing("night", 9s))
+}
+
+test "a cue with a set time can be called off" with scenarios {
+  with_server(() => {
+    handover = Handover()
+    handover.wait_until(each(2s, 4.9s))
+    expect operator().delete("/walls/ops/cue").status() == 204
+    handover.expect_showing("day", 9s)
+    expect status().json_at("next") == "null"
+  })
+}
+
+test "a cue can't be called off or replaced in its last 3 seconds" with scenarios {
+  with_server(() => {
+    handover = Handover()
+    handover.expect_a_time_at_6()
+    for reply in [
+      operator().delete("/walls/ops/cue"),
+      operator().post("/walls/ops/cue", `{"scene": "drill"}`),
+      cue_at("drill", handover.at() + 1h),
+    ] {
+      expect reply.status() == 409 and reply.text_at("error") == "switch_under_way"
+    }
+
+    handover.expect_night_at_8()
+  })
+}
+
+test "a new cue drops the old one's set time" with scenarios {
+  with_server(() => {
+    handover = Handover()
+    handover.wait_until(2s)
+    body = each(`{"scene": "drill"}`, `{"scene": "drill", "at": null}`)
+    cued = operator().post("/walls/ops/cue", body)
+    expect cued.status() == 202 and cued.json_at("next.at") == "null"
+    for player in [handover.a, handover.b] {
+      expect ready(player, cued.int_at("next.revision")).status() == 204
+    }
+
+    handover.expect_showing("day", 4.9s)
+    for time in [5.1s, 9s] { handover.expect_showing("drill", time) }
+    expect status().json_at("next") == "null"
+  })
+}
+
+test "a set time outlasts a restart" with scenarios {
+  with_server(() => {
+    handover = Handover()
+    handover.wait_until(2s)
+    power_loss()
+    start([])
+    handover.expect_a_time_at_6()
+    handover.expect_night_at_8()
+  })
+}
+
+test "if the service is down at a set time, the 3 seconds start when it's back" with scenarios {
+  with_server(() => {
+    handover = Handover()
+    handover.wait_until(2s)
+    kill()
+    handover.wait_until(10s)
+    start([])
+    handover.expect_showing("day", 12.5s)
+    handover.expect_showing("night", 14s)
+  })
+}
+
+test "a set time outlasts a death that rearranges its scene" with scenarios {
+  with_server(() => {
+    handover = Handover()
+    handover.wait_until(2s)
+    _ = check_in(handover.a, "failed")
+    expect status().text_at("next.windows.0.outcome") == "moved"
+    expect wall_report().next?.windows[0].shown == hd_cells(1, 0)
+
+    handover.wait_until(3s)
+    expect ready(handover.b, status().int_at("next.revision")).status() == 204
+    handover.expect_a_time_at_6()
+    handover.expect_night_at_8()
+  })
+}
+
+test "an at that isn't a time, or is too soon, changes nothing" with scenarios {
+  with_server(() => {
+    handover = Handover()
+    handover.wait_until(2s)
+    before = status().body
+    for at in [`"six"`, `""`, "8", `"2027-03-01T18:00:00"`, `"2028-02-30T18:00:00.000Z"`] {
+      expect operator().post("/walls/ops/cue", "\{\"scene\": \"drill\", \"at\": {at}}").status()
+        == 400
+    }
+
+    for offset in [-58s, 4s, 4.99s] {
+      refused = cue_at("drill", handover.began + offset)
+      expect refused.status() == 422 and refused.text_at("error") == "too_soon"
+    }
+
+    expect status().body == before
+    handover.expect_a_time_at_6()
+    handover.expect_night_at_8()
+  })
+}
+
 // The proofs stop where the routes and the timers begin. So this plays a day in the room against
 // the server, and holds its replies to a plain account of what each caller has said.
 type Seat = a | b | c

@@ -23,6 +23,7 @@ pub data SceneReport { scene: Text, revision: Int, windows: List<WindowReport> }
 pub data CueReport {
   scene: Text,
   revision: Int,
+  at: Moment?,
   switch_at: Moment?,
   waiting_for: List<Name>,
   windows: List<WindowReport>,
@@ -59,6 +60,7 @@ pub fn of_wall(id: Str, wall: Wall) -> WallReport {
   claim if wall.next is some(cue) and result.next is some(told) {
     told.scene == cue.showing.scene_id
       and told.revision == cue.showing.revision
+      and told.at == cue.at
       and told.switch_at == cue.switch_at
       and tells_of_all(told.windows, cue.showing, wall.hardware)
   }
@@ -84,6 +86,7 @@ fn of_cue(of: Wall, cue: Cue) -> CueReport {
   CueReport {
     scene: cue.showing.scene_id,
     revision: cue.showing.revision,
+    at: cue.at,
     switch_at: cue.switch_at,
     waiting_for: wall.awaited(of.hardware, of.current, cue.showing, cue.ready)
       .map(panel => panel.id),

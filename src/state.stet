@@ -10,10 +10,13 @@ import ./schedule
 import ./setup { Setup }
 import ./wall { Refusal, Wall }
 
-pub data WallIndexes { switches: store.Due }
+pub data WallIndexes { switches: store.Due, countdowns: store.Index<Moment> }
 
 pub WallIndexes is store.Indexes<Text, Wall> {
-  fn add_keys(edit self, _id: Text, wall: Wall) { @switches.add(wall.next?.switch_at) }
+  fn add_keys(edit self, _id: Text, wall: Wall) {
+    @switches.add(wall.next?.switch_at)
+    if wall.countdown_time() is some(time) { @countdowns.add(time) }
+  }
 }
 
 pub data PlayerKey { hash: Text }

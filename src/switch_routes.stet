@@ -13,13 +13,15 @@ pub fn add_routes(edit router: http.Router<Text>) {
   router.write("DELETE /walls/:wall_id/cue", cancel_cue)
 }
 
-data WantedScene is Json { scene: Name }
+data WantedScene is Json { scene: Name, at: Moment? = none }
 
 fn cue_scene(by: Operator, request: Request, wall_id: Name, wanted: WantedScene) -> Response {
   database.write(request, by.caller, (state, tx) => {
     scene = error.found(state.scenes.get((wall_id, wanted.scene)))
-    changed =
-      state.change_wall(wall_id, tx.now, wall => wall.cue(wanted.scene, scene.windows, tx.now))
+    changed = state.change_wall(wall_id, tx.now, wall => {
+      wall.cue(wanted.scene, scene.windows, tx.now, wanted.at)
+    })
+
     http.json_of(202, report.of_wall(wall_id, changed))
   })
 }

@@ -1,5 +1,5 @@
-// The changes that come with time: a scene switches, a player has been silent for too long, or a
-// flapping panel has settled.
+// The changes that come with time: a scene's set time draws near, a scene switches, a player has
+// been silent for too long, or a flapping panel has settled.
 import tasks
 import server/http
 import server/jobs
@@ -9,6 +9,7 @@ import ./state { Deadlines, State, database, due_key }
 
 pub fn watch(edit router: http.Router<Text>) {
   router.background(() => watch_panels())
+  router.background(() => watch_cues())
   router.background(() => {
     jobs.when_due(database, state => state.walls.times(it => it.switches), save_switch)
   })
@@ -97,5 +98,32 @@ fn save_settling(wall_id: Str, uptime: MonotonicTime) {
     })
   }) catch e {
     Log.line("couldn't release a settled panel on wall {wall_id}: {e}")
+  }
+}
+
+// `jobs.when_due` won't do here either. It may take 2 seconds to notice that the clock was set, and
+// a minute to try again after a failure.
+fn watch_cues() {
+  loop {
+    now = Clock.now()
+    due = database.state().walls.all_by(it => it.countdowns).through(now).keys()
+
+    // Many walls may be set for one time, and these share their wait for the disk.
+    _ = tasks.map(due, wall_id => save_countdown(wall_id))
+
+    upcoming = database.state().walls.all_by(it => it.countdowns).after(now).limit(1).values()
+    wake_at = upcoming.first()?.countdown_time() else now + longest_nap
+    if tasks.sleep(min(wake_at - Clock.now(), longest_nap)) is not :woke { return }
+  }
+}
+
+fn save_countdown(wall_id: Str) {
+  tasks.isolated(() => {
+    database.change(rules.no_caller(), (state, tx) => {
+      tx.allow_when_full()
+      _ = state.change_wall(wall_id, tx.now, wall => wall.start_countdown(tx.now))
+    })
+  }) catch e {
+    Log.line("couldn't give a switching time on wall {wall_id}: {e}")
   }
 }
