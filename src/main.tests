@@ -1469,6 +1469,134 @@ test "an at that isn't a time, or is too soon, changes nothing" with scenarios {
   })
 }
 
+test "a set time goes by the clock, whichever way it's set beforehand" with scenarios {
+  with_server(() => {
+    handover = Handover()
+    scenarios.move_clock(each(-5m, -1s, 4.4s))
+    handover.expect_a_time_at_6()
+    handover.expect_night_at_8()
+  })
+}
+
+test "if the clock jumps past a set time, the 3 seconds start at once" with scenarios {
+  with_server(() => {
+    _ = Handover()
+    wait(each(0s, 1.1s))
+    scenarios.move_clock(each(6s, 1h))
+    jumped = Clock.now()
+    wait(250ms)
+    expect wall_report().next?.switch_at is some(time) and jumped + 3s <= time <= jumped + 3.25s
+    expect status().text_at("current.scene") == "day"
+    wait(3.1s)
+    expect status().text_at("current.scene") == "night"
+  })
+}
+
+test "a set time that passes while the disk is full is acted on once there's room" with scenarios {
+  with_server(() => {
+    handover = Handover()
+    scenarios.set_disk_fault(:full)
+    handover.wait_until(40s)
+    expect told(handover.a).next is some(next) and next.switch_at is none
+
+    scenarios.set_disk_fault(:ok)
+    handover.expect_showing("day", 42.9s)
+    handover.expect_showing("night", 44.1s)
+  })
+}
+
+test "a set time waits for a player that isn't ready" with scenarios {
+  with_server(() => {
+    handover = Handover()
+    handover.wait_until(each(2s, 6s))
+    expect handover.b.delete("/player/ready").status() == 204
+    handover.expect_showing("day", 20s)
+    expect status().json_at("next.waiting_for") == `["b"]`
+
+    expect ready(handover.b, status().int_at("next.revision")).status() == 204
+    handover.expect_showing("day", 22.9s)
+    handover.expect_showing("night", 23.1s)
+  })
+}
+
+test "a set time may be far off, and have an offset" with scenarios {
+  with_server(() => {
+    handover = Handover()
+    cued =
+      operator().post("/walls/ops/cue", `{"scene": "drill", "at": "9999-12-31T23:00:00+01:00"}`)
+    for player in [handover.a, handover.b] {
+      expect ready(player, cued.int_at("next.revision")).status() == 204
+    }
+
+    power_loss()
+    start([])
+    handover.expect_showing("day", 1m)
+    expect status().text_at("next.at") == "9999-12-31T22:00:00.000Z"
+    expect status().json_at("next.switch_at") == "null"
+  })
+}
+
+test "a cue that's called off or replaced as its countdown starts comes on only if that's refused"
+    with scenarios {
+  (replaces, early) = (each(false, true), each(-1ms, 0ms, 1ms, 2ms))
+  with_server(() => {
+    handover = Handover()
+    handover.wait_until(5s - early)
+    replies = simulate(only: [], () => tasks.map_index(2, i => {
+      if i == 0 { return check_in(handover.a) }
+      if replaces {
+        cue_at("drill", handover.at() + 1h)
+      } else {
+        operator().delete("/walls/ops/cue")
+      }
+    }))
+
+    is_refused = replies[1].status() == 409
+    expect is_refused or replies[1].status() == if replaces { 202 } else { 204 }
+    handover.expect_showing(if is_refused { "night" } else { "day" }, 20s)
+  })
+}
+
+test "whatever fails, a scene with a set time comes on, and not before it" with scenarios {
+  with_server(() => {
+    handover = Handover()
+    handover.wait_until(4.5s)
+    heard = simulate(() => {
+      wait(1s)
+      check_in(handover.a)
+    })
+
+    if heard.end is :status(200)
+        and json.decode<Instructions>(heard.body).next?.switch_at is some(time) {
+      expect time >= handover.at()
+    }
+
+    expect status().text_at("current.scene") == "day" or Clock.now() >= handover.at()
+    wait(4.5s)
+    expect status().text_at("current.scene") == "night"
+  })
+}
+
+test "walls that are set for one time all keep to it, though the disk is slow" with scenarios {
+  with_server(() => {
+    at = Clock.now() + 1m
+    for i in 0..20 {
+      expect installer().put("/walls/w{i}", patient_row_of_three()).status() == 201
+      expect operator().put("/walls/w{i}/scenes/blank", scene_of([])).status() == 201
+      expect check_in(new_player("a", "w{i}")).status() == 200
+      expect cue_at("blank", at, "w{i}").status() == 202
+    }
+
+    wait(at - 3.1s - Clock.now())
+    scenarios.set_disk_fault(:slow(100ms))
+    wait(2s)
+    for i in 0..20 {
+      report = json.decode<WallReport>(operator().get("/walls/w{i}").body)
+      expect report.next?.switch_at is some(time) and at <= time <= at + 500ms
+    }
+  })
+}
+
 // The proofs stop where the routes and the timers begin. So this plays a day in the room against
 // the server, and holds its replies to a plain account of what each caller has said.
 type Seat = a | b | c
