@@ -1469,6 +1469,17 @@ test "an at that isn't a time, or is too soon, changes nothing" with scenarios {
   })
 }
 
+test "a set time that's finer than a millisecond is kept to as well" with scenarios {
+  with_server(() => {
+    handover = Handover()
+    at = handover.at() + each(1us, 210us, 999us)
+    revision = cue_at("night", at).int_at("next.revision")
+    for player in [handover.a, handover.b] { expect ready(player, revision).status() == 204 }
+    handover.wait_until(6s)
+    expect wall_report().next?.switch_at is some(time) and at <= time <= at + 20ms
+  })
+}
+
 test "a set time goes by the clock, whichever way it's set beforehand" with scenarios {
   with_server(() => {
     handover = Handover()

@@ -105,7 +105,8 @@ fn save_settling(wall_id: Str, uptime: MonotonicTime) {
 // a minute to try again after a failure.
 fn watch_cues() {
   loop {
-    now = Clock.now()
+    // `tx.now` is in whole milliseconds, so a change can't act on a finer time until the next one.
+    now = Clock.now().round_down(1ms)
     due = database.state().walls.all_by(it => it.countdowns).through(now).keys()
 
     // Many walls may be set for one time, and these share their wait for the disk.
@@ -113,7 +114,7 @@ fn watch_cues() {
 
     upcoming = database.state().walls.all_by(it => it.countdowns).after(now).limit(1).values()
     wake_at = upcoming.first()?.countdown_time() else now + longest_nap
-    if tasks.sleep(min(wake_at - Clock.now(), longest_nap)) is not :woke { return }
+    if tasks.sleep(min(wake_at.round_up(1ms) - Clock.now(), longest_nap)) is not :woke { return }
   }
 }
 
