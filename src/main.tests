@@ -1623,6 +1623,7 @@ type Event =
   | is_released(Seat)
   | all_ready
   | cue(Program)
+  | cue_for(Program, Ticks)
   | call_off
   | pause(Ticks)
   | crash
@@ -1650,6 +1651,8 @@ type Account {
   held: Set<Seat> = Set(),
   current: Program? = none,
   next: Program? = none,
+  at: Moment? = none,
+  ticks_to_countdown: Int = 0,
   switch_at: Moment? = none,
   ticks_since_timed: Int = 0,
 }
@@ -1698,8 +1701,26 @@ fn Account.report_ready(edit self, seat: Seat, client: TestClient) {
   @compare()
 }
 
+// Unless `ticks` is 0, the cue has a set time, whose 3 seconds start as the last of them ends.
+// So its switch comes as far into a tick as any other, which allows for the time that events take.
+fn Account.cue(edit self, program: Program, ticks: Int) {
+  at = if ticks > 0 { some(Clock.now() + tick * ticks + 2.95s) } else { none }
+  body = json.object().put("scene", program.name).finish()
+  reply = if at is none {
+    operator().post("/walls/ops/cue", body)
+  } else {
+    cue_at(program.name, at)
+  }
+
+  expect reply.status() == if @switch_at is none { 202 } else { 409 }
+  if @switch_at is none {
+    self = Account { ..self, next: program, at, ticks_to_countdown: ticks }
+  }
+}
+
 fn Account.pass_a_tick(edit self) {
   wait(tick)
+  @ticks_to_countdown -= 1
   @ticks_since_timed += 1
   if @switch_at is not none and @ticks_since_timed == 2 {
     @current = @next.take()
@@ -1725,7 +1746,8 @@ fn Account.compare(edit self) {
     == @next.map(it => it.windows().map(window => window.id))
 
   windows = (report.current?.windows else []) + (report.next?.windows else [])
-  var may_switch = @next is not none and Seat.all.any(seat => @is_live(seat))
+  var may_switch =
+    @next is not none and @ticks_to_countdown <= 0 and Seat.all.any(seat => @is_live(seat))
   for i, panel in report.setup.panels {
     for window in windows {
       area = window.shown else continue
@@ -1738,6 +1760,11 @@ fn Account.compare(edit self) {
   }
 
   expect (report.next?.switch_at is not none) == may_switch
+  if report.next is some(cue) {
+    expect cue.at == @at
+    if cue.switch_at is some(time) and @at is some(at) { expect time >= at }
+  }
+
   if @switch_at is none {
     @ticks_since_timed = 0
   } else if may_switch {
@@ -1763,7 +1790,6 @@ fn play(events: [Event]) {
   clients = [a, b, c]
   var account = Account {}
   for event in events {
-    is_free = account.switch_at is none
     match event {
       :works(seat) => account.check_in(seat, clients[Int(seat)], "working")
       :breaks(seat) => account.check_in(seat, clients[Int(seat)], "failed")
@@ -1782,13 +1808,10 @@ fn play(events: [Event]) {
         expect release(seat.name).status() == 200
         account.held.retain(other => other != seat)
       }
-      :cue(program) => {
-        reply = operator().post("/walls/ops/cue", json.object().put("scene", program.name).finish())
-        expect reply.status() == if is_free { 202 } else { 409 }
-        if is_free { account.next = program }
-      }
+      :cue(program) => account.cue(program, 0)
+      :cue_for(program, ticks) => account.cue(program, ticks)
       :call_off => {
-        is_taken = is_free and account.next is not none
+        is_taken = account.switch_at is none and account.next is not none
         expect operator().delete("/walls/ops/cue").status() == if is_taken { 204 } else { 409 }
         if is_taken { account.next = none }
       }
@@ -1806,8 +1829,28 @@ fn play(events: [Event]) {
 
 test "the server's replies agree with a plain account of the room" (events: Events) with scenarios {
   set_time_limit(2m)
-  opening: List<Event> = each([], [:cue(:wide), :all_ready, :pause(2), :cue(:mixed)])
+  opening: List<Event> =
+    each([], [:cue(:wide), :all_ready, :pause(2), :cue(:mixed)], [:cue_for(:wide, 2), :all_ready])
   with_server(() => play(opening + events))
+}
+
+test "a set time holds through three restarts and a hold" with scenarios {
+  with_server(() => play([
+    :cue_for(:wide, 2),
+    :all_ready,
+    :crash,
+    :crash,
+    :is_ready(:c),
+    :is_held(:c),
+    :is_held(:c),
+    :all_ready,
+    :crash,
+    :pause(3),
+    :all_ready,
+    :works(:c),
+    :is_held(:c),
+    :pause(1),
+  ]))
 }
 
 // This is a plain account of holds, in the ticket's words. Three panels show some critical windows
