@@ -16,11 +16,12 @@ pub fn Author.is_player_of(self, wall_id: Str, panel_id: Str) -> Bool {
   @role == access.player_role and @id == access.player_id(wall_id, panel_id)
 }
 
-// Whether no scene was cued or called off. The next one may have come on, or have been rearranged
-// for a change in the panels.
+// Whether no scene was cued, called off or set for another time. The next one may have come on, or
+// have been rearranged for a change in the panels.
 pub fn leaves_cue_alone(before: Wall, after: Wall, now: Moment) -> Bool {
   if before.next?.switch_at is some(time) and time <= now { return after.next is none }
   schedule.is_same_scene(before.next?.showing, after.next?.showing)
+    and before.next?.at == after.next?.at
     and (before.next?.showing.revision == after.next?.showing.revision
       or before.hardware != after.hardware)
 }

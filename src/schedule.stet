@@ -15,13 +15,13 @@ fn switches_on_time(before: Wall, after: Wall, now: Moment) -> Bool {
 }
 
 // A switching time is 3 seconds ahead when it's given, and moves only if it would be further than
-// that, which takes a clock that has been set back.
+// that, which takes a clock that has been set back. None is given that's before its cue's `at`.
 pub fn is_timed_fairly(before: Cue?, after: Cue?, now: Moment) -> Bool {
   time = after?.switch_at else return true
   if before?.showing.revision == after?.showing.revision and before?.switch_at is some(given) {
-    time == min(given, now + 3s)
+    time == min(given, now + 3s) and after?.at == before?.at
   } else {
-    time == now + 3s
+    time == now + 3s and not (after?.at is some(at) and time < at)
   }
 }
 

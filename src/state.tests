@@ -4,6 +4,7 @@ import ./access
 import ./panel { Panel }
 import ./rect { Extent, Rect }
 import ./scene { Picture, Window }
+import ./wall { Cue }
 
 const start = Moment.epoch()
 const boot = MonotonicTime.distant_past()
@@ -111,6 +112,16 @@ test "only staff cue a scene, cue it again or call it off" {
   expect_only(staff, rule, cued(["a"]), state => state.edit_wall(wall => wall.cancel_cue()))
 }
 
+test "only staff change a cue's set time, even as it's rearranged" {
+  var before = cued([])
+  before.edit_wall(wall => wall.cue("day", backdrop(), start, at: start + 1h))
+  at: Moment? = each(none, some(start + 1m), some(start + 1h))
+  expect broken_by(:player_a, before, state => {
+    state.edit_wall(wall => wall.cue("day", backdrop(), start, at))
+    _ = state.check_in("ops", "a", :failed, start, boot)
+  }) == if at == start + 1h { "" } else { "only staff cue a scene or call it off" }
+}
+
 test "only staff make a hold in someone's name, replace it or end it" {
   (staff, rule) = ([Who.operator, :installer], "only staff make or end a hold of theirs")
   var held = cued(["a"])
@@ -197,6 +208,15 @@ test "a switching time has to be just 3 seconds ahead" {
   expect broken_by(:player_b, cued(["a"]), state => {
     state.edit_wall(wall => wall.report_ready("b", 1, start + offset))
   }) == if offset == 0ms { "" } else { on_time }
+}
+
+// No wall can be made to break this, so it goes to the rule itself.
+test "a switching time can't be before its cue's set time" {
+  given = cued(["a", "b"]).wall("ops").next else panic("a scene is cued")
+  offset = each(-1ms, 0ms, 1us)
+  timed = Cue { ..given, at: start + 3s + offset }
+  expect schedule.is_timed_fairly(Cue { ..timed, switch_at: none }, timed, start) == (offset <= 0s)
+  expect not schedule.is_timed_fairly(given, timed, start)
 }
 
 test "a switching time can't be put off, or its scene swapped" {
