@@ -178,6 +178,39 @@ fn fail_a_staircase(installer: web.Client, width: Int) {
   hold_and_release(installer, id, players[64])
 }
 
+// Cues the scene that's showing again, for a set time, and checks what each player hears of that.
+fn cue_for_a_set_time(installer: web.Client, players: [web.Client]) {
+  at = Clock.now() + 8s
+  cued = send(
+    installer,
+    "POST",
+    "/walls/ops/cue",
+    json.object().put("scene", "day").put("at", at).finish(),
+  )
+  revision = cued.at("next").at("revision").int()
+  readiness = json.object().put("revision", revision).finish()
+  _ = tasks.map(players, player => send(player, "POST", "/player/ready", readiness))
+  ready_by = Clock.now()
+
+  _ = tasks.sleep(at - 2.4s - Clock.now())
+  for heard in tasks.map(players, player => check_in(player, "working")) {
+    if heard.at("current").at("revision").int() == revision {
+      if heard.at("now").decode<Moment>() < at { panic("a scene came on before its set time") }
+      continue  // This machine is so slow that the switch has been made.
+    }
+
+    switch_at = heard.at("next").at("switch_at").decode<Moment>()
+    if switch_at < at or switch_at > max(at, ready_by + 3s) + 500ms {
+      panic("a set time was missed")
+    }
+  }
+
+  _ = tasks.sleep(3s)
+  if check_in(players[0], "working").at("current").at("revision").int() != revision {
+    panic("a scene didn't come on at its set time")
+  }
+}
+
 fn main() {
   var server = start()
   installer = client(installer_token)
@@ -188,6 +221,7 @@ fn main() {
 
   if times.any(time => time != times[0]) { panic("the players heard different times") }
   _ = tasks.sleep(3s)
+  cue_for_a_set_time(installer, players)
 
   // Every seventh panel fails, and the rearrangement is really on the disk.
   for i in 0..side * side by 7 { _ = check_in(players[i], "failed") }
