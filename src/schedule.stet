@@ -29,3 +29,27 @@ pub fn is_timed_fairly(before: Cue?, after: Cue?, now: Moment) -> Bool {
 pub fn is_same_scene(before: Showing?, after: Showing?) -> Bool {
   before?.scene_id == after?.scene_id and before?.windows() == after?.windows()
 }
+
+// The rest restates that from the room's side. Each is about any one change that may be saved.
+
+spec fn is_not_early(next: Cue?) -> Bool {
+  not (next?.switch_at is some(time) and next?.at is some(at) and time < at)
+}
+
+// A new wall has no cue, so this holds of every change until the clock is set back. That's the only
+// way for a time that was given to be over 3 seconds ahead.
+pub proof fn no_scene_comes_on_early(before: Wall, after: Wall, now: Moment) {
+  require is_kept(before, after, now) and is_not_early(before.next)
+  require not (before.next?.switch_at is some(time) and time > now + 3s)
+
+  claim is_not_early(after.next)
+  claim if before.next?.at is some(at) and now < at { is_same_scene(before.current, after.current) }
+}
+
+// So a cue that has been called off or replaced can't come on, since it isn't the next one.
+pub proof fn only_the_next_scene_comes_on(before: Wall, after: Wall, now: Moment) {
+  require is_kept(before, after, now)
+
+  claim is_same_scene(before.current, after.current)
+    or (before.next is some(cue) and is_same_scene(cue.showing, after.current))
+}

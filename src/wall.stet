@@ -70,6 +70,14 @@ pub type Wall {
     }
   }
 
+  // A cue keeps its set time for as long as it's the next scene.
+  claim every method except [cue] { @next is none or @next?.at == (old self).next?.at }
+
+  // Nothing else brings a cue into being or changes its scene, so one that was dropped stays so.
+  claim every method except [cue] {
+    @next is none or schedule.is_same_scene((old self).next?.showing, @next?.showing)
+  }
+
   // Nothing else touches the panels, their health or their holds.
   claim every method except [advance, set_up, set_health, hold, release, settle, change_hardware] {
     identical(@hardware, old @hardware)
@@ -131,6 +139,12 @@ pub fn Wall.countdown_time(self) -> Moment? {
 // Gives the next scene its switching time, if `countdown_time` has come. `advance` doesn't, or a
 // cue that's still reported with no time could refuse to be called off.
 pub fn Wall.start_countdown(edit self, now: Moment) {
+  claim if (old self).countdown_time() is some(time) and time <= now {
+    @next?.switch_at == now + 3s
+  }
+
+  claim schedule.is_timed_fairly(old @next, @next, now)
+
   cue = @next else return
   @next = timed(cue, @hardware, @current, now)
 }
@@ -498,5 +512,5 @@ pub proof fn a_ready_wall_has_its_time(wall: Wall, cue: Cue, working: Panel) {
     }
   }
 
-  claim cue.switch_at is not none
+  claim cue.switch_at is not none or (cue.at is some(at) and wall.countdown_time() == at - 3s)
 }
