@@ -2,8 +2,9 @@
 
 An HTTP service that tells each player behind a wall of screens which part of each picture to draw.
 When a panel dies, it moves important windows onto working panels, and reports what it had to shrink
-or hide. A new scene gets one switching time for all players, once they're ready for it. Staff
-can hold a bad panel out of service, and one that keeps dropping out can be held automatically.
+or hide. A new scene gets one switching time for all players, once they're ready for it, and may be
+cued for a set time. Staff can hold a bad panel out of service, and one that keeps dropping out can be
+held automatically.
 
 ## Running it
     stet build
@@ -52,7 +53,7 @@ operator may. An error is `{"error": CODE, "message": …}`. Names are 1 to 64 o
 | Operator | `PUT`, `DELETE /walls/:wall/panels/:panel/hold` | Holds a panel out of service for `{"reason": …}`, or releases it |
 | Operator | `GET /walls/:wall/scenes` | Lists the scenes |
 | Operator | `GET`, `PUT`, `DELETE /walls/:wall/scenes/:scene` | Reads, saves or removes a scene |
-| Operator | `POST`, `DELETE /walls/:wall/cue` | Makes `{"scene": …}` the next scene, or calls that off |
+| Operator | `POST`, `DELETE /walls/:wall/cue` | Makes `{"scene": …}` the next scene, perhaps `at` a set time, or calls that off |
 | Player | `POST /player/check-in` | Takes `{"health": "working"}` or `"failed"`, and says what to draw |
 | Player | `POST`, `DELETE /player/ready` | Says that it's ready for `{"revision": …}`, or no longer is |
 | Anyone | `GET /healthz` | Says that the service is up |
@@ -120,6 +121,26 @@ The report gives each window's place as `arranged` and as `shown`, the `dead_pan
 and an `outcome`: `as_arranged`, `obscured` (in place, but partly on a dead panel or on none),
 `moved`, `shrunk` (and maybe moved) or `hidden`. `next.waiting_for` lists who holds up a switch.
 
+### Cueing a scene for a set time
+Give the cue an `at`, by the service's clock. It needs its date, and a `Z` or an offset from UTC.
+
+    call $operator POST /walls/ops/cue '{"scene": "night", "at": "2027-01-08T18:00:00.000Z"}'
+
+The scene is the next one at once, and players load it as usual. The report has the time as `next.at`,
+which is null for an ordinary cue. `switch_at` stays null until 3 seconds before, and the wall then
+changes at `at`, or within half a second after.
+
+- **Check `next.waiting_for` beforehand.** The scene still waits for its players, and if one is late,
+  it comes on 3 seconds after the last report. A rearrangement has them report again.
+- Until there's a `switch_at`, you can call the cue off or replace it. After that you get 409
+  `switch_under_way`.
+- There's only one next scene, so **any new cue drops the one that was waiting.** If you cue a drill at
+  17:00, cue the night scene again afterwards.
+- The time outlasts a restart and any rearranging. If the service is down when the 3 seconds should
+  start, or its clock jumps past that, they start as soon as they can.
+- An `at` that isn't a time gets 400. One that's past, or under 3 seconds ahead, gets 422 `too_soon`.
+  Neither changes anything.
+
 ### What a player does
 1. Check in every second. The reply has the service's time as `now`, and `current` and `next`, each
    of which is null or has a `revision` and `tiles`.
@@ -140,8 +161,11 @@ and an `outcome`: `as_arranged`, `obscured` (in place, but partly on a dead pane
   meanwhile. An uneven wall of 256 panels that starts all at once can delay them by 10 to 20 seconds.
   That doesn't count as silence, but a player that really has died is found later.
 - **A full disk.** A death can't be recorded while the disk is full. A report of failure gets 507, and
-  the panel keeps its windows until there's room.
-- **Going back.** A build from before holds can't open the data once this one has saved a wall.
+  the panel keeps its windows until there's room. A cue with a set time waits for room too.
+- **Many walls at one time.** Each gets its switching time in turn, which takes up to 5 ms at the
+  largest size. So 100 of those with the same `at` may use up the half second, as may a stall.
+- **Going back.** A build from before holds can't open the data once this one has saved a wall. One
+  from before set times may refuse it once a cue has had an `at`.
 - **Tiny pictures.** A pixel is never repeated, so a picture with very few pixels may leave panels
   black. A 1 by 1 picture across three panels lights only the middle one.
 
@@ -179,20 +203,26 @@ They take the store's word that rows read back unchanged.
   it's in its place and on no dead panel.
 - **Readiness.** The next scene has a switching time only while some panel works, and every working
   panel with something to draw or clear is recorded as ready. It has one if some panel works and all
-  that do are ready. A report is taken only from a working panel for the next scene's revision, and is
-  forgotten if that layout changes or the panel dies. In all of this, a held panel counts as dead.
+  that do are ready, unless it has a set time. A report is taken only from a working panel for the next
+  scene's revision, and is forgotten if that layout changes or the panel dies. In all of this, a held
+  panel counts as dead.
 - **Switching.** For every route and timer: a time is 3 seconds ahead when it's given. Unless it's
   withdrawn or the revision changes, it moves only to stay within 3 seconds of a clock that was set
   back. While it stands, the scene can't be replaced or called off. A wall changes scene no sooner
   than that time, and no later than its first change after. A check-in never leaves a time that's
   more than 3 seconds away.
+- **Set times.** For every route and timer: no scene comes on before its `at`, unless the clock is set
+  back once it has a switching time. Only the next scene ever comes on, so one that was called off or
+  replaced doesn't. A cue has the `at` that it was given for as long as it's next, and is refused if
+  that's under 3 seconds ahead. If its players are ready, the timer's step gives it a switching time
+  when it's run 3 seconds before `at`, or later. That it's run then is only tested.
 
 ### Checked at run time
 A change that fails one of these is refused, and saves nothing.
 - Each of the planner's answers keeps critical windows off dead panels, and windows apart and within
   their sizes. A scene that's cued has no window id twice.
-- Only installers change panels and keys. Only staff change a scene, cue one or call one off, and
-  only staff make or end a hold in someone's name.
+- Only installers change panels and keys. Only staff change a scene, cue one, set its time or call it
+  off, and only staff make or end a hold in someone's name.
 - Only a panel's own player sets its health or says that it's ready, except that a timer may find it
   silent. Only that player, an installer, the panel's death or hold, or a new revision withdraws its
   readiness. No other caller can put off its deadline.
@@ -205,6 +235,8 @@ A change that fails one of these is refused, and saves nothing.
   hold outlasts a restart and a new setup. Also previews, that a hold is refused only if it would hide
   a critical window, and which ones the refusal names. Generated events test most of this against a
   plain account of holds.
+- That a scene comes on within half a second of its `at`, or as soon as it can after an outage, a full
+  disk or a jump of the clock, and that its `at` outlasts a restart.
 - That the timers run on time, that a start gives a player just `silence_seconds`, that silence is
   noticed whichever way the clock is set, and that the service's own stalls and refusals aren't
   counted as silence.
