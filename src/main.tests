@@ -1569,6 +1569,7 @@ test "a cue that's called off or replaced as its countdown starts comes on only 
 }
 
 test "whatever fails, a scene with a set time comes on, and not before it" with scenarios {
+  set_time_limit(2m)
   with_server(() => {
     handover = Handover()
     handover.wait_until(4.5s)
