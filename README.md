@@ -170,8 +170,12 @@ changes at `at`, or within half a second after.
   black. A 1 by 1 picture across three panels lights only the middle one.
 
 ## What's proved, and what's tested
-The proofs are about calls that return, so they don't cover a change that runs out of CPU time or disk.
-They take the store's word that rows read back unchanged.
+The proofs are about what the service records and tells players, and not about what's on the screens. A
+player goes by its last reply. So until it checks in again, it may draw an old layout, or switch at a
+time that has been withdrawn, even to a scene that was then called off.
+
+They don't cover a change that runs out of CPU time or disk, and they take the store's word that rows
+read back unchanged.
 
 ### Proved
 - **Crops.** A saved wall's panels have different ids and don't overlap, and each one's glass is
@@ -188,16 +192,19 @@ They take the store's word that rows read back unchanged.
   critical window that was shown, in either scene. No change of health, switch or settling makes or
   ends a hold by staff. No wall has an automatic hold on a working panel while its current scene has a
   critical window hidden, or while no panel is both working and unheld.
-- **Health.** A check-in records the health that it's given, and gives a working player
-  `silence_seconds` more. One that's refused gives it no more than that, and a refused report of
-  failure gives it none. A sweep of a wall records each overdue player as silent. None of those changes
-  another panel's health, and nor does setting the wall up again, which leaves each player the shorter
-  of the time that it had and the new `silence_seconds`. Each start gives every working player a
-  deadline, and no route or timer leaves one without.
-- **Windows.** A cue lays out exactly its scene's windows, and a rearrangement keeps them. Either one
-  hides a window only if, with the others where they are and as large as they are, it has no place
-  clear of dead panels and holes, at any size that it may have. A critical or important window would
-  have none even without those of a lower priority and the later ones of its own.
+- **Health.** A check-in records its own panel's health, and no other's. When the service looks for
+  silent players, it marks just those that are past their deadlines. Setting a wall up again keeps each
+  panel's health.
+- **Deadlines.** A working player's deadline is `silence_seconds` after its check-in. A refused check-in
+  gives it no longer than that, and a refused report of failure gives it no more time. A new setup
+  leaves it the shorter of the time that it had and the new `silence_seconds`. The step that's run at
+  startup gives every working player a deadline, and no route or timer leaves one without.
+- **Windows.** A layout has exactly its scene's windows. One is hidden only if, even at its smallest, it
+  has no place clear of dead panels, holes and the other windows as they were placed. For a critical or
+  important window, only higher ones and earlier ones of its own priority count as in the way.
+  It isn't proved that the others were placed well, that a window is shrunk only when it has to be, or
+  that one that's shown can be read. Today a critical window can end up mostly behind frames, or be
+  shrunk or hidden because the scene has a normal one (see REVIEWS.md).
 - **Reports.** A report has every hold, and every window of both scenes, with its place as arranged and
   as shown. Its outcome is `hidden`, `shrunk` or `moved` exactly if it was, and `as_arranged` only if
   it's in its place and on no dead panel.
@@ -206,16 +213,15 @@ They take the store's word that rows read back unchanged.
   that do are ready, unless it has a set time. A report is taken only from a working panel for the next
   scene's revision, and is forgotten if that layout changes or the panel dies. In all of this, a held
   panel counts as dead.
-- **Switching.** For every route and timer: a time is 3 seconds ahead when it's given. Unless it's
-  withdrawn or the revision changes, it moves only to stay within 3 seconds of a clock that was set
-  back. While it stands, the scene can't be replaced or called off. A wall changes scene no sooner
-  than that time, and no later than its first change after. A check-in never leaves a time that's
-  more than 3 seconds away.
-- **Set times.** For every route and timer: no scene comes on before its `at`, unless the clock is set
-  back once it has a switching time. Only the next scene ever comes on, so one that was called off or
-  replaced doesn't. A cue has the `at` that it was given for as long as it's next, and is refused if
-  that's under 3 seconds ahead. If its players are ready, the timer's step gives it a switching time
-  when it's run 3 seconds before `at`, or later. That it's run then is only tested.
+- **Switching.** A switching time is 3 seconds ahead when it's given. It may be withdrawn, or given
+  afresh for a new revision. Otherwise it moves only if the clock is set back, and the next check-in then
+  brings it within 3 seconds. While it stands, the scene can't be replaced or called off. The scene
+  never comes on before that time, and is on in any change to the wall that's saved after it.
+- **Set times.** No scene comes on before its `at`, unless the clock is set back once it has a switching
+  time. Only the next scene ever comes on, so one that was called off or replaced doesn't. A cue keeps
+  its `at` for as long as it's next, and is refused if that's under 3 seconds ahead. From 3 seconds
+  before `at`, the timer gives it a switching time if some panel works and all that do are ready. That
+  the timer runs then is only tested.
 
 ### Checked at run time
 A change that fails one of these is refused, and saves nothing.
@@ -228,9 +234,10 @@ A change that fails one of these is refused, and saves nothing.
   readiness. No other caller can put off its deadline.
 
 ### Only tested
-- That the routes hand these functions the right values and send their answers as JSON, who may call
-  each route, and a report's `dead_panels` and `waiting_for`. One test plays generated events against
-  the server, and compares its replies with a plain account of the room.
+- That the routes, the timers and startup call the proved code with the right values, and that its
+  answers are sent as JSON. Also who may call each route, and a report's `dead_panels` and
+  `waiting_for`. One test plays generated events against the server, and compares its replies with a
+  plain account of the room.
 - When a panel is held automatically, that such a hold lasts until it should and no longer, and that a
   hold outlasts a restart and a new setup. Also previews, that a hold is refused only if it would hide
   a critical window, and which ones the refusal names. Generated events test most of this against a
