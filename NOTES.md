@@ -1,8 +1,7 @@
 # Notes
 
 ## Open questions
-- **Should a scene come on at its `at` though a player isn't ready?** It doesn't, since rule 3 outranks
-  the ticket. It comes on 3 seconds after the last report, however late that is, unless it's called off.
+None.
 
 ## Rules that must always hold
 A held panel counts as dead, and not as working, in all of these but 8, 9 and 15, which go by health.
@@ -39,6 +38,8 @@ A held panel counts as dead, and not as working, in all of these but 8, 9 and 15
   the cue's `at` if that's later. If the clock is set back so that it's further off than that, the next
   check-in brings it to 3 seconds ahead, even if that's before `at`. Until it has passed, operators
   can't cue another scene or call it off (409). Before there's a time, a new cue replaces the old one.
+- A scene with an `at` waits for a player that isn't ready, however late. It comes on 3 seconds after
+  the last report, unless it's called off.
 - A cue keeps its `at` through a restart and any rearranging, and a new cue drops it. If the service
   is down 3 seconds before `at`, or the clock jumps past that, the 3 seconds start as soon as they can.
 - An `at` that's under 3 seconds ahead gets 422 `too_soon`, even while a switch is under way. It may be
