@@ -551,6 +551,88 @@ test "a map and a strip change ends, so that every window is shown" with scenari
   })
 }
 
+// A critical window that may shrink to this size.
+fn flexible(id: Str, area: Rect, width: Int, height: Int) -> Window {
+  Window { ..rigid(id, area), min_size: Extent { width, height } }
+}
+
+fn Window.with_priority(self, priority: Priority) -> Window { Window { ..self, priority } }
+
+// Shows a scene on a working wall, and has these panels fail in turn. Returns all of the players.
+fn show_and_fail(setup: Setup, windows: [Window], failing: [Int]) -> List<TestClient> {
+  players = working_players(setup)
+  show(players, "day", windows)
+  for seat in failing { expect check_in(players[seat], "failed").status() == 200 }
+  players
+}
+
+test "a critical window isn't shrunk for a normal one that's hidden anyway" with scenarios {
+  with_server(() => {
+    windows = [
+      rigid("map", hd_cells(0, 0, across: 2)).with_priority(:important),
+      flexible("alarms", hd_cells(2, 0), 960, 540),
+      rigid("news", hd_cells(3, 0)).with_priority(:normal),
+    ]
+
+    _ = show_and_fail(hd_grid(4, 1), windows, [0])
+    expect outcomes() == ["moved", "moved", "hidden"]
+    expect shown() == [some(hd_cells(1, 0, across: 2)), some(hd_cells(3, 0)), none]
+  })
+}
+
+test "a critical window isn't shrunk to leave room for a normal one" with scenarios {
+  with_server(() => {
+    windows = [
+      rigid("clock", hd_cells(0, 1)),
+      flexible("alarms", hd_cells(2, 0, down: 2), 480, 540),
+      flexible("news", hd_cells(0, 0, across: 2), 1920, 540).with_priority(:normal),
+    ]
+
+    _ = show_and_fail(hd_grid(3, 2), windows, [2, 3, 5])
+    expect shown() == [some(hd_cells(0, 0)), some(hd_cells(1, 0, down: 2)), none]
+  })
+}
+
+test "a critical window isn't shrunk for an important one that's hidden anyway" with scenarios {
+  with_server(() => {
+    windows = [
+      flexible("line", hd_cells(0, 1, across: 3), 2880, 540),
+      rigid("map", hd_cells(3, 0, down: 2)),
+      rigid("news", hd_cells(0, 0, across: 2)).with_priority(:important),
+    ]
+
+    _ = show_and_fail(hd_grid(4, 2), windows, [3, 4])
+    expect outcomes() == ["shrunk", "moved", "hidden"]
+    expect shown()[0] is some(line) and line.width >= 3840 and line.height >= 720
+  })
+}
+
+test "a critical window isn't hidden for a normal one, on a wall of 18 panels" with scenarios {
+  with_server(() => {
+    windows = [
+      rigid("c1", hd_cells(0, 2, across: 2)),
+      rigid("c2", Rect { x: 3840, y: 1080, width: 4800, height: 1620 }),
+      rigid("c3", hd_cells(4, 0, across: 2)),
+      rigid("c4", hd_cells(1, 0, down: 2)),
+      rigid("news", hd_cells(5, 2)).with_priority(:normal),
+    ]
+
+    _ = show_and_fail(hd_grid(6, 3), windows, [4, 6, 15])
+    expect shown()[..4].all(area => area is not none)
+  })
+}
+
+test "a normal window keeps its place if that costs the others nothing" with scenarios {
+  with_server(() => {
+    windows = [
+      rigid("alarms", hd_cells(0, 0)),
+      rigid("news", hd_cells(1, 0)).with_priority(:normal),
+    ]
+    _ = show_and_fail(hd_grid(3, 1), windows, [0])
+    expect outcomes() == ["moved", "as_arranged"] and shown()[0] == hd_cells(2, 0)
+  })
+}
+
 type Seconds = Int where 2 <= it <= 5
 type Beat = a_checks_in | b_checks_in | set_up(Seconds) | restart | second
 type Beats = List<Beat> where it.size <= 16
