@@ -459,6 +459,58 @@ fn crowd(edit rng: random.Rng) -> List<Window> {
   windows
 }
 
+// A grid of up to 24 panels, of which some are dead, and a scene that fills much of it.
+data Room { panels: List<Panel>, dead: List<Rect>, windows: List<Window> }
+
+fn Room.new(seed: Int) -> Room {
+  var rng = random.new(seed), windows = List<Window>()
+  (columns, rows, step) = (2 + rng.below(5), 1 + rng.below(4), [25, 50, 100][rng.below(3)])
+  (across, down) = (columns * 100 / step, rows * 100 / step)
+  for _ in 0..4 + rng.below(20) {
+    (width, height) = (1 + rng.below(across / 2 + 1), 1 + rng.below(min(down, 200 / step)))
+    (x, y) = (rng.below(across - width + 1), rng.below(down - height + 1))
+    area = at(step * x, step * y, step * width, step * height)
+    if windows.any(other => other.area.overlaps(area)) { continue }
+    windows.push(window(Priority.all[rng.below(3)], area, [25, 50, 100][rng.below(3)]))
+  }
+
+  panels = grid(columns, rows, frame_width: [0, 4, 20][rng.below(3)])
+  dead = panels.filter(_ => rng.below(4) == 0).map(panel => panel.outline())
+  Room { panels, dead, windows }
+}
+
+// Expects each window of these priorities to be shown, and as large, wherever it would be if the
+// scene lacked the lesser ones.
+fn Room.expect_no_loss(self, priorities: [Priority], steps: Int, is_lesser: fn(Placement) -> Bool) {
+  others = arrange(@panels, @dead, @windows, steps).placements.filter(it => not is_lesser(it))
+  for i, without in areas(@panels, @dead, others.map(it => it.window), steps) {
+    if priorities.has(others[i].window.priority) and without is some(wanted) {
+      expect others[i].area is some(area) and wanted.extent().fits_in(area.extent())
+    }
+  }
+}
+
+// With this many steps, some of a room's plans are careful and others are quick.
+fn any_plan() -> Int { each(max_steps, 60_000, 0) }
+
+test "normal windows never cost the others their places or their sizes" {
+  set_time_limit(2m)
+  steps = any_plan()
+  for seed in 0..10_000 {
+    Room(seed).expect_no_loss(protected, steps, it => it.window.priority is :normal)
+  }
+}
+
+test "important windows that end up hidden never cost a critical one its place or its size" {
+  set_time_limit(2m)
+  steps = any_plan()
+  for seed in 0..10_000 {
+    Room(seed).expect_no_loss([:critical], steps, it => {
+      it.window.priority is :important and it.area is none
+    })
+  }
+}
+
 test "lifting a window leaves the rooms that there'd be if it had never been placed" (seed: Int)
     with Effort = Allowance { steps: max_steps } {
   var rng = random.new(seed)
