@@ -32,6 +32,7 @@ A held panel counts as dead, and not as working, in all of these but 8, 9 and 15
     hidden, or while no panel is both working and unheld.
 16. A scene never comes on before its `at`, unless the clock is set back once it has a switching time.
 17. A cue that was called off or replaced never comes on, whatever its `at` was.
+18. No critical or important window is hidden or made smaller because the scene has a normal one.
 
 ## Other rules
 - A switching time is 3 seconds ahead when it's given. That's at the last report, or 3 seconds before
@@ -55,8 +56,10 @@ A held panel counts as dead, and not as working, in all of these but 8, 9 and 15
 - A working player that never reports ready holds up the switch until an operator calls it off or
   holds its panel.
 - A cue takes a copy of its scene, so an edit shows only once the scene is cued again.
-- Critical and important windows shrink toward their minimums to keep each other visible, and never
-  for a normal window. Within a priority, the one that's listed first wins.
+- Critical and important windows shrink toward their minimums to keep each other visible. Within a
+  priority, the one that's listed first wins.
+- A critical window is at least as large as in a plan that's made without the important windows that
+  have no room. Those then get what that plan leaves.
 - A small wall packs its critical windows by themselves only if one of them would be hidden otherwise.
   The important ones then get what's left.
 - No room is reserved for a partly dark window. An important one with no wholly working place stays only

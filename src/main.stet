@@ -32,6 +32,7 @@ fn main() {
   staff = access.StaffTokens.from_env()
   http_config = http.Config {
     max_body: 1 << 20,
+    cpu: 5s,  // for the planner, on the most intricate walls
     logged_params: ["wall_id", "scene_id", "panel_id"],
   }
 

@@ -1,6 +1,6 @@
 // Rearranges a scene's windows around a wall's dead panels. The result depends only on the panels,
 // which of them are dead, and the windows, so a wall that recovers goes back to how it was.
-part quick_plan
+part fair_plan, quick_plan
 
 import ./effort { Allowance, Effort, TooMuchWork }
 import ./layout { Layout, Placement, hides_critical }
@@ -13,8 +13,9 @@ import ./space { Space }
 import ./surface { Edges, Surface, is_usable, working_space }
 import ./vacancy { Vacancy }
 
-// The careful plan gets about 150 ms, since a change to the store is refused after a second. A
-// panel's death plans two scenes, and the current one again if it ends an automatic hold.
+// A careful plan gets about 150 ms, and `fair_plan` may spend four times that on a scene. A panel's
+// death plans two scenes, and the current one again if it ends an automatic hold. All of that has
+// to fit in the CPU time that main.stet allows a change.
 const max_steps = 100_000_000
 
 // `dead` is the outlines of the dead panels.
@@ -23,11 +24,39 @@ pub fn arrange(panels: [Panel], dead: [Rect], windows: [Window], steps: Int = ma
   claim result.windows() == windows
   claim hides_only_for_want_of_room(panels, result)
 
-  surface = Surface(panels, dead)
-  placements = with Effort = Allowance { steps } {
-    // If just listing the rooms takes more than this, there are too many to plan with.
-    working = with Effort = Allowance { steps: steps / 8 } { working_space(panels, dead) }
-    careful_plan(panels, surface, working, windows)
+  placements = fair_plan(Site(panels, dead, steps), windows)
+  Layout.checked(dead, placements) else panic("the planner keeps the rules of a layout")
+}
+
+// What every plan for one wall starts from. Each careful plan may take `steps`. `working` is none
+// if just listing its rooms would take an eighth of that, since there are too many to plan with.
+type Site { panels: List<Panel>, dead: List<Rect>, steps: Int, surface: Surface, working: Space? }
+  claim every area: Rect {
+    if is_usable(@panels, @dead, area) {
+      @surface.is_clear(area)
+        and @surface.shows(area)
+        and (@working is not some(working) or working.is_free(area))
+    }
+  }
+
+fn Site.new(panels: [Panel], dead: [Rect], steps: Int) -> Site {
+  working = with Effort = Allowance { steps: steps / 8 } {
+    some(working_space(panels, dead))
+  } catch TooMuchWork {} {
+    none
+  }
+
+  Site { panels, dead, steps, surface: Surface(panels, dead), working }
+}
+
+// Plans all of these windows together, carefully if that isn't too much work.
+fn joint_plan(site: Site, windows: [Window]) -> List<Placement> {
+  claim result.map(placement => placement.window) == windows
+  claim wastes_no_room(site.panels, site.dead, result)
+
+  Site { panels, dead, steps, surface, working } = site
+  with Effort = Allowance { steps } {
+    careful_plan(panels, surface, working else fail TooMuchWork {}, windows)
   } catch TooMuchWork {} {
     quick = quick_plan(surface, windows, best_holds(panels, dead, surface, windows))
     if hides_critical(quick)
@@ -37,8 +66,6 @@ pub fn arrange(panels: [Panel], dead: [Rect], windows: [Window], steps: Int = ma
       quick
     }
   }
-
-  Layout.checked(dead, placements) else panic("the planner keeps the rules of a layout")
 }
 
 fn careful_plan(
@@ -85,11 +112,14 @@ fn is_left_out(surface: Surface, placement: Placement) -> Bool {
 
 // Whether each hidden window would have no place, even without the windows that give way to it.
 pub spec fn hides_only_for_want_of_room(panels: [Panel], layout: Layout) -> Bool {
-  every at, placement in layout.placements {
+  wastes_no_room(panels, layout.dead, layout.placements)
+}
+
+spec fn wastes_no_room(panels: [Panel], dead: [Rect], placements: [Placement]) -> Bool {
+  every at, placement in placements {
     if placement.area is none {
       every spot: Rect {
-        not (is_usable(panels, layout.dead, spot)
-          and vacancy.could_take(layout.placements, at, spot))
+        not (is_usable(panels, dead, spot) and vacancy.could_take(placements, at, spot))
       }
     }
   }

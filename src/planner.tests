@@ -511,6 +511,24 @@ test "important windows that end up hidden never cost a critical one its place o
   }
 }
 
+// The first two windows need planning without the normal ones, and that moves the third onto the
+// last.
+test "a normal window keeps its place, though another had to give up its own" {
+  windows = [
+    window(:important, at(0, 0, 200, 100), least: 100),
+    window(:critical, cell(2)),
+    window(:critical, at(500, 100, 100, 50), least: 100),
+    window(:normal, cell(3), least: 100),
+    window(:normal, at(600, 100, 100, 50), least: 100),
+  ]
+
+  panels =
+    grid(4, 1) + [5, 6, 7].map(x => Panel { id: "q", x: 100 * x, y: 100, width: 100, height: 50 })
+  placed = areas(panels, [cell(0), windows[2].area], windows)
+  expect [0, 1, 2].all(i => placed[i]?.extent() == windows[i].area.extent())
+  expect placed[3] is none and placed[4] == windows[4].area
+}
+
 test "lifting a window leaves the rooms that there'd be if it had never been placed" (seed: Int)
     with Effort = Allowance { steps: max_steps } {
   var rng = random.new(seed)
@@ -693,7 +711,7 @@ fn arrange_the_largest(seed: Int) {
   _ = arrange(panels, dead[..256 * percent_dead / 100], windows)
 }
 
-// A change to the store gets about a second, and a panel's death rearranges two scenes.
+// A panel's death rearranges two scenes, and every check-in waits for that.
 test "the largest scene is arranged on the largest wall in good time" {
   seed = each(0..20)
   tasks.isolated(limits: tasks.Limits { cpu: :total(250ms) }, () => arrange_the_largest(seed))
@@ -759,7 +777,7 @@ fn full_scene(bounds: Rect, edit rng: random.Rng) -> List<Window> {
 }
 
 // A test counts this work as about six times what the built program takes. test/run.stet has the
-// real limit, which is a second for two scenes.
+// real limit, which main.stet sets.
 fn expect_in_good_time(shape: Shape, seed: Int) {
   var rng = random.new(seed)
   panels = odd_wall(shape, edit rng)

@@ -78,6 +78,41 @@ fn keep_those_in_sight(surface: Surface, edit placements: List<Placement>, prior
   }
 }
 
+// Shows each hidden window that has a place. It pushes aside those that give way to it only if it
+// has to, and they're then placed in their turn. Each such step favors a higher one, so this ends.
+fn show_the_hidden(surface: Surface, edit placements: List<Placement>) {
+  claim placements.map(it => it.window) == (old placements).map(it => it.window)
+  claim every at in 0..placements.size { is_settled(surface, placements, at) }
+
+  keep_those_in_sight(surface, edit placements, :important)
+  keep_those_in_sight(surface, edit placements, :normal)
+  var has_changed = true
+  while has_changed {
+    has_changed = false
+    for at in 0..placements.size {
+      spot = place_for_hidden(surface, placements, at) else continue
+      for edit other in placements {
+        if other.area is some(area) and area.overlaps(spot) { other.area = none }
+      }
+
+      placements[at].area = spot
+      has_changed = true
+    }
+  }
+}
+
+fn place_for_hidden(surface: Surface, placements: [Placement], at: Size) -> Rect? {
+  require at < placements.size
+
+  claim if result is none { is_settled(surface, placements, at) }
+
+  if placements[at].area is not none { return none }
+  window = placements[at].window
+  kept = vacancy.areas_kept_from(placements, at)
+  least = try surface.nearest_place(window.size_covering(window.min_size), window.area, kept)
+  large_place(surface, window, least, placements.filter_map(it => it.area)) else least
+}
+
 // Returns a large place for a window, which may be the one that was held for it.
 fn large_place(surface: Surface, window: Window, held: Rect?, taken: [Rect]) -> Rect? {
   home = window.area
