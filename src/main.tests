@@ -6,7 +6,7 @@ import server/request_search
 import server/scenarios { Reply, TestClient, anonymous, as_user, kill, power_loss, start, wait }
 import ./crop
 import ./instructions { Instructions, Tile }
-import ./panel { Panel }
+import ./panel { Frame, Panel }
 import ./rect { Extent, Rect }
 import ./report { WallReport, WindowReport }
 import ./scene { Picture, Priority, Scene, Window }
@@ -630,6 +630,46 @@ test "a normal window keeps its place if that costs the others nothing" with sce
     ]
     _ = show_and_fail(hd_grid(3, 1), windows, [0])
     expect outcomes() == ["moved", "as_arranged"] and shown()[0] == hd_cells(2, 0)
+  })
+}
+
+// Full HD panels with their top left corners at these places, and frames of this width all round.
+fn hd_panels(corners: [(Int, Int)], edge: Int = 0) -> Setup {
+  var setup = hd_grid(corners.size, 1)
+  for i, (x, y) in corners {
+    border = Frame { top: edge, right: edge, bottom: edge, left: edge }
+    setup.panels[i] = Panel { ..setup.panels[i], x, y, frame: border }
+  }
+
+  setup
+}
+
+// A critical window that can't shrink, whose picture has a pixel for each unit of its area.
+fn exact(id: Str, x: Int, y: Int, width: Int, height: Int) -> Window {
+  Window {
+    ..rigid(id, Rect { x, y, width, height }),
+    picture: Picture { source: "map", width, height },
+  }
+}
+
+// How many of a window's pixels these players are told to draw.
+fn pixels_drawn(players: [TestClient], id: Str) -> Int {
+  players
+    .flat_map(player => tiles(player))
+    .filter(tile => tile.window == id)
+    .sum(tile => tile.crop.size())
+}
+
+test "a window isn't moved behind frames or into a gap while a panel is empty" with scenarios {
+  (pitch, edge, rows) = each((1160, 40, 90), (1300, 10, 200))
+  with_server(() => {
+    windows = [
+      exact("map", edge, pitch + edge, 1920, 1070),
+      exact("ticker", edge, edge, 1920, rows),
+    ]
+    players = show_and_fail(hd_panels([(0, 0), (0, pitch), (0, 2 * pitch)], edge), windows, [0])
+    expect outcomes() == ["as_arranged", "moved"]
+    expect pixels_drawn(players[2..], "ticker") == 1920 * rows
   })
 }
 
