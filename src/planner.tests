@@ -499,6 +499,10 @@ test "normal windows never cost the others their places or their sizes" {
   for seed in 0..10_000 {
     Room(seed).expect_no_loss(protected, steps, it => it.window.priority is :normal)
   }
+
+  for seed in 0..2_000 {
+    Room.with_tickers(seed).expect_no_loss(protected, steps, it => it.window.priority is :normal)
+  }
 }
 
 test "important windows that end up hidden never cost a critical one its place or its size" {
@@ -561,11 +565,16 @@ fn smallest(window: Window) -> Extent {
 }
 
 // A free place can be slid up and to the left until it meets something, so this tries just those.
-fn has_room(size: Extent, obstacles: [Rect], working: [Panel]) -> Bool {
-  for x in [0] + obstacles.map(it => it.right()) {
-    for y in [0] + obstacles.map(it => it.bottom()) {
+fn has_room(
+  size: Extent,
+  obstacles: [Rect],
+  working: [Panel],
+  bounds: Rect = Rect { x: 0, y: 0, width: 400, height: 300 },
+) -> Bool {
+  for x in [bounds.x] + obstacles.map(it => it.right()) {
+    for y in [bounds.y] + obstacles.map(it => it.bottom()) {
       spot = at(x, y, size.width, size.height)
-      if at(0, 0, 400, 300).contains(spot)
+      if bounds.contains(spot)
           and not obstacles.any(it => it.overlaps(spot))
           and working.any(panel => panel.glass().overlaps(spot)) {
         return true
@@ -619,6 +628,59 @@ test "nobody is overlooked in 3,000 crowds, or in those that once failed" {
 
 test "the quick plan overlooks nobody in 3,000 crowds" {
   for seed in 0..3_000 { expect_nobody_is_overlooked(seed, steps: 0) }
+}
+
+// Up to 16 panels with wide frames and gaps, and a scene with many thin windows.
+fn Room.with_tickers(seed: Int) -> Room {
+  var rng = random.new(seed), windows = List<Window>()
+  (columns, rows, gap) = (1 + rng.below(4), 1 + rng.below(4), rng.below(26))
+  panels = grid(columns, rows, frame_width: rng.below(20))
+    .map(it => Panel { ..it, x: it.x + it.x / 100 * gap, y: it.y + it.y / 100 * gap })
+
+  for _ in 0..4 + rng.below(40) {
+    [width, height] =
+      List.filled_by(2, _ => 2 + rng.below([20, 110][rng.below(2)])) else panic("there are two")
+    area = at(rng.below(100 * columns), rng.below(100 * rows), width, height)
+    if windows.any(other => other.area.overlaps(area)) { continue }
+    windows.push(window(Priority.all[rng.below(3)], area, [25, 50, 100][rng.below(3)]))
+  }
+
+  dead = panels.filter(_ => rng.below(3) == 0).map(panel => panel.outline())
+  Room { panels, dead, windows }
+}
+
+// A moved or shrunk window may be mostly out of sight only if no panel has empty glass for it. A
+// normal window doesn't keep a higher one from that.
+fn Room.expect_all_can_be_read(self, steps: Int) {
+  working = @panels.filter(panel => not @dead.has(panel.outline()))
+  placements = arrange(@panels, @dead, @windows, steps).placements
+  for placement in placements {
+    area = placement.area else continue
+    drawn = working.sum(panel => panel.glass().intersection(area)?.size() else 0)
+    if area == placement.window.area or 2 * drawn >= area.size() { continue }
+
+    taken = placements
+      .filter(
+        it => it != placement
+          and (it.window.priority is not :normal or placement.window.priority is :normal)
+      )
+      .filter_map(it => it.area)
+
+    for panel in working {
+      expect not has_room(
+        area.extent(),
+        taken.filter(it => it.overlaps(panel.glass())),
+        working,
+        panel.glass(),
+      )
+    }
+  }
+}
+
+test "no window is put mostly out of sight while a panel could show it whole" {
+  set_time_limit(2m)
+  steps = any_plan()
+  for seed in 0..3_000 { Room.with_tickers(seed).expect_all_can_be_read(steps) }
 }
 
 test "in the quick plan too, just one neighbor makes room on a full wall" {
