@@ -33,6 +33,8 @@ A held panel counts as dead, and not as working, in all of these but 8, 9 and 15
 16. A scene never comes on before its `at`, unless the clock is set back once it has a switching time.
 17. A cue that was called off or replaced never comes on, whatever its `at` was.
 18. No critical or important window is hidden or made smaller because the scene has a normal one.
+19. A moved or shrunk window never has most of its picture behind frames or in gaps while it would fit
+    whole, at that size, on one panel's empty working glass.
 
 ## Other rules
 - A switching time is 3 seconds ahead when it's given. That's at the last report, or 3 seconds before

@@ -36,6 +36,7 @@ fn fair_plan(site: Site, windows: [Window]) -> List<Placement> {
   }
 
   show_the_hidden(site.surface, edit apart)
+  bring_into_sight(site.surface, edit apart)
   apart
 }
 
@@ -60,7 +61,9 @@ fn resumed(site: Site, placements: [Placement]) -> List<Placement>? {
 // Whether no plan could do better for this window.
 fn is_whole(surface: Surface, placement: Placement) -> Bool {
   area = placement.area else return false
-  area.extent() == placement.window.area.extent() and surface.is_clear(area)
+  area.extent() == placement.window.area.extent()
+    and surface.is_clear(area)
+    and not is_buried(surface, placement.window, area)
 }
 
 // Whether `plan` has each window of these priorities that `rival` shows, as large and as well lit.
@@ -76,6 +79,10 @@ fn is_as_good(
     area = plan[at].area else return false
     if not wanted.extent().fits_in(area.extent()) { return false }
     if surface.is_clear(wanted) and not surface.is_clear(area) { return false }
+    if is_buried(surface, placement.window, area)
+        and not is_buried(surface, placement.window, wanted) {
+      return false
+    }
   }
 
   true

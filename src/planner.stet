@@ -58,13 +58,14 @@ fn joint_plan(site: Site, windows: [Window]) -> List<Placement> {
   with Effort = Allowance { steps } {
     careful_plan(panels, surface, working else fail TooMuchWork {}, windows)
   } catch TooMuchWork {} {
-    quick = quick_plan(surface, windows, best_holds(panels, dead, surface, windows))
+    var quick = quick_plan(surface, windows, best_holds(panels, dead, surface, windows))
     if hides_critical(quick)
         and packed_holds(panels, dead, surface, windows, [:critical]) is some(held) {
-      quick_plan(surface, windows, held)
-    } else {
-      quick
+      quick = quick_plan(surface, windows, held)
     }
+
+    bring_into_sight(surface, edit quick)
+    quick
   }
 }
 
@@ -108,6 +109,12 @@ fn finish(surface: Surface, working: Space, take draft: Draft) -> List<Placement
 fn is_left_out(surface: Surface, placement: Placement) -> Bool {
   protected.has(placement.window.priority)
     and not (placement.area is some(area) and surface.is_clear(area))
+}
+
+// Whether a window that's put at `area` would be mostly behind frames or in gaps, though that isn't
+// how it was arranged.
+fn is_buried(surface: Surface, window: Window, area: Rect) -> Bool {
+  area != window.area and surface.hides_most_of(area)
 }
 
 // Whether each hidden window would have no place, even without the windows that give way to it.
@@ -227,6 +234,24 @@ fn Draft.put(edit self, at: Size, area: Rect) {
   @free.remove(area)
 }
 
+// Puts a window at `area`, unless it would be buried there and one panel could show it whole.
+fn Draft.put_in_sight(edit self, at: Size, area: Rect) {
+  window = @placements[at].window
+  if not is_buried(@surface, window, area) { return @put(at, area) }
+
+  Effort.spend(4 * @surface.search_steps() * @placements.size)
+  taken = @placements.filter_map(it => it.area)
+  homes = Priority.all
+    .flat_map(priority => @waiting(priority))
+    .filter(other => other != at)
+    .map(other => @placements[other].window.area)
+
+  spot = @surface.place_on_one_panel(area.extent(), window.area, taken + homes)
+    else @surface.place_on_one_panel(area.extent(), window.area, taken)
+    else area
+  @put(at, spot)
+}
+
 // The only new rooms are those that take in some of the window's area.
 fn Draft.lift(edit self, at: Size) {
   vacated = @placements[at].area.take() else panic("only a window that's placed is lifted")
@@ -272,7 +297,9 @@ fn Draft.place_tier(edit self, priority: Priority, method: Method) {
     if @can_take(corner) { @put(at, corner) }
   }
 
-  for at in @waiting(priority) { @relocate(at, starting_size(@placements[at].window, method)) }
+  for at in @waiting(priority) {
+    @put(at, @best_spot(at, starting_size(@placements[at].window, method)) else continue)
+  }
 }
 
 // Puts a window at its minimum size, as near to the top left as it will go.
@@ -286,7 +313,8 @@ fn Draft.pack(edit self, at: Size, packing: Packing) {
 }
 
 // Gives windows back the room that turned out not to be needed. One that moves may leave room for
-// another. After the first round, a window moves only to grow or to go home, so this ends.
+// another. After the first round, a window moves only to grow, to come into sight or to go home, so
+// this ends.
 fn Draft.grow(edit self) {
   var least_gain = 0
   loop {
@@ -311,7 +339,9 @@ fn Draft.grow_tier(edit self, priority: Priority, least_gain: Int) {
       } else if may_go_elsewhere
           and @best_spot(at, window.area.extent()) is some(spot)
           and spot.size() - area.size() >= least_gain {
-        @put(at, spot)
+        @put_in_sight(at, spot)
+      } else if may_go_elsewhere {
+        @put_in_sight(at, area)
       } else {
         @put(at, area)
       }
@@ -340,7 +370,9 @@ fn Draft.place_the_rest(edit self) {
 fn Draft.relocate_waiting(edit self, priority: Priority) {
   for edges in Edges.all {
     @edges = edges
-    for at in @waiting(priority) { @relocate(at, @placements[at].window.area.extent()) }
+    for at in @waiting(priority) {
+      @put_in_sight(at, @best_spot(at, @placements[at].window.area.extent()) else continue)
+    }
   }
 }
 
@@ -353,10 +385,6 @@ fn may_stay(surface: Surface, placements: [Placement], at: Size) -> Bool {
   home = placements[at].window.area
   is_taken = placements.any(other => other.area is some(area) and area.overlaps(home))
   surface.shows(home) and not is_taken
-}
-
-fn Draft.relocate(edit self, at: Size, limit: Extent) {
-  if @best_spot(at, limit) is some(spot) { @put(at, spot) }
 }
 
 // Returns where a window can be largest, up to `limit`. Between places that are as good, it prefers

@@ -114,6 +114,19 @@ spec fn is_within(panels: [Panel], area: Rect) -> Bool {
 // Whether any of `area` is on a working panel's glass.
 pub fn Surface.shows(self, area: Rect) -> Bool { @glass.any(glass => glass.overlaps(area)) }
 
+// Whether most of `area` is off the working panels' glass.
+pub fn Surface.hides_most_of(self, area: Rect) -> Bool {
+  2 * @glass.sum(glass => glass.intersection(area)?.size() else 0) < area.size()
+}
+
+// Returns the nearest place to `wanted` that's all on one panel's glass, and off `taken`.
+pub fn Surface.place_on_one_panel(self, size: Extent, wanted: Rect, taken: [Rect]) -> Rect? {
+  @glass
+    .flat_map(glass => openings.all(glass, size, taken))
+    .map(opening => opening.nearest(size, wanted))
+    .min_by(spot => spot.squared_distance(wanted))
+}
+
 // The work of looking at each working panel, as `shows` and `trimmed` do.
 pub fn Surface.search_steps(self) -> Int { @glass.size }
 
