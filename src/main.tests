@@ -673,6 +673,74 @@ test "a window isn't moved behind frames or into a gap while a panel is empty" w
   })
 }
 
+// Two panels in a column, and an upright one beside them that ends 240 short of their foot.
+fn wall_with_a_short_side() -> Setup {
+  var setup = hd_panels([(0, 0), (0, 1080), (1920, 0)])
+  setup.panels[2].rotation = 90
+  setup
+}
+
+test "a critical window that hangs off the wall's edge is moved onto it" with scenarios {
+  with_server(() => {
+    ticker = Window {
+      ..exact("ticker", 0, 1960, 3000, 200),
+      min_size: Extent { width: 1500, height: 100 },
+    }
+
+    players = show_and_fail(wall_with_a_short_side(), [ticker], [])
+    expect outcomes() == ["moved"] and pixels_drawn(players, "ticker") == 3000 * 200
+  })
+}
+
+test "a normal window that hangs off the wall's edge is reported" with scenarios {
+  with_server(() => {
+    news = exact("news", 1900, 1960, 1100, 200).with_priority(:normal)
+    _ = show_and_fail(wall_with_a_short_side(), [news], [])
+    expect outcomes() == ["obscured"]
+  })
+}
+
+test "a window isn't moved into a notch in the wall's edge" with scenarios {
+  with_server(() => {
+    var setup = hd_grid(3, 1)
+    for seat in [0, 2] { setup.panels[seat].height = 1200 }
+    players = show_and_fail(setup, [exact("ticker", 3840, 1070, 1920, 130)], [2])
+    expect outcomes() == ["moved"] and pixels_drawn(players[..2], "ticker") == 1920 * 130
+  })
+}
+
+test "a small step in the wall's edge doesn't disturb a window" with scenarios {
+  with_server(() => {
+    _ = show_and_fail(hd_panels([(0, 0), (1920, 20)]), [exact("map", 0, 0, 3840, 1100)], [])
+    expect outcomes() == ["as_arranged"]
+  })
+}
+
+// These panels, with a thin strip below them.
+fn wall_with_a_strip(corners: [(Int, Int)]) -> Setup {
+  strip = Panel { id: "strip", x: 0, y: 2220, width: 3870, height: 100 }
+  Setup { ..hd_grid(1, 1), panels: hd_panels(corners).panels + [strip] }
+}
+
+test "a thin panel doesn't turn the gaps between the others into holes" with scenarios {
+  with_server(() => {
+    setup = wall_with_a_strip([(0, 0), (1950, 0), (0, 1110), (1950, 1110)])
+    map = flexible("map", Rect { x: 0, y: 0, width: 3870, height: 2190 }, 2400, 1350)
+    _ = show_and_fail(setup, [map], [])
+    expect outcomes() == ["as_arranged"]
+  })
+}
+
+test "the place of a missing panel is a hole" with scenarios {
+  with_server(() => {
+    map = flexible("map", Rect { x: 0, y: 0, width: 3870, height: 2190 }, 960, 540)
+    _ = show_and_fail(wall_with_a_strip([(0, 0), (1950, 0), (0, 1110)]), [map], [])
+    expect outcomes() == ["shrunk"]
+    expect shown()[0] is some(area)
+      and not area.overlaps(Rect { x: 1950, y: 1110, width: 1920, height: 1080 })
+  })
+}
+
 type Seconds = Int where 2 <= it <= 5
 type Beat = a_checks_in | b_checks_in | set_up(Seconds) | restart | second
 type Beats = List<Beat> where it.size <= 16
