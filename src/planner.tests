@@ -284,7 +284,7 @@ test "two windows that matter are both on working panels, if there's any way for
 }
 
 // A wall of up to 16 panels, which is small enough to look at a unit at a time. `dark` is its dead
-// panels, and every square that's empty enough to be a hole.
+// panels, and every bare square that's too large for a gap, even if it sticks out from the wall.
 data SmallWall { panels: List<Panel>, dead: List<Rect>, bounds: Rect, dark: List<Rect> }
 
 // Half of these are even grids. The others have panels of mixed sizes, frames, gaps and holes.
@@ -307,9 +307,10 @@ fn SmallWall.new(edit rng: random.Rng) -> SmallWall {
   dead = outlines.filter(_ => rng.below(5) == 0)
   bounds = rect.bounds_of(outlines) else panic("there are panels")
   var dark = copy dead
-  for x in bounds.x..bounds.right() - 1 {
-    for y in bounds.y..bounds.bottom() - 1 {
-      square = at(x, y, 2, 2)  // Every panel is 5 to 7 units across, and this is over a quarter.
+  for x in bounds.x..=bounds.right() {
+    for y in bounds.y..=bounds.bottom() {
+      // Every panel is 5 to 7 units across, so 2 is over a quarter, and no step is small enough.
+      square = at(max(x - 1, 0), max(y - 1, 0), min(x + 1, 2), min(y + 1, 2))
       if not outlines.any(outline => outline.overlaps(square)) { dark.push(square) }
     }
   }
@@ -681,6 +682,41 @@ test "no window is put mostly out of sight while a panel could show it whole" {
   set_time_limit(2m)
   steps = any_plan()
   for seed in 0..3_000 { Room.with_tickers(seed).expect_all_can_be_read(steps) }
+}
+
+// A row of panels with gaps that may be spanned. Each ends somewhere short of y 300, and the bare
+// wall below it is outside, but for a step of up to a fiftieth of its shortest side.
+test "no window is put off a ragged edge, however shallow the notch is" {
+  steps = either_plan()
+  for seed in 0..2_000 {
+    var rng = random.new(seed)
+    (gap, depth) = (rng.below(26), [3, 12, 40, 200][rng.below(4)])
+    panels = List.filled_by(4, i => Panel {
+      id: "p",
+      x: i * (100 + gap),
+      y: 0,
+      width: 100,
+      height: 300 - rng.below(depth),
+    })
+
+    outside = panels.map(panel => at(panel.x, panel.height + 2, 100, 400))
+    dead = panels.filter(_ => rng.below(4) == 0).map(panel => panel.outline())
+    windows = windows_for(List.filled_by(8, _ => Wish {
+      priority: Priority.all[rng.below(3)],
+      x: rng.below(16),
+      y: 8 + rng.below(4),
+      width: 1 + rng.below(8),
+      height: 1 + rng.below(4),
+      least: 1 + rng.below(100),
+    }))
+
+    for placement in arrange(panels, dead, windows, steps).placements {
+      area = placement.area else continue
+      if placement.window.priority is :critical or area != placement.window.area {
+        expect not outside.any(place => place.overlaps(area))
+      }
+    }
+  }
 }
 
 test "in the quick plan too, just one neighbor makes room on a full wall" {

@@ -2,7 +2,7 @@ import random
 import ./effort { Allowance, Effort }
 import ./panel { Frame }
 
-with Effort = Allowance { steps: 1_000_000 }
+with Effort = Allowance { steps: 1_000_000_000 }
 
 fn at(x: Int, y: Int, width: Int, height: Int) -> Rect { Rect { x, y, width, height } }
 
@@ -44,5 +44,58 @@ test "an area is clear just if one of the wall's rooms contains it" (seed: Int) 
   for _ in 0..200 {
     area = at(rng.below(420), rng.below(420), 1 + rng.below(150), 1 + rng.below(30))
     expect surface.is_clear(area) == working.is_free(area)
+  }
+}
+
+fn bare_panel(outline: Rect) -> Panel {
+  Panel { id: "a", x: outline.x, y: outline.y, width: outline.width, height: outline.height }
+}
+
+// Returns these panels with up to `count` more, of any shape, wherever they fit.
+fn with_more(take panels: List<Panel>, count: Int, edit rng: random.Rng) -> List<Panel> {
+  for _ in 0..count {
+    outline = at(rng.below(600), rng.below(600), 1 + rng.below(200), 1 + rng.below(200))
+    if not panels.any(it => it.outline().overlaps(outline)) { panels.push(bare_panel(outline)) }
+  }
+
+  panels
+}
+
+test "a gap may be spanned just if it's at most a quarter of the shortest side beside it" {
+  var rng = random.new(1)
+  for _ in 0..3_000 {
+    (left, gap) = (at(100, 100, 20 + rng.below(200), 200), 1 + rng.below(60))
+    right = at(left.right() + gap, 100, 20 + rng.below(200), 200)
+    between = at(left.right(), 100, gap, 200)
+    others = with_more([], 6, edit rng).filter(it => it.y > 400)
+    surface = Surface([bare_panel(left), bare_panel(right)] + others, [])
+    expect surface.is_clear(between) == (4 * gap <= min(min(left.width, right.width), 200))
+  }
+}
+
+// Nine panels of 100 by 100, with gaps of up to 25. Each hangs up to 2 from its place on the grid.
+fn uneven_grid(edit rng: random.Rng) -> List<Panel> {
+  pitch = 102 + rng.below(22)
+  List.filled_by(
+    9,
+    i => panel_at(100 + i % 3 * pitch + rng.below(3), 100 + i / 3 * pitch + rng.below(3)),
+  )
+}
+
+test "a window may fill a wall that has small steps, whatever else is hung near it" {
+  var rng = random.new(1)
+  for _ in 0..3_000 {
+    panels = uneven_grid(edit rng)
+    whole = rect.bounds_of(panels.map(panel => panel.outline())) else panic("there are panels")
+    expect Surface(with_more(panels, rng.below(20), edit rng), []).is_clear(whole)
+  }
+}
+
+test "hanging another panel never takes a place from a window" {
+  var rng = random.new(1)
+  for _ in 0..1_000 {
+    panels = with_more([panel_at(300, 300)], 30, edit rng)
+    after = Surface(with_more(panels, 5, edit rng), [])
+    expect working_space(panels, []).rooms.all(room => after.is_clear(room))
   }
 }
