@@ -35,6 +35,8 @@ A held panel counts as dead, and not as working, in all of these but 8, 9 and 15
 18. No critical or important window is hidden or made smaller because the scene has a normal one.
 19. A moved or shrunk window never has most of its picture behind frames or in gaps while it would fit
     whole, at that size, on one panel's empty working glass.
+20. A critical window never hangs off the wall, beyond a small step in its edge.
+21. Adding a working panel never makes a gap between the others into a hole.
 
 ## Other rules
 - A switching time is 3 seconds ahead when it's given. That's at the last report, or 3 seconds before
@@ -73,9 +75,9 @@ A held panel counts as dead, and not as working, in all of these but 8, 9 and 15
 - No pixel is repeated, however far it's enlarged. A panel with no pixel centered on it gets no tile,
   and the window is still reported `as_arranged`.
 - Panels turn only by quarter turns, and windows never overlap.
+- A layout that an older build saved stands until its wall is next rearranged, cued or set up. If a
+  window in it hangs off the wall where it was arranged, that's reported as `obscured`.
 - A critical window keeps off a dead panel's frame as well as its glass.
-- A window may span a gap between panels. One that's over a quarter of the shortest side of any panel,
-  both across and down, is a hole. Holes and the wall's outside are treated as dead panels are.
 - A wall whose panels overlap, a scene whose windows overlap, and a repeated id in either get 422.
 - When a wall is set up again, a panel with the same id keeps its key and its health. Its player has
   the shorter of the time that it had left and the new `silence_seconds`, so a higher value applies

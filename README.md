@@ -77,6 +77,17 @@ A panel is dead if it's held, or its health isn't `working`. It's `unseen` befor
 one. Setting the wall up again with a lower value applies it at once, and a higher one from each
 player's next check-in.
 
+### Gaps and edges
+A window may span frames, narrow gaps and small steps. Any other bare wall counts as a dead panel does,
+whether it's a hole, such as the place of a missing panel, or a strip or a notch beyond the panels.
+Both limits go by a panel's size with its frame, and are rounded down.
+
+- **A gap** between panels may be up to **a quarter** of the shortest side of the panels beside it. That's
+  270 between two of 1920 by 1080, and 25 between one of those and a strip that's 100 high. The
+  crossing of two such gaps may be spanned too.
+- **A step** in the wall's edge may be up to **a fiftieth** of a panel's shortest side, which is 21 for
+  one of 1920 by 1080. A window may overhang a panel by that much, to be level with another panel's edge.
+
 ### Holds
 Hold a panel whose screen is cracked, say, or whose player never reports ready. It counts as dead at
 once, in both scenes and even while a switch has its time, though its health is still recorded. The

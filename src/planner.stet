@@ -10,7 +10,7 @@ import ./panel { Panel }
 import ./rect { Extent, Rect }
 import ./scene { Priority, Window }
 import ./space { Space }
-import ./surface { Edges, Surface, is_usable, working_space }
+import ./surface { Edges, Surface, is_usable }
 import ./vacancy { Vacancy }
 
 // A careful plan gets about 150 ms, and `fair_plan` may spend four times that on a scene. A panel's
@@ -40,13 +40,14 @@ type Site { panels: List<Panel>, dead: List<Rect>, steps: Int, surface: Surface,
   }
 
 fn Site.new(panels: [Panel], dead: [Rect], steps: Int) -> Site {
+  surface = Surface(panels, dead)
   working = with Effort = Allowance { steps: steps / 8 } {
-    some(working_space(panels, dead))
+    some(surface.working_space())
   } catch TooMuchWork {} {
     none
   }
 
-  Site { panels, dead, steps, surface: Surface(panels, dead), working }
+  Site { panels, dead, steps, surface, working }
 }
 
 // Plans all of these windows together, carefully if that isn't too much work.
@@ -54,13 +55,12 @@ fn joint_plan(site: Site, windows: [Window]) -> List<Placement> {
   claim result.map(placement => placement.window) == windows
   claim wastes_no_room(site.panels, site.dead, result)
 
-  Site { panels, dead, steps, surface, working } = site
+  Site { panels, dead: _, steps, surface, working } = site
   with Effort = Allowance { steps } {
     careful_plan(panels, surface, working else fail TooMuchWork {}, windows)
   } catch TooMuchWork {} {
-    var quick = quick_plan(surface, windows, best_holds(panels, dead, surface, windows))
-    if hides_critical(quick)
-        and packed_holds(panels, dead, surface, windows, [:critical]) is some(held) {
+    var quick = quick_plan(surface, windows, best_holds(panels, surface, windows))
+    if hides_critical(quick) and packed_holds(panels, surface, windows, [:critical]) is some(held) {
       quick = quick_plan(surface, windows, held)
     }
 

@@ -540,7 +540,8 @@ test "lifting a window leaves the rooms that there'd be if it had never been pla
   windows = crowd(edit rng)
   lifted = rng.below(windows.size)
   dead = [cell(rng.below(4), rng.below(3))]
-  (surface, working) = (Surface(grid(4, 3), dead), working_space(grid(4, 3), dead))
+  surface = Surface(grid(4, 3), dead)
+  working = surface.working_space()
   var draft = Draft(surface, working, windows, :on_glass)
   var without = Draft(surface, working, windows, :on_glass)
   for i, window in windows {

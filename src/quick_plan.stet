@@ -181,7 +181,7 @@ fn large_place(surface: Surface, window: Window, held: Rect?, taken: [Rect]) -> 
 
 // Returns the places that the first method to fit every protected window gives them, or else those
 // of the one that fits the windows that matter most.
-fn best_holds(panels: [Panel], dead: [Rect], surface: Surface, windows: [Window]) -> List<Rect?> {
+fn best_holds(panels: [Panel], surface: Surface, windows: [Window]) -> List<Rect?> {
   ranked = by_rank(windows)
   var best = List<Rect?>.filled(windows.size, none)
   for method in Method.all {
@@ -192,20 +192,19 @@ fn best_holds(panels: [Panel], dead: [Rect], surface: Surface, windows: [Window]
     }
   }
 
-  packed_holds(panels, dead, surface, windows, protected) else best
+  packed_holds(panels, surface, windows, protected) else best
 }
 
 // A small wall's packing is little work, whatever its normal windows have cost the careful plan.
 fn packed_holds(
   panels: [Panel],
-  dead: [Rect],
   surface: Surface,
   windows: [Window],
   priorities: [Priority],
 ) -> List<Rect?>? {
   if panels.size > packing.max_panels { return none }
   with Effort = Allowance { steps: max_steps } {
-    draft = try packed_draft(surface, working_space(panels, dead), windows, priorities)
+    draft = try packed_draft(surface, surface.working_space(), windows, priorities)
     draft.placements.map(placement => placement.area)
   } catch TooMuchWork {} {
     none

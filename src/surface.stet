@@ -1,11 +1,12 @@
 // The parts of a wall that windows can be shown on.
+import ./face
 import ./openings { is_clear_of }
 import ./panel { Panel }
 import ./rect { Extent, Rect }
 import ./space { Space }
 
-// `blocked` is the dead panels and the wall's holes. The rest of `bounds` is clear, and has the
-// working panels' frames and the narrow gaps between them.
+// `blocked` is the dead panels and the bare wall. The rest of `bounds` is clear, and has the
+// working panels' frames, the narrow gaps between them and the small steps in the wall's edge.
 pub type Surface { bounds: Rect, blocked: List<Rect>, glass: List<Rect> }
 
 pub fn Surface.new(panels: [Panel], dead: [Rect]) -> Surface {
@@ -25,7 +26,16 @@ pub fn Surface.new(panels: [Panel], dead: [Rect]) -> Surface {
 
   bounds = bounds_of(panels)
   glass = panels.filter(panel => not dead.has(panel.outline())).map(panel => panel.glass())
-  Surface { bounds, blocked: dead + holes(bounds, panels), glass }
+  bare = face.bare_parts(bounds, panels.map(panel => panel.outline()))
+  prove every area: Rect {
+    every part in bare {
+      if is_usable(panels, dead, area) { not part.overlaps(area) }
+    }
+  } by {
+    rect.overlapping_is_sharing_a_point(part, area, 0, 0)
+  }
+
+  Surface { bounds, blocked: dead + bare, glass }
 }
 
 pub fn Surface.is_clear(self, area: Rect) -> Bool {
@@ -33,15 +43,13 @@ pub fn Surface.is_clear(self, area: Rect) -> Bool {
 }
 
 // Returns the clear part of a wall as rooms. There may be tens of thousands of those.
-pub fn working_space(panels: [Panel], dead: [Rect]) -> Space {
+pub fn Surface.working_space(self) -> Space {
   claim every area: Rect {
-    if succeeds and is_usable(panels, dead, area) { result.is_free(area) }
+    if succeeds and @is_clear(area) { result.is_free(area) }
   }
 
-  bounds = bounds_of(panels)
-  var working = Space(bounds)
-  working.remove_all(dead)
-  working.remove_all(whole_holes(bounds, panels))
+  var working = Space(@bounds)
+  working.remove_all(@blocked)
   working
 }
 
@@ -51,46 +59,15 @@ fn bounds_of(panels: [Panel]) -> Rect {
   rect.bounds_of(panels.map(panel => panel.outline())) else panic("a wall has a panel")
 }
 
-// Panels are often mounted a little apart, and a window may span that as it does a frame. An empty
-// place is a hole only if it's over a quarter of the shortest side of any panel, in both
-// directions.
-spec fn is_hole(panels: [Panel], place: Rect) -> Bool {
-  (every panel in panels { not panel.outline().overlaps(place) }) and any panel in panels {
-    min(panel.outline().width, panel.outline().height) < 4 * min(place.width, place.height)
-  }
-}
-
-fn smallest_hole(panels: [Panel]) -> Extent {
-  sides = panels.map(panel => min(panel.outline().width, panel.outline().height))
-  side = (sides.min() else panic("a wall has a panel")) / 4 + 1
-  Extent { width: side, height: side }
-}
-
-fn holes(bounds: Rect, panels: [Panel]) -> List<Rect> {
-  claim every hole in result { is_hole(panels, hole) and bounds.contains(hole) }
-
-  openings.all(bounds, smallest_hole(panels), panels.map(panel => panel.outline()))
-}
-
-// These cover what `holes` do. Their order sets that of the rooms, which settles ties between
-// places.
-fn whole_holes(bounds: Rect, panels: [Panel]) -> List<Rect> {
-  claim if succeeds {
-    every hole in result { is_hole(panels, hole) and bounds.contains(hole) }
-  }
-
-  var empty = Space(bounds).for_at_least(smallest_hole(panels))
-  empty.remove_all(panels.map(panel => panel.outline()))
-  empty.rooms
-}
-
-// Whether a window could be seen at `area`: it's on the wall, clear of dead panels and holes, and
+// Whether a window could be seen at `area`: it's all on the wall's face, clear of dead panels, and
 // not all behind frames.
 pub spec fn is_usable(panels: [Panel], dead: [Rect], area: Rect) -> Bool {
   is_within(panels, area)
     and (every outline in dead { not outline.overlaps(area) })
-    and (every place: Rect {
-      not (is_hole(panels, place) and is_within(panels, place) and place.overlaps(area))
+    and (every x: Int {
+      every y: Int {
+        if area.has_point(x, y) { face.has_point(panels.map(panel => panel.outline()), x, y) }
+      }
     })
     and any panel in panels { panel.glass().overlaps(area) }
 }

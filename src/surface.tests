@@ -13,8 +13,9 @@ fn panel_at(x: Int, y: Int) -> Panel {
 }
 
 test "a window may span a mounting gap, but not a hole" {
-  expect working_space([panel_at(0, 0), panel_at(125, 0)], []).rooms == [at(0, 0, 225, 100)]
-  expect working_space([panel_at(0, 0), panel_at(126, 0)], []).rooms
+  expect Surface([panel_at(0, 0), panel_at(125, 0)], []).working_space().rooms
+    == [at(0, 0, 225, 100)]
+  expect Surface([panel_at(0, 0), panel_at(126, 0)], []).working_space().rooms
     == [at(0, 0, 100, 100), at(126, 0, 100, 100)]
 }
 
@@ -24,7 +25,7 @@ test "a missing corner is as unusable as a dead one" {
   dead = List.filled(each(0, 1), corner.outline())
   panels = three.map(it => it) + dead.map(_ => corner)
   surface = Surface(panels, dead)
-  expect working_space(panels, dead).rooms == [at(0, 0, 100, 200), at(0, 0, 200, 100)]
+  expect surface.working_space().rooms == [at(0, 0, 100, 200), at(0, 0, 200, 100)]
   expect not surface.shows(corner.outline())
   expect surface.trimmed(at(0, 0, 200, 100)) == at(5, 5, 190, 90)
 }
@@ -40,7 +41,8 @@ test "an area is clear just if one of the wall's rooms contains it" (seed: Int) 
   panels =
     List.filled_by(9, i => panel_at(i % 3 * 140 + rng.below(40), i / 3 * 140 + rng.below(40)))
   dead = panels.filter(_ => rng.below(9) == 0).map(panel => panel.outline())
-  (surface, working) = (Surface(panels, dead), working_space(panels, dead))
+  surface = Surface(panels, dead)
+  working = surface.working_space()
   for _ in 0..200 {
     area = at(rng.below(420), rng.below(420), 1 + rng.below(150), 1 + rng.below(30))
     expect surface.is_clear(area) == working.is_free(area)
@@ -96,6 +98,6 @@ test "hanging another panel never takes a place from a window" {
   for _ in 0..1_000 {
     panels = with_more([panel_at(300, 300)], 30, edit rng)
     after = Surface(with_more(panels, 5, edit rng), [])
-    expect working_space(panels, []).rooms.all(room => after.is_clear(room))
+    expect Surface(panels, []).working_space().rooms.all(room => after.is_clear(room))
   }
 }
