@@ -299,6 +299,49 @@ test "whatever stalls the service, it finds the dead player and no other" (hiccu
   })
 }
 
+// Checks in once a second, or as soon as its last reply comes if that's later.
+fn check_in_until(player: TestClient, end: MonotonicTime) {
+  while Clock.monotonic() < end {
+    next = Clock.monotonic() + 1s
+    expect check_in(player.with_timeout(1m)).status() == 200
+    _ = tasks.sleep(next - Clock.monotonic())
+  }
+}
+
+// Other walls of 50 panels start up all at once, and each save takes `delay`. On this wall, a and b
+// check in on time throughout, and c stops for good as that begins.
+fn expect_a_rush_to_cost_just_c(walls: Int, delay: Duration, allowed: Int) {
+  players = working_players(hd_grid(3, 1))
+  show(players, "day", [rigid("alarms", hd_cells(0, 0)), rigid("map", hd_cells(1, 0))])
+  panels = List.filled_by(50, i => Panel { id: "p{i}", x: i, y: 0, width: 1, height: 1 })
+  var crowd = List<TestClient>()
+  for i in 0..walls {
+    expect installer()
+        .put("/walls/w{i}", json.encode(Setup { panels, silence_seconds: 3600 }))
+        .status()
+      == 201
+    crowd.append(panels.map(panel => new_player(panel.id, "w{i}")))
+  }
+
+  set_up_again(hd_grid(3, 1, allowed))
+  scenarios.set_disk_fault(:slow(delay), optional: true)
+  _ = tasks.map_index(crowd.size + 2, i => {
+    if i < crowd.size {
+      _ = check_in(crowd[i].with_timeout(2m))
+    } else {
+      check_in_until(players[i - crowd.size], Clock.monotonic() + 12s)
+    }
+  })
+
+  expect status().json_at("health") == `{"a":"working","b":"working","c":"silent"}`
+  expect status().int_at("current.revision") == 1
+}
+
+test "players that check in on time aren't silent while other walls start up" with scenarios {
+  set_time_limit(3m)
+  with_server(() => expect_a_rush_to_cost_just_c(walls: 99, delay: 350ms, allowed: 2))
+}
+
 test "a service that keeps stalling still finds a dead player" with scenarios {
   with_server(() => {
     _ = working_wall()
