@@ -299,38 +299,43 @@ test "whatever stalls the service, it finds the dead player and no other" (hiccu
   })
 }
 
-// Checks in once a second, or as soon as its last reply comes if that's later.
-fn check_in_until(player: TestClient, end: MonotonicTime) {
+// `walls` of 50 panels start up at once, and each save takes `delay`. The wall that's watched has a
+// `silence_seconds` of `allowed`, and its players give up on a reply after `patience`.
+data Rush { walls: Int, delay: Duration, allowed: Int = 2, patience: Duration = 1m }
+
+// Checks in once a second, or as soon as its last check-in ends if that's later.
+fn check_in_for(time: Duration, player: TestClient) {
+  end = Clock.monotonic() + time
   while Clock.monotonic() < end {
     next = Clock.monotonic() + 1s
-    expect check_in(player.with_timeout(1m)).status() == 200
+    _ = check_in(player)
     _ = tasks.sleep(next - Clock.monotonic())
   }
 }
 
-// Other walls of 50 panels start up all at once, and each save takes `delay`. On this wall, a and b
-// check in on time throughout, and c stops for good as that begins.
-fn expect_a_rush_to_cost_just_c(walls: Int, delay: Duration, allowed: Int) {
+// a and b check in on time throughout, and c stops for good as the rush begins.
+fn expect_just_c_to_be_silent(rush: Rush) {
   players = working_players(hd_grid(3, 1))
   show(players, "day", [rigid("alarms", hd_cells(0, 0)), rigid("map", hd_cells(1, 0))])
   panels = List.filled_by(50, i => Panel { id: "p{i}", x: i, y: 0, width: 1, height: 1 })
+  setup = json.encode(Setup { panels, silence_seconds: 3600 })
   var crowd = List<TestClient>()
-  for i in 0..walls {
-    expect installer()
-        .put("/walls/w{i}", json.encode(Setup { panels, silence_seconds: 3600 }))
-        .status()
-      == 201
-    crowd.append(panels.map(panel => new_player(panel.id, "w{i}")))
+  for i in 0..rush.walls {
+    expect installer().put("/walls/w{i}", setup).status() == 201
+    crowd.append(panels.map(panel => new_player(panel.id, "w{i}").with_timeout(2m)))
   }
 
-  set_up_again(hd_grid(3, 1, allowed))
-  scenarios.set_disk_fault(:slow(delay), optional: true)
-  _ = tasks.map_index(crowd.size + 2, i => {
-    if i < crowd.size {
-      _ = check_in(crowd[i].with_timeout(2m))
-    } else {
-      check_in_until(players[i - crowd.size], Clock.monotonic() + 12s)
+  set_up_again(hd_grid(3, 1, rush.allowed))
+  scenarios.set_disk_fault(:slow(rush.delay), optional: true)
+  _ = tasks.map_index(3, i => {
+    if i < 2 {
+      return check_in_for(1m, players[i].with_timeout(rush.patience))
     }
+
+    _ = tasks.map(crowd, player => check_in(player))
+    scenarios.set_disk_fault(:ok)
+    _ = tasks.sleep(rush.delay + Duration.from_seconds(rush.allowed) + 1s)
+    expect status().text_at("health.c") == "silent"
   })
 
   expect status().json_at("health") == `{"a":"working","b":"working","c":"silent"}`
@@ -339,7 +344,20 @@ fn expect_a_rush_to_cost_just_c(walls: Int, delay: Duration, allowed: Int) {
 
 test "players that check in on time aren't silent while other walls start up" with scenarios {
   set_time_limit(3m)
-  with_server(() => expect_a_rush_to_cost_just_c(walls: 99, delay: 350ms, allowed: 2))
+  with_server(() => expect_just_c_to_be_silent(Rush { walls: 99, delay: 350ms }))
+}
+
+test "whatever the rush is like, it costs a wall just the player that has stopped" with scenarios {
+  set_time_limit(5m)
+  rush = each(
+    Rush { walls: 99, delay: 190ms },
+    Rush { walls: 99, delay: 400ms, allowed: 3, patience: 1s },
+    Rush { walls: 40, delay: 1.5s },
+    Rush { walls: 15, delay: 5s, patience: 5s },
+    Rush { walls: 1, delay: 35s },
+  )
+
+  with_server(() => expect_just_c_to_be_silent(rush))
 }
 
 test "a service that keeps stalling still finds a dead player" with scenarios {
