@@ -18,7 +18,7 @@ A held panel counts as dead, and not as working, in all of these but 8, 9 and 15
 8. A player that reports a failure or misses its deadline is recorded as dead, and no other panel's
    health changes with it.
 9. No player has more time left than its wall's present `silence_seconds`, and one that checks in on
-   time is never marked dead.
+   time is never marked dead, however busy the service is.
 10. On a wall of up to 16 panels, up to four critical or important windows are all shown on working
     panels whenever they can all fit.
 11. On any wall that's accepted, the work of rearranging never leaves a critical window on a dead panel.
@@ -84,9 +84,13 @@ A held panel counts as dead, and not as working, in all of these but 8, 9 and 15
   from its next check-in.
 - Nothing limits how often a player checks in.
 - The time that the service is down doesn't count as a player's silence. Nor does a stall, beyond
-  about half a second, so a service that's overloaded takes longer to find a dead player. A working
-  player's check-in counts even if it can't be saved, and a report of failure that can't be saved gives
-  no more time. Setting the clock neither lengthens a silence nor shortens it.
+  about half a second, so a service that's overloaded takes longer to find a dead player. Setting the
+  clock neither lengthens a silence nor shortens it.
+- A working player's check-in counts for as long as it waits for its reply, and even if it can't be
+  saved. A report of failure that's waiting, or can't be saved, gives no more time.
+- While players' requests nearly fill any core's slots, nobody is marked silent and no automatic hold
+  ends by settling. If that lasts for more than a moment, neither it nor the second after it counts as
+  silence.
 - A hold forgets its panel's report of ready, as a death does.
 - Whether a hold would hide a window is judged after any automatic holds that it would end.
 - When the room needs them, the automatic holds on all working panels end together, even if one

@@ -3,10 +3,12 @@
 import cores
 import settings
 import system
+import tasks
 import server/config
 import server/http
 import server/saved_state
 import ./access
+import ./arrivals { Arrivals, Reception }
 import ./hold_routes
 import ./player_routes
 import ./scene_routes
@@ -38,17 +40,21 @@ fn main() {
 
   // Check the settings first, since opening the data may upgrade it, and that can't be undone.
   http_config.validate(host)
-  with saved_state.Store = database.open() {
+  core_count = config.core_count(port)
+  with saved_state.Store = database.open(), Arrivals = Reception(core_count) {
     timers.restart_deadlines()
-    cores.each(config.core_count(port), _ => {
-      http.serve(
-        host,
-        port,
-        http_config,
-        request => access.sign_in(staff, request),
-        http.coded_errors,
-        add_routes,
-        store: database.upkeep(),
+    cores.each(core_count, core => {
+      tasks.cancel_when(
+        () => http.serve(
+          host,
+          port,
+          http_config,
+          request => access.sign_in(staff, request),
+          http.coded_errors,
+          add_routes,
+          store: database.upkeep(),
+        ),
+        () => arrivals.answer_roll_calls(core),
       )
     })
   }

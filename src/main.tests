@@ -267,6 +267,16 @@ test "the time that the service is stalled isn't held against the players" with 
   })
 }
 
+// The store's own upkeep meets this stall a minute in, and draws it out past a request's 30
+// seconds.
+test "a write that outlasts its time limit is still answered as saved" with scenarios {
+  with_server(() => {
+    _ = working_wall()
+    wait(49.86s)
+    stall(20s)
+  })
+}
+
 // The service runs for up to a second, and then stalls. Both are in tenths of a second.
 type Running = Int where 1 <= it <= 10
 type Stalled = Int where 1 <= it <= 250
@@ -329,7 +339,7 @@ fn expect_just_c_to_be_silent(rush: Rush) {
   scenarios.set_disk_fault(:slow(rush.delay), optional: true)
   _ = tasks.map_index(3, i => {
     if i < 2 {
-      return check_in_for(1m, players[i].with_timeout(rush.patience))
+      return check_in_for(1m + rush.delay * 4, players[i].with_timeout(rush.patience))
     }
 
     _ = tasks.map(crowd, player => check_in(player))

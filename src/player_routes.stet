@@ -4,6 +4,7 @@ import server/http { Request, Response }
 import server/rules
 import server/verbs { Verbs }
 import ./access { PlayerCaller }
+import ./arrivals { Ticket }
 import ./hardware { Health }
 import ./instructions
 import ./state { database }
@@ -31,6 +32,7 @@ fn check_in(by: PlayerCaller, request: Request, body: CheckIn) -> Response {
   // Otherwise a player that kept reporting its failure to a full disk would stay working.
   claim if body.health is :failed { count_as_heard never called }
 
+  _ticket = Ticket(if body.health is :working { some((by.wall_id, by.panel_id)) } else { none })
   database.write(request, author(by), (state, tx) => {
     tx.allow_when_full()
     wall = state.check_in(by.wall_id, by.panel_id, body.health.health, tx.now, Clock.monotonic())
@@ -45,14 +47,14 @@ fn check_in(by: PlayerCaller, request: Request, body: CheckIn) -> Response {
 fn count_as_heard(by: PlayerCaller) {
   database.change(author(by), (state, tx) => {
     tx.allow_when_full()
-    panel = (by.wall_id, by.panel_id)
-    state.put_off_deadline(panel, MonotonicTime.distant_future(), Clock.monotonic())
+    state.count_as_heard([(by.wall_id, by.panel_id)], Clock.monotonic())
   })
 }
 
 data Readiness is Json { revision: Int }
 
 fn report_ready(by: PlayerCaller, request: Request, body: Readiness) -> Response {
+  _ticket = Ticket()
   database.write(request, author(by), (state, tx) => {
     _ = state.change_wall(
       by.wall_id,
@@ -64,6 +66,7 @@ fn report_ready(by: PlayerCaller, request: Request, body: Readiness) -> Response
 }
 
 fn withdraw_ready(by: PlayerCaller, request: Request) -> Response {
+  _ticket = Ticket()
   database.write(request, author(by), (state, tx) => {
     _ = state.change_wall(by.wall_id, tx.now, wall => wall.withdraw_ready(by.panel_id, tx.now))
     http.empty(204)

@@ -367,6 +367,13 @@ pub fn State.excuse_stall(edit self, stalled: Duration, uptime: MonotonicTime) {
   }
 }
 
+// Gives each of these players that's working as long as if it had checked in at `uptime`.
+pub fn State.count_as_heard(edit self, panels: [(Text, Text)], uptime: MonotonicTime) {
+  for panel in panels {
+    @put_off_deadline(panel, MonotonicTime.distant_future(), uptime)
+  }
+}
+
 // Gives a working player until `time`, but no longer than if it had checked in at `uptime`.
 pub fn State.put_off_deadline(
   edit self,

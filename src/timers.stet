@@ -5,6 +5,7 @@ import server/http
 import server/jobs
 import server/rules
 import server/saved_state { Tx }
+import ./arrivals { Arrivals }
 import ./state { Deadlines, State, database, due_key }
 
 pub fn watch(edit router: http.Router<Text>) {
@@ -37,16 +38,18 @@ const longest_round = 400ms
 fn watch_panels() {
   var uptime = Clock.monotonic()
   loop {
-    uptime = begin_round(uptime) catch e {
+    counted = wait_out_any_crowd() else return
+    uptime = begin_round(uptime, counted) catch e {
       if tasks.sleep(longest_nap) is not :woke { return }
       Log.line("couldn't look for silent players: {e}")
       continue
     }
 
     // Silence comes first, so that a panel that has just gone quiet isn't released.
-    for wall_id in walls_due(database.state().deadlines, uptime) { save_silence(wall_id, uptime) }
-    for wall_id in walls_due(database.state().flapping.settle_times, uptime) {
-      save_settling(wall_id, uptime)
+    if save_silences(uptime) {
+      for wall_id in walls_due(database.state().flapping.settle_times, uptime) {
+        save_settling(wall_id, uptime)
+      }
     }
 
     wake_at = min(
@@ -56,6 +59,22 @@ fn watch_panels() {
 
     if tasks.sleep(wake_at - Clock.monotonic()) is not :woke { return }
   }
+}
+
+// While the service is crowded, there's no telling who has checked in. Returns how much of this
+// round may count as silence, or none if it's canceled.
+fn wait_out_any_crowd() -> Duration? {
+  var naps = 0
+  while Arrivals.is_crowded() {
+    if tasks.sleep(longest_nap) is not :woke { return none }
+    naps += 1
+  }
+
+  // A wall's players often check in together, and nobody is refused in so short a crowd.
+  if naps <= 1 { return longest_round }
+
+  // Those that were refused try again within a second.
+  if tasks.sleep(1s) is :woke { 0s } else { none }
 }
 
 fn walls_due(times: Deadlines, uptime: MonotonicTime) -> Set<Text> {
@@ -68,21 +87,42 @@ fn next_wake(times: Deadlines, uptime: MonotonicTime) -> MonotonicTime {
 }
 
 // Returns the time that this round judges the deadlines by. A later one might be past a new stall.
-fn begin_round(last_round: MonotonicTime) -> MonotonicTime {
+// At most `counted` of the time since the last round is silence.
+fn begin_round(last_round: MonotonicTime, counted: Duration) -> MonotonicTime {
+  waiting = Arrivals.waiting_panels()
   database.change(rules.no_caller(), (state, tx) => {
     tx.allow_when_full()
     uptime = Clock.monotonic()
-    stalled = uptime - last_round - longest_round
+    stalled = uptime - last_round - counted
     if stalled > 0s { state.excuse_stall(stalled, uptime) }
+
+    // A player may send nothing more until it has its reply, so its silence starts about then.
+    state.count_as_heard(waiting, uptime)
     uptime
   })
 }
 
+// Marks the players that were overdue at `uptime`, and have no check-in waiting. Returns false if
+// that can't be told yet.
+fn save_silences(uptime: MonotonicTime) -> Bool {
+  overdue = walls_due(database.state().deadlines, uptime)
+  if overdue.is_empty() { return true }
+  if not arrivals.call_the_roll() or Arrivals.is_crowded() { return false }
+
+  waiting = Arrivals.waiting_panels()
+  for wall_id in overdue {
+    save_silence(wall_id, waiting.filter(panel => panel.0 == wall_id), uptime)
+  }
+
+  true
+}
+
 // A wall that fails or panics holds up no others, and is still overdue in the next round.
-fn save_silence(wall_id: Str, uptime: MonotonicTime) {
+fn save_silence(wall_id: Str, waiting: [(Text, Text)], uptime: MonotonicTime) {
   tasks.isolated(() => {
     database.change(rules.no_caller(), (state, tx) => {
       tx.allow_when_full()
+      state.count_as_heard(waiting, uptime)
       state.mark_silent(wall_id, tx.now, uptime)
     })
   }) catch e {
