@@ -89,8 +89,8 @@ A held panel counts as dead, and not as working, in all of these but 8, 9 and 15
 - A working player's check-in counts for as long as it waits for its reply, and even if it can't be
   saved. A report of failure that's waiting, or can't be saved, gives no more time.
 - While players' requests nearly fill any core's slots, nobody is marked silent and no automatic hold
-  ends by settling. If that lasts for more than a moment, neither it nor the second after it counts as
-  silence.
+  ends by settling. If that lasts for a second or more, it doesn't count as silence, and nobody is marked
+  for another second.
 - A hold forgets its panel's report of ready, as a death does.
 - Whether a hold would hide a window is judged after any automatic holds that it would end.
 - When the room needs them, the automatic holds on all working panels end together, even if one

@@ -370,6 +370,22 @@ test "whatever the rush is like, it costs a wall just the player that has stoppe
   with_server(() => expect_just_c_to_be_silent(rush))
 }
 
+test "a crowd that comes every second doesn't hide a dead player" with scenarios {
+  with_server(() => {
+    _ = working_players(hd_grid(1, 1, silence_seconds: 2))
+    expect installer().put("/walls/lobby", patient_row_of_three()).status() == 201
+    other = new_player("a", "lobby")
+    scenarios.set_disk_fault(:slow(250ms))
+    for _ in 0..4 {
+      next = Clock.monotonic() + 1s
+      _ = tasks.map_index(400, i => check_in(other, ["working", "failed"][i % 2]))
+      wait(next - Clock.monotonic())
+    }
+
+    expect status().text_at("health.a") == "silent"
+  })
+}
+
 test "a service that keeps stalling still finds a dead player" with scenarios {
   with_server(() => {
     _ = working_wall()

@@ -64,17 +64,17 @@ fn watch_panels() {
 // While the service is crowded, there's no telling who has checked in. Returns how much of this
 // round may count as silence, or none if it's canceled.
 fn wait_out_any_crowd() -> Duration? {
-  var naps = 0
+  began = Clock.monotonic()
   while Arrivals.is_crowded() {
     if tasks.sleep(longest_nap) is not :woke { return none }
-    naps += 1
   }
 
-  // A wall's players often check in together, and nobody is refused in so short a crowd.
-  if naps <= 1 { return longest_round }
+  // Players that were answered together check in together, so there may be a crowd every second.
+  waited = Clock.monotonic() - began
+  if waited < 1s { return longest_round + waited }
 
-  // Those that were refused try again within a second.
-  if tasks.sleep(1s) is :woke { 0s } else { none }
+  // Any that were refused in a longer one try again within a second.
+  if tasks.sleep(1s) is :woke { 1s } else { none }
 }
 
 fn walls_due(times: Deadlines, uptime: MonotonicTime) -> Set<Text> {
