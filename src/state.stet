@@ -230,7 +230,7 @@ pub fn State.mark_silent(edit self, wall_id: Str, now: Moment, uptime: Monotonic
   }
 
   claim if (old @walls).row(wall_id) is some(before) and @walls.row(wall_id) is some(after) {
-    after == before or schedule.is_kept(before, after, now)
+    identical(@walls, old @walls) or schedule.is_kept(before, after, now)
   }
 
   // Each overdue player is recorded as silent, and no other.
@@ -369,6 +369,9 @@ pub fn State.excuse_stall(edit self, stalled: Duration, uptime: MonotonicTime) {
 
 // Gives each of these players that's working as long as if it had checked in at `uptime`.
 pub fn State.count_as_heard(edit self, panels: [(Text, Text)], uptime: MonotonicTime) {
+  claim identical(@walls, old @walls)
+  claim every key: (Text, Text) { @deadlines.has(key) == (old @deadlines).has(key) }
+
   for panel in panels {
     @put_off_deadline(panel, MonotonicTime.distant_future(), uptime)
   }
