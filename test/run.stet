@@ -62,10 +62,10 @@ fn largest_scene() -> Text {
   "\{\"windows\": [{windows.join(",")}]}"
 }
 
-// 64 critical strips across the whole wall. The first can't shrink, and the rest can without limit.
-fn tickers() -> Text {
+// 64 strips across the whole wall. The first can't shrink, and the rest can without limit.
+fn tickers(priorities: [Str]) -> Text {
   windows = List.filled_by(64, i => """
-    \{"id": "w{i}", "priority": "critical",
+    \{"id": "w{i}", "priority": "{priorities[i % priorities.size]}",
       "picture": \{"source": "ticker", "width": 31000, "height": 260},
       "area": \{"x": 0, "y": {i * 270}, "width": 31000, "height": 260},
       "min_size": \{"width": {if i == 0 { 31000 } else { 1 }}, "height": 1}}
@@ -116,16 +116,16 @@ fn ready_players(installer: web.Client, id: Str, wall: Str, scene: Str) -> List<
 }
 
 // Each death rearranges two scenes, and is refused if that takes more CPU time than a change may.
-fn fail_an_uneven_wall(installer: web.Client) {
-  var players = ready_players(installer, "uneven", largest_wall(play: 130), tickers())
+fn fail_an_uneven_wall(installer: web.Client, id: Str, priorities: [Str]) {
+  var players = ready_players(installer, id, largest_wall(play: 130), tickers(priorities))
   _ = tasks.sleep(3s)
-  _ = send(installer, "POST", "/walls/uneven/cue", `{"scene": "day"}`)
+  _ = send(installer, "POST", "/walls/{id}/cue", `{"scene": "day"}`)
 
   var rng = random.new(1)
   rng.shuffle(edit players)
   for player in players[..80] { _ = check_in(player, "failed") }
   flap_where_needed(players[80])
-  hold_and_release(installer, "uneven", players[81])
+  hold_and_release(installer, id, players[81])
 }
 
 // The first ticker is hidden by now, so the hold ends as the panel comes back. That's the most work
@@ -239,7 +239,8 @@ fn main() {
     if window.at("outcome").text() == "hidden" { panic("a window was hidden, though there's room") }
   }
 
-  fail_an_uneven_wall(installer)
+  fail_an_uneven_wall(installer, "uneven", ["critical"])
+  fail_an_uneven_wall(installer, "mixed", ["critical", "important", "normal"])
   for width in [16_000, 25_600] { fail_a_staircase(installer, width) }
   if exec.stop(server, :term, 10s) is not :exited(0) { panic("the server didn't stop cleanly") }
 }
