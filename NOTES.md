@@ -1,7 +1,10 @@
 # Notes
 
 ## Open questions
-None.
+- **Is the place of a missing thin panel a hole?** Not if it lies between two large ones that are within
+  a quarter of their shortest side, since it can't be told from a gap that thin panels were added to.
+- **Should a dead player be found during an overload that never ends?** It isn't, since rule 9 comes
+  first. A limit on each player's requests would stop one player from causing that.
 
 ## Rules that must always hold
 A held panel counts as dead, and not as working, in all of these but 8, 9 and 15, which go by health.

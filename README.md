@@ -119,6 +119,11 @@ A window stretches its `picture` over its `area`, and may be shrunk as far as it
 | `important` | The same, after the critical ones. If there's no room, it may stay, as a normal one does |
 | `normal` | It stays while any of it shows, unless a higher one needs its place. Then it gets what's left |
 
+A critical or important window is never hidden or made smaller because the scene has a normal one. A
+normal one keeps its place if the others do as well elsewhere. Nor is a critical window shrunk for an
+important one that ends up hidden. A moved or shrunk window is never left mostly behind frames or in
+gaps while one panel has empty glass for all of it.
+
 On a wall of up to 16 panels, with up to four windows that are critical or important, those are all
 shown on working panels whenever they can all fit at sizes that they may have. If it has up to four
 critical windows, those are all shown whenever they can fit by themselves, whatever others there are.
@@ -170,7 +175,11 @@ changes at `at`, or within half a second after.
   player's rate, so one that checks in too often uses up the others' share.
 - **Starting up.** Each panel that comes on rearranges its wall, and every wall's check-ins wait
   meanwhile. An uneven wall of 256 panels that starts all at once can delay them by 10 to 20 seconds.
-  That doesn't count as silence, but a player that really has died is found later.
+  That doesn't count as silence, but a player that really has died is found only once it's over. A scene
+  with lower windows too is often planned twice, and so takes twice as long.
+- **Overload.** While some 200 players' requests are running at once, others may be queued where the
+  service can't see whose they are. So it marks nobody silent until that ends, however long it lasts.
+  One faulty player with that many connections is enough. Reports of failure are still taken.
 - **A full disk.** A death can't be recorded while the disk is full. A report of failure gets 507, and
   the panel keeps its windows until there's room. A cue with a set time waits for room too.
 - **Many walls at one time.** Each gets its switching time in turn, which takes up to 5 ms at the
@@ -211,11 +220,11 @@ read back unchanged.
   leaves it the shorter of the time that it had and the new `silence_seconds`. The step that's run at
   startup gives every working player a deadline, and no route or timer leaves one without.
 - **Windows.** A layout has exactly its scene's windows. One is hidden only if, even at its smallest, it
-  has no place clear of dead panels, holes and the other windows as they were placed. For a critical or
+  has no place clear of dead panels, bare wall and the other windows as they were placed. For a critical or
   important window, only higher ones and earlier ones of its own priority count as in the way.
-  It isn't proved that the others were placed well, that a window is shrunk only when it has to be, or
-  that one that's shown can be read. Today a critical window can end up mostly behind frames, or be
-  shrunk or hidden because the scene has a normal one (see REVIEWS.md).
+  A gap of up to a quarter of the two panels on either side of it never counts as bare wall, whatever
+  other panels there are. It isn't proved that the others were placed well, that a window is shrunk only
+  when it has to be, that it keeps off bare wall, or that one that's shown can be read.
 - **Reports.** A report has every hold, and every window of both scenes, with its place as arranged and
   as shown. Its outcome is `hidden`, `shrunk` or `moved` exactly if it was, and `as_arranged` only if
   it's in its place and on no dead panel.
@@ -257,12 +266,23 @@ A change that fails one of these is refused, and saves nothing.
   disk or a jump of the clock, and that its `at` outlasts a restart.
 - That the timers run on time, that a start gives a player just `silence_seconds`, that silence is
   noticed whichever way the clock is set, and that the service's own stalls and refusals aren't
-  counted as silence.
+  counted as silence. Also that no punctual player is marked silent while 5,000 others start up, and
+  that one that has stopped is found afterwards.
 - That the planner passes its check, and finishes in time on walls of 256 panels in many shapes. Also
-  that it keeps windows in shape and off holes, leaves a healthy wall as it was arranged, shrinks or
+  that it keeps windows in shape and off bare wall, leaves a healthy wall as it was arranged, shrinks or
   moves some windows to fit others in, and takes an important window off dead panels if there's room.
 - That on up to 16 panels it fits up to four critical or important windows whenever they can all fit,
   and up to four critical ones whenever they can fit by themselves. Also that the usual plan gives such
   a window its place or its full size back if there's room, and leaves a normal one where any of it
   still shows.
+- That drawn scenes lose nothing for their normal windows, or for important ones that end up hidden,
+  and that no moved window is mostly out of sight while a panel could show it whole. The search isn't
+  exhaustive, so in about five crowded scenes in a million, leaving out a hidden important window leads
+  it to a different plan, in which some critical one is larger.
 - Races, and recovery from crashes and disk faults.
+
+slow/rush.stet starts four large walls on the built server while 2,560 other players check in. It takes
+two minutes and the whole machine, so it's run by hand:
+
+    stet build && stet build slow/rush.stet -o tmp/rush
+    DATA=$(mktemp -d) PROGRAM=$PWD/tmp/main PORT=8099 URL=http://127.0.0.1:8099 tmp/rush
