@@ -70,7 +70,6 @@ pub proof fn a_narrow_gap_is_on_the_face(panels: [Rect], a: Rect, b: Rect, x: In
 
   smaller = if shortest_side(a) <= shortest_side(b) { a } else { b }
   prove if is_across or is_down { is_hemmed_in(panels, smaller, x, y) }
-  prove is_step(panels, largest_step(smaller), x, y, x, y)
 }
 
 // Returns the parts of `bounds` that aren't on the face.
@@ -130,13 +129,6 @@ fn hemmed_in(panels: [Rect], panel: Rect) -> List<Rect> {
   free = openings.all(corners, unit, stopped)
   square = Extent { width: gap + 1, height: gap + 1 }
   solid = openings.all(corners, square, free)
-  prove every right: Int {
-    every bottom: Int {
-      if corners.has_point(right, bottom) and is_stopped(panels, right, bottom, gap) {
-        stopped.any(it => it.has_point(right, bottom))
-      }
-    }
-  }
 
   prove every at_x: Int {
     every at_y: Int {
@@ -150,11 +142,8 @@ fn hemmed_in(panels: [Rect], panel: Rect) -> List<Rect> {
       prove every it in free { not it.overlaps(place) } by {
         if it.overlaps(place) {
           prove is_stopped(panels, max(it.x, at_x), max(it.y, at_y), gap)
-          prove stopped.any(other => other.has_point(max(it.x, at_x), max(it.y, at_y)))
         }
       }
-
-      prove solid.any(it => it.contains(place))
     }
   }
 
