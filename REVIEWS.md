@@ -1,4 +1,5 @@
 # Reviews
+The four bugs below have since been fixed, and so has the thin panel that hid a window.
 
 ## 2027-01-08, at d84821f
 Tried on the built server: odd values of `at` and `reason`, each role and a stranger, a repeated key
