@@ -127,11 +127,6 @@ gaps while one panel has empty glass for all of it.
 On a wall of up to 16 panels, with up to four windows that are critical or important, those are all
 shown on working panels whenever they can all fit at sizes that they may have. If it has up to four
 critical windows, those are all shown whenever they can fit by themselves, whatever others there are.
-Beyond that size the search may miss a packing, and hide a window that a cleverer one would fit.
-
-The work of rearranging is limited, so that a death is recorded on a wall of any shape. A very
-intricate wall, such as 256 long panels in a staircase, gets a quicker and plainer plan, in which
-windows may be smaller or further from their places than they need be.
 
 The report gives each window's place as `arranged` and as `shown`, the `dead_panels` under the first,
 and an `outcome`: `as_arranged`, `obscured` (in place, but partly on a dead panel or on none),
@@ -170,30 +165,62 @@ changes at `at`, or within half a second after.
    panel's true health, but skip step 3, since a report of ready gets 409 `panel_not_working`.
 
 ## Limits to plan for
-- **Check-ins.** One service takes about 5,000 a second at the largest size, for all of its walls
+### Where windows go
+- **A critical window can be hidden though all would fit,** if there are five critical windows or more,
+  or over 16 panels. There, even a repair or a release can hide one, and neither gives a warning.
+- **No room is kept for a partly dark window.** An important window with no wholly working place stays
+  only if no other has moved into its area, even a later one that could have shrunk elsewhere.
+- **A hidden window may still cost a little.** In about five crowded scenes in a million, some critical
+  window would be larger if an important one that ends up hidden were left out of the scene.
+- **A very intricate wall gets a quicker and plainer plan,** so that a death is recorded on a wall of any
+  shape. On 256 long panels in a staircase, say, windows may be smaller or further from their places
+  than they need be.
+- **A missing thin panel's place may count as a gap,** which a critical window may span. That happens if
+  it lies between two large panels that are within a quarter of their shortest side.
+- **A picture with very few pixels may leave panels black,** since a pixel is never repeated. A 1 by 1
+  picture across three panels lights only the middle one, and is still reported `as_arranged`.
+
+### Switching scenes
+- **A player goes by its last reply.** After a rearrangement, neighbors may disagree until each has
+  checked in again. If a switching time is withdrawn at the last moment, a player that hasn't heard
+  switches alone, even to a scene that was then called off. Its next check-in puts that right.
+- **A player that never reports ready holds up a switch** until staff call it off or hold the panel. If
+  it reports long after a set time, the scene comes on then, and it's too late to call that off.
+- **With `settle_seconds` at 0, a flapping panel can hold up a switch** until staff hold it, since each
+  rearrangement has the players report again.
+- **A panel whose automatic hold ends as a scene comes on gets tiles that it hasn't loaded.** That happens
+  if the scene would have a critical window hidden. Its neighbors' tiles may change too.
+- **A large wall starting up can make another wall's set time late,** by 10 seconds or more.
+- **Many walls with one set time get their switching times in turn,** which takes up to 5 ms each at the
+  largest size. So 100 of those may use up the half second, as may a stall.
+- **Setting the clock back in the last 3 seconds brings a scene on before its set time.**
+
+### Load
+- **One service takes about 5,000 check-ins a second** at the largest size, for all of its walls
   together. That's 5,000 players at one a second, though the API allows 25,600. Nothing limits a
   player's rate, so one that checks in too often uses up the others' share.
-- **Starting up.** Each panel that comes on rearranges its wall, and every wall's check-ins wait
-  meanwhile. An uneven wall of 256 panels that starts all at once can delay them by 10 to 20 seconds.
-  That doesn't count as silence, but a player that really has died is found only once it's over. A scene
-  with lower windows too is often planned twice, and so takes twice as long.
-- **Overload.** While some 200 players' requests are running at once, others may be queued where the
-  service can't see whose they are. So it marks nobody silent until that ends, however long it lasts.
-  One faulty player with that many connections is enough. Reports of failure are still taken.
-- **A full disk.** A death can't be recorded while the disk is full. A report of failure gets 507, and
-  the panel keeps its windows until there's room. A cue with a set time waits for room too.
-- **Many walls at one time.** Each gets its switching time in turn, which takes up to 5 ms at the
-  largest size. So 100 of those with the same `at` may use up the half second, as may a stall.
-- **Going back.** A build from before holds can't open the data once this one has saved a wall. One
-  from before set times may refuse it once a cue has had an `at`.
-- **Tiny pictures.** A pixel is never repeated, so a picture with very few pixels may leave panels
-  black. A 1 by 1 picture across three panels lights only the middle one.
+- **A wall that's starting up delays every wall's check-ins,** since each panel that comes on rearranges
+  it. An uneven wall of 256 panels that starts all at once can delay them by 10 to 20 seconds, or twice
+  that if its scene has windows of mixed priorities. That doesn't count as silence, but a player that
+  really has died is found only once it's over.
+- **Nobody is marked silent for as long as an overload lasts.** While some 200 players' requests are
+  running at once, others may be queued where the service can't see whose they are. One faulty player
+  with that many connections is enough. Reports of failure are still taken.
+- **Hundreds of staff requests at once could keep check-ins waiting unseen,** since only players'
+  requests count toward an overload. A punctual player could then be marked silent.
+
+### Saved data
+- **A full disk refuses a report of failure, and a call-off too.** Both get 507. The panel keeps its
+  windows until its death can be saved, and the cue comes on once there's room, even after its set time.
+- **Leave the data's folder alone.** A journal that's cut short after a crash loses its later changes,
+  with just a line in the log. If the folder is swapped while it's in use, writes go to the old one.
+- **A layout that an older build saved stands** until its wall is next rearranged, cued or set up. If a
+  window in it hangs off the wall where it was arranged, that's reported as `obscured`.
+- **An older build may not open the data.** One from before holds can't once this one has saved a wall.
+  One from before set times may refuse it once a cue has had an `at`.
 
 ## What's proved, and what's tested
-The proofs are about what the service records and tells players, and not about what's on the screens. A
-player goes by its last reply. So until it checks in again, it may draw an old layout, or switch at a
-time that has been withdrawn, even to a scene that was then called off.
-
+The proofs are about what the service records and tells players, and not about what's on the screens.
 They don't cover a change that runs out of CPU time or disk, and they take the store's word that rows
 read back unchanged.
 
@@ -277,8 +304,7 @@ A change that fails one of these is refused, and saves nothing.
   still shows.
 - That drawn scenes lose nothing for their normal windows, or for important ones that end up hidden,
   and that no moved window is mostly out of sight while a panel could show it whole. The search isn't
-  exhaustive, so in about five crowded scenes in a million, leaving out a hidden important window leads
-  it to a different plan, in which some critical one is larger.
+  exhaustive, and the limits above give the rare exception.
 - Races, and recovery from crashes and disk faults.
 
 slow/rush.stet starts four large walls on the built server while 2,560 other players check in. It takes
