@@ -720,6 +720,14 @@ test "a normal window keeps its place if that costs the others nothing" with sce
   })
 }
 
+test "no room is kept for an important window that's partly dark" with scenarios {
+  with_server(() => {
+    windows = [exact("map", 0, 0, 5760, 1080), exact("queue", 5760, 0, 1920, 1080)]
+    _ = show_and_fail(hd_grid(4, 1), windows.map(it => it.with_priority(:important)), [3, 0])
+    expect outcomes() == ["hidden", "moved"] and shown() == [none, some(hd_cells(2, 0))]
+  })
+}
+
 // Full HD panels with their top left corners at these places, and frames of this width all round.
 fn hd_panels(corners: [(Int, Int)], edge: Int = 0) -> Setup {
   var setup = hd_grid(corners.size, 1)
@@ -800,6 +808,40 @@ test "a small step in the wall's edge doesn't disturb a window" with scenarios {
   with_server(() => {
     _ = show_and_fail(hd_panels([(0, 0), (1920, 20)]), [exact("map", 0, 0, 3840, 1100)], [])
     expect outcomes() == ["as_arranged"]
+  })
+}
+
+test "a step in the wall's edge may be up to a fiftieth of a panel's shortest side" with scenarios {
+  (step, outcome) = each((21, "as_arranged"), (22, "hidden"))
+  with_server(() => {
+    players = working_players(hd_panels([(0, 0), (1920, step)]))
+    show(players, "day", [exact("map", 0, 0, 3840, 1080 + step)])
+    expect outcomes() == [outcome]
+  })
+}
+
+test "gaps that cross may be up to a quarter of a panel's shortest side" with scenarios {
+  (gap, outcome) = each((270, "as_arranged"), (271, "hidden"))
+  with_server(() => {
+    (x, y) = (1920 + gap, 1080 + gap)
+    players = working_players(hd_panels([(0, 0), (x, 0), (0, y), (x, y)]))
+    show(players, "day", [exact("map", 0, 0, 3840 + gap, 2160 + gap)])
+    expect outcomes() == [outcome]
+  })
+}
+
+test "a dead thin panel hides a window, and its place is a gap once it's taken down"
+    with scenarios {
+  with_server(() => {
+    var setup = hd_panels([(0, 0), (0, 1080), (0, 1180)])
+    setup.panels[1].height = 100
+    players = show_and_fail(setup, [exact("map", 0, 0, 1920, 2260)], [1])
+    expect outcomes() == ["hidden"]
+
+    set_up_again(Setup { ..setup, panels: [setup.panels[0], setup.panels[2]] })
+    expect outcomes() == ["as_arranged"]
+    expect tiles(players[0]).map(tile => tile.crop) == [hd_cells(0, 0)]
+    expect tiles(players[2]).map(tile => tile.crop) == [Rect { ..hd_cells(0, 0), y: 1180 }]
   })
 }
 
@@ -939,6 +981,18 @@ test "a critical window leaves a panel as soon as it fails, and comes back with 
 
     for player in [a, b] { _ = check_in(player) }
     expect tiles(a) == left and tiles(b) == right and tiles(c).is_empty()
+  })
+}
+
+test "a picture of one pixel is drawn by just the panel that's under its center" with scenarios {
+  with_server(() => {
+    picture = Picture { source: "lamp", width: 1, height: 1 }
+    players = working_players(hd_grid(3, 1))
+    show(players, "day", [Window { ..rigid("lamp", hd_cells(0, 0, across: 3)), picture }])
+    expect outcomes() == ["as_arranged"]
+    expect tiles(players[1]).map(tile => (tile.crop, tile.target))
+      == [(Rect { x: 0, y: 0, width: 1, height: 1 }, hd_cells(0, 0))]
+    expect tiles(players[0]).is_empty() and tiles(players[2]).is_empty()
   })
 }
 
@@ -1743,6 +1797,20 @@ test "an at that isn't a time, or is too soon, changes nothing" with scenarios {
     expect status().body == before
     handover.expect_a_time_at_6()
     handover.expect_night_at_8()
+  })
+}
+
+test "an at that's too soon is refused for that, even while a switch is under way" with scenarios {
+  with_server(() => {
+    players = working_players(hd_grid(2, 1))
+    revision = cue("day", two_windows("day"))
+    for player in players { expect ready(player, revision).status() == 204 }
+    before = status()
+    expect before.json_at("next.switch_at") != "null"
+
+    refused = cue_at("day", Clock.now() - 1m)
+    expect refused.status() == 422 and refused.text_at("error") == "too_soon"
+    expect status().body == before.body
   })
 }
 
