@@ -59,9 +59,10 @@ fn joint_plan(site: Site, windows: [Window]) -> List<Placement> {
   with Effort = Allowance { steps } {
     careful_plan(panels, surface, working else fail TooMuchWork {}, windows)
   } catch TooMuchWork {} {
-    var quick = quick_plan(surface, windows, best_holds(panels, surface, windows))
-    if hides_critical(quick) and packed_holds(panels, surface, windows, [:critical]) is some(held) {
-      quick = quick_plan(surface, windows, held)
+    var quick = quick_plan(surface, windows, best_reservations(panels, surface, windows))
+    if hides_critical(quick)
+        and packed_reservations(panels, surface, windows, [:critical]) is some(reserved) {
+      quick = quick_plan(surface, windows, reserved)
     }
 
     bring_into_sight(surface, edit quick)
@@ -135,6 +136,20 @@ spec fn wastes_no_room(panels: [Panel], dead: [Rect], placements: [Placement]) -
 // The priorities that are kept off dead panels, highest first.
 const protected: List<Priority> = [:critical, :important]
 
+// Returns the positions of the windows of these priorities, by priority and then in scene order.
+fn by_rank(windows: [Window], priorities: [Priority]) -> List<Size> {
+  priorities.flat_map(priority => positions_where(windows, it => it.priority == priority))
+}
+
+fn positions_where<T>(items: [T], is_wanted: fn(T) -> Bool) -> List<Size> {
+  var found = List<Size>()
+  for at, item in items {
+    if is_wanted(item) { found.push(at) }
+  }
+
+  found
+}
+
 // Ways to fit the protected windows in, from the least upsetting to the most. They start out at
 // full size, at half size or at their minimum, where they were arranged if they can. The last way
 // packs them together at their minimum.
@@ -150,25 +165,26 @@ const top_left = Rect { x: 0, y: 0, width: 1, height: 1 }
 fn best_draft(surface: Surface, working: Space, windows: [Window]) -> Draft {
   claim if succeeds { result.windows() == windows }
 
+  ranked = by_rank(windows, protected)
   var best = Draft(surface, working, windows, :on_glass)
   for edges in Edges.all {
     for method in Method.all {
       var draft = Draft(surface, working, windows, edges)
       for priority in protected { draft.place_tier(priority, method) }
-      if not draft.shown_by_rank().has(false) { return draft }
-      if draft.shown_by_rank() > best.shown_by_rank() { best = draft }
+      if not draft.which_are_shown(ranked).has(false) { return draft }
+      if draft.which_are_shown(ranked) > best.which_are_shown(ranked) { best = draft }
     }
   }
 
   // A window that could go elsewhere may be in the only place that would hold a later one.
   left_out = protected.flat_map(priority => best.waiting(priority))
-  orders = [best.ranked(), left_out + best.ranked().filter(at => not left_out.has(at))]
+  orders = [ranked, left_out + ranked.filter(at => not left_out.has(at))]
   for edges in Edges.all {
     for order in orders {
       for packing in Packing.all {
         var draft = Draft(surface, working, windows, edges)
         for at in order { draft.pack(at, packing) }
-        if draft.shown_by_rank() > best.shown_by_rank() { best = draft }
+        if draft.which_are_shown(ranked) > best.which_are_shown(ranked) { best = draft }
       }
     }
   }
@@ -186,11 +202,11 @@ fn packed_draft(
 ) -> Draft? {
   claim if succeeds and result is some(draft) { draft.windows() == windows }
 
+  ranked = by_rank(windows, priorities)
+  if ranked.size > packing.max_windows { return none }
+  sizes = ranked.map(at => windows[at].smallest_size())
   for edges in Edges.all {
     var draft = Draft(surface, working, windows, edges)
-    ranked = priorities.flat_map(priority => draft.tier(priority))
-    if ranked.size > packing.max_windows { return none }
-    sizes = ranked.map(at => starting_size(windows[at], :packed))
     places = packing.find(surface, draft.free, edges, sizes) else continue
     for i, at in ranked { draft.put(at, places[i]) }
     draft.place_tier(:important, :minimum_size)
@@ -224,10 +240,9 @@ fn Draft.new(surface: Surface, working: Space, windows: [Window], edges: Edges) 
   Draft { surface, edges, placements, usable, free: usable }
 }
 
-// Returns the positions of the protected windows, by priority and then in the scene's order.
-fn Draft.ranked(self) -> List<Size> { protected.flat_map(priority => @tier(priority)) }
-
-fn Draft.shown_by_rank(self) -> List<Bool> { @ranked().map(at => @placements[at].area is not none) }
+fn Draft.which_are_shown(self, positions: [Size]) -> List<Bool> {
+  positions.map(at => @placements[at].area is not none)
+}
 
 fn Draft.put(edit self, at: Size, area: Rect) {
   @placements[at].area = area
@@ -266,12 +281,7 @@ fn Draft.lift(edit self, at: Size) {
 
 // Returns the positions of the windows of this priority.
 fn Draft.tier(self, priority: Priority) -> List<Size> {
-  var found = List<Size>()
-  for at, placement in @placements {
-    if placement.window.priority == priority { found.push(at) }
-  }
-
-  found
+  positions_where(@placements, placement => placement.window.priority == priority)
 }
 
 fn Draft.waiting(self, priority: Priority) -> List<Size> {
@@ -305,7 +315,7 @@ fn Draft.place_tier(edit self, priority: Priority, method: Method) {
 // Puts a window at its minimum size, as near to the top left as it will go.
 fn Draft.pack(edit self, at: Size, packing: Packing) {
   window = @placements[at].window
-  found = @first_spot(@free, window, starting_size(window, :packed), top_left, spot => {
+  found = @first_spot(@free, window, window.smallest_size(), top_left, spot => {
     if packing is :in_rows { (spot.y, spot.x) } else { (spot.x, spot.y) }
   })
 
@@ -447,11 +457,12 @@ fn Draft.first_spot(
 
 fn starting_size(window: Window, method: Method) -> Extent {
   (full, least) = (window.area.extent(), window.min_size)
-  (width, height) = match method {
-    :full_size => (full.width, full.height)
-    :half_size => (max(full.width / 2, least.width), max(full.height / 2, least.height))
-    :minimum_size | :packed => (least.width, least.height)
+  match method {
+    :full_size => full
+    :half_size => window.size_covering(Extent {
+      width: max(full.width / 2, least.width),
+      height: max(full.height / 2, least.height),
+    })
+    :minimum_size | :packed => window.smallest_size()
   }
-
-  window.size_covering(Extent { width, height })
 }

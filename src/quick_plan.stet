@@ -2,16 +2,16 @@
 // goes back on a choice, so each window costs a dozen short searches and at most one full one.
 part of planner
 
-// `held` has a place for each protected window that could be given one, so that the first windows
-// don't take all the room.
-fn quick_plan(surface: Surface, windows: [Window], take held: List<Rect?>) -> List<Placement> {
+// `reserved` has a place for each protected window that could be given one, so that the first
+// windows don't take all the room.
+fn quick_plan(surface: Surface, windows: [Window], take reserved: List<Rect?>) -> List<Placement> {
   claim result.map(placement => placement.window) == windows
-  claim every at in 0..result.size { is_settled(surface, result, at) }
+  claim every at in 0..result.size { is_shown_if_possible(surface, result, at) }
 
   // Windows that can return to their own places do so first, before another grows into one.
-  for at in by_rank(windows) {
-    own = held[at].take()
-    held[at] = if is_open(surface, windows[at].area, areas_of(held)) {
+  for at in by_rank(windows, protected) {
+    own = reserved[at].take()
+    reserved[at] = if is_open(surface, windows[at].area, areas_of(reserved)) {
       windows[at].area
     } else {
       own
@@ -19,16 +19,16 @@ fn quick_plan(surface: Surface, windows: [Window], take held: List<Rect?>) -> Li
   }
 
   var placements = windows.map(window => Placement { window, area: none })
-  settle(surface, edit placements, edit held, :critical)
-  settle(surface, edit placements, edit held, :important)
+  place_by_priority(surface, edit placements, edit reserved, :critical)
+  place_by_priority(surface, edit placements, edit reserved, :important)
   keep_those_in_sight(surface, edit placements, :important)
   keep_those_in_sight(surface, edit placements, :normal)
-  settle(surface, edit placements, edit held, :normal)
+  place_by_priority(surface, edit placements, edit reserved, :normal)
   placements
 }
 
 // Whether the window at position `at` is shown, or else is hidden for want of room.
-spec fn is_settled(surface: Surface, placements: [Placement], at: Int) -> Bool {
+spec fn is_shown_if_possible(surface: Surface, placements: [Placement], at: Int) -> Bool {
   placements.get(at)?.area is not none or every spot: Rect {
     not (surface.is_clear(spot)
       and surface.shows(spot)
@@ -43,26 +43,26 @@ spec fn only_adds(before: [Placement], after: [Placement]) -> Bool {
   }
 }
 
-// Places each hidden window of this priority. It takes what's held for another only if it has to.
-fn settle(
+// Places each hidden window of this priority. It takes another's reserved place only if it has to.
+fn place_by_priority(
   surface: Surface,
   edit placements: List<Placement>,
-  edit held: List<Rect?>,
+  edit reserved: List<Rect?>,
   priority: Priority,
 ) {
   claim only_adds(old placements, placements)
   claim every at, placement in placements {
-    if placement.window.priority == priority { is_settled(surface, placements, at) }
+    if placement.window.priority == priority { is_shown_if_possible(surface, placements, at) }
   }
 
   for at in 0..placements.size {
     window = placements[at].window
     if window.priority != priority or placements[at].area is not none { continue }
 
-    own = held[at].take()
+    own = reserved[at].take()
     taken = vacancy.areas_kept_from(placements, at)
-    placements[at].area = large_place(surface, window, own, taken + areas_of(held))
-      else surface.nearest_place(window.size_covering(window.min_size), window.area, taken)
+    placements[at].area = large_place(surface, window, own, taken + areas_of(reserved))
+      else surface.nearest_place(window.smallest_size(), window.area, taken)
   }
 }
 
@@ -80,10 +80,10 @@ fn keep_those_in_sight(surface: Surface, edit placements: List<Placement>, prior
 
 // Moves each buried window to a panel that has empty glass for it, which may leave room for others.
 fn bring_into_sight(surface: Surface, edit placements: List<Placement>) {
-  proved require every at in 0..placements.size { is_settled(surface, placements, at) }
+  proved require every at in 0..placements.size { is_shown_if_possible(surface, placements, at) }
 
   claim placements.map(it => it.window) == (old placements).map(it => it.window)
-  claim every at in 0..placements.size { is_settled(surface, placements, at) }
+  claim every at in 0..placements.size { is_shown_if_possible(surface, placements, at) }
 
   while move_the_buried(surface, edit placements) {
     while move_the_buried(surface, edit placements) {}
@@ -118,7 +118,7 @@ fn move_the_buried(surface: Surface, edit placements: List<Placement>) -> Bool {
 // has to, and they're then placed in their turn. Each such step favors a higher one, so this ends.
 fn show_the_hidden(surface: Surface, edit placements: List<Placement>) {
   claim placements.map(it => it.window) == (old placements).map(it => it.window)
-  claim every at in 0..placements.size { is_settled(surface, placements, at) }
+  claim every at in 0..placements.size { is_shown_if_possible(surface, placements, at) }
 
   keep_those_in_sight(surface, edit placements, :important)
   keep_those_in_sight(surface, edit placements, :normal)
@@ -146,25 +146,25 @@ fn push_in(edit placements: List<Placement>, at: Size, spot: Rect) {
 fn place_for_hidden(surface: Surface, placements: [Placement], at: Size) -> Rect? {
   require at < placements.size
 
-  claim if result is none { is_settled(surface, placements, at) }
+  claim if result is none { is_shown_if_possible(surface, placements, at) }
 
   if placements[at].area is not none { return none }
   window = placements[at].window
   kept = vacancy.areas_kept_from(placements, at)
-  least = try surface.nearest_place(window.size_covering(window.min_size), window.area, kept)
+  least = try surface.nearest_place(window.smallest_size(), window.area, kept)
   large_place(surface, window, least, placements.filter_map(it => it.area)) else least
 }
 
-// Returns a large place for a window, which may be the one that was held for it.
-fn large_place(surface: Surface, window: Window, held: Rect?, taken: [Rect]) -> Rect? {
+// Returns a large place for a window, which may be the one that was reserved for it.
+fn large_place(surface: Surface, window: Window, reserved: Rect?, taken: [Rect]) -> Rect? {
   home = window.area
   if is_open(surface, home, taken) { return home }
   if surface.easy_place(home.extent(), home, taken) is some(spot) { return spot }
 
-  var best = if held is some(spot) and is_clear_of(spot, taken) {
+  var best = if reserved is some(spot) and is_clear_of(spot, taken) {
     spot
   } else {
-    try surface.easy_place(window.size_covering(window.min_size), home, taken)
+    try surface.easy_place(window.smallest_size(), home, taken)
   }
 
   // This narrows down the length of its longer side.
@@ -181,22 +181,22 @@ fn large_place(surface: Surface, window: Window, held: Rect?, taken: [Rect]) -> 
 
 // Returns the places that the first method to fit every protected window gives them, or else those
 // of the one that fits the windows that matter most.
-fn best_holds(panels: [Panel], surface: Surface, windows: [Window]) -> List<Rect?> {
-  ranked = by_rank(windows)
+fn best_reservations(panels: [Panel], surface: Surface, windows: [Window]) -> List<Rect?> {
+  ranked = by_rank(windows, protected)
   var best = List<Rect?>.filled(windows.size, none)
   for method in Method.all {
-    held = holds(surface, windows, method)
-    if ranked.all(at => held[at] is not none) { return held }
-    if ranked.map(at => held[at] is not none) > ranked.map(at => best[at] is not none) {
-      best = held
+    reserved = reservations(surface, windows, method)
+    if ranked.all(at => reserved[at] is not none) { return reserved }
+    if ranked.map(at => reserved[at] is not none) > ranked.map(at => best[at] is not none) {
+      best = reserved
     }
   }
 
-  packed_holds(panels, surface, windows, protected) else best
+  packed_reservations(panels, surface, windows, protected) else best
 }
 
 // A small wall's packing is little work, whatever its normal windows have cost the careful plan.
-fn packed_holds(
+fn packed_reservations(
   panels: [Panel],
   surface: Surface,
   windows: [Window],
@@ -211,39 +211,30 @@ fn packed_holds(
   }
 }
 
-fn holds(surface: Surface, windows: [Window], method: Method) -> List<Rect?> {
-  var held = List<Rect?>.filled(windows.size, none)
+fn reservations(surface: Surface, windows: [Window], method: Method) -> List<Rect?> {
+  var reserved = List<Rect?>.filled(windows.size, none)
   for priority in protected {
-    tier = by_rank(windows).filter(at => windows[at].priority == priority)
+    tier = by_rank(windows, [priority])
     for at in tier {
       size = starting_size(windows[at], method)
       corner = Rect { ..windows[at].area, width: size.width, height: size.height }
-      if method is not :packed and is_open(surface, corner, areas_of(held)) { held[at] = corner }
+      if method is not :packed and is_open(surface, corner, areas_of(reserved)) {
+        reserved[at] = corner
+      }
     }
 
-    for at in tier.filter(at => held[at] is none) {
+    for at in tier.filter(at => reserved[at] is none) {
       near = if method is :packed { top_left } else { windows[at].area }
-      held[at] = surface.easy_place(starting_size(windows[at], method), near, areas_of(held))
+      reserved[at] =
+        surface.easy_place(starting_size(windows[at], method), near, areas_of(reserved))
     }
   }
 
-  held
-}
-
-// Returns the positions of the protected windows, by priority and then in the scene's order.
-fn by_rank(windows: [Window]) -> List<Size> {
-  var ranked = List<Size>()
-  for priority in protected {
-    for at, window in windows {
-      if window.priority == priority { ranked.push(at) }
-    }
-  }
-
-  ranked
+  reserved
 }
 
 fn is_open(surface: Surface, area: Rect, taken: [Rect]) -> Bool {
   is_clear_of(area, taken) and surface.is_clear(area) and surface.shows(area)
 }
 
-fn areas_of(held: [Rect?]) -> List<Rect> { held.filter_map(area => area) }
+fn areas_of(reserved: [Rect?]) -> List<Rect> { reserved.filter_map(area => area) }

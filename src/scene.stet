@@ -56,6 +56,9 @@ pub fn Window.size_covering(self, least: Extent) -> Extent {
   }
 }
 
+// This is `min_size`, with one side lengthened if that doesn't have the window's shape.
+pub fn Window.smallest_size(self) -> Extent { @size_covering(@min_size) }
+
 // Returns this window's size when it's scaled down to fit `limit`, or none if it can't be.
 pub fn Window.size_within(self, limit: Extent) -> Extent? {
   claim if result is some(size) { @may_have(size) and size.fits_in(limit) }
@@ -65,7 +68,7 @@ pub fn Window.size_within(self, limit: Extent) -> Extent? {
 
   full = @area.extent()
   if full.fits_in(limit) { return full }
-  if not @size_covering(@min_size).fits_in(limit) { return none }
+  if not @smallest_size().fits_in(limit) { return none }
 
   (width, height) = if limit.width * full.height <= limit.height * full.width {
     (limit.width, limit.width * full.height / full.width)

@@ -111,7 +111,7 @@ fn spot_in(space: Space, surface: Surface, window: Window) -> Rect? {
     }
   }
 
-  size = window.size_covering(window.min_size)
+  size = window.smallest_size()
   Effort.spend(space.rooms.size * surface.search_steps())
   space.rooms
     .filter(room => size.fits_in(room.extent()) and surface.shows(room))
