@@ -1,6 +1,11 @@
 // Rearranges a scene's windows around a wall's dead panels. The result depends only on the panels,
 // which of them are dead, and the windows, so a wall that recovers goes back to how it was.
-part planner/fair_plan, planner/careful_plan, planner/draft, planner/quick_plan, planner/common
+//
+// - `fair_plan` makes one or more joint plans, so that lesser windows cost the others nothing.
+// - `joint_plan` is `careful_plan`, or `quick_plan` if that's too much work.
+// - touch_up.stet mends a plan afterwards, without listing the wall's rooms.
+part planner/fair_plan, planner/careful_plan, planner/draft
+part planner/quick_plan, planner/touch_up, planner/common
 
 import ./effort { Allowance, Effort, TooMuchWork }
 import ./layout { Layout, Placement, hides_critical }
@@ -55,19 +60,7 @@ fn joint_plan(site: Site, windows: [Window]) -> List<Placement> {
   claim result.map(placement => placement.window) == windows
   claim wastes_no_room(site.panels, site.dead, result)
 
-  Site { panels, dead: _, steps, surface, working } = site
-  with Effort = Allowance { steps } {
-    careful_plan(panels, surface, working else fail TooMuchWork {}, windows)
-  } catch TooMuchWork {} {
-    var quick = quick_plan(surface, windows, best_reservations(panels, surface, windows))
-    if hides_critical(quick)
-        and packed_reservations(panels, surface, windows, [:critical]) is some(reserved) {
-      quick = quick_plan(surface, windows, reserved)
-    }
-
-    bring_into_sight(surface, edit quick)
-    quick
-  }
+  careful_plan(site, windows) else quick_plan(site, windows)
 }
 
 // Whether each hidden window would have no place, even without the windows that give way to it.
@@ -82,5 +75,14 @@ spec fn wastes_no_room(panels: [Panel], dead: [Rect], placements: [Placement]) -
         not (is_usable(panels, dead, spot) and vacancy.could_take(placements, at, spot))
       }
     }
+  }
+}
+
+// Whether the window at position `at` is shown, or else is hidden for want of room.
+spec fn is_shown_if_possible(surface: Surface, placements: [Placement], at: Int) -> Bool {
+  placements.get(at)?.area is not none or every spot: Rect {
+    not (surface.is_clear(spot)
+      and surface.shows(spot)
+      and vacancy.could_take(placements, at, spot))
   }
 }

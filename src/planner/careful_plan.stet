@@ -1,8 +1,23 @@
-// The usual plan. It tries several drafts, keeps the one that shows the most, and lets its windows
+// The careful plan tries several drafts, keeps the one that shows the most, and lets its windows
 // grow. Each step spends `Effort`, and may fail for want of it.
 part of planner
 
-fn careful_plan(
+// Returns none if it's too much work.
+fn careful_plan(site: Site, windows: [Window]) -> List<Placement>? {
+  claim if result is some(plan) {
+    plan.map(it => it.window) == windows and wastes_no_room(site.panels, site.dead, plan)
+  }
+
+  working = try site.working
+  with Effort = Allowance { steps: site.steps } {
+    usual_or_packed(site.panels, site.surface, working, windows)
+  } catch TooMuchWork {} {
+    none
+  }
+}
+
+// If a small wall's usual plan leaves a protected window out, this tries every packing.
+fn usual_or_packed(
   panels: [Panel],
   surface: Surface,
   working: Space,

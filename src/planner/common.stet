@@ -49,3 +49,50 @@ fn may_stay(surface: Surface, placements: [Placement], at: Size) -> Bool {
   is_taken = placements.any(other => other.area is some(area) and area.overlaps(home))
   surface.shows(home) and not is_taken
 }
+
+fn keep_those_in_sight(surface: Surface, edit placements: List<Placement>, priority: Priority) {
+  claim only_adds(old placements, placements)
+
+  for at in 0..placements.size {
+    if placements[at].window.priority == priority
+        and placements[at].area is none
+        and may_stay(surface, placements, at) {
+      placements[at].area = placements[at].window.area
+    }
+  }
+}
+
+// Whether `after` is `before`, but for some hidden windows that have been placed.
+spec fn only_adds(before: [Placement], after: [Placement]) -> Bool {
+  after.size == before.size and every at, was in before {
+    after[at].window == was.window and (was.area is none or after[at].area == was.area)
+  }
+}
+
+// Returns a large place for a window, which may be the one that's `known` to suit it.
+fn large_place(surface: Surface, window: Window, known: Rect?, taken: [Rect]) -> Rect? {
+  home = window.area
+  if is_open(surface, home, taken) { return home }
+  if surface.easy_place(home.extent(), home, taken) is some(spot) { return spot }
+
+  var best = if known is some(spot) and is_clear_of(spot, taken) {
+    spot
+  } else {
+    try surface.easy_place(window.smallest_size(), home, taken)
+  }
+
+  // This narrows down the length of its longer side.
+  var too_long = max(home.width, home.height)
+  for _ in 0..6 {
+    side = (max(best.width, best.height) * too_long).isqrt()
+    size =
+      window.size_within(Extent { width: side, height: side }) else panic("`best` is no larger")
+    if surface.easy_place(size, home, taken) is some(spot) { best = spot } else { too_long = side }
+  }
+
+  best
+}
+
+fn is_open(surface: Surface, area: Rect, taken: [Rect]) -> Bool {
+  is_clear_of(area, taken) and surface.is_clear(area) and surface.shows(area)
+}
