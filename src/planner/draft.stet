@@ -1,5 +1,4 @@
-// The careful plan's moves. A draft knows all of the wall's free rooms, so each move can pick the
-// best.
+// The careful plan's moves. A draft knows all of the wall's free rooms, so it can pick the best.
 part of planner
 
 // A layout in the making. `free` is the `usable` part of the wall, less the windows that have been

@@ -3,34 +3,56 @@
 // as if it had never had them. If that does better, they get what it leaves.
 part of planner
 
-// The lesser windows are the normal ones, or in a scene with none, the important ones that ended up
-// hidden.
+// Normal windows cost the protected ones nothing.
 fn fair_plan(site: Site, windows: [Window]) -> List<Placement> {
   claim result.map(placement => placement.window) == windows
   claim wastes_no_room(site.panels, site.dead, result)
 
-  decreases windows.size
+  kept = positions_where(windows, window => window.priority is not :normal)
+  if kept.size == windows.size { return fair_to_critical(site, windows) }
 
   together = joint_plan(site, windows)
-  has_normal = windows.any(window => window.priority is :normal)
-  favored: List<Priority> = if has_normal { protected } else { [:critical] }
-  others = List.filled_by(windows.size, at => at).filter(at => match windows[at].priority {
-    :critical => true
-    :important => has_normal or together[at].area is not none
-    :normal => false
-  })
+  if are_whole(site.surface, protected, together) { return together }
+  replanned = fair_to_critical(site, kept.map(at => windows[at]))
+  better_plan(site, protected, together, with_the_rest_hidden(windows, kept, replanned))
+}
 
-  is_ideal = together.all(it => not favored.has(it.window.priority) or is_whole(site.surface, it))
-  if is_ideal or others.size == windows.size { return together }
+// Important windows that end up hidden cost the critical ones nothing. None of these is normal.
+fn fair_to_critical(site: Site, windows: [Window]) -> List<Placement> {
+  claim result.map(placement => placement.window) == windows
+  claim wastes_no_room(site.panels, site.dead, result)
 
-  rest = others.map(at => windows[at])
+  together = joint_plan(site, windows)
+  kept = positions_where(together, it => it.window.priority is :critical or it.area is not none)
+  if kept.size == windows.size or are_whole(site.surface, [:critical], together) { return together }
+  replanned = joint_plan(site, kept.map(at => windows[at]))
+  better_plan(site, [:critical], together, with_the_rest_hidden(windows, kept, replanned))
+}
 
-  // allow(deep-input): `rest` has no normal window, so this goes one level deep.
-  replanned = if has_normal { fair_plan(site, rest) } else { joint_plan(site, rest) }
-  var apart = windows.map(window => Placement { window, area: none })
-  for i, at in others { apart[at].area = replanned[i].area }
+// Turns a plan of just the windows at the positions in `kept` into one of them all.
+fn with_the_rest_hidden(windows: [Window], kept: [Size], plan: [Placement]) -> List<Placement> {
+  claim result.map(placement => placement.window) == windows
+
+  var placements = windows.map(window => Placement { window, area: none })
+  for i, at in kept { placements[at].area = plan[i].area }
+  placements
+}
+
+// Returns `together`, unless the favored windows do better in `apart`, which hides the lesser ones.
+// Those then get what it leaves.
+fn better_plan(
+  site: Site,
+  favored: [Priority],
+  take together: List<Placement>,
+  take apart: List<Placement>,
+) -> List<Placement> {
+  proved require apart.map(it => it.window) == together.map(it => it.window)
+  proved require wastes_no_room(site.panels, site.dead, together)
+
+  claim result.map(it => it.window) == (old together).map(it => it.window)
+  claim wastes_no_room(site.panels, site.dead, result)
+
   if is_as_good(site.surface, favored, together, apart) { return together }
-
   if resumed(site, apart) is some(plan) and is_as_good(site.surface, favored, plan, apart) {
     return plan
   }
@@ -58,7 +80,11 @@ fn resumed(site: Site, placements: [Placement]) -> List<Placement>? {
   }
 }
 
-// Whether no plan could do better for this window.
+// Whether no plan could do better for the windows of these priorities.
+fn are_whole(surface: Surface, priorities: [Priority], plan: [Placement]) -> Bool {
+  plan.all(it => not priorities.has(it.window.priority) or is_whole(surface, it))
+}
+
 fn is_whole(surface: Surface, placement: Placement) -> Bool {
   area = placement.area else return false
   area.extent() == placement.window.area.extent()

@@ -1,6 +1,5 @@
-// Second thoughts about a plan that has been made, which may move or hide windows that it placed.
-// The quick plan and the fair plan both end with these. Neither spends `Effort`, so they can't
-// fail.
+// Second thoughts about a finished plan, which may move or hide windows that it placed. The quick
+// plan and the fair plan both use these. They spend no `Effort`, so they can't fail.
 part of planner
 
 // Moves each buried window to a panel that has empty glass for it, which may leave room for others.
