@@ -174,14 +174,14 @@ fn working_wall(setup: Str = row_of_three) -> (TestClient, TestClient, TestClien
   (a, b, c)
 }
 
-fn status() -> Reply { operator().get("/walls/ops") }
+fn get_wall() -> Reply { operator().get("/walls/ops") }
 
 test "each player reports the health of its own panel" with scenarios {
   with_server(() => {
     expect installer().put("/walls/ops", row_of_three).status() == 201
     expect check_in(new_player("a")).text_at("panel") == "a"
     expect check_in(new_player("b"), "failed").status() == 200
-    expect status().json_at("health") == `{"a":"working","b":"failed","c":"unseen"}`
+    expect get_wall().json_at("health") == `{"a":"working","b":"failed","c":"unseen"}`
 
     expect check_in(installer()).status() == 403
     expect new_player("c").get("/walls/ops").status() == 403
@@ -197,7 +197,7 @@ test "a key ends when it's replaced, or its panel or its wall is removed" with s
 
     expect installer().put("/walls/ops", row_of_three.replace(`"b"`, `"d"`)).status() == 200
     expect installer().put("/walls/ops", row_of_three).status() == 200
-    expect status().json_at("health") == `{"a":"working","b":"unseen","c":"working"}`
+    expect get_wall().json_at("health") == `{"a":"working","b":"unseen","c":"working"}`
     expect check_in(b).status() == 401 and check_in(c).status() == 200
 
     expect installer().delete("/walls/ops").status() == 204
@@ -212,12 +212,12 @@ test "a player that goes quiet is dead after ten seconds, until it's back" with 
     wait(9s)
     _ = check_in(a)
     _ = check_in(c, "failed")
-    expect status().text_at("health.b") == "working"
+    expect get_wall().text_at("health.b") == "working"
 
     wait(1.1s)
-    expect status().json_at("health") == `{"a":"working","b":"silent","c":"failed"}`
+    expect get_wall().json_at("health") == `{"a":"working","b":"silent","c":"failed"}`
     _ = check_in(b)
-    expect status().text_at("health.b") == "working"
+    expect get_wall().text_at("health.b") == "working"
   })
 }
 
@@ -229,10 +229,10 @@ test "the time that the service is down isn't held against the players" with sce
     start([])
     wait(5s)
     _ = check_in(a)
-    expect status().json_at("health") == `{"a":"working","b":"working","c":"working"}`
+    expect get_wall().json_at("health") == `{"a":"working","b":"working","c":"working"}`
 
     wait(6s)
-    expect status().json_at("health") == `{"a":"working","b":"silent","c":"silent"}`
+    expect get_wall().json_at("health") == `{"a":"working","b":"silent","c":"silent"}`
   })
 }
 
@@ -263,7 +263,7 @@ test "the time that the service is stalled isn't held against the players" with 
     _ = working_wall()
     stall(12s)
     wait(900ms)
-    expect status().json_at("health") == `{"a":"working","b":"working","c":"working"}`
+    expect get_wall().json_at("health") == `{"a":"working","b":"working","c":"working"}`
   })
 }
 
@@ -292,7 +292,7 @@ test "whatever stalls the service, it finds the dead player and no other" (hiccu
       wait(100ms * running)
       stall(100ms * stalled)
       wait(300ms)  // The check-ins that were held up needn't be the first thing that it does.
-      expect status().text_at("health.a") == "working"
+      expect get_wall().text_at("health.a") == "working"
       for player in [a, b] { _ = check_in(player) }
     }
 
@@ -305,7 +305,7 @@ test "whatever stalls the service, it finds the dead player and no other" (hiccu
     }
 
     wait(300ms)
-    expect status().json_at("health") == `{"a":"working","b":"silent","c":"silent"}`
+    expect get_wall().json_at("health") == `{"a":"working","b":"silent","c":"silent"}`
   })
 }
 
@@ -325,8 +325,8 @@ fn check_in_for(time: Duration, player: TestClient) {
 
 // a and b check in on time throughout, and c stops for good as the rush begins.
 fn expect_just_c_to_be_silent(rush: Rush) {
-  players = working_players(hd_grid(3, 1))
-  show(players, "day", [rigid("alarms", hd_cells(0, 0)), rigid("map", hd_cells(1, 0))])
+  players =
+    wall_showing(hd_grid(3, 1), [rigid("alarms", hd_cells(0, 0)), rigid("map", hd_cells(1, 0))])
   panels = List.filled_by(50, i => Panel { id: "p{i}", x: i, y: 0, width: 1, height: 1 })
   setup = json.encode(Setup { panels, silence_seconds: 3600 })
   var crowd = List<TestClient>()
@@ -345,11 +345,11 @@ fn expect_just_c_to_be_silent(rush: Rush) {
     _ = tasks.map(crowd, player => check_in(player))
     scenarios.set_disk_fault(:ok)
     _ = tasks.sleep(rush.delay + Duration.from_seconds(rush.allowed) + 1s)
-    expect status().text_at("health.c") == "silent"
+    expect get_wall().text_at("health.c") == "silent"
   })
 
-  expect status().json_at("health") == `{"a":"working","b":"working","c":"silent"}`
-  expect status().int_at("current.revision") == 1
+  expect get_wall().json_at("health") == `{"a":"working","b":"working","c":"silent"}`
+  expect get_wall().int_at("current.revision") == 1
 }
 
 test "players that check in on time aren't silent while other walls start up" with scenarios {
@@ -382,7 +382,7 @@ test "a crowd that comes every second doesn't hide a dead player" with scenarios
       wait(next - Clock.monotonic())
     }
 
-    expect status().text_at("health.a") == "silent"
+    expect get_wall().text_at("health.a") == "silent"
   })
 }
 
@@ -390,7 +390,7 @@ test "a service that keeps stalling still finds a dead player" with scenarios {
   with_server(() => {
     _ = working_wall()
     for _ in 0..25 { stall(2s) }
-    expect status().text_at("health.a") == "silent"
+    expect get_wall().text_at("health.a") == "silent"
   })
 }
 
@@ -400,13 +400,13 @@ test "a player has just its ten seconds, whichever way the clock is set meanwhil
     wait(2s)
     scenarios.move_clock(each(-1h, -30s, 30s, 1h))
     wait(7.8s)
-    expect status().json_at("health") == `{"a":"working","b":"working","c":"working"}`
+    expect get_wall().json_at("health") == `{"a":"working","b":"working","c":"working"}`
 
     _ = check_in(a)
     wait(300ms)
-    expect status().json_at("health") == `{"a":"working","b":"silent","c":"silent"}`
+    expect get_wall().json_at("health") == `{"a":"working","b":"silent","c":"silent"}`
     wait(9.8s)
-    expect status().text_at("health.a") == "silent"
+    expect get_wall().text_at("health.a") == "silent"
   })
 }
 
@@ -419,7 +419,7 @@ test "silence is noticed on every wall, and recorded once the disk works again" 
     wait(15s)
     scenarios.set_disk_fault(:ok)
     wait(1.1s)
-    expect status().json_at("health") == `{"a":"silent","b":"silent","c":"silent"}`
+    expect get_wall().json_at("health") == `{"a":"silent","b":"silent","c":"silent"}`
     expect operator().get("/walls/lobby").text_at("health.a") == "silent"
   })
 }
@@ -440,24 +440,25 @@ fn show(players: [TestClient], scene_id: Str, windows: [Window]) {
   revision = cue(scene_id, windows)
   for player in players { expect ready(player, revision).status() == 204 }
   wait(3.1s)  // The report shows a switch once it has been saved.
-  expect status().text_at("current.scene") == scene_id
+  expect get_wall().text_at("current.scene") == scene_id
 }
 
 test "a scene gets its time when the last player involved is ready" with scenarios {
   with_server(() => {
     (a, b, _) = working_wall()
     revision = cue("day", [window_on(0, "alarms", :critical), window_on(1, "map", :normal)])
-    expect status().json_at("next.waiting_for") == `["a","b"]`
+    expect get_wall().json_at("next.waiting_for") == `["a","b"]`
     expect ready(a, revision).status() == 204
     expect ready(b, revision + 1).text_at("error") == "stale_revision"
-    expect status().json_at("next.switch_at") == "null"
+    expect get_wall().json_at("next.switch_at") == "null"
 
     expect ready(b, revision).status() == 204
-    expect status().json_at("next.switch_at") != "null" and status().json_at("current") == "null"
+    expect get_wall().json_at("next.switch_at") != "null"
+      and get_wall().json_at("current") == "null"
     expect operator().delete("/walls/ops/cue").text_at("error") == "switch_under_way"
 
     wait(3s)
-    expect status().text_at("current.scene") == "day" and status().json_at("next") == "null"
+    expect get_wall().text_at("current.scene") == "day" and get_wall().json_at("next") == "null"
     expect ready(b, revision).text_at("error") == "nothing_cued"
   })
 }
@@ -469,8 +470,8 @@ test "a player that restarts or is replaced has to report again" with scenarios 
     for player in [a, b] { expect ready(player, revision).status() == 204 }
     expect a.delete("/player/ready").status() == 204
     _ = new_player("b")
-    expect status().json_at("next.waiting_for") == `["a","b"]`
-    expect status().json_at("next.switch_at") == "null"
+    expect get_wall().json_at("next.waiting_for") == `["a","b"]`
+    expect get_wall().json_at("next.switch_at") == "null"
 
     expect operator().delete("/walls/ops/cue").status() == 204
     expect operator().delete("/walls/ops/cue").status() == 409
@@ -479,7 +480,7 @@ test "a player that restarts or is replaced has to report again" with scenarios 
 }
 
 fn outcomes() -> List<Text> {
-  reply = status()
+  reply = get_wall()
   List.filled_by(
     reply.int_at("current.windows.size"),
     i => reply.text_at("current.windows.{i}.outcome"),
@@ -498,8 +499,9 @@ test "operators are told what was moved, shrunk and hidden as panels die" with s
 
     _ = check_in(a, "failed")
     expect outcomes() == ["moved", "hidden", "as_arranged"]
-    expect status().json_at("current.windows.0.dead_panels") == `["a"]`
-    expect status().json_at("current.windows.0.shown") == `{"x":210,"y":10,"width":180,"height":80}`
+    expect get_wall().json_at("current.windows.0.dead_panels") == `["a"]`
+    expect get_wall().json_at("current.windows.0.shown")
+      == `{"x":210,"y":10,"width":180,"height":80}`
 
     _ = check_in(b)
     wait(8s)  // c has now been silent for too long.
@@ -550,17 +552,16 @@ fn shown() -> List<Rect?> {
 
 test "a lower silence_seconds applies to a player that's already gone" with scenarios {
   with_server(() => {
-    players = working_players(hd_grid(2, 1))
-    show(players, "day", [rigid("alarms", hd_cells(0, 0))])
+    players = wall_showing(hd_grid(2, 1), [rigid("alarms", hd_cells(0, 0))])
     set_up_again(hd_grid(2, 1, silence_seconds: 2))
     wait(500ms)
     _ = check_in(players[1])
     wait(1s)
     _ = check_in(players[1])
-    expect status().text_at("health.a") == "working"
+    expect get_wall().text_at("health.a") == "working"
 
     wait(1s)
-    expect status().json_at("health") == `{"a":"silent","b":"working"}`
+    expect get_wall().json_at("health") == `{"a":"silent","b":"working"}`
     expect outcomes() == ["moved"] and shown() == [some(hd_cells(1, 0))]
   })
 }
@@ -571,16 +572,15 @@ test "setting a wall up again gives no player more time" with scenarios {
     wait(8s)
     set_up_again(hd_grid(2, 1, silence_seconds: each(5, 10, 600)))
     wait(1.5s)
-    expect status().text_at("health.a") == "working"
+    expect get_wall().text_at("health.a") == "working"
     wait(1s)
-    expect status().text_at("health.a") == "silent"
+    expect get_wall().text_at("health.a") == "silent"
   })
 }
 
 test "two strips and a clock are all shown on eight panels of nine" with scenarios {
   with_server(() => {
-    players = working_players(hd_grid(3, 3))
-    show(players, "day", [
+    players = wall_showing(hd_grid(3, 3), [
       rigid("clock", hd_cells(1, 1)),
       rigid("alarms", hd_cells(0, 0, across: 3)),
       rigid("line", hd_cells(0, 2, across: 3)),
@@ -615,8 +615,7 @@ fn expect_just_y_is_hidden() {
 
 test "the critical windows are all shown, though the important ones can't be" with scenarios {
   with_server(() => {
-    players = working_players(hd_grid(3, 3))
-    show(players, "day", five_windows())
+    players = wall_showing(hd_grid(3, 3), five_windows())
     _ = check_in(players[6], "failed")
     expect_just_y_is_hidden()
   })
@@ -624,8 +623,7 @@ test "the critical windows are all shown, though the important ones can't be" wi
 
 test "a map and a strip change ends, so that every window is shown" with scenarios {
   with_server(() => {
-    players = working_players(hd_grid(5, 2))
-    show(players, "day", [
+    players = wall_showing(hd_grid(5, 2), [
       rigid("clock", hd_cells(1, 1)),
       rigid("map", hd_cells(3, 0, across: 2, down: 2)),
       rigid("line", hd_cells(0, 0, across: 3)),
@@ -645,12 +643,16 @@ fn flexible(id: Str, area: Rect, width: Int, height: Int) -> Window {
 
 fn Window.with_priority(self, priority: Priority) -> Window { Window { ..self, priority } }
 
-// Shows a scene on a working wall, and has these panels fail in turn. Returns all of the players.
-fn show_and_fail(setup: Setup, windows: [Window], failing: [Int]) -> List<TestClient> {
+// Shows a scene on a new wall whose panels all work, and returns its players.
+fn wall_showing(setup: Setup, windows: [Window]) -> List<TestClient> {
   players = working_players(setup)
   show(players, "day", windows)
-  for seat in failing { expect check_in(players[seat], "failed").status() == 200 }
   players
+}
+
+// Has the players at these positions report failure, one after another.
+fn fail_in_turn(players: [TestClient], seats: [Int]) {
+  for seat in seats { expect check_in(players[seat], "failed").status() == 200 }
 }
 
 test "a critical window isn't shrunk for a normal one that's hidden anyway" with scenarios {
@@ -661,7 +663,7 @@ test "a critical window isn't shrunk for a normal one that's hidden anyway" with
       rigid("news", hd_cells(3, 0)).with_priority(:normal),
     ]
 
-    _ = show_and_fail(hd_grid(4, 1), windows, [0])
+    fail_in_turn(wall_showing(hd_grid(4, 1), windows), [0])
     expect outcomes() == ["moved", "moved", "hidden"]
     expect shown() == [some(hd_cells(1, 0, across: 2)), some(hd_cells(3, 0)), none]
   })
@@ -675,7 +677,7 @@ test "a critical window isn't shrunk to leave room for a normal one" with scenar
       flexible("news", hd_cells(0, 0, across: 2), 1920, 540).with_priority(:normal),
     ]
 
-    _ = show_and_fail(hd_grid(3, 2), windows, [2, 3, 5])
+    fail_in_turn(wall_showing(hd_grid(3, 2), windows), [2, 3, 5])
     expect shown() == [some(hd_cells(0, 0)), some(hd_cells(1, 0, down: 2)), none]
   })
 }
@@ -688,7 +690,7 @@ test "a critical window isn't shrunk for an important one that's hidden anyway" 
       rigid("news", hd_cells(0, 0, across: 2)).with_priority(:important),
     ]
 
-    _ = show_and_fail(hd_grid(4, 2), windows, [3, 4])
+    fail_in_turn(wall_showing(hd_grid(4, 2), windows), [3, 4])
     expect outcomes() == ["shrunk", "moved", "hidden"]
     expect shown()[0] is some(line) and line.width >= 3840 and line.height >= 720
   })
@@ -704,7 +706,7 @@ test "a critical window isn't hidden for a normal one, on a wall of 18 panels" w
       rigid("news", hd_cells(5, 2)).with_priority(:normal),
     ]
 
-    _ = show_and_fail(hd_grid(6, 3), windows, [4, 6, 15])
+    fail_in_turn(wall_showing(hd_grid(6, 3), windows), [4, 6, 15])
     expect shown()[..4].all(area => area is not none)
   })
 }
@@ -715,7 +717,7 @@ test "a normal window keeps its place if that costs the others nothing" with sce
       rigid("alarms", hd_cells(0, 0)),
       rigid("news", hd_cells(1, 0)).with_priority(:normal),
     ]
-    _ = show_and_fail(hd_grid(3, 1), windows, [0])
+    fail_in_turn(wall_showing(hd_grid(3, 1), windows), [0])
     expect outcomes() == ["moved", "as_arranged"] and shown()[0] == hd_cells(2, 0)
   })
 }
@@ -723,7 +725,9 @@ test "a normal window keeps its place if that costs the others nothing" with sce
 test "no room is kept for an important window that's partly dark" with scenarios {
   with_server(() => {
     windows = [exact("map", 0, 0, 5760, 1080), exact("queue", 5760, 0, 1920, 1080)]
-    _ = show_and_fail(hd_grid(4, 1), windows.map(it => it.with_priority(:important)), [3, 0])
+    fail_in_turn(wall_showing(hd_grid(4, 1), windows.map(it => it.with_priority(:important))), [
+      3, 0,
+    ])
     expect outcomes() == ["hidden", "moved"] and shown() == [none, some(hd_cells(2, 0))]
   })
 }
@@ -762,7 +766,8 @@ test "a window isn't moved behind frames or into a gap while a panel is empty" w
       exact("map", edge, pitch + edge, 1920, 1070),
       exact("ticker", edge, edge, 1920, rows),
     ]
-    players = show_and_fail(hd_panels([(0, 0), (0, pitch), (0, 2 * pitch)], edge), windows, [0])
+    players = wall_showing(hd_panels([(0, 0), (0, pitch), (0, 2 * pitch)], edge), windows)
+    fail_in_turn(players, [0])
     expect outcomes() == ["as_arranged", "moved"]
     expect pixels_drawn(players[2..], "ticker") == 1920 * rows
   })
@@ -782,7 +787,7 @@ test "a critical window that hangs off the wall's edge is moved onto it" with sc
       min_size: Extent { width: 1500, height: 100 },
     }
 
-    players = show_and_fail(wall_with_a_short_side(), [ticker], [])
+    players = wall_showing(wall_with_a_short_side(), [ticker])
     expect outcomes() == ["moved"] and pixels_drawn(players, "ticker") == 3000 * 200
   })
 }
@@ -790,7 +795,7 @@ test "a critical window that hangs off the wall's edge is moved onto it" with sc
 test "a normal window that hangs off the wall's edge is reported" with scenarios {
   with_server(() => {
     news = exact("news", 1900, 1960, 1100, 200).with_priority(:normal)
-    _ = show_and_fail(wall_with_a_short_side(), [news], [])
+    _ = wall_showing(wall_with_a_short_side(), [news])
     expect outcomes() == ["obscured"]
   })
 }
@@ -799,14 +804,15 @@ test "a window isn't moved into a notch in the wall's edge" with scenarios {
   with_server(() => {
     var setup = hd_grid(3, 1)
     for seat in [0, 2] { setup.panels[seat].height = 1200 }
-    players = show_and_fail(setup, [exact("ticker", 3840, 1070, 1920, 130)], [2])
+    players = wall_showing(setup, [exact("ticker", 3840, 1070, 1920, 130)])
+    fail_in_turn(players, [2])
     expect outcomes() == ["moved"] and pixels_drawn(players[..2], "ticker") == 1920 * 130
   })
 }
 
 test "a small step in the wall's edge doesn't disturb a window" with scenarios {
   with_server(() => {
-    _ = show_and_fail(hd_panels([(0, 0), (1920, 20)]), [exact("map", 0, 0, 3840, 1100)], [])
+    _ = wall_showing(hd_panels([(0, 0), (1920, 20)]), [exact("map", 0, 0, 3840, 1100)])
     expect outcomes() == ["as_arranged"]
   })
 }
@@ -814,8 +820,7 @@ test "a small step in the wall's edge doesn't disturb a window" with scenarios {
 test "a step in the wall's edge may be up to a fiftieth of a panel's shortest side" with scenarios {
   (step, outcome) = each((21, "as_arranged"), (22, "hidden"))
   with_server(() => {
-    players = working_players(hd_panels([(0, 0), (1920, step)]))
-    show(players, "day", [exact("map", 0, 0, 3840, 1080 + step)])
+    _ = wall_showing(hd_panels([(0, 0), (1920, step)]), [exact("map", 0, 0, 3840, 1080 + step)])
     expect outcomes() == [outcome]
   })
 }
@@ -824,8 +829,9 @@ test "gaps that cross may be up to a quarter of a panel's shortest side" with sc
   (gap, outcome) = each((270, "as_arranged"), (271, "hidden"))
   with_server(() => {
     (x, y) = (1920 + gap, 1080 + gap)
-    players = working_players(hd_panels([(0, 0), (x, 0), (0, y), (x, y)]))
-    show(players, "day", [exact("map", 0, 0, 3840 + gap, 2160 + gap)])
+    _ = wall_showing(hd_panels([(0, 0), (x, 0), (0, y), (x, y)]), [
+      exact("map", 0, 0, 3840 + gap, 2160 + gap),
+    ])
     expect outcomes() == [outcome]
   })
 }
@@ -835,7 +841,8 @@ test "a dead thin panel hides a window, and its place is a gap once it's taken d
   with_server(() => {
     var setup = hd_panels([(0, 0), (0, 1080), (0, 1180)])
     setup.panels[1].height = 100
-    players = show_and_fail(setup, [exact("map", 0, 0, 1920, 2260)], [1])
+    players = wall_showing(setup, [exact("map", 0, 0, 1920, 2260)])
+    fail_in_turn(players, [1])
     expect outcomes() == ["hidden"]
 
     set_up_again(Setup { ..setup, panels: [setup.panels[0], setup.panels[2]] })
@@ -855,7 +862,7 @@ test "a thin panel doesn't turn the gaps between the others into holes" with sce
   with_server(() => {
     setup = wall_with_a_strip([(0, 0), (1950, 0), (0, 1110), (1950, 1110)])
     map = flexible("map", Rect { x: 0, y: 0, width: 3870, height: 2190 }, 2400, 1350)
-    _ = show_and_fail(setup, [map], [])
+    _ = wall_showing(setup, [map])
     expect outcomes() == ["as_arranged"]
   })
 }
@@ -863,7 +870,7 @@ test "a thin panel doesn't turn the gaps between the others into holes" with sce
 test "the place of a missing panel is a hole" with scenarios {
   with_server(() => {
     map = flexible("map", Rect { x: 0, y: 0, width: 3870, height: 2190 }, 960, 540)
-    _ = show_and_fail(wall_with_a_strip([(0, 0), (1950, 0), (0, 1110)]), [map], [])
+    _ = wall_showing(wall_with_a_strip([(0, 0), (1950, 0), (0, 1110)]), [map])
     expect outcomes() == ["shrunk"]
     expect shown()[0] is some(area)
       and not area.overlaps(Rect { x: 1950, y: 1110, width: 1920, height: 1080 })
@@ -987,8 +994,8 @@ test "a critical window leaves a panel as soon as it fails, and comes back with 
 test "a picture of one pixel is drawn by just the panel that's under its center" with scenarios {
   with_server(() => {
     picture = Picture { source: "lamp", width: 1, height: 1 }
-    players = working_players(hd_grid(3, 1))
-    show(players, "day", [Window { ..rigid("lamp", hd_cells(0, 0, across: 3)), picture }])
+    players =
+      wall_showing(hd_grid(3, 1), [Window { ..rigid("lamp", hd_cells(0, 0, across: 3)), picture }])
     expect outcomes() == ["as_arranged"]
     expect tiles(players[1]).map(tile => (tile.crop, tile.target))
       == [(Rect { x: 0, y: 0, width: 1, height: 1 }, hd_cells(0, 0))]
@@ -1027,7 +1034,7 @@ test "a switch stays made if the clock is set back, though no player has checked
     (a, b, _) = working_wall()
     show([a, b], "day", [wide_alarms()])
     scenarios.move_clock(-1h)
-    expect status().text_at("current.scene") == "day"
+    expect get_wall().text_at("current.scene") == "day"
     expect told(a).current?.scene == "day"
   })
 }
@@ -1060,7 +1067,7 @@ test "players aren't silent for having checked in while a switch couldn't be sav
 
     scenarios.set_disk_fault(:ok)
     wait(1.1s)
-    expect status().json_at("health") == `{"a":"working","b":"working","c":"silent"}`
+    expect get_wall().json_at("health") == `{"a":"working","b":"working","c":"silent"}`
   })
 }
 
@@ -1076,9 +1083,9 @@ test "a check-in that can't be saved gives a player its ten seconds, and no more
     wait(1s)
     scenarios.set_disk_fault(:ok)
     wait(8.5s)
-    expect status().text_at("health.a") == "working"
+    expect get_wall().text_at("health.a") == "working"
     wait(1s)
-    expect status().text_at("health.a") == "silent"
+    expect get_wall().text_at("health.a") == "silent"
   })
 }
 
@@ -1094,7 +1101,7 @@ test "a report of failure that can't be saved gives a player no more time" with 
     wait(1s)
     scenarios.set_disk_fault(:ok)
     wait(1.5s)
-    expect status().text_at("health.a") == "silent"
+    expect get_wall().text_at("health.a") == "silent"
   })
 }
 
@@ -1122,8 +1129,8 @@ test "a failure that races the last report leaves no time for the old layout" wi
       if i == 0 { ready(b, revision) } else { check_in(a, "failed") }
     }))
 
-    expect status().json_at("next.switch_at") == "null"
-    expect status().json_at("next.waiting_for") == `["b","c"]`
+    expect get_wall().json_at("next.switch_at") == "null"
+    expect get_wall().json_at("next.waiting_for") == `["b","c"]`
   })
 }
 
@@ -1139,7 +1146,7 @@ test "a check-in that races its panel's removal is answered or refused, and leav
     expect replies[0].status() is 200 | 401 and replies[1].status() == 200
     expect installer().put("/walls/ops", row_of_three).status() == 200
     wait(11s)
-    expect status().text_at("health.b") == "unseen"
+    expect get_wall().text_at("health.b") == "unseen"
   })
 }
 
@@ -1150,7 +1157,7 @@ test "whatever fails, a panel's death and the rearrangement are saved together" 
     show([a, b], "day", [wide_alarms()])
     reply = simulate(() => check_in(a, "failed"))
 
-    after = status()
+    after = get_wall()
     is_dead = after.text_at("health.a") == "failed"
     expect after.int_at("current.windows.0.shown.x") == if is_dead { 210 } else { 10 }
     if reply.end is :status(200) { expect is_dead }
@@ -1173,10 +1180,10 @@ fn pair_with_alarms(setup: Setup = hd_grid(2, 1)) -> (TestClient, TestClient) {
 
 fn expect_a_is_held_by_otto(a: TestClient) {
   expect outcomes() == ["moved"] and shown() == [some(hd_cells(1, 0))]
-  expect status().json_at("current.windows.0.dead_panels") == `["a"]`
-  expect status().text_at("health.a") == "working"
-  expect status().text_at("holds.a.reason") == "cracked"
-    and status().text_at("holds.a.by") == "otto"
+  expect get_wall().json_at("current.windows.0.dead_panels") == `["a"]`
+  expect get_wall().text_at("health.a") == "working"
+  expect get_wall().text_at("holds.a.reason") == "cracked"
+    and get_wall().text_at("holds.a.by") == "otto"
   expect check_in(a).json_at("held") == "true" and tiles(a).is_empty()
 }
 
@@ -1185,7 +1192,7 @@ test "a held panel counts as dead until it's released, whatever else happens" wi
     (a, b) = pair_with_alarms()
     began = told(a).now
     reply = hold("a")
-    expect reply.status() == 200 and reply.body == status().body
+    expect reply.status() == 200 and reply.body == get_wall().body
     expect wall_report().holds.get("a") is some(it) and began <= it.since <= told(a).now
     expect_a_is_held_by_otto(a)
     expect check_in(b).json_at("held") == "false" and tiles(b).size == 1
@@ -1262,7 +1269,7 @@ test "a held panel's silence is recorded, and keeps it dead once it's released" 
       _ = check_in(b)
     }
 
-    expect status().text_at("health.a") == "silent" and status().text_at("holds.a.by") == "otto"
+    expect get_wall().text_at("health.a") == "silent" and get_wall().text_at("holds.a.by") == "otto"
     expect release("a").status() == 200 and shown() == [some(hd_cells(1, 0))]
     _ = check_in(a)
     expect outcomes() == ["as_arranged"]
@@ -1286,7 +1293,7 @@ test "only staff hold or release a panel, which has to exist, and a hold needs a
       expect hold("a", body.replace("cracked", reason)).status() == 400
     }
 
-    expect hold("a", `{}`).status() == 400 and status().json_at("holds") == `{}`
+    expect hold("a", `{}`).status() == 400 and get_wall().json_at("holds") == `{}`
     expect hold("a", body.replace("cracked", "é".repeat(200))).status() == 200
   })
 }
@@ -1297,13 +1304,13 @@ test "a hold goes with its panel" with scenarios {
     expect hold("b").status() == 200
     set_up_again(hd_grid(1, 1))
     set_up_again(hd_grid(2, 1))
-    expect status().text_at("health.b") == "unseen" and status().json_at("holds") == `{}`
+    expect get_wall().text_at("health.b") == "unseen" and get_wall().json_at("holds") == `{}`
   })
 }
 
 test "holding a panel rearranges the wall as its death would" with scenarios {
   with_server(() => {
-    show(working_players(hd_grid(3, 3)), "day", five_windows())
+    _ = wall_showing(hd_grid(3, 3), five_windows())
     expect hold("g").status() == 200
     expect_just_y_is_hidden()
   })
@@ -1327,7 +1334,7 @@ test "a hold that would hide a critical window can be previewed, and has to be f
       _ = cue("day", alarms_and_map())
     }
 
-    before = status().body
+    before = get_wall().body
 
     refused = hold("a")
     expect refused.status() == 409 and refused.text_at("error") == "would_hide_critical"
@@ -1339,17 +1346,17 @@ test "a hold that would hide a critical window can be previewed, and has to be f
     expect preview.text_at("{scene}.windows.1.outcome") == "hidden"
     expect hold("a", `{"reason": "cracked", "preview": true, "force": true}`).status() == 200
     expect hold("c", previewed).status() == 404
-    expect status().body == before
+    expect get_wall().body == before
 
     expect hold("a", forced).status() == 200 and wall_report().holds.has("a")
-    expect status().json_at(scene) == preview.json_at(scene)
+    expect get_wall().json_at(scene) == preview.json_at(scene)
   })
 }
 
 test "a refusal names each window that's shown now and would be hidden, in either scene"
     with scenarios {
   with_server(() => {
-    show(working_players(hd_grid(2, 1)), "day", alarms_and_map())
+    _ = wall_showing(hd_grid(2, 1), alarms_and_map())
     _ = cue("night", [rigid("clock", hd_cells(0, 0)), rigid("line", hd_cells(1, 0))])
     expect hold("a").text_at("message").ends_with(": map, line")
     _ = cue("evening", alarms_and_map())
@@ -1390,7 +1397,7 @@ fn flap(player: TestClient, times: Int) {
 }
 
 fn held() -> List<Text> { wall_report().holds.keys().sorted() }
-fn current_revision() -> Int { status().int_at("current.revision") }
+fn current_revision() -> Int { get_wall().int_at("current.revision") }
 
 test "a loose cable rearranges the wall five times, and not twenty" with scenarios {
   (settle_seconds, rearrangements) = each((5, 5), (0, 20))
@@ -1402,8 +1409,8 @@ test "a loose cable rearranges the wall five times, and not twenty" with scenari
     if settle_seconds == 0 {
       expect held().is_empty()
     } else {
-      expect status().text_at("holds.a.reason") == "flapping"
-      expect status().json_at("holds.a.by") == "null" and told(a).held
+      expect get_wall().text_at("holds.a.reason") == "flapping"
+      expect get_wall().json_at("holds.a.by") == "null" and told(a).held
     }
   })
 }
@@ -1482,7 +1489,7 @@ test "an automatic hold ends when a critical window needs the panel, and staff's
     if is_replaced {
       expect outcomes() == ["hidden"]
       wait(1m)
-      expect status().text_at("holds.a.by") == "otto"
+      expect get_wall().text_at("holds.a.by") == "otto"
     } else {
       expect held().is_empty() and outcomes() == ["as_arranged"]
     }
@@ -1503,7 +1510,7 @@ test "an automatic hold ends when a scene comes on with a critical window hidden
     flap(a, 3)
     expect ready(b, cue("night", alarms_and_map())).status() == 204
     wait(2.9s)
-    expect held() == ["a"] and status().text_at("next.windows.1.outcome") == "hidden"
+    expect held() == ["a"] and get_wall().text_at("next.windows.1.outcome") == "hidden"
     wait(200ms)
     expect held().is_empty() and outcomes() == ["as_arranged", "as_arranged"]
 
@@ -1620,7 +1627,7 @@ test "a hold by staff stands, whatever the panel's player does at the same momen
 
     _ = check_in(b, "failed")
     wait(6s)
-    expect status().text_at("holds.a.by") == "otto" and outcomes() == ["hidden"]
+    expect get_wall().text_at("holds.a.by") == "otto" and outcomes() == ["hidden"]
   })
 }
 
@@ -1663,12 +1670,12 @@ fn Handover.wait_until(self, time: Duration) { wait(@began + time - Clock.now())
 
 fn Handover.expect_showing(self, scene_id: Str, time: Duration) {
   @wait_until(time)
-  expect status().text_at("current.scene") == scene_id
+  expect get_wall().text_at("current.scene") == scene_id
 }
 
 fn Handover.expect_a_time_at_6(self) {
   @wait_until(4.5s)
-  expect wall_report().next?.at == @at() and status().json_at("next.switch_at") == "null"
+  expect wall_report().next?.at == @at() and get_wall().json_at("next.switch_at") == "null"
 
   @wait_until(6s)
   expect wall_report().next?.switch_at is some(time) and @at() <= time <= @at() + 500ms
@@ -1677,7 +1684,7 @@ fn Handover.expect_a_time_at_6(self) {
 fn Handover.expect_night_at_8(self) {
   @expect_showing("day", 7.5s)
   @expect_showing("night", 9s)
-  expect status().json_at("next") == "null"
+  expect get_wall().json_at("next") == "null"
 }
 
 test "a scene with a set time comes on then, and players hear of it 3 seconds before"
@@ -1704,7 +1711,7 @@ test "a cue with a set time can be called off" with scenarios {
     handover.wait_until(each(2s, 4.9s))
     expect operator().delete("/walls/ops/cue").status() == 204
     handover.expect_showing("day", 9s)
-    expect status().json_at("next") == "null"
+    expect get_wall().json_at("next") == "null"
   })
 }
 
@@ -1737,7 +1744,7 @@ test "a new cue drops the old one's set time" with scenarios {
 
     handover.expect_showing("day", 4.9s)
     for time in [5.1s, 9s] { handover.expect_showing("drill", time) }
-    expect status().json_at("next") == "null"
+    expect get_wall().json_at("next") == "null"
   })
 }
 
@@ -1769,11 +1776,11 @@ test "a set time outlasts a death that rearranges its scene" with scenarios {
     handover = Handover()
     handover.wait_until(2s)
     _ = check_in(handover.a, "failed")
-    expect status().text_at("next.windows.0.outcome") == "moved"
+    expect get_wall().text_at("next.windows.0.outcome") == "moved"
     expect wall_report().next?.windows[0].shown == hd_cells(1, 0)
 
     handover.wait_until(3s)
-    expect ready(handover.b, status().int_at("next.revision")).status() == 204
+    expect ready(handover.b, get_wall().int_at("next.revision")).status() == 204
     handover.expect_a_time_at_6()
     handover.expect_night_at_8()
   })
@@ -1783,7 +1790,7 @@ test "an at that isn't a time, or is too soon, changes nothing" with scenarios {
   with_server(() => {
     handover = Handover()
     handover.wait_until(2s)
-    before = status().body
+    before = get_wall().body
     for at in [`"six"`, `""`, "8", `"2027-03-01T18:00:00"`, `"2028-02-30T18:00:00.000Z"`] {
       expect operator().post("/walls/ops/cue", "\{\"scene\": \"drill\", \"at\": {at}}").status()
         == 400
@@ -1794,7 +1801,7 @@ test "an at that isn't a time, or is too soon, changes nothing" with scenarios {
       expect refused.status() == 422 and refused.text_at("error") == "too_soon"
     }
 
-    expect status().body == before
+    expect get_wall().body == before
     handover.expect_a_time_at_6()
     handover.expect_night_at_8()
   })
@@ -1805,12 +1812,12 @@ test "an at that's too soon is refused for that, even while a switch is under wa
     players = working_players(hd_grid(2, 1))
     revision = cue("day", two_windows("day"))
     for player in players { expect ready(player, revision).status() == 204 }
-    before = status()
+    before = get_wall()
     expect before.json_at("next.switch_at") != "null"
 
     refused = cue_at("day", Clock.now() - 1m)
     expect refused.status() == 422 and refused.text_at("error") == "too_soon"
-    expect status().body == before.body
+    expect get_wall().body == before.body
   })
 }
 
@@ -1842,9 +1849,9 @@ test "if the clock jumps past a set time, the 3 seconds start at once" with scen
     jumped = Clock.now()
     wait(250ms)
     expect wall_report().next?.switch_at is some(time) and jumped + 3s <= time <= jumped + 3.25s
-    expect status().text_at("current.scene") == "day"
+    expect get_wall().text_at("current.scene") == "day"
     wait(3.1s)
-    expect status().text_at("current.scene") == "night"
+    expect get_wall().text_at("current.scene") == "night"
   })
 }
 
@@ -1867,9 +1874,9 @@ test "a set time waits for a player that isn't ready" with scenarios {
     handover.wait_until(each(2s, 6s))
     expect handover.b.delete("/player/ready").status() == 204
     handover.expect_showing("day", 20s)
-    expect status().json_at("next.waiting_for") == `["b"]`
+    expect get_wall().json_at("next.waiting_for") == `["b"]`
 
-    expect ready(handover.b, status().int_at("next.revision")).status() == 204
+    expect ready(handover.b, get_wall().int_at("next.revision")).status() == 204
     handover.expect_showing("day", 22.9s)
     handover.expect_showing("night", 23.1s)
   })
@@ -1887,8 +1894,8 @@ test "a set time may be far off, and have an offset" with scenarios {
     power_loss()
     start([])
     handover.expect_showing("day", 1m)
-    expect status().text_at("next.at") == "9999-12-31T22:00:00.000Z"
-    expect status().json_at("next.switch_at") == "null"
+    expect get_wall().text_at("next.at") == "9999-12-31T22:00:00.000Z"
+    expect get_wall().json_at("next.switch_at") == "null"
   })
 }
 
@@ -1928,9 +1935,9 @@ test "whatever fails, a scene with a set time comes on, and not before it" with 
       expect time >= handover.at()
     }
 
-    expect status().text_at("current.scene") == "day" or Clock.now() >= handover.at()
+    expect get_wall().text_at("current.scene") == "day" or Clock.now() >= handover.at()
     wait(4.5s)
-    expect status().text_at("current.scene") == "night"
+    expect get_wall().text_at("current.scene") == "night"
   })
 }
 
@@ -2007,7 +2014,7 @@ fn Account.is_live(self, seat: Seat) -> Bool {
   @players[Int(seat)].health == "working" and not @held.has(seat)
 }
 
-fn wall_report() -> WallReport { json.decode<WallReport>(status().body) }
+fn wall_report() -> WallReport { json.decode<WallReport>(get_wall().body) }
 
 fn Account.check_in(edit self, seat: Seat, client: TestClient, health: Str) {
   edit player = @players[Int(seat)]
@@ -2199,8 +2206,8 @@ test "a set time holds through three restarts and a hold" with scenarios {
   ]))
 }
 
-// This is a plain account of holds, in the ticket's words. Three panels show some critical windows
-// that take a whole panel each. Time passes in steps of 1.1s, which keep clear of whole seconds.
+// This is a plain account of holds, as README.md gives them. Three panels show some critical
+// windows that take a whole panel each. Time passes in steps of 1.1s, to keep off whole seconds.
 type Settle = Int where 0 <= it <= 6
 type Flaps = Int where 1 <= it <= 3
 
@@ -2329,7 +2336,7 @@ fn play_holds(critical: Int, events: [HoldEvent]) {
     }
 
     account.end_automatic_holds()
-    account.compare(status())
+    account.compare(get_wall())
   }
 }
 
