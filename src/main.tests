@@ -31,54 +31,85 @@ fn installer() -> TestClient { with_token("installer") }
 fn operator() -> TestClient { with_token("operator") }
 
 // Three panels in a row. Each is 200 by 100, with 180 by 80 of glass inside a frame of 10.
-const row_of_three = """
-  \{"panels": [
-    \{"id": "a", "x": 0, "y": 0, "width": 180, "height": 80, "frame": {frame}},
-    \{"id": "b", "x": 200, "y": 0, "width": 180, "height": 80, "frame": {frame}},
-    \{"id": "c", "x": 400, "y": 0, "width": 180, "height": 80, "frame": {frame}}
-  ]}
-  """
+fn row_of_three(silence_seconds: Int = 10) -> Setup {
+  frame = Frame { top: 10, right: 10, bottom: 10, left: 10 }
+  a = Panel { id: "a", x: 0, y: 0, width: 180, height: 80, frame }
+  Setup {
+    panels: [a, Panel { ..a, id: "b", x: 200 }, Panel { ..a, id: "c", x: 400 }],
+    silence_seconds,
+  }
+}
 
-const frame = `{"top": 10, "right": 10, "bottom": 10, "left": 10}`
+fn row_with_d_for_b() -> Setup {
+  var setup = row_of_three()
+  setup.panels[1].id = "d"
+  setup
+}
 
-fn patient_row_of_three() -> Text {
-  row_of_three.replace(`"panels"`, `"silence_seconds": 3600, "panels"`)
+fn put_wall(setup: Setup, wall_id: Str = "ops", by: TestClient = installer()) -> Reply {
+  by.put("/walls/{wall_id}", json.encode(setup))
+}
+
+// Sends a wall of one panel as plain JSON, which can leave out or have what a Setup can't. Each
+// of these fields ends with a comma.
+fn put_json(wall_fields: Str = "", panel_fields: Str = "") -> Reply {
+  panel = "\{{panel_fields} " + `"id": "a", "x": 0, "y": 0, "width": 180, "height": 80}`
+  installer().put("/walls/ops", "\{{wall_fields} \"panels\": [{panel}]}")
 }
 
 test "a wall is saved, and outlasts a crash" with scenarios {
   with_server(() => {
-    expect anonymous().put("/walls/ops", row_of_three).status() == 401
-    expect installer().put("/walls/ops", row_of_three).status() == 201
+    expect put_wall(row_of_three(), by: anonymous()).status() == 401
+    expect put_wall(row_of_three()).status() == 201
     kill()
     start([])
-    expect installer().put("/walls/ops", row_of_three).status() == 200
+    expect put_wall(row_of_three()).status() == 200
   })
 }
 
 test "a wall that couldn't be built is refused" with scenarios {
   with_server(() => {
-    overlapping = installer().put("/walls/ops", row_of_three.replace("400", "399"))
-    expect overlapping.status() == 422
-    expect overlapping.text_at("message") == "panels[1] and panels[2] overlap"
+    var overlapping = row_of_three(), twins = row_of_three()
+    overlapping.panels[2].x = 399
+    refused = put_wall(overlapping)
+    expect refused.status() == 422
+    expect refused.text_at("message") == "panels[1] and panels[2] overlap"
 
-    twins = installer().put("/walls/ops", row_of_three.replace(`"c"`, `"a"`))
-    expect twins.text_at("error") == "duplicate_id"
+    twins.panels[2].id = "a"
+    expect put_wall(twins).text_at("error") == "duplicate_id"
 
-    for field in [`"rotation": 45`, `"resolution": {"width": 179, "height": 80}`] {
-      body = row_of_three.replace(`"x": 0`, `"x": 0, ` + field)
-      expect installer().put("/walls/ops", body).status() == 400
+    for field in [`"rotation": 45,`, `"resolution": {"width": 179, "height": 80},`] {
+      expect put_json(panel_fields: field).status() == 400
     }
 
     expect installer().put("/walls/ops", `{"panels": []}`).status() == 400
   })
 }
 
+test "a panel is upright, and has ten seconds to check in, unless that's given" with scenarios {
+  with_server(() => {
+    reply = put_json()
+    expect reply.int_at("setup.panels.0.rotation") == 0
+    expect reply.int_at("setup.silence_seconds") == 10
+    expect put_json(`"silence_seconds": 2,`).int_at("setup.silence_seconds") == 2
+  })
+}
+
+test "settle_seconds is 0 unless it's given, and at most an hour" with scenarios {
+  with_server(() => {
+    expect put_json().int_at("setup.settle_seconds") == 0
+    for (seconds, answer) in [(-1, 400), (3600, 200), (3601, 400)] {
+      expect put_json("\"settle_seconds\": {seconds},").status() == answer
+    }
+  })
+}
+
 test "an operator can see a wall, and only an installer can change or delete it" with scenarios {
   with_server(() => {
-    expect installer().put("/walls/ops", row_of_three).status() == 201
+    expect put_wall(row_of_three()).status() == 201
     expect operator().get("/walls").json_at("walls") == `["ops"]`
     expect operator().get("/walls/ops").int_at("setup.panels.2.x") == 400
-    expect operator().put("/walls/ops", row_of_three).status() == 403
+    expect put_wall(row_of_three(), by: operator()).status() == 403
     expect operator().delete("/walls/ops").status() == 403
 
     expect installer().delete("/walls/ops").status() == 204
@@ -89,12 +120,10 @@ test "an operator can see a wall, and only an installer can change or delete it"
 
 test "there's room for 100 walls" with scenarios {
   with_server(() => {
-    for i in 0..100 {
-      expect installer().put("/walls/w{i}", row_of_three).status() == 201
-    }
+    for i in 0..100 { expect put_wall(row_of_three(), "w{i}").status() == 201 }
 
-    expect installer().put("/walls/another", row_of_three).status() == 409
-    expect installer().put("/walls/w0", row_of_three).status() == 200
+    expect put_wall(row_of_three(), "another").status() == 409
+    expect put_wall(row_of_three(), "w0").status() == 200
   })
 }
 
@@ -115,7 +144,7 @@ test "scenes are saved, listed and deleted, and go with their wall" with scenari
   with_server(() => {
     day = scene_of([window_on(0, "alarms", :critical)])
     expect operator().put("/walls/ops/scenes/day", day).status() == 404
-    expect installer().put("/walls/ops", row_of_three).status() == 201
+    expect put_wall(row_of_three()).status() == 201
     expect operator().put("/walls/ops/scenes/day", day).status() == 201
     expect operator().put("/walls/ops/scenes/day", day).status() == 200
     expect operator().put("/walls/ops/scenes/blank", scene_of([])).status() == 201
@@ -125,14 +154,14 @@ test "scenes are saved, listed and deleted, and go with their wall" with scenari
     expect operator().delete("/walls/ops/scenes/blank").status() == 204
     expect operator().delete("/walls/ops/scenes/blank").status() == 404
     expect installer().delete("/walls/ops").status() == 204
-    expect installer().put("/walls/ops", row_of_three).status() == 201
+    expect put_wall(row_of_three()).status() == 201
     expect operator().get("/walls/ops/scenes").int_at("scenes.size") == 0
   })
 }
 
 test "a scene that contradicts itself is refused" with scenarios {
   with_server(() => {
-    expect installer().put("/walls/ops", row_of_three).status() == 201
+    expect put_wall(row_of_three()).status() == 201
     (path, alarms) = ("/walls/ops/scenes/day", window_on(0, "alarms", :critical))
 
     stacked = scene_of([alarms, window_on(0, "map", :normal)])
@@ -148,7 +177,7 @@ test "a scene that contradicts itself is refused" with scenarios {
 
 test "a wall has room for 500 scenes" with scenarios {
   with_server(() => {
-    expect installer().put("/walls/ops", row_of_three).status() == 201
+    expect put_wall(row_of_three()).status() == 201
     for i in 0..500 {
       expect operator().put("/walls/ops/scenes/s{i}", scene_of([])).status() == 201
     }
@@ -166,19 +195,11 @@ fn check_in(player: TestClient, health: Str = "working") -> Reply {
   player.post("/player/check-in", json.object().put("health", health).finish())
 }
 
-// Sets up the row of three, and returns its players, who have each checked in.
-fn working_wall(setup: Str = row_of_three) -> (TestClient, TestClient, TestClient) {
-  expect installer().put("/walls/ops", setup).status() == 201
-  (a, b, c) = (new_player("a"), new_player("b"), new_player("c"))
-  for player in [a, b, c] { expect check_in(player).status() == 200 }
-  (a, b, c)
-}
-
 fn get_wall() -> Reply { operator().get("/walls/ops") }
 
 test "each player reports the health of its own panel" with scenarios {
   with_server(() => {
-    expect installer().put("/walls/ops", row_of_three).status() == 201
+    expect put_wall(row_of_three()).status() == 201
     expect check_in(new_player("a")).text_at("panel") == "a"
     expect check_in(new_player("b"), "failed").status() == 200
     expect get_wall().json_at("health") == `{"a":"working","b":"failed","c":"unseen"}`
@@ -191,24 +212,24 @@ test "each player reports the health of its own panel" with scenarios {
 
 test "a key ends when it's replaced, or its panel or its wall is removed" with scenarios {
   with_server(() => {
-    (a, b, c) = working_wall()
+    (a, b, c) = working_trio(row_of_three())
     _ = new_player("a")
     expect check_in(a).status() == 401
 
-    expect installer().put("/walls/ops", row_of_three.replace(`"b"`, `"d"`)).status() == 200
-    expect installer().put("/walls/ops", row_of_three).status() == 200
+    expect put_wall(row_with_d_for_b()).status() == 200
+    expect put_wall(row_of_three()).status() == 200
     expect get_wall().json_at("health") == `{"a":"working","b":"unseen","c":"working"}`
     expect check_in(b).status() == 401 and check_in(c).status() == 200
 
     expect installer().delete("/walls/ops").status() == 204
-    expect installer().put("/walls/ops", row_of_three).status() == 201
+    expect put_wall(row_of_three()).status() == 201
     expect check_in(c).status() == 401
   })
 }
 
 test "a player that goes quiet is dead after ten seconds, until it's back" with scenarios {
   with_server(() => {
-    (a, b, c) = working_wall()
+    (a, b, c) = working_trio(row_of_three())
     wait(9s)
     _ = check_in(a)
     _ = check_in(c, "failed")
@@ -223,7 +244,7 @@ test "a player that goes quiet is dead after ten seconds, until it's back" with 
 
 test "the time that the service is down isn't held against the players" with scenarios {
   with_server(() => {
-    (a, _, _) = working_wall()
+    (a, _, _) = working_trio(row_of_three())
     kill()
     wait(1h)
     start([])
@@ -260,7 +281,7 @@ fn stall(length: Duration) {
 
 test "the time that the service is stalled isn't held against the players" with scenarios {
   with_server(() => {
-    _ = working_wall()
+    _ = working_players(row_of_three())
     stall(12s)
     wait(900ms)
     expect get_wall().json_at("health") == `{"a":"working","b":"working","c":"working"}`
@@ -271,7 +292,7 @@ test "the time that the service is stalled isn't held against the players" with 
 // seconds.
 test "a write that outlasts its time limit is still answered as saved" with scenarios {
   with_server(() => {
-    _ = working_wall()
+    _ = working_players(row_of_three())
     wait(49.86s)
     stall(20s)
   })
@@ -286,8 +307,7 @@ test "whatever stalls the service, it finds the dead player and no other" (hiccu
     with scenarios {
   allowed = each(2, 10)
   with_server(() => {
-    (a, b, _) =
-      working_wall(row_of_three.replace(`"panels"`, "\"silence_seconds\": {allowed}, \"panels\""))
+    (a, b, _) = working_trio(row_of_three(silence_seconds: allowed))
     for (running, stalled) in hiccups {
       wait(100ms * running)
       stall(100ms * stalled)
@@ -328,10 +348,10 @@ fn expect_just_c_to_be_silent(rush: Rush) {
   players =
     wall_showing(hd_grid(3, 1), [rigid("alarms", hd_cells(0, 0)), rigid("map", hd_cells(1, 0))])
   panels = List.filled_by(50, i => Panel { id: "p{i}", x: i, y: 0, width: 1, height: 1 })
-  setup = json.encode(Setup { panels, silence_seconds: 3600 })
+  setup = Setup { panels, silence_seconds: 3600 }
   var crowd = List<TestClient>()
   for i in 0..rush.walls {
-    expect installer().put("/walls/w{i}", setup).status() == 201
+    expect put_wall(setup, "w{i}").status() == 201
     crowd.append(panels.map(panel => new_player(panel.id, "w{i}").with_timeout(2m)))
   }
 
@@ -373,7 +393,7 @@ test "whatever the rush is like, it costs a wall just the player that has stoppe
 test "a crowd that comes every second doesn't hide a dead player" with scenarios {
   with_server(() => {
     _ = working_players(hd_grid(1, 1, silence_seconds: 2))
-    expect installer().put("/walls/lobby", patient_row_of_three()).status() == 201
+    expect put_wall(row_of_three(silence_seconds: 3600), "lobby").status() == 201
     other = new_player("a", "lobby")
     scenarios.set_disk_fault(:slow(250ms))
     for _ in 0..4 {
@@ -388,7 +408,7 @@ test "a crowd that comes every second doesn't hide a dead player" with scenarios
 
 test "a service that keeps stalling still finds a dead player" with scenarios {
   with_server(() => {
-    _ = working_wall()
+    _ = working_players(row_of_three())
     for _ in 0..25 { stall(2s) }
     expect get_wall().text_at("health.a") == "silent"
   })
@@ -396,7 +416,7 @@ test "a service that keeps stalling still finds a dead player" with scenarios {
 
 test "a player has just its ten seconds, whichever way the clock is set meanwhile" with scenarios {
   with_server(() => {
-    (a, _, _) = working_wall()
+    (a, _, _) = working_trio(row_of_three())
     wait(2s)
     scenarios.move_clock(each(-1h, -30s, 30s, 1h))
     wait(7.8s)
@@ -412,8 +432,8 @@ test "a player has just its ten seconds, whichever way the clock is set meanwhil
 
 test "silence is noticed on every wall, and recorded once the disk works again" with scenarios {
   with_server(() => {
-    _ = working_wall()
-    expect installer().put("/walls/lobby", row_of_three).status() == 201
+    _ = working_players(row_of_three())
+    expect put_wall(row_of_three(), "lobby").status() == 201
     expect check_in(new_player("a", "lobby")).status() == 200
     scenarios.set_disk_fault(:full)
     wait(15s)
@@ -445,7 +465,7 @@ fn show(players: [TestClient], scene_id: Str, windows: [Window]) {
 
 test "a scene gets its time when the last player involved is ready" with scenarios {
   with_server(() => {
-    (a, b, _) = working_wall()
+    (a, b, _) = working_trio(row_of_three())
     revision = cue("day", [window_on(0, "alarms", :critical), window_on(1, "map", :normal)])
     expect get_wall().json_at("next.waiting_for") == `["a","b"]`
     expect ready(a, revision).status() == 204
@@ -465,7 +485,7 @@ test "a scene gets its time when the last player involved is ready" with scenari
 
 test "a player that restarts or is replaced has to report again" with scenarios {
   with_server(() => {
-    (a, b, _) = working_wall()
+    (a, b, _) = working_trio(row_of_three())
     revision = cue("day", [window_on(0, "alarms", :critical), window_on(1, "map", :normal)])
     for player in [a, b] { expect ready(player, revision).status() == 204 }
     expect a.delete("/player/ready").status() == 204
@@ -489,7 +509,7 @@ fn outcomes() -> List<Text> {
 
 test "operators are told what was moved, shrunk and hidden as panels die" with scenarios {
   with_server(() => {
-    (a, b, c) = working_wall()
+    (a, b, c) = working_trio(row_of_three())
     show([a, b, c], "day", [
       window_on(0, "alarms", :critical),
       window_on(1, "map", :normal),
@@ -536,15 +556,23 @@ fn rigid(id: Str, area: Rect) -> Window {
 
 // Sets up a wall, and returns its players, who have each checked in.
 fn working_players(setup: Setup) -> List<TestClient> {
-  expect installer().put("/walls/ops", json.encode(setup)).status() == 201
+  expect put_wall(setup).status() == 201
   players = setup.panels.map(panel => new_player(panel.id))
   for player in players { expect check_in(player).status() == 200 }
   players
 }
 
-fn set_up_again(setup: Setup) {
-  expect installer().put("/walls/ops", json.encode(setup)).status() == 200
+fn working_pair(setup: Setup) -> (TestClient, TestClient) {
+  [a, b] = working_players(setup) else panic("there are two")
+  (a, b)
 }
+
+fn working_trio(setup: Setup) -> (TestClient, TestClient, TestClient) {
+  [a, b, c] = working_players(setup) else panic("there are three")
+  (a, b, c)
+}
+
+fn set_up_again(setup: Setup) { expect put_wall(setup).status() == 200 }
 
 fn shown() -> List<Rect?> {
   wall_report().current?.windows.map(window => window.shown) else []
@@ -920,7 +948,7 @@ test "a player is silent just when its time is up, however silence_seconds chang
 
 test "a normal window that stays across a dead panel is reported too" with scenarios {
   with_server(() => {
-    (a, b, c) = working_wall()
+    (a, b, c) = working_trio(row_of_three())
     backdrop = Window {
       ..window_on(0, "map", :normal),
       area: Rect { x: 0, y: 0, width: 600, height: 100 },
@@ -953,7 +981,7 @@ fn wide_alarms() -> Window {
 
 test "players get crops that leave out just what's behind the frames, and one time" with scenarios {
   with_server(() => {
-    (a, b, c) = working_wall()
+    (a, b, c) = working_trio(row_of_three())
     revision = cue("day", [wide_alarms()])
     expect check_in(a).json_at("next.tiles.0.crop") == `{"x":0,"y":0,"width":1800,"height":800}`
     expect check_in(b).json_at("next.tiles.0.crop") == `{"x":2000,"y":0,"width":1800,"height":800}`
@@ -976,7 +1004,7 @@ test "players get crops that leave out just what's behind the frames, and one ti
 
 test "a critical window leaves a panel as soon as it fails, and comes back with it" with scenarios {
   with_server(() => {
-    (a, b, c) = working_wall()
+    (a, b, c) = working_trio(row_of_three())
     show([a, b], "day", [wide_alarms()])
     (left, right) = (tiles(a), tiles(b))
 
@@ -1005,7 +1033,7 @@ test "a picture of one pixel is drawn by just the panel that's under its center"
 
 test "editing or deleting a scene doesn't change what's showing" with scenarios {
   with_server(() => {
-    (a, b, _) = working_wall()
+    (a, b, _) = working_trio(row_of_three())
     show([a, b], "day", [wide_alarms()])
     before = tiles(a)
     expect operator().put("/walls/ops/scenes/day", scene_of([])).status() == 200
@@ -1016,7 +1044,7 @@ test "editing or deleting a scene doesn't change what's showing" with scenarios 
 
 test "a switching time outlasts a power failure" with scenarios {
   with_server(() => {
-    (a, b, _) = working_wall()
+    (a, b, _) = working_trio(row_of_three())
     revision = cue("day", [wide_alarms()])
     for player in [a, b] { expect ready(player, revision).status() == 204 }
     before = told(a).next
@@ -1031,7 +1059,7 @@ test "a switching time outlasts a power failure" with scenarios {
 test "a switch stays made if the clock is set back, though no player has checked in"
     with scenarios {
   with_server(() => {
-    (a, b, _) = working_wall()
+    (a, b, _) = working_trio(row_of_three())
     show([a, b], "day", [wide_alarms()])
     scenarios.move_clock(-1h)
     expect get_wall().text_at("current.scene") == "day"
@@ -1042,7 +1070,7 @@ test "a switch stays made if the clock is set back, though no player has checked
 test "setting the clock back doesn't lock operators out until an old switching time"
     with scenarios {
   with_server(() => {
-    (a, b, _) = working_wall()
+    (a, b, _) = working_trio(row_of_three())
     revision = cue("day", [wide_alarms()])
     for player in [a, b] { expect ready(player, revision).status() == 204 }
     scenarios.move_clock(-1h)
@@ -1056,7 +1084,7 @@ test "setting the clock back doesn't lock operators out until an old switching t
 
 test "players aren't silent for having checked in while a switch couldn't be saved" with scenarios {
   with_server(() => {
-    (a, b, _) = working_wall()
+    (a, b, _) = working_trio(row_of_three())
     revision = cue("day", [wide_alarms()])
     for player in [a, b] { expect ready(player, revision).status() == 204 }
     scenarios.set_disk_fault(:full)
@@ -1073,7 +1101,7 @@ test "players aren't silent for having checked in while a switch couldn't be sav
 
 test "a check-in that can't be saved gives a player its ten seconds, and no more" with scenarios {
   with_server(() => {
-    (a, b, _) = working_wall()
+    (a, b, _) = working_trio(row_of_three())
     revision = cue("day", [wide_alarms()])
     for player in [a, b] { expect ready(player, revision).status() == 204 }
     scenarios.set_disk_fault(:full)
@@ -1091,7 +1119,7 @@ test "a check-in that can't be saved gives a player its ten seconds, and no more
 
 test "a report of failure that can't be saved gives a player no more time" with scenarios {
   with_server(() => {
-    (a, _, _) = working_wall()
+    (a, _, _) = working_trio(row_of_three())
     scenarios.set_disk_fault(:full)
     for _ in 0..2 {
       wait(4s)
@@ -1107,8 +1135,7 @@ test "a report of failure that can't be saved gives a player no more time" with 
 
 test "players who report at the same moment all hear one time" with scenarios {
   with_server(() => {
-    (a, b, c) = working_wall()
-    players = [a, b, c]
+    players = working_players(row_of_three())
     revision = cue("day", [wide_alarms(), window_on(2, "map", :normal)])
     heard = simulate(only: [], () => tasks.map_index(3, i => {
       expect ready(players[i], revision).status() == 204
@@ -1122,7 +1149,7 @@ test "players who report at the same moment all hear one time" with scenarios {
 
 test "a failure that races the last report leaves no time for the old layout" with scenarios {
   with_server(() => {
-    (a, b, _) = working_wall()
+    (a, b, _) = working_trio(row_of_three())
     revision = cue("day", [wide_alarms()])
     expect ready(a, revision).status() == 204
     _ = simulate(only: [], () => tasks.map_index(2, i => {
@@ -1137,14 +1164,13 @@ test "a failure that races the last report leaves no time for the old layout" wi
 test "a check-in that races its panel's removal is answered or refused, and leaves nothing"
     with scenarios {
   with_server(() => {
-    (_, b, _) = working_wall()
-    without_b = row_of_three.replace(`"b"`, `"d"`)
+    (_, b, _) = working_trio(row_of_three())
     replies = simulate(only: [], () => tasks.map_index(2, i => {
-      if i == 0 { check_in(b) } else { installer().put("/walls/ops", without_b) }
+      if i == 0 { check_in(b) } else { put_wall(row_with_d_for_b()) }
     }))
 
     expect replies[0].status() is 200 | 401 and replies[1].status() == 200
-    expect installer().put("/walls/ops", row_of_three).status() == 200
+    expect put_wall(row_of_three()).status() == 200
     wait(11s)
     expect get_wall().text_at("health.b") == "unseen"
   })
@@ -1153,7 +1179,7 @@ test "a check-in that races its panel's removal is answered or refused, and leav
 // This runs many times, with a crash, a power loss, a full disk or a failed sync at each write.
 test "whatever fails, a panel's death and the rearrangement are saved together" with scenarios {
   with_server(() => {
-    (a, b, _) = working_wall(patient_row_of_three())
+    (a, b, _) = working_trio(row_of_three(silence_seconds: 3600))
     show([a, b], "day", [wide_alarms()])
     reply = simulate(() => check_in(a, "failed"))
 
@@ -1172,7 +1198,7 @@ fn release(panel_id: Str) -> Reply { operator().delete("/walls/ops/panels/{panel
 
 // Sets up two panels with a critical window on the first, and returns their players.
 fn pair_with_alarms(setup: Setup = hd_grid(2, 1)) -> (TestClient, TestClient) {
-  [a, b] = working_players(Setup { ..setup, silence_seconds: 3600 }) else panic("there are two")
+  (a, b) = working_pair(Setup { ..setup, silence_seconds: 3600 })
   show([a, b], "day", [rigid("alarms", hd_cells(0, 0))])
   set_up_again(setup)
   (a, b)
@@ -1227,7 +1253,7 @@ test "a hold replaces the one that a panel has" with scenarios {
 
 test "a held panel holds up no switch, and draws none of an obscured window" with scenarios {
   with_server(() => {
-    [a, b] = working_players(hd_grid(2, 1)) else panic("there are two")
+    (a, b) = working_pair(hd_grid(2, 1))
     revision = cue("day", [Window { ..rigid("map", hd_cells(0, 0, across: 2)), priority: :normal }])
     expect ready(a, revision).status() == 204
 
@@ -1415,16 +1441,6 @@ test "a loose cable rearranges the wall five times, and not twenty" with scenari
   })
 }
 
-test "settle_seconds is 0 unless it's given, and at most an hour" with scenarios {
-  with_server(() => {
-    expect installer().put("/walls/ops", row_of_three).int_at("setup.settle_seconds") == 0
-    for (seconds, answer) in [(-1, 400), (3600, 200), (3601, 400)] {
-      body = row_of_three.replace(`"panels"`, "\"settle_seconds\": {seconds}, \"panels\"")
-      expect installer().put("/walls/ops", body).status() == answer
-    }
-  })
-}
-
 test "it takes three deaths within settle_seconds, whichever way the clock is set" with scenarios {
   with_server(() => {
     (a, _) = pair_with_alarms(settling_pair())
@@ -1446,8 +1462,7 @@ test "it takes three deaths within settle_seconds, whichever way the clock is se
 
 test "silence counts as a death, and a bad network doesn't black out the room" with scenarios {
   with_server(() => {
-    [a, b] =
-      working_players(Setup { ..settling_pair(60), silence_seconds: 2 }) else panic("there are two")
+    (a, b) = working_pair(Setup { ..settling_pair(60), silence_seconds: 2 })
     for _ in 0..3 {
       expect held().is_empty()
       for player in [a, b] { _ = check_in(player) }
@@ -1522,8 +1537,7 @@ test "an automatic hold ends when a scene comes on with a critical window hidden
 
 test "a settle_seconds of 0 ends the automatic holds, and no others" with scenarios {
   with_server(() => {
-    [a, b, _] =
-      working_players(Setup { ..hd_grid(3, 1), settle_seconds: 60 }) else panic("there are three")
+    (a, b, _) = working_trio(Setup { ..hd_grid(3, 1), settle_seconds: 60 })
     for player in [a, b] { flap(player, 3) }
     _ = check_in(a, each("working", "failed"))
     _ = hold("b")
@@ -1541,7 +1555,7 @@ test "a count doesn't outlast its panel, its wall or being turned off" with scen
       else => expect installer().delete("/walls/ops").status() == 204
     }
 
-    _ = installer().put("/walls/ops", json.encode(settling_pair()))
+    _ = put_wall(settling_pair())
     b = new_player("b")
     _ = check_in(b)
     expect not told(b, "failed").held
@@ -1585,7 +1599,7 @@ test "a new settle_seconds applies at once to a wait that has begun" with scenar
     flap(a, 3)
     wait(3s)
     seconds = each(2, 4, 5, 60)
-    reply = installer().put("/walls/ops", json.encode(settling_pair(seconds)))
+    reply = put_wall(settling_pair(seconds))
     if seconds == 2 {
       expect reply.json_at("holds") == `{}` and outcomes() == ["as_arranged"]
     } else {
@@ -1647,7 +1661,7 @@ fn cue_at(scene_id: Str, at: Moment?, wall_id: Str = "ops") -> Reply {
 type Handover { a: TestClient, b: TestClient, began: Moment }
 
 fn Handover.new() -> Handover {
-  [a, b] = working_players(hd_grid(2, 1, silence_seconds: 600)) else panic("there are two")
+  (a, b) = working_pair(hd_grid(2, 1, silence_seconds: 600))
   show([a, b], "day", two_windows("day"))
   for id in ["night", "drill"] {
     expect operator().put("/walls/ops/scenes/{id}", scene_of(two_windows(id))).status() == 201
@@ -1945,7 +1959,7 @@ test "walls that are set for one time all keep to it, though the disk is slow" w
   with_server(() => {
     at = Clock.now() + 1m
     for i in 0..20 {
-      expect installer().put("/walls/w{i}", patient_row_of_three()).status() == 201
+      expect put_wall(row_of_three(silence_seconds: 3600), "w{i}").status() == 201
       expect operator().put("/walls/w{i}/scenes/blank", scene_of([])).status() == 201
       expect check_in(new_player("a", "w{i}")).status() == 200
       expect cue_at("blank", at, "w{i}").status() == 202
@@ -2128,19 +2142,14 @@ fn Account.compare(edit self) {
 }
 
 fn play(events: [Event]) {
-  (a, b, c) = working_wall(
-    row_of_three.replace(
-      `"x": 200, "y": 0, "width": 180, "height": 80`,
-      `"x": 200, "y": 0, "width": 80, "height": 180, "rotation": 90`,
-    )
-  )
-
+  var setup = row_of_three()
+  setup.panels[1] = Panel { ..setup.panels[1], width: 80, height: 180, rotation: 90 }
+  clients = working_players(setup)
   for program in Program.all {
     expect operator().put("/walls/ops/scenes/{program}", scene_of(program.windows())).status()
       == 201
   }
 
-  clients = [a, b, c]
   var account = Account {}
   for event in events {
     match event {
@@ -2351,7 +2360,7 @@ test "the server's holds agree with a plain account of them" (events: HoldEvents
 // `leavers`, since a player's routes take no ids to try. A scene above tests revoked keys.
 fn set_up_customer(name: Str) -> Customer {
   wall = "/walls/{name}"
-  expect installer().put(wall, patient_row_of_three()).status() == 201
+  expect put_wall(row_of_three(silence_seconds: 3600), name).status() == 201
   expect operator().put(wall + "/scenes/day", scene_of([wide_alarms()])).status() == 201
   (a, b) = (new_player("a", name), new_player("b", name))
   for player in [a, b] { expect check_in(player).status() == 200 }
