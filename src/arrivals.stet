@@ -1,6 +1,7 @@
 // The players' requests that have reached this service and haven't been answered. A player isn't
 // silent while it has a check-in among them, however long that takes.
 import tasks
+import ./address { PanelAddress }
 
 // A busy core runs as few as 64 requests at once. The rest wait for a slot, or are refused, before
 // any of our code can tell whose they are. This leaves some of the 64 for staff.
@@ -11,13 +12,13 @@ const lull = 50ms
 
 pub locked port Arrivals = Reception
 
-// `running` has each core's tickets. `waiting` has the ids of a wall and a panel for each ticket
-// that's a working player's check-in. `absent` is the cores that have yet to answer a roll call.
+// `running` has each core's tickets. `waiting` has the panel for each ticket that's a working
+// player's check-in. `absent` is the cores that have yet to answer a roll call.
 pub port type Reception {
   cores: Int,
   last_ticket: Int = 0,
   running: Map<Int, Set<Int>> = Map(),
-  waiting: Map<Int, (Text, Text)> = Map(),
+  waiting: Map<Int, PanelAddress> = Map(),
   last_crowded: MonotonicTime = MonotonicTime.distant_past(),
   absent: List<Int> = [],
 }
@@ -28,12 +29,12 @@ pub fn Reception.new(cores: Int) -> Reception { Reception { cores } }
 pub unique type Ticket { core: Int, number: Int } cleanup Arrivals.leave(core, number)
 
 // If the request is a check-in that says a panel is working, `working` is that panel.
-pub fn Ticket.new(working: (Text, Text)? = none) -> Ticket {
+pub fn Ticket.new(working: PanelAddress? = none) -> Ticket {
   core = tasks.current_unit().core()
   Ticket { core, number: Arrivals.enter(core, working) }
 }
 
-internal fn Reception.enter(edit self, core: Int, working: (Text, Text)?) -> Int {
+internal fn Reception.enter(edit self, core: Int, working: PanelAddress?) -> Int {
   @last_ticket += 1
   @running.get_or_insert(core, Set()).add(@last_ticket)
   if working is some(panel) { @waiting[@last_ticket] = panel }
@@ -51,7 +52,7 @@ fn Reception.is_full(self) -> Bool { @running.any((_, tickets) => tickets.size >
 // Whether there may be check-ins that are waiting for a slot, and so have no tickets.
 pub fn Reception.is_crowded(self) -> Bool { @is_full() or Clock.monotonic() < @last_crowded + lull }
 
-pub fn Reception.waiting_panels(self) -> List<(Text, Text)> { @waiting.values() }
+pub fn Reception.waiting_panels(self) -> List<PanelAddress> { @waiting.values() }
 
 const roll_changed = tasks.Notify.new()
 

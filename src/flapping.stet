@@ -2,18 +2,18 @@
 // saved with their wall. This isn't saved, and goes by the monotonic clock, so that setting the
 // date changes none of it.
 import server/store
+import ./address { PanelAddress, id_of }
+import ./panel_times { PanelTimes }
 import ./setup { SettleSeconds, Setup }
-import ./state { Deadlines }
 
-// The tables are by wall and panel.
 pub type Flapping {
   // A panel's last two deaths, oldest first, however long ago, since `settle_seconds` may be
   // raised. They're forgotten when it's held, so it has none when it's released.
-  deaths: store.Table<(Text, Text), List<MonotonicTime>, store.Unsaved> = store.Table(),
+  deaths: store.Table<PanelAddress, List<MonotonicTime>, store.Unsaved> = store.Table(),
 
   // When each working panel with an automatic hold will have settled. If its hold ends some other
   // way, its row stays until that time or its next death.
-  pub readonly settle_times: Deadlines = store.Table(),
+  pub readonly settle_times: PanelTimes = store.Table(),
 }
 
 pub Flapping is store.Tables { may edit }
@@ -23,7 +23,7 @@ pub fn Flapping.new() -> Flapping { Flapping {} }
 // Counts the death of a panel that isn't held, and returns whether it's to be held for it.
 pub fn Flapping.count_death(
   edit self,
-  panel: (Text, Text),
+  panel: PanelAddress,
   settle_seconds: SettleSeconds,
   uptime: MonotonicTime,
 ) -> Bool {
@@ -38,16 +38,16 @@ pub fn Flapping.count_death(
   false
 }
 
-pub fn Flapping.forget_deaths(edit self, panel: (Text, Text)) { @deaths.remove(panel) }
+pub fn Flapping.forget_deaths(edit self, panel: PanelAddress) { @deaths.remove(panel) }
 
 // Begins a working panel's wait, unless it has begun already.
-pub fn Flapping.begin_wait(edit self, panel: (Text, Text), setup: Setup, uptime: MonotonicTime) {
+pub fn Flapping.begin_wait(edit self, panel: PanelAddress, setup: Setup, uptime: MonotonicTime) {
   if not @settle_times.has(panel) {
     @settle_times.put(panel, uptime + Duration.from_seconds(setup.settle_seconds))
   }
 }
 
-pub fn Flapping.break_wait(edit self, panel: (Text, Text)) { @settle_times.remove(panel) }
+pub fn Flapping.break_wait(edit self, panel: PanelAddress) { @settle_times.remove(panel) }
 
 // Ends the waits that are over on a wall, and returns the ids of their panels.
 pub fn Flapping.take_settled(edit self, wall_id: Str, uptime: MonotonicTime) -> List<Text> {
@@ -55,7 +55,7 @@ pub fn Flapping.take_settled(edit self, wall_id: Str, uptime: MonotonicTime) -> 
   for (panel, time) in @settle_times.all().under(wall_id).to_list() {
     if time > uptime { continue }
     @settle_times.remove(panel)
-    settled.push(panel.1)
+    settled.push(id_of(panel))
   }
 
   settled
@@ -69,7 +69,7 @@ pub fn Flapping.set_up_again(edit self, wall_id: Str, was: Setup, setup: Setup) 
   }
 
   for panel in @deaths.keys_in(:under(wall_id)) {
-    if setup.settle_seconds == 0 or not setup.has_panel(panel.1) { @forget_deaths(panel) }
+    if setup.settle_seconds == 0 or not setup.has_panel(id_of(panel)) { @forget_deaths(panel) }
   }
 }
 

@@ -4,6 +4,7 @@ import json { Json }
 import server/http { Request, Response }
 import server/verbs { Verbs }
 import ./access { Operator }
+import ./address
 import ./name { Name }
 import ./scene { Scene }
 import ./state { database }
@@ -22,12 +23,15 @@ data SceneList is Json { scenes: List<Text> }
 fn list_scenes(_: Operator, request: Request, wall_id: Name) -> SceneList {
   database.read(request, state => {
     state.check_wall_exists(wall_id)
-    SceneList { scenes: state.scenes.all().under(wall_id).keys().map(key => key.1) }
+    SceneList { scenes: state.scenes.all().under(wall_id).keys().map(((_, id)) => Text(id)) }
   })
 }
 
 fn show_scene(_: Operator, request: Request, wall_id: Name, scene_id: Name) -> Scene {
-  database.read(request, state => error.found(state.scenes.get((wall_id, scene_id))))
+  database.read(
+    request,
+    state => error.found(state.scenes.get(address.of_scene(wall_id, scene_id))),
+  )
 }
 
 fn put_scene(
@@ -40,16 +44,16 @@ fn put_scene(
   body.check_windows()
   database.write(request, by.caller, (state, _) => {
     state.check_wall_exists(wall_id)
-    status: u16 = if state.scenes.has((wall_id, scene_id)) { 200 } else { 201 }
-    state.scenes.put((wall_id, scene_id), body)
+    status: u16 = if state.scenes.has(address.of_scene(wall_id, scene_id)) { 200 } else { 201 }
+    state.scenes.put(address.of_scene(wall_id, scene_id), body)
     http.json_of(status, body)
   })
 }
 
 fn delete_scene(by: Operator, request: Request, wall_id: Name, scene_id: Name) -> Response {
   database.write(request, by.caller, (state, _) => {
-    if not state.scenes.has((wall_id, scene_id)) { fail error.not_found() }
-    state.scenes.remove((wall_id, scene_id))
+    if not state.scenes.has(address.of_scene(wall_id, scene_id)) { fail error.not_found() }
+    state.scenes.remove(address.of_scene(wall_id, scene_id))
     http.empty(204)
   })
 }

@@ -2,9 +2,11 @@
 import error
 import server/saved_state { Tx }
 import server/store
+import ./address { PanelAddress, SceneAddress, id_of, wall_of }
 import ./authority { Author }
 import ./flapping { Flapping }
 import ./hardware { Health }
+import ./panel_times { PanelTimes }
 import ./scene { Scene }
 import ./schedule
 import ./setup { Setup }
@@ -22,34 +24,18 @@ pub WallIndexes is store.Indexes<Text, Wall> {
 pub data PlayerKey { hash: Text }
 pub data KeyIndexes { hash: store.Index<Text> }
 
-pub KeyIndexes is store.Indexes<(Text, Text), PlayerKey> {
-  fn add_keys(edit self, _panel: (Text, Text), key: PlayerKey) { @hash.add_unique(key.hash) }
+pub KeyIndexes is store.Indexes<PanelAddress, PlayerKey> {
+  fn add_keys(edit self, _panel: PanelAddress, key: PlayerKey) { @hash.add_unique(key.hash) }
 }
-
-pub data DeadlineIndexes { due: store.Index<Int> }
-
-pub DeadlineIndexes is store.Indexes<(Text, Text), MonotonicTime> {
-  fn add_keys(edit self, _panel: (Text, Text), deadline: MonotonicTime) {
-    @due.add(due_key(deadline))
-  }
-}
-
-// A MonotonicTime can't be an index's key itself.
-pub fn due_key(time: MonotonicTime) -> Int { (time - MonotonicTime.distant_past()).micros() }
-
-pub type Deadlines = store.Table<(Text, Text), MonotonicTime, store.Unsaved, DeadlineIndexes>
 
 pub type State {
   pub walls: store.Table<Text, Wall, store.InMemory, WallIndexes> = store.Table(),
-  pub scenes: store.Table<(Text, Text), Scene> = store.Table(),  // by wall and name
-
-  // This and `deadlines` are by wall and panel.
-  pub keys: store.Table<(Text, Text), PlayerKey, store.InMemory, KeyIndexes> = store.Table(),
+  pub scenes: store.Table<SceneAddress, Scene> = store.Table(),
+  pub keys: store.Table<PanelAddress, PlayerKey, store.InMemory, KeyIndexes> = store.Table(),
 
   // When each working player has to check in by. These aren't saved, so that a check-in with no
-  // news doesn't wait for the disk. They go by the monotonic clock, whose reading is called
-  // `uptime` here, so that setting the date neither hides a silence nor invents one.
-  pub deadlines: Deadlines = store.Table(),
+  // news doesn't wait for the disk.
+  pub deadlines: PanelTimes = store.Table(),
 
   pub flapping: Flapping = Flapping(),
 }
@@ -70,9 +56,8 @@ pub fn State.check_panel_exists(self, wall_id: Str, panel_id: Str) {
 
 pub fn State.wall(self, wall_id: Str) -> Wall { error.found(@walls.get(wall_id)) }
 
-// Returns the ids of the wall and the panel.
-pub fn State.panel_with_key(self, hash: Str) -> (Text, Text)? {
-  @keys.find(it => it.hash, hash).map(found => found.0)
+pub fn State.panel_with_key(self, hash: Str) -> PanelAddress? {
+  @keys.find(it => it.hash, hash).map(((panel, _)) => panel)
 }
 
 // Makes any switch that's due, and then the change. Saves the wall only if it's different, which it
@@ -118,10 +103,10 @@ pub fn State.set_up_wall(
   }
 
   claim if succeeds {
-    every key: (Text, Text) {
+    every key: PanelAddress {
       @deadlines.row(key)
-        == if key.0 == wall_id and (old @walls).has(wall_id) {
-          deadline_under(setup, key.1, (old @deadlines).row(key), uptime)
+        == if wall_of(key) == wall_id and (old @walls).has(wall_id) {
+          deadline_under(setup, id_of(key), (old @deadlines).row(key), uptime)
         } else {
           (old @deadlines).row(key)
         }
@@ -134,21 +119,21 @@ pub fn State.set_up_wall(
   settled = @flapping.take_settled(wall_id, uptime)
   _ = @change_wall(wall_id, now, wall => wall.set_up(setup, now, settled))
   for key in @keys.all().under(wall_id).keys() {
-    if not setup.has_panel(key.1) { @keys.remove(key) }
+    if not setup.has_panel(id_of(key)) { @keys.remove(key) }
   }
 
   panels = @deadlines.keys_in(:under(wall_id))
   for done, panel in panels {
-    invariant every key: (Text, Text) {
+    invariant every key: PanelAddress {
       @deadlines.row(key)
         == if panels[..done].has(key) {
-          deadline_under(setup, key.1, (old @deadlines).row(key), uptime)
+          deadline_under(setup, id_of(key), (old @deadlines).row(key), uptime)
         } else {
           (old @deadlines).row(key)
         }
     }
 
-    if not setup.has_panel(panel.1) {
+    if not setup.has_panel(id_of(panel)) {
       @deadlines.remove(panel)
     } else if @deadlines.get(panel) is some(deadline) {
       @deadlines.put(panel, min(deadline, uptime + setup.allowed_silence()))
@@ -220,9 +205,9 @@ pub fn State.check_in(
 pub fn State.mark_silent(edit self, wall_id: Str, now: Moment, uptime: MonotonicTime) {
   claim if (old @walls).has(wall_id) { succeeds } else { @walls.row(wall_id) is none }
   claim @walls.differs_only_at(old @walls, wall_id)
-  claim every key: (Text, Text) {
+  claim every key: PanelAddress {
     @deadlines.row(key)
-      == if key.0 == wall_id and is_overdue(old @deadlines, key, uptime) {
+      == if wall_of(key) == wall_id and is_overdue(old @deadlines, key, uptime) {
         none
       } else {
         (old @deadlines).row(key)
@@ -248,9 +233,9 @@ pub fn State.mark_silent(edit self, wall_id: Str, now: Moment, uptime: Monotonic
   overdue = @overdue_panels(wall_id, uptime)
   if overdue.is_empty() { return }
   for done, panel_id in overdue {
-    invariant every key: (Text, Text) {
+    invariant every key: PanelAddress {
       @deadlines.row(key)
-        == if key.0 == wall_id and overdue[..done].has(key.1) {
+        == if wall_of(key) == wall_id and overdue[..done].has(id_of(key)) {
           none
         } else {
           (old @deadlines).row(key)
@@ -305,7 +290,7 @@ pub fn State.restart_waits(edit self, uptime: MonotonicTime) {
   }
 }
 
-spec fn is_overdue(deadlines: Deadlines, panel: (Text, Text), uptime: MonotonicTime) -> Bool {
+spec fn is_overdue(deadlines: PanelTimes, panel: PanelAddress, uptime: MonotonicTime) -> Bool {
   deadlines.row(panel) is some(deadline) and deadline <= uptime
 }
 
@@ -320,7 +305,7 @@ fn State.overdue_panels(self, wall_id: Str, uptime: MonotonicTime) -> List<Text>
   }
 
   keys
-    .map(key => key.1)
+    .map(key => copy id_of(key))
     .filter(id => @deadlines.get((wall_id, id)) is some(deadline) and deadline <= uptime)
 }
 
@@ -341,9 +326,9 @@ pub fn State.restart_deadlines(edit self, uptime: MonotonicTime) {
   }
 }
 
-fn give_deadlines(edit deadlines: Deadlines, wall_id: Str, wall: Wall, uptime: MonotonicTime) {
+fn give_deadlines(edit deadlines: PanelTimes, wall_id: Str, wall: Wall, uptime: MonotonicTime) {
   claim has_all_deadlines(deadlines, wall_id, wall)
-  claim every key: (Text, Text) {
+  claim every key: PanelAddress {
     if (old deadlines).row(key) is not none { deadlines.row(key) is not none }
   }
 
@@ -354,7 +339,7 @@ fn give_deadlines(edit deadlines: Deadlines, wall_id: Str, wall: Wall, uptime: M
   }
 }
 
-spec fn has_all_deadlines(deadlines: Deadlines, wall_id: Str, wall: Wall) -> Bool {
+spec fn has_all_deadlines(deadlines: PanelTimes, wall_id: Str, wall: Wall) -> Bool {
   every panel in wall.hardware.setup.panels {
     if wall.hardware.is_working(panel.id) { deadlines.row((wall_id, panel.id)) is not none }
   }
@@ -368,9 +353,9 @@ pub fn State.excuse_stall(edit self, stalled: Duration, uptime: MonotonicTime) {
 }
 
 // Gives each of these players that's working as long as if it had checked in at `uptime`.
-pub fn State.count_as_heard(edit self, panels: [(Text, Text)], uptime: MonotonicTime) {
+pub fn State.count_as_heard(edit self, panels: [PanelAddress], uptime: MonotonicTime) {
   claim identical(@walls, old @walls)
-  claim every key: (Text, Text) { @deadlines.has(key) == (old @deadlines).has(key) }
+  claim every key: PanelAddress { @deadlines.has(key) == (old @deadlines).has(key) }
 
   for panel in panels {
     @put_off_deadline(panel, MonotonicTime.distant_future(), uptime)
@@ -380,7 +365,7 @@ pub fn State.count_as_heard(edit self, panels: [(Text, Text)], uptime: Monotonic
 // Gives a working player until `time`, but no longer than if it had checked in at `uptime`.
 pub fn State.put_off_deadline(
   edit self,
-  panel: (Text, Text),
+  panel: PanelAddress,
   time: MonotonicTime,
   uptime: MonotonicTime,
 ) {
@@ -388,12 +373,12 @@ pub fn State.put_off_deadline(
   claim @deadlines.has(panel) == (old @deadlines).has(panel)
   claim identical(@walls, old @walls)
   claim if @deadlines.row(panel) is some(deadline) {
-    @walls.row(panel.0) is some(wall)
+    @walls.row(wall_of(panel)) is some(wall)
       and deadline == min(time, latest_deadline(wall.hardware.setup, uptime))
   }
 
   if not @deadlines.has(panel) { return }
-  allowed = @walls.read(panel.0, wall => wall.hardware.setup.allowed_silence())
+  allowed = @walls.read(wall_of(panel), wall => wall.hardware.setup.allowed_silence())
     else panic("a deadline is removed with its wall")
   @deadlines.put(panel, min(time, uptime + allowed))
 }

@@ -91,7 +91,7 @@ test "only an installer changes a wall's panels or its keys" {
 
 test "only staff change a scene" {
   expect_only([:operator, :installer], "only staff change a scene", cued([]), state => {
-    state.scenes.put(("ops", "day"), Scene { windows: [] })
+    state.scenes.put(address.of_scene("ops", "day"), Scene { windows: [] })
   })
 }
 

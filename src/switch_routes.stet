@@ -4,6 +4,7 @@ import json { Json }
 import server/http { Request, Response }
 import server/verbs { Verbs }
 import ./access { Operator }
+import ./address
 import ./name { Name }
 import ./report
 import ./state { database }
@@ -17,7 +18,7 @@ data WantedScene is Json { scene: Name, at: Moment? = none }
 
 fn cue_scene(by: Operator, request: Request, wall_id: Name, wanted: WantedScene) -> Response {
   database.write(request, by.caller, (state, tx) => {
-    scene = error.found(state.scenes.get((wall_id, wanted.scene)))
+    scene = error.found(state.scenes.get(address.of_scene(wall_id, wanted.scene)))
     changed = state.change_wall(wall_id, tx.now, wall => {
       wall.cue(wanted.scene, scene.windows, tx.now, wanted.at)
     })

@@ -5,8 +5,10 @@ import server/http
 import server/jobs
 import server/rules
 import server/saved_state { Tx }
+import ./address { PanelAddress, wall_of }
 import ./arrivals { Arrivals }
-import ./state { Deadlines, State, database, due_key }
+import ./panel_times { PanelTimes, walls_due }
+import ./state { State, database }
 
 pub fn watch(edit router: http.Router<Text>) {
   router.background(() => watch_panels())
@@ -77,13 +79,9 @@ fn wait_out_any_crowd() -> Duration? {
   if tasks.sleep(1s) is :woke { 1s } else { none }
 }
 
-fn walls_due(times: Deadlines, uptime: MonotonicTime) -> Set<Text> {
-  Set.of(times.all_by(it => it.due).through(due_key(uptime)).keys().map(key => key.0))
-}
-
-fn next_wake(times: Deadlines, uptime: MonotonicTime) -> MonotonicTime {
-  upcoming = times.all_by(it => it.due).after(due_key(uptime)).limit(1).values()
-  min(upcoming.first() else MonotonicTime.distant_future(), uptime + longest_nap)
+fn next_wake(times: PanelTimes, uptime: MonotonicTime) -> MonotonicTime {
+  latest = uptime + longest_nap
+  min(panel_times.first_after(times, uptime) else latest, latest)
 }
 
 // Returns the time that this round judges the deadlines by. A later one might be past a new stall.
@@ -111,14 +109,14 @@ fn save_silences(uptime: MonotonicTime) -> Bool {
 
   waiting = Arrivals.waiting_panels()
   for wall_id in overdue {
-    save_silence(wall_id, waiting.filter(panel => panel.0 == wall_id), uptime)
+    save_silence(wall_id, waiting.filter(panel => wall_of(panel) == wall_id), uptime)
   }
 
   true
 }
 
 // A wall that fails or panics holds up no others, and is still overdue in the next round.
-fn save_silence(wall_id: Str, waiting: [(Text, Text)], uptime: MonotonicTime) {
+fn save_silence(wall_id: Str, waiting: [PanelAddress], uptime: MonotonicTime) {
   tasks.isolated(() => {
     database.change(rules.no_caller(), (state, tx) => {
       tx.allow_when_full()
