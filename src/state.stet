@@ -1,5 +1,5 @@
 // The stored data, and the changes that routes and timers make to it.
-part state/deadlines
+part state/deadlines, state/rules
 
 import error
 import server/saved_state { Tx }
@@ -257,98 +257,4 @@ pub fn State.remove_wall(edit self, wall_id: Str) {
   _ = @keys.remove_range(:under(wall_id))
   _ = @deadlines.remove_range(:under(wall_id))
   @flapping.remove_wall(wall_id)
-}
-
-pub State is saved_state.Stored {
-  // A key may be revoked while a request that used it is still running.
-  fn check_caller(self, user: saved_state.AppUser, _now: Moment) {
-    hash = user.key_hash else return
-    if @panel_with_key(hash) is none { fail error.new(401, code: "key_revoked") }
-  }
-
-  fn rules(before: State, after: State, edit tx: Tx) {
-    // A new table won't compile until it's listed here.
-    State { walls, scenes, keys, deadlines, flapping: _ } = after
-    author = Author { id: tx.user_id, role: tx.role }
-    is_installer = author.is_installer()
-
-    same_panels =
-      walls.all_changes(before.walls, (_, was, now) => was?.hardware.setup == now?.hardware.setup)
-    tx.guard_rule("only an installer changes a wall's panels", is_installer or same_panels)
-    tx.guard_rule("there are at most 100 walls", walls.size() <= 100, message: "Too many walls.")
-
-    on_schedule = walls.all_changes(before.walls, (_, was, now) => {
-      wall = now else return true
-      earlier = was else return wall.current is none and wall.next is none
-      schedule.is_kept(earlier, wall, tx.now)
-    })
-
-    kept_schedule = tx.keeps_rule("a switch keeps to the time that it was given", on_schedule)
-    proved require kept_schedule
-
-    // A working player with no deadline could go quiet, and nobody would notice.
-    are_watched = walls.all_changes(before.walls, (wall_id, was, now) => {
-      wall = now else return true
-      wall.hardware.setup.panels.all(panel => {
-        not wall.hardware.is_working(panel.id)
-          or (was is some(earlier) and earlier.hardware.is_working(panel.id))
-          or deadlines.has((wall_id, panel.id))
-      })
-    })
-
-    stay_watched = deadlines.all_changes(before.deadlines, ((wall_id, panel_id), _, deadline) => {
-      deadline is not none
-        or walls.read(wall_id, wall => wall.hardware.is_working(panel_id)) != true
-    })
-
-    kept_watched = tx.keeps_rule("a working player has a deadline", are_watched and stay_watched)
-    proved require kept_watched
-
-    same_cues = walls.all_changes(before.walls, (_, was, now) => {
-      authority.leaves_cue_alone(was else return true, now else return true, tx.now)
-    })
-
-    tx.guard_rule("only staff cue a scene or call it off", author.is_staff() or same_cues)
-
-    same_holds = walls.all_changes(before.walls, (_, was, now) => {
-      authority.leaves_staff_holds_alone(
-        was?.hardware else return true,
-        now?.hardware else return true,
-      )
-    })
-
-    tx.guard_rule("only staff make or end a hold of theirs", author.is_staff() or same_holds)
-
-    own_health = walls.all_changes(before.walls, (wall_id, was, now) => {
-      wall = now else return true
-      earlier = was else return wall.hardware.health.is_empty()
-      author.may_set_health(wall_id, earlier.hardware, wall.hardware)
-    })
-
-    tx.guard_rule("a player reports only its own health", own_health)
-
-    own_readiness = walls.all_changes(before.walls, (wall_id, was, now) => {
-      author.may_set_readiness(wall_id, was else return true, now else return true)
-    })
-
-    tx.guard_rule("a player reports only its own readiness", own_readiness)
-
-    own_deadline = deadlines.all_changes(before.deadlines, ((wall_id, panel_id), was, now) => {
-      deadline = now else return true
-      is_no_later = was is some(earlier) and deadline <= earlier
-      author.is_timer() or author.is_player_of(wall_id, panel_id) or (is_installer and is_no_later)
-    })
-
-    tx.guard_rule("a player checks in only for itself", own_deadline)
-
-    same_keys = keys.all_changes(before.keys, (_, was, now) => was == now)
-    tx.guard_rule("only an installer changes a player's key", is_installer or same_keys)
-
-    same_scenes = scenes.all_changes(before.scenes, (_, was, now) => was == now)
-    tx.guard_rule("only staff change a scene", author.is_staff() or same_scenes)
-
-    within_quota =
-      scenes.all_changes(before.scenes, ((wall_id, _), _, _) => scenes.count_under(wall_id) <= 500)
-    tx.guard_rule("a wall has at most 500 scenes", within_quota, message: "Too many scenes.")
-  }
 }

@@ -1,10 +1,10 @@
 // These tests break each rule in `State.rules` on purpose. The routes never do, so nothing else
 // would notice if one were weakened.
-import ./access
-import ./panel { Panel }
-import ./rect { Extent, Rect }
-import ./scene { Picture, Window }
-import ./wall { Cue }
+import ../access
+import ../panel { Panel }
+import ../rect { Extent, Rect }
+import ../scene { Picture, Window }
+import ../wall { Cue }
 
 const start = Moment.epoch()
 const boot = MonotonicTime.distant_past()
