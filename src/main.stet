@@ -42,7 +42,7 @@ fn main() {
   http_config.validate(host)
   core_count = config.core_count(port)
   with saved_state.Store = database.open(), Arrivals = Reception(core_count) {
-    timers.restart_deadlines()
+    timers.restart_deadlines_and_waits()
     cores.each(core_count, core => {
       tasks.cancel_when(
         () => http.serve(

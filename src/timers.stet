@@ -5,7 +5,7 @@ import server/http
 import server/jobs
 import server/rules
 import server/saved_state { Tx }
-import ./address { PanelAddress, wall_of }
+import ./address { wall_of }
 import ./arrivals { Arrivals }
 import ./panel_times { PanelTimes, walls_due }
 import ./state { State, database }
@@ -24,11 +24,26 @@ fn save_switch(edit state: State, edit tx: Tx, wall_id: Str) {
   _ = state.change_wall(wall_id, tx.now, _ => {})
 }
 
-pub fn restart_deadlines() {
+// Neither the players' deadlines nor the flapping panels' waits are saved, so each start begins
+// them afresh.
+pub fn restart_deadlines_and_waits() {
   database.change(rules.no_caller(), (state, _) => {
     state.restart_deadlines(Clock.monotonic())
     state.restart_waits(Clock.monotonic())
   })
+}
+
+// Makes a timer's change to one wall. A wall that fails or panics holds up no others, and is still
+// due in the next round. `job` is for the log.
+fn try_on_wall(wall_id: Str, job: Literal, change: saved_state.Edit<State>) {
+  tasks.isolated(() => {
+    database.change(rules.no_caller(), (state, tx) => {
+      tx.allow_when_full()
+      change(edit state, edit tx)
+    })
+  }) catch e {
+    Log.line("couldn't {job} on wall {wall_id}: {e}")
+  }
 }
 
 // Each round of the watch waits its turn to make a change, as a check-in does. If one takes longer
@@ -48,11 +63,7 @@ fn watch_panels() {
     }
 
     // Silence comes first, so that a panel that has just gone quiet isn't released.
-    if save_silences(uptime) {
-      for wall_id in walls_due(database.state().flapping.settle_times, uptime) {
-        save_settling(wall_id, uptime)
-      }
-    }
+    if mark_the_silent(uptime) { release_settled(uptime) }
 
     wake_at = min(
       next_wake(database.state().deadlines, uptime),
@@ -102,40 +113,28 @@ fn begin_round(last_round: MonotonicTime, counted: Duration) -> MonotonicTime {
 
 // Marks the players that were overdue at `uptime`, and have no check-in waiting. Returns false if
 // that can't be told yet.
-fn save_silences(uptime: MonotonicTime) -> Bool {
+fn mark_the_silent(uptime: MonotonicTime) -> Bool {
   overdue = walls_due(database.state().deadlines, uptime)
   if overdue.is_empty() { return true }
   if not arrivals.call_the_roll() or Arrivals.is_crowded() { return false }
 
   waiting = Arrivals.waiting_panels()
   for wall_id in overdue {
-    save_silence(wall_id, waiting.filter(panel => wall_of(panel) == wall_id), uptime)
+    heard = waiting.filter(panel => wall_of(panel) == wall_id)
+    try_on_wall(wall_id, "record a silent player", (state, tx) => {
+      state.count_as_heard(heard, uptime)
+      state.mark_silent(wall_id, tx.now, uptime)
+    })
   }
 
   true
 }
 
-// A wall that fails or panics holds up no others, and is still overdue in the next round.
-fn save_silence(wall_id: Str, waiting: [PanelAddress], uptime: MonotonicTime) {
-  tasks.isolated(() => {
-    database.change(rules.no_caller(), (state, tx) => {
-      tx.allow_when_full()
-      state.count_as_heard(waiting, uptime)
-      state.mark_silent(wall_id, tx.now, uptime)
-    })
-  }) catch e {
-    Log.line("couldn't record a silent player on wall {wall_id}: {e}")
-  }
-}
-
-fn save_settling(wall_id: Str, uptime: MonotonicTime) {
-  tasks.isolated(() => {
-    database.change(rules.no_caller(), (state, tx) => {
-      tx.allow_when_full()
+fn release_settled(uptime: MonotonicTime) {
+  for wall_id in walls_due(database.state().flapping.settle_times, uptime) {
+    try_on_wall(wall_id, "release a settled panel", (state, tx) => {
       state.release_settled(wall_id, tx.now, uptime)
     })
-  }) catch e {
-    Log.line("couldn't release a settled panel on wall {wall_id}: {e}")
   }
 }
 
@@ -148,7 +147,7 @@ fn watch_cues() {
     due = database.state().walls.all_by(it => it.countdowns).through(now).keys()
 
     // Many walls may be set for one time, and these share their wait for the disk.
-    _ = tasks.map(due, wall_id => save_countdown(wall_id))
+    _ = tasks.map(due, wall_id => start_countdown(wall_id))
 
     upcoming = database.state().walls.all_by(it => it.countdowns).after(now).limit(1).values()
     wake_at = upcoming.first()?.countdown_time() else now + longest_nap
@@ -156,13 +155,8 @@ fn watch_cues() {
   }
 }
 
-fn save_countdown(wall_id: Str) {
-  tasks.isolated(() => {
-    database.change(rules.no_caller(), (state, tx) => {
-      tx.allow_when_full()
-      _ = state.change_wall(wall_id, tx.now, wall => wall.start_countdown(tx.now))
-    })
-  }) catch e {
-    Log.line("couldn't give a switching time on wall {wall_id}: {e}")
-  }
+fn start_countdown(wall_id: Str) {
+  try_on_wall(wall_id, "give a switching time", (state, tx) => {
+    _ = state.change_wall(wall_id, tx.now, wall => wall.start_countdown(tx.now))
+  })
 }
