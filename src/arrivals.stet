@@ -1,5 +1,6 @@
 // The players' requests that have reached this service and haven't been answered. A player isn't
-// silent while it has a check-in among them, however long that takes.
+// silent while it has a check-in among them, however long that takes. timers/silence.stet says
+// how the tickets, the crowds and the roll call are used.
 import tasks
 import ./address { PanelAddress }
 
@@ -25,11 +26,17 @@ pub port type Reception {
 
 pub fn Reception.new(cores: Int) -> Reception { Reception { cores } }
 
-// A request is running for as long as its ticket exists.
-pub unique type Ticket { core: Int, number: Int } cleanup Arrivals.leave(core, number)
+// Runs a player's request, which has a ticket until it ends. If it's a check-in that says a panel
+// is working, `working` is that panel.
+pub fn with_ticket<T: Owned, E>(working: PanelAddress? = none, respond: fn() -> T fails E) -> T
+    fails E {
+  _ticket = Ticket(working)  // Its cleanup runs however `respond` ends.
+  respond()
+}
 
-// If the request is a check-in that says a panel is working, `working` is that panel.
-pub fn Ticket.new(working: PanelAddress? = none) -> Ticket {
+unique type Ticket { core: Int, number: Int } cleanup Arrivals.leave(core, number)
+
+fn Ticket.new(working: PanelAddress? = none) -> Ticket {
   core = tasks.current_unit().core()
   Ticket { core, number: Arrivals.enter(core, working) }
 }

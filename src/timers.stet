@@ -1,5 +1,7 @@
 // The changes that come with time: a scene's set time draws near, a scene switches, a player has
 // been silent for too long, or a flapping panel has settled.
+part timers/silence
+
 import tasks
 import server/http
 import server/jobs
@@ -9,6 +11,9 @@ import ./address { wall_of }
 import ./arrivals { Arrivals }
 import ./panel_times { PanelTimes, walls_due }
 import ./state { State, database }
+
+// Each watch looks at least this often.
+const longest_nap = 200ms
 
 pub fn watch(edit router: http.Router<Text>) {
   router.background(() => watch_panels())
@@ -46,100 +51,8 @@ fn try_on_wall(wall_id: Str, job: Literal, change: saved_state.Edit<State>) {
   }
 }
 
-// Each round of the watch waits its turn to make a change, as a check-in does. If one takes longer
-// than `longest_round`, the service was stalled, and the rest of it doesn't count as silence.
-const longest_nap = 200ms
-const longest_round = 400ms
-
-// `jobs.when_due` won't do here, since it goes by the date.
-fn watch_panels() {
-  var uptime = Clock.monotonic()
-  loop {
-    counted = wait_out_any_crowd() else return
-    uptime = begin_round(uptime, counted) catch e {
-      if tasks.sleep(longest_nap) is not :woke { return }
-      Log.line("couldn't look for silent players: {e}")
-      continue
-    }
-
-    // Silence comes first, so that a panel that has just gone quiet isn't released.
-    if mark_the_silent(uptime) { release_settled(uptime) }
-
-    wake_at = min(
-      next_wake(database.state().deadlines, uptime),
-      next_wake(database.state().flapping.settle_times, uptime),
-    )
-
-    if tasks.sleep(wake_at - Clock.monotonic()) is not :woke { return }
-  }
-}
-
-// While the service is crowded, there's no telling who has checked in. Returns how much of this
-// round may count as silence, or none if it's canceled.
-fn wait_out_any_crowd() -> Duration? {
-  began = Clock.monotonic()
-  while Arrivals.is_crowded() {
-    if tasks.sleep(longest_nap) is not :woke { return none }
-  }
-
-  // Players that were answered together check in together, so there may be a crowd every second.
-  waited = Clock.monotonic() - began
-  if waited < 1s { return longest_round + waited }
-
-  // Any that were refused in a longer one try again within a second.
-  if tasks.sleep(1s) is :woke { 1s } else { none }
-}
-
-fn next_wake(times: PanelTimes, uptime: MonotonicTime) -> MonotonicTime {
-  latest = uptime + longest_nap
-  min(panel_times.first_after(times, uptime) else latest, latest)
-}
-
-// Returns the time that this round judges the deadlines by. A later one might be past a new stall.
-// At most `counted` of the time since the last round is silence.
-fn begin_round(last_round: MonotonicTime, counted: Duration) -> MonotonicTime {
-  waiting = Arrivals.waiting_panels()
-  database.change(rules.no_caller(), (state, tx) => {
-    tx.allow_when_full()
-    uptime = Clock.monotonic()
-    stalled = uptime - last_round - counted
-    if stalled > 0s { state.excuse_stall(stalled, uptime) }
-
-    // A player may send nothing more until it has its reply, so its silence starts about then.
-    state.count_as_heard(waiting, uptime)
-    uptime
-  })
-}
-
-// Marks the players that were overdue at `uptime`, and have no check-in waiting. Returns false if
-// that can't be told yet.
-fn mark_the_silent(uptime: MonotonicTime) -> Bool {
-  overdue = walls_due(database.state().deadlines, uptime)
-  if overdue.is_empty() { return true }
-  if not arrivals.call_the_roll() or Arrivals.is_crowded() { return false }
-
-  waiting = Arrivals.waiting_panels()
-  for wall_id in overdue {
-    heard = waiting.filter(panel => wall_of(panel) == wall_id)
-    try_on_wall(wall_id, "record a silent player", (state, tx) => {
-      state.count_as_heard(heard, uptime)
-      state.mark_silent(wall_id, tx.now, uptime)
-    })
-  }
-
-  true
-}
-
-fn release_settled(uptime: MonotonicTime) {
-  for wall_id in walls_due(database.state().flapping.settle_times, uptime) {
-    try_on_wall(wall_id, "release a settled panel", (state, tx) => {
-      state.release_settled(wall_id, tx.now, uptime)
-    })
-  }
-}
-
-// `jobs.when_due` won't do here either. It may take 2 seconds to notice that the clock was set, and
-// a minute to try again after a failure.
+// `jobs.when_due` won't do here. It may take 2 seconds to notice that the clock was set, and a
+// minute to try again after a failure.
 fn watch_cues() {
   loop {
     // `tx.now` is in whole milliseconds, so a change can't act on a finer time until the next one.
