@@ -168,14 +168,15 @@ pub fn Wall.advance(edit self, now: Moment) {
     identical(self, old self)
   }
 
+  // So a cue that's made next can't be taken for the one that came on.
+  claim @last_revision >= old @last_revision
+
   cue = @next else return
   time = cue.switch_at else return
   if time > now {
     @next = timed(cue, @hardware, @current, now)
   } else if must_end_automatic_holds(@hardware, cue.showing) {
-    var last_revision = @last_revision
-    hardware = @hardware.with_all_settled()
-    current = replanned(cue.showing, hardware, false, edit last_revision)
+    Stage { hardware, current, last_revision } = @ending_automatic_holds(@hardware, cue.showing)
     self = Wall { hardware, current, next: none, last_revision }
   } else {
     self = Wall { ..self, current: cue.showing, next: none }
@@ -390,23 +391,14 @@ fn Wall.change_hardware(edit self, wanted: Hardware, now: Moment) {
     }
   }
 
-  var hardware = copy wanted, last_revision = @last_revision
-  var current: Showing? = none, next: Cue? = none
-  has_new_panels = hardware.setup.panels != @hardware.setup.panels
-  if @current is some(showing) {
-    current = replanned(showing, hardware, has_new_panels, edit last_revision)
+  var stage = @staged(wanted, @current), next: Cue? = none
+  if must_end_automatic_holds(stage.hardware, stage.current) {
+    stage = @ending_automatic_holds(wanted, @current)
   }
 
-  if must_end_automatic_holds(hardware, current) {
-    hardware = hardware.with_all_settled()
-    last_revision = @last_revision
-    if @current is some(showing) {
-      current = replanned(showing, hardware, has_new_panels, edit last_revision)
-    }
-  }
-
+  var Stage { hardware, current, last_revision } = stage
   if @next is some(cue) {
-    showing = replanned(cue.showing, hardware, has_new_panels, edit last_revision)
+    showing = replanned(cue.showing, @hardware, hardware, edit last_revision)
     kept = if showing.revision == cue.showing.revision {
       Cue { ..cue, showing, ready: cue.ready.filter(id => hardware.is_in_service(id)) }
     } else {
@@ -419,6 +411,24 @@ fn Wall.change_hardware(edit self, wanted: Hardware, now: Moment) {
   self = Wall { hardware, current, next, last_revision }
 }
 
+// What a wall's panels and current scene would be after a change.
+type Stage { hardware: Hardware, current: Showing?, last_revision: Int }
+
+// Lays out one of this wall's scenes on `hardware`, as the current one.
+fn Wall.staged(self, take hardware: Hardware, scene: Showing?) -> Stage {
+  var last_revision = @last_revision, current: Showing? = none
+  if scene is some(showing) {
+    current = replanned(showing, @hardware, hardware, edit last_revision)
+  }
+
+  Stage { hardware, current, last_revision }
+}
+
+// The room needs the panels that are held automatically, so this lays a scene out with them back.
+fn Wall.ending_automatic_holds(self, hardware: Hardware, scene: Showing?) -> Stage {
+  @staged(hardware.with_all_settled(), scene)
+}
+
 // Whether `after` is the same scene as `before`, with the same windows, making the most of
 // `hardware`.
 spec fn is_rearranged(before: Showing?, after: Showing?, hardware: Hardware) -> Bool {
@@ -429,10 +439,12 @@ spec fn is_rearranged(before: Showing?, after: Showing?, hardware: Hardware) -> 
     and planner.hides_only_for_want_of_room(hardware.setup.panels, now.layout)
 }
 
+// Lays out on `hardware` a scene that was laid out on `was`. New panels change its crops, and so
+// its revision, even if no window moves.
 fn replanned(
   showing: Showing,
+  was: Hardware,
   hardware: Hardware,
-  has_new_panels: Bool,
   edit last_revision: Int,
 ) -> Showing {
   require showing.revision <= last_revision
@@ -443,10 +455,11 @@ fn replanned(
   claim result.scene_id == showing.scene_id and result.windows() == showing.windows()
   claim planner.hides_only_for_want_of_room(hardware.setup.panels, result.layout)
   claim (result.revision == showing.revision)
-    == (result.layout.placements == showing.layout.placements and not has_new_panels)
+    == (result.layout.placements == showing.layout.placements
+      and hardware.setup.panels == was.setup.panels)
 
   layout = planner.arrange(hardware.setup.panels, hardware.dead_outlines(), showing.windows())
-  if not has_new_panels and layout.placements == showing.layout.placements {
+  if hardware.setup.panels == was.setup.panels and layout.placements == showing.layout.placements {
     return Showing { ..showing, layout }
   }
 

@@ -60,8 +60,7 @@ fn same_panels(before: State, after: State) -> Bool {
   after.walls.all_changes(before.walls, (_, was, now) => was?.hardware.setup == now?.hardware.setup)
 }
 
-// This is inline so that the prover sees it at each change.
-inline fn on_schedule(before: State, after: State, time: Moment) -> Bool {
+fn on_schedule(before: State, after: State, time: Moment) -> Bool {
   after.walls.all_changes(before.walls, (_, was, now) => {
     wall = now else return true
     earlier = was else return wall.current is none and wall.next is none
