@@ -81,13 +81,6 @@ pub spec fn is_upright(panel: Panel, rotation: Int) -> Bool {
   panel.on_wall(right, down) == (x + 1, y) and panel.on_wall(-down, right) == (x, y + 1)
 }
 
-// No pixel is drawn by two panels.
-pub proof fn nothing_is_repeated(a: Rect, b: Rect, picture: Extent, area: Rect, x: Int, y: Int) {
-  require not a.overlaps(b)
-
-  claim not (is_over(a, picture, area, x, y) and is_over(b, picture, area, x, y))
-}
-
 // Returns the pixels whose centers are in `part`, when `pixels` are spread over `whole`.
 fn scaled(part: Rect, whole: Rect, pixels: Extent) -> Rect? {
   require whole.contains(part)

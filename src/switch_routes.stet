@@ -20,6 +20,7 @@ fn cue_scene(by: Operator, request: Request, wall_id: Name, wanted: WantedScene)
   database.write(request, by.caller, (state, tx) => {
     scene = error.found(state.scenes.get(address.of_scene(wall_id, wanted.scene)))
     changed = state.change_wall(wall_id, tx.now, wall => {
+      // allow(slow-guard): it checks that the ids differ, and a scene has at most 64 windows.
       wall.cue(wanted.scene, scene.windows, tx.now, wanted.at)
     })
 
