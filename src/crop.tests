@@ -1,24 +1,23 @@
 import ./panel { Frame }
-
-fn at(x: Int, y: Int, width: Int, height: Int) -> Rect { Rect { x, y, width, height } }
+import ./rect { rect_at }
 
 test "a picture is split between two panels, less what's behind their frames" {
   frame = Frame { left: 10, right: 10 }
   left = Panel { id: "a", x: 0, y: 0, width: 1920, height: 1080, frame }
   right = Panel { ..left, x: 1940, resolution: Extent { width: 3840, height: 2160 } }
-  (picture, area) = (Extent { width: 1930, height: 540 }, at(10, 0, 3860, 1080))
+  (picture, area) = (Extent { width: 1930, height: 540 }, rect_at(10, 0, 3860, 1080))
 
   expect cut_for(left, picture, area)
-    == Cut { crop: at(0, 0, 960, 540), target: at(0, 0, 1920, 1080), rotation: 0 }
+    == Cut { crop: rect_at(0, 0, 960, 540), target: rect_at(0, 0, 1920, 1080), rotation: 0 }
   expect cut_for(right, picture, area)
-    == Cut { crop: at(970, 0, 960, 540), target: at(0, 0, 3840, 2160), rotation: 0 }
-  expect cut_for(right, picture, at(0, 0, 1950, 1080)) is none
+    == Cut { crop: rect_at(970, 0, 960, 540), target: rect_at(0, 0, 3840, 2160), rotation: 0 }
+  expect cut_for(right, picture, rect_at(0, 0, 1950, 1080)) is none
 }
 
 test "a panel on its side draws the top of the wall along its own left edge" {
   portrait = Panel { id: "a", x: 0, y: 0, width: 1920, height: 1080, rotation: 90 }
-  expect cut_for(portrait, Extent { width: 400, height: 100 }, at(0, 0, 400, 100))
-    == Cut { crop: at(0, 0, 400, 100), target: at(0, 680, 100, 400), rotation: 270 }
+  expect cut_for(portrait, Extent { width: 400, height: 100 }, rect_at(0, 0, 400, 100))
+    == Cut { crop: rect_at(0, 0, 400, 100), target: rect_at(0, 680, 100, 400), rotation: 270 }
 }
 
 type Small = Int where 1 <= it <= 12
@@ -39,7 +38,7 @@ test "frameless panels draw each pixel of a picture once, at any scale" (
     for row in 0..4 {
       rotation = 90 * ((turns + column + row) % 4)
       panel = Panel { id: "a", x: 5 * column, y: 5 * row, width: 5, height: 5, rotation }
-      cut = cut_for(panel, Extent { width, height }, at(x, y, across, down)) else continue
+      cut = cut_for(panel, Extent { width, height }, rect_at(x, y, across, down)) else continue
       for pixel_x in cut.crop.x..cut.crop.right() {
         for pixel_y in cut.crop.y..cut.crop.bottom() { times_drawn.increment((pixel_x, pixel_y)) }
       }
@@ -82,7 +81,8 @@ test "whichever way a panel hangs, the room sees the picture upright and in its 
   }
 
   var screen: Image = List.filled(height * density, List.filled(width * density, none))
-  if cut_for(panel, Extent { width: across, height: down }, at(x, y, across, down)) is some(cut) {
+  if cut_for(panel, Extent { width: across, height: down }, rect_at(x, y, across, down))
+      is some(cut) {
     cropped: Image = List.filled_by(cut.crop.height, row => {
       List.filled_by(cut.crop.width, column => some((cut.crop.x + column, cut.crop.y + row)))
     })
@@ -111,7 +111,7 @@ test "the largest picture and area don't overflow" {
   cut = cut_for(
     panel,
     Extent { width: 2_000_000, height: 2_000_000 },
-    at(0, 0, 2_000_000, 2_000_000),
+    rect_at(0, 0, 2_000_000, 2_000_000),
   )
   expect cut?.crop == panel.glass()
 }

@@ -1,8 +1,4 @@
-type Start = Int where 0 <= it <= 7
-type Span = Int where 1 <= it <= 4
-data Patch { x: Start, y: Start, width: Span, height: Span }
-
-fn Patch.rect(self) -> Rect { Rect { x: @x, y: @y, width: @width, height: @height } }
+import ./rect { Patch }
 
 test "a clear place is in just one opening, and any other is in none" (
   taken: List<Patch>,

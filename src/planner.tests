@@ -1,9 +1,8 @@
 import random
 import tasks
 import ./panel { Frame }
+import ./rect { rect_at }
 import ./scene { Picture }
-
-fn at(x: Int, y: Int, width: Int, height: Int) -> Rect { Rect { x, y, width, height } }
 
 // Panels of 100 by 100, frame included, row by row.
 fn grid(columns: Int, rows: Int, frame_width: Int = 0) -> List<Panel> {
@@ -35,7 +34,7 @@ fn window(priority: Priority, area: Rect, least: Int = 50) -> Window {
   }
 }
 
-fn cell(column: Int, row: Int = 0) -> Rect { at(100 * column, 100 * row, 100, 100) }
+fn cell(column: Int, row: Int = 0) -> Rect { rect_at(100 * column, 100 * row, 100, 100) }
 
 fn areas(panels: [Panel], dead: [Rect], windows: [Window], steps: Int = max_steps) -> List<Rect?> {
   arrange(panels, dead, windows, steps).placements.map(placement => placement.area)
@@ -55,20 +54,20 @@ test "a critical window takes the place of a normal one before that of an import
 }
 
 test "a window keeps its shape as it shrinks, and its edges stay on the glass" {
-  windows = [window(:critical, at(0, 0, 200, 100), least: 40)]
-  expect areas(grid(2, 1, frame_width: 5), [cell(0)], windows) == [some(at(105, 5, 90, 45))]
+  windows = [window(:critical, rect_at(0, 0, 200, 100), least: 40)]
+  expect areas(grid(2, 1, frame_width: 5), [cell(0)], windows) == [some(rect_at(105, 5, 90, 45))]
 }
 
 test "with no room to move, a critical window is hidden and any other stays" {
-  whole = at(0, 0, 200, 100)
+  whole = rect_at(0, 0, 200, 100)
   expect areas(grid(2, 1), [cell(0)], [window(:critical, whole, least: 51)]) == [none]
   expect areas(grid(2, 1), [cell(0)], [window(:important, whole, least: 51)]) == [some(whole)]
   expect areas(grid(2, 1), [cell(0)], [window(:normal, whole)]) == [some(whole)]
 }
 
 test "a normal window that's pushed aside shrinks into what's left" {
-  windows = [window(:normal, at(100, 0, 200, 100)), window(:critical, cell(0))]
-  expect areas(grid(3, 1), [cell(0)], windows) == [some(at(200, 0, 100, 50)), some(cell(1))]
+  windows = [window(:normal, rect_at(100, 0, 200, 100)), window(:critical, cell(0))]
+  expect areas(grid(3, 1), [cell(0)], windows) == [some(rect_at(200, 0, 100, 50)), some(cell(1))]
 }
 
 test "everything is hidden on a wall that's all dead" {
@@ -105,39 +104,39 @@ test "on a full wall, only one neighbor makes room" {
 test "windows shrink for each other, though their minimums don't have their shape" {
   min_size = Extent { width: 50, height: 1 }
   windows =
-    [0, 100].map(x => Window { ..window(:critical, at(x, 0, 100, each(99, 100))), min_size })
+    [0, 100].map(x => Window { ..window(:critical, rect_at(x, 0, 100, each(99, 100))), min_size })
   expect areas(grid(2, 1), [cell(each(0, 1))], windows).all(area => area is not none)
 }
 
 test "windows that can't shrink are packed together to make room" {
-  windows = [50, 175, 300].map(x => window(:critical, at(x, 0, 100, 100), least: 100))
+  windows = [50, 175, 300].map(x => window(:critical, rect_at(x, 0, 100, 100), least: 100))
   expect areas(grid(4, 1), [cell(3)], windows) == [some(cell(0)), some(cell(1)), some(cell(2))]
 }
 
 test "a small window steps aside, if it's in the only place where a large one fits" {
-  large = window(each(Priority.critical, Priority.important), at(200, 0, 200, 100), least: 100)
+  large = window(each(Priority.critical, Priority.important), rect_at(200, 0, 200, 100), least: 100)
   expect areas(grid(4, 1), [cell(2)], [window(:critical, cell(0)), large])
-    == [some(cell(3)), some(at(0, 0, 200, 100))]
+    == [some(cell(3)), some(rect_at(0, 0, 200, 100))]
 }
 
 // Packing in rows puts the strip across the square's only place, and the strip then goes home.
 test "a critical window isn't hidden while an important one takes the room that's left" {
   windows = [
-    window(:critical, at(50, 0, 100, 50), least: 100),
-    window(:important, at(0, 0, 25, 75), least: 100),
-    window(:critical, at(150, 75, 150, 25), least: 100),
-    window(:critical, at(175, 0, 75, 75), least: 100),
+    window(:critical, rect_at(50, 0, 100, 50), least: 100),
+    window(:important, rect_at(0, 0, 25, 75), least: 100),
+    window(:critical, rect_at(150, 75, 150, 25), least: 100),
+    window(:critical, rect_at(175, 0, 75, 75), least: 100),
   ]
 
   placed = areas(grid(3, 1), [cell(0)], windows)
-  expect placed[3] == at(100, 0, 75, 75) and placed[1] == at(275, 0, 25, 75)
+  expect placed[3] == rect_at(100, 0, 75, 75) and placed[1] == rect_at(275, 0, 25, 75)
 }
 
 test "a window doesn't stay shrunk once a later one has moved out of its way" {
   windows = [
-    window(:important, at(184, 103, 162, 154), least: 70),
-    window(:normal, at(41, 63, 126, 51)),
-    window(:important, at(52, 179, 95, 117), least: 25),
+    window(:important, rect_at(184, 103, 162, 154), least: 70),
+    window(:normal, rect_at(41, 63, 126, 51)),
+    window(:important, rect_at(52, 179, 95, 117), least: 25),
   ]
 
   placed = areas(grid(4, 3), [cell(0), cell(2), cell(2, 2)], windows)
@@ -167,7 +166,7 @@ fn windows_for(wishes: [Wish]) -> List<Window> {
   for wish in wishes {
     width = min(wish.width, 16 - wish.x)
     height = min(wish.height, 12 - wish.y)
-    area = at(25 * wish.x, 25 * wish.y, 25 * width, 25 * height)
+    area = rect_at(25 * wish.x, 25 * wish.y, 25 * width, 25 * height)
     if windows.any(other => other.area.overlaps(area)) { continue }
     windows.push(window(wish.priority, area, wish.least))
   }
@@ -208,7 +207,8 @@ test "whichever panels are dead or missing, what's shown can be seen" (
     home = placement.window.area
     expect working.any(panel => panel.glass().overlaps(area))
     if placement.window.priority is :critical or area != home {
-      expect at(0, 0, 400, 300).contains(area) and not dark.any(outline => outline.overlaps(area))
+      expect rect_at(0, 0, 400, 300).contains(area)
+        and not dark.any(outline => outline.overlaps(area))
     }
 
     skew = (area.width * home.height - area.height * home.width).abs()
@@ -226,7 +226,7 @@ test "the first critical window is hidden only if no working area could hold it"
   dead = panels_where(fates, fate => fate is :dead | :missing).map(panel => panel.outline())
   length = 25 * min(side, least)
   first = Window {
-    ..window(:critical, at(0, 0, 25 * side, 25 * side)),
+    ..window(:critical, rect_at(0, 0, 25 * side, 25 * side)),
     min_size: Extent { width: length, height: 1 },
   }
 
@@ -234,7 +234,9 @@ test "the first critical window is hidden only if no working area could hold it"
   var could_fit = false
   for x in 0..=400 - length by 25 {
     for y in 0..=300 - length by 25 {
-      if not dead.any(outline => outline.overlaps(at(x, y, length, length))) { could_fit = true }
+      if not dead.any(outline => outline.overlaps(rect_at(x, y, length, length))) {
+        could_fit = true
+      }
     }
   }
 
@@ -258,7 +260,7 @@ test "the other windows never cost the first critical one its place" (
 fn places_for(size: Extent, dead: [Rect]) -> List<Rect> {
   var places = List<Rect>()
   for x in 0..=400 - size.width by 50 {
-    for y in 0..=300 - size.height by 50 { places.push(at(x, y, size.width, size.height)) }
+    for y in 0..=300 - size.height by 50 { places.push(rect_at(x, y, size.width, size.height)) }
   }
 
   places.filter(place => not dead.any(outline => outline.overlaps(place)))
@@ -270,7 +272,7 @@ test "two windows that matter are both on working panels, if there's any way for
     dead = List.filled_by(rng.below(7), _ => cell(rng.below(4), rng.below(3)))
     pair = List.filled_by(2, _ => {
       (width, height) = (1 + rng.below(6), 1 + rng.below(5))
-      area = at(50 * rng.below(9 - width), 50 * rng.below(7 - height), 50 * width, 50 * height)
+      area = rect_at(50 * rng.below(9 - width), 50 * rng.below(7 - height), 50 * width, 50 * height)
       window(protected[rng.below(2)], area, least: 100)
     })
 
@@ -310,7 +312,7 @@ fn SmallWall.new(edit rng: random.Rng) -> SmallWall {
   for x in bounds.x..=bounds.right() {
     for y in bounds.y..=bounds.bottom() {
       // Every panel is 5 to 7 units across, so 2 is over a quarter, and no step is small enough.
-      square = at(max(x - 1, 0), max(y - 1, 0), min(x + 1, 2), min(y + 1, 2))
+      square = rect_at(max(x - 1, 0), max(y - 1, 0), min(x + 1, 2), min(y + 1, 2))
       if not outlines.any(outline => outline.overlaps(square)) { dark.push(square) }
     }
   }
@@ -328,7 +330,7 @@ fn SmallWall.can_show(self, area: Rect) -> Bool {
 fn SmallWall.tight_packing(self, edit rng: random.Rng) -> List<Rect> {
   var places = List<Rect>()
   for _ in 0..12 {
-    seed = at(rng.below(@bounds.right()), rng.below(@bounds.bottom()), 1, 1)
+    seed = rect_at(rng.below(@bounds.right()), rng.below(@bounds.bottom()), 1, 1)
     if places.size < 4 and @can_show(seed) and not places.has(seed) { places.push(seed) }
   }
 
@@ -336,10 +338,10 @@ fn SmallWall.tight_packing(self, edit rng: random.Rng) -> List<Rect> {
     for _ in 0..[0, 20, 60, 120][rng.below(4)] {
       Rect { x, y, width, height } = places[i]
       larger = match rng.below(4) {
-        0 if x > 0 => at(x - 1, y, width + 1, height)
-        1 if y > 0 => at(x, y - 1, width, height + 1)
-        2 => at(x, y, width + 1, height)
-        else => at(x, y, width, height + 1)
+        0 if x > 0 => rect_at(x - 1, y, width + 1, height)
+        1 if y > 0 => rect_at(x, y - 1, width, height + 1)
+        2 => rect_at(x, y, width + 1, height)
+        else => rect_at(x, y, width, height + 1)
       }
 
       if @can_show(larger) and places.count(it => it.overlaps(larger)) == 1 { places[i] = larger }
@@ -355,10 +357,10 @@ fn expect_all_are_packed(seed: Int, steps: Int) {
   wall = SmallWall(edit rng)
   var places = wall.tight_packing(edit rng)
   rng.shuffle(edit places)
-  for place in places + [at(0, 0, 3, 3), at(0, 0, 5, 2)] {
+  for place in places + [rect_at(0, 0, 3, 3), rect_at(0, 0, 5, 2)] {
     priority = if windows.size < places.size { protected[rng.below(2)] } else { :normal }
     scale = 1 + rng.below(2)
-    var area = at(rng.below(20), rng.below(20), scale * place.width, scale * place.height)
+    var area = rect_at(rng.below(20), rng.below(20), scale * place.width, scale * place.height)
     while windows.any(other => other.area.overlaps(area)) { area.y += 1 }
     windows.push(Window { ..window(priority, area), min_size: place.extent() })
   }
@@ -392,7 +394,8 @@ fn expect_critical_ones_are_packed(seed: Int, steps: Int, others: Int? = none) {
   rng.shuffle(edit wanted)
   for (priority, min_size) in wanted {
     scale = 1 + rng.below(2)
-    var area = at(rng.below(20), rng.below(20), scale * min_size.width, scale * min_size.height)
+    var area =
+      rect_at(rng.below(20), rng.below(20), scale * min_size.width, scale * min_size.height)
     while windows.any(other => other.area.overlaps(area)) { area.y += 1 }
     windows.push(Window { ..window(priority, area), min_size })
   }
@@ -427,8 +430,8 @@ test "the critical windows are packed in good time among sixty others" {
 test "critical windows that are packed by themselves still shrink for the important ones" {
   windows = [
     window(:critical, cell(1, 1), least: 50),
-    window(:critical, at(0, 0, 300, 100), least: 100),
-    window(:critical, at(0, 200, 300, 100), least: 100),
+    window(:critical, rect_at(0, 0, 300, 100), least: 100),
+    window(:critical, rect_at(0, 200, 300, 100), least: 100),
     window(:important, cell(0, 1), least: 100),
     window(:important, cell(2, 1), least: 50),
   ]
@@ -438,8 +441,8 @@ test "critical windows that are packed by themselves still shrink for the import
 
 test "critical windows that are all shown aren't packed for an important one that has no room" {
   windows = [
-    window(:critical, at(125, 25, 50, 50)),
-    window(:important, at(0, 100, 300, 100), least: 100),
+    window(:critical, rect_at(125, 25, 50, 50)),
+    window(:important, rect_at(0, 100, 300, 100), least: 100),
   ]
 
   expect areas(grid(3, 2), [cell(0), cell(1, 1)], windows, either_plan())
@@ -451,7 +454,7 @@ fn crowd(edit rng: random.Rng) -> List<Window> {
   var windows = List<Window>()
   for _ in 0..40 {
     (width, height) = (30 + rng.below(150), 30 + rng.below(150))
-    area = at(rng.below(401 - width), rng.below(301 - height), width, height)
+    area = rect_at(rng.below(401 - width), rng.below(301 - height), width, height)
     if windows.any(other => other.area.overlaps(area)) { continue }
     min_size = Extent { width: 1 + rng.below(width), height: 1 + rng.below(height) }
     windows.push(Window { ..window(Priority.all[rng.below(3)], area), min_size })
@@ -470,7 +473,7 @@ fn Room.new(seed: Int) -> Room {
   for _ in 0..4 + rng.below(20) {
     (width, height) = (1 + rng.below(across / 2 + 1), 1 + rng.below(min(down, 200 / step)))
     (x, y) = (rng.below(across - width + 1), rng.below(down - height + 1))
-    area = at(step * x, step * y, step * width, step * height)
+    area = rect_at(step * x, step * y, step * width, step * height)
     if windows.any(other => other.area.overlaps(area)) { continue }
     windows.push(window(Priority.all[rng.below(3)], area, [25, 50, 100][rng.below(3)]))
   }
@@ -520,11 +523,11 @@ test "important windows that end up hidden never cost a critical one its place o
 // last.
 test "a normal window keeps its place, though another had to give up its own" {
   windows = [
-    window(:important, at(0, 0, 200, 100), least: 100),
+    window(:important, rect_at(0, 0, 200, 100), least: 100),
     window(:critical, cell(2)),
-    window(:critical, at(500, 100, 100, 50), least: 100),
+    window(:critical, rect_at(500, 100, 100, 50), least: 100),
     window(:normal, cell(3), least: 100),
-    window(:normal, at(600, 100, 100, 50), least: 100),
+    window(:normal, rect_at(600, 100, 100, 50), least: 100),
   ]
 
   panels =
@@ -575,7 +578,7 @@ fn has_room(
 ) -> Bool {
   for x in [bounds.x] + obstacles.map(it => it.right()) {
     for y in [bounds.y] + obstacles.map(it => it.bottom()) {
-      spot = at(x, y, size.width, size.height)
+      spot = rect_at(x, y, size.width, size.height)
       if bounds.contains(spot)
           and not obstacles.any(it => it.overlaps(spot))
           and working.any(panel => panel.glass().overlaps(spot)) {
@@ -642,7 +645,7 @@ fn Room.with_tickers(seed: Int) -> Room {
   for _ in 0..4 + rng.below(40) {
     [width, height] =
       List.filled_by(2, _ => 2 + rng.below([20, 110][rng.below(2)])) else panic("there are two")
-    area = at(rng.below(100 * columns), rng.below(100 * rows), width, height)
+    area = rect_at(rng.below(100 * columns), rng.below(100 * rows), width, height)
     if windows.any(other => other.area.overlaps(area)) { continue }
     windows.push(window(Priority.all[rng.below(3)], area, [25, 50, 100][rng.below(3)]))
   }
@@ -700,7 +703,7 @@ test "no window is put off a ragged edge, however shallow the notch is" {
       height: 300 - rng.below(depth),
     })
 
-    outside = panels.map(panel => at(panel.x, panel.height + 2, 100, 400))
+    outside = panels.map(panel => rect_at(panel.x, panel.height + 2, 100, 400))
     dead = panels.filter(_ => rng.below(4) == 0).map(panel => panel.outline())
     windows = windows_for(List.filled_by(8, _ => Wish {
       priority: Priority.all[rng.below(3)],
@@ -729,15 +732,15 @@ test "in the quick plan too, just one neighbor makes room on a full wall" {
 
 test "the quick plan packs no windows that could all stay where they are" {
   windows = [
-    window(:critical, at(0, 25, 25, 25), least: 1),
-    window(:critical, at(0, 0, 25, 25), least: 81),
+    window(:critical, rect_at(0, 25, 25, 25), least: 1),
+    window(:critical, rect_at(0, 0, 25, 25), least: 81),
   ]
   expect areas(grid(4, 3, frame_width: 4), [], windows, steps: 0)
     == windows.map(it => some(it.area))
 }
 
 test "the quick plan gives a window nearly all the room that there is" {
-  windows = [window(:critical, at(0, 0, 400, 400), least: 1), window(:normal, cell(4))]
+  windows = [window(:critical, rect_at(0, 0, 400, 400), least: 1), window(:normal, cell(4))]
   placed = areas(grid(5, 4), [cell(0), cell(4, 3)], windows, steps: 0)
   expect placed[0] is some(area) and 280 <= area.width <= 300
 }
@@ -799,7 +802,7 @@ fn arrange_the_largest(seed: Int) {
 
   while windows.size < 64 {
     (width, height) = (50 + rng.below(3000), 50 + rng.below(3000))
-    area = at(rng.below(16_000 - width), rng.below(16_000 - height), width, height)
+    area = rect_at(rng.below(16_000 - width), rng.below(16_000 - height), width, height)
     if windows.any(other => other.area.overlaps(area)) { continue }
     least = if rng.below(4) == 0 { 100 } else { 1 }
     windows.push(window(protected[rng.below(2)], area, least))
@@ -825,15 +828,15 @@ fn outlines_of(shape: Shape, edit rng: random.Rng) -> List<Rect> {
   List.filled_by(256, i => {
     from_middle = (i - 128).abs()
     match shape {
-      :staircase => at(100 * i, 100 * i, long, 100)
-      :diamond => at(100 * from_middle, 100 * i, 26_000 - 200 * from_middle, 100)
-      :hourglass => at(12_800 - 100 * from_middle, 100 * i, 400 + 200 * from_middle, 100)
-      :two_diagonals => at(100 * (255 - i), 100 * i + i / 128 * long, 100, 100)
-      :comb if i < 128 => at(0, 200 * i, 10_000 + i, 100)
-      :comb => at(200 * i, i, 100, 25_600)
+      :staircase => rect_at(100 * i, 100 * i, long, 100)
+      :diamond => rect_at(100 * from_middle, 100 * i, 26_000 - 200 * from_middle, 100)
+      :hourglass => rect_at(12_800 - 100 * from_middle, 100 * i, 400 + 200 * from_middle, 100)
+      :two_diagonals => rect_at(100 * (255 - i), 100 * i + i / 128 * long, 100, 100)
+      :comb if i < 128 => rect_at(0, 200 * i, 10_000 + i, 100)
+      :comb => rect_at(200 * i, i, 100, 25_600)
       :sloping_grid => {
         (column, row) = (i % columns, i / columns)
-        at(
+        rect_at(
           column * (1000 + play) + row * slope + rng.below(play),
           row * (1000 + play) + column * slope + rng.below(play),
           1000,
@@ -842,7 +845,7 @@ fn outlines_of(shape: Shape, edit rng: random.Rng) -> List<Rect> {
       }
       :scattered => {
         (x, y) = (i % 16 * 2000 + rng.below(1000), i / 16 * 2000 + rng.below(1000))
-        at(x, y, 50 + rng.below(950), 50 + rng.below(950))
+        rect_at(x, y, 50 + rng.below(950), 50 + rng.below(950))
       }
     }
   })
@@ -856,7 +859,7 @@ fn odd_wall(shape: Shape, edit rng: random.Rng) -> List<Panel> {
   }
 
   if rng.below(2) == 0 {
-    outlines = outlines.map(it => at(it.y, it.x, it.height, it.width))
+    outlines = outlines.map(it => rect_at(it.y, it.x, it.height, it.width))
   }
 
   if rng.below(2) == 0 { rng.shuffle(edit outlines) }
@@ -869,7 +872,7 @@ fn full_scene(bounds: Rect, edit rng: random.Rng) -> List<Window> {
   (width, height) = (bounds.width / columns, bounds.height * columns / 64)
   (priorities, least) = (1 + rng.below(3), [0, 0, 5, 30][rng.below(4)])
   List.filled_by(64, i => {
-    area = at(bounds.x + i % columns * width, bounds.y + i / columns * height, width, height)
+    area = rect_at(bounds.x + i % columns * width, bounds.y + i / columns * height, width, height)
     min_size = Extent { width: max(1, width * least / 100), height: max(1, height * least / 100) }
     Window { ..window(Priority.all[rng.below(priorities)], area), min_size }
   })

@@ -1,12 +1,7 @@
 import ./effort { Allowance }
+import ./rect { Patch }
 
 with Effort = Allowance { steps: 1_000_000 }
-
-type Start = Int where 0 <= it <= 7
-type Span = Int where 1 <= it <= 4
-data Patch { x: Start, y: Start, width: Span, height: Span }
-
-fn Patch.rect(self) -> Rect { Rect { x: @x, y: @y, width: @width, height: @height } }
 
 test "a rectangle is free exactly if nothing was taken from it" (taken: List<Patch>, asked: Patch) {
   bounds = Rect { x: 1, y: 1, width: 8, height: 8 }

@@ -1,10 +1,9 @@
 import random
 import ./effort { Allowance, Effort }
 import ./panel { Frame }
+import ./rect { rect_at }
 
 with Effort = Allowance { steps: 1_000_000_000 }
-
-fn at(x: Int, y: Int, width: Int, height: Int) -> Rect { Rect { x, y, width, height } }
 
 // A panel of 100 by 100, with a frame of 5.
 fn panel_at(x: Int, y: Int) -> Panel {
@@ -14,9 +13,9 @@ fn panel_at(x: Int, y: Int) -> Panel {
 
 test "a window may span a mounting gap, but not a hole" {
   expect Surface([panel_at(0, 0), panel_at(125, 0)], []).working_space().rooms
-    == [at(0, 0, 225, 100)]
+    == [rect_at(0, 0, 225, 100)]
   expect Surface([panel_at(0, 0), panel_at(126, 0)], []).working_space().rooms
-    == [at(0, 0, 100, 100), at(126, 0, 100, 100)]
+    == [rect_at(0, 0, 100, 100), rect_at(126, 0, 100, 100)]
 }
 
 test "a missing corner is as unusable as a dead one" {
@@ -25,14 +24,15 @@ test "a missing corner is as unusable as a dead one" {
   dead = List.filled(each(0, 1), corner.outline())
   panels = three.map(it => it) + dead.map(_ => corner)
   surface = Surface(panels, dead)
-  expect surface.working_space().rooms == [at(0, 0, 100, 200), at(0, 0, 200, 100)]
+  expect surface.working_space().rooms == [rect_at(0, 0, 100, 200), rect_at(0, 0, 200, 100)]
   expect not surface.shows(corner.outline())
-  expect surface.trimmed(at(0, 0, 200, 100)) == at(5, 5, 190, 90)
+  expect surface.trimmed(rect_at(0, 0, 200, 100)) == rect_at(5, 5, 190, 90)
 }
 
 test "a tiny window isn't put behind a frame" {
   surface = Surface([panel_at(0, 0), panel_at(100, 0)], [])
-  placed = surface.place_in(at(0, 0, 200, 100), Extent { width: 4, height: 4 }, at(98, 50, 4, 4))
+  placed =
+    surface.place_in(rect_at(0, 0, 200, 100), Extent { width: 4, height: 4 }, rect_at(98, 50, 4, 4))
   expect surface.shows(placed)
 }
 
@@ -44,7 +44,7 @@ test "an area is clear just if one of the wall's rooms contains it" (seed: Int) 
   surface = Surface(panels, dead)
   working = surface.working_space()
   for _ in 0..200 {
-    area = at(rng.below(420), rng.below(420), 1 + rng.below(150), 1 + rng.below(30))
+    area = rect_at(rng.below(420), rng.below(420), 1 + rng.below(150), 1 + rng.below(30))
     expect surface.is_clear(area) == working.is_free(area)
   }
 }
@@ -56,7 +56,7 @@ fn bare_panel(outline: Rect) -> Panel {
 // Returns these panels with up to `count` more, of any shape, wherever they fit.
 fn with_more(take panels: List<Panel>, count: Int, edit rng: random.Rng) -> List<Panel> {
   for _ in 0..count {
-    outline = at(rng.below(600), rng.below(600), 1 + rng.below(200), 1 + rng.below(200))
+    outline = rect_at(rng.below(600), rng.below(600), 1 + rng.below(200), 1 + rng.below(200))
     if not panels.any(it => it.outline().overlaps(outline)) { panels.push(bare_panel(outline)) }
   }
 
@@ -66,9 +66,9 @@ fn with_more(take panels: List<Panel>, count: Int, edit rng: random.Rng) -> List
 test "a gap may be spanned just if it's at most a quarter of the shortest side beside it" {
   var rng = random.new(1)
   for _ in 0..3_000 {
-    (left, gap) = (at(100, 100, 20 + rng.below(200), 200), 1 + rng.below(60))
-    right = at(left.right() + gap, 100, 20 + rng.below(200), 200)
-    between = at(left.right(), 100, gap, 200)
+    (left, gap) = (rect_at(100, 100, 20 + rng.below(200), 200), 1 + rng.below(60))
+    right = rect_at(left.right() + gap, 100, 20 + rng.below(200), 200)
+    between = rect_at(left.right(), 100, gap, 200)
     others = with_more([], 6, edit rng).filter(it => it.y > 400)
     surface = Surface([bare_panel(left), bare_panel(right)] + others, [])
     expect surface.is_clear(between) == (4 * gap <= min(min(left.width, right.width), 200))
