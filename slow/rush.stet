@@ -1,33 +1,9 @@
 // Has four large walls start up on the built server, while 40 others check in on time. It loads the
 // whole machine for about two minutes, so run it by hand, as README.md says.
 import client
-import exec
-import json
 import random
-import settings
 import tasks
-import web
-
-const installer_token = "installer-token-0123456789"
-
-fn caller(token: Str) -> web.Client {
-  url = settings.url("URL") else panic("URL isn't set")
-  web.Client { site: web.site(url), auth: web.bearer_from_secret(copy token, url), timeout: 1m }
-}
-
-fn send(from: web.Client, method: Str, path: Url, body: Str = "") -> json.Doc {
-  reply = from.request(path, web.Request {
-    method,
-    body: if body == "" { :empty } else { :json(body) },
-    effect: :repeatable,
-  })
-
-  json.parse(if reply.status == 204 { "null".bytes } else { reply.body })
-}
-
-fn check_in(player: web.Client) -> json.Doc {
-  send(player, "POST", "/player/check-in", `{"health": "working"}`)
-}
+import /test/built_server { Caller, check_in, new_installer, new_player, panel_json, send }
 
 // The first 40 walls have 8 by 8 panels. The rest have 16 by 16, which hang a little unevenly.
 fn side_of(wall: Int) -> Int {
@@ -41,10 +17,7 @@ fn setup(wall: Int, silence_seconds: Int) -> Text {
   panels = List.filled_by(side * side, i => {
     x = i % side * (1920 + 2 * edge + play) + rng.below(max(play, 1))
     y = i / side * (1080 + 2 * edge + play) + rng.below(max(play, 1))
-    """
-      \{"id": "p{i}", "x": {x}, "y": {y}, "width": 1920, "height": 1080,
-        "frame": \{"top": {edge}, "right": {edge}, "bottom": {edge}, "left": {edge}}}
-      """
+    panel_json(i, x, y, 1920, 1080, edge)
   })
 
   "\{\"silence_seconds\": {silence_seconds}, \"panels\": [{panels.join(",")}]}"
@@ -63,25 +36,22 @@ fn scene(wall: Int) -> Text {
 }
 
 // Sets up a wall with time to spare, shows its scene, and returns its players.
-fn working_players(installer: web.Client, wall: Int) -> List<web.Client> {
+fn working_players(installer: Caller, wall: Int) -> List<Caller> {
   _ = send(installer, "PUT", "/walls/w{wall}", setup(wall, 3600))
   _ = send(installer, "PUT", "/walls/w{wall}/scenes/day", scene(wall))
-  players = tasks.map_index(side_of(wall) * side_of(wall), i => {
-    caller(send(installer, "POST", "/walls/w{wall}/panels/p{i}/key").at("key").text())
-  })
-
-  _ = tasks.map(players, player => check_in(player))
+  players = tasks.map_index(side_of(wall) * side_of(wall), i => new_player(installer, "w{wall}", i))
+  _ = tasks.map(players, player => check_in(player, "working"))
   _ = send(installer, "POST", "/walls/w{wall}/cue", `{"scene": "day"}`)
   _ = tasks.map(players, player => send(player, "POST", "/player/ready", `{"revision": 1}`))
   players
 }
 
 // Checks in once a second, or as soon as its last reply comes. Returns when it last had a slow one.
-fn play(player: web.Client, from: MonotonicTime, until: MonotonicTime) -> MonotonicTime {
+fn play(player: Caller, from: MonotonicTime, until: MonotonicTime) -> MonotonicTime {
   var next = from + 1ms * Random.below(1000), last_slow = from
   while next < until and tasks.sleep(next - Clock.monotonic()) is :woke {
     next = Clock.monotonic() + 1s
-    _ = check_in(player)
+    _ = check_in(player, "working")
     if Clock.monotonic() > next - 200ms { last_slow = Clock.monotonic() }
   }
 
@@ -89,7 +59,7 @@ fn play(player: web.Client, from: MonotonicTime, until: MonotonicTime) -> Monoto
 }
 
 // Returns when p0 of the first wall was found silent. Nothing else may happen to the first 40.
-fn watch(installer: web.Client, until: MonotonicTime) -> MonotonicTime {
+fn watch(installer: Caller, until: MonotonicTime) -> MonotonicTime {
   while send(installer, "GET", "/walls/w0").at("health").at("p0").text() != "silent" {
     if Clock.monotonic() > until { panic("a player that had stopped wasn't found") }
     _ = tasks.sleep(200ms)
@@ -106,8 +76,8 @@ fn watch(installer: web.Client, until: MonotonicTime) -> MonotonicTime {
 }
 
 fn rush() {
-  installer = caller(installer_token)
-  var players = List<web.Client>()
+  installer = new_installer(is_patient: true)
+  var players = List<Caller>()
   for wall in 0..44 { players.append(working_players(installer, wall)) }
 
   began = Clock.monotonic()
@@ -136,18 +106,10 @@ fn rush() {
 }
 
 fn main() {
-  program = settings.program("PROGRAM") else panic("PROGRAM isn't set")
-  options = exec.Start {
-    output: :pipe,
-    overrides: exec.any_environment(),
-    env: [exec.Variable { name: "INSTALLER_TOKENS", value: "ida:{installer_token}" }],
-  }
-
-  :started(server) = exec.start(program, options) else panic("the server didn't start")
-  if Exec.stream(server, :output)?.next() is none { panic("the server didn't start") }
+  server = built_server.start(log: :default)
   with Http = client.new_pool(max_idle: 4_000) {
     for _ in 0..3 { rush() }
   }
 
-  if exec.stop(server, :term, 10s) is not :exited(0) { panic("the server didn't stop cleanly") }
+  built_server.stop(server)
 }

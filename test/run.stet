@@ -2,38 +2,10 @@
 import exec
 import json
 import random
-import settings
 import tasks
-import web
+import ./built_server { Caller, check_in, new_installer, new_player, panel_json, send }
 
-const installer_token = "installer-token-0123456789"
 const side = 16  // panels
-
-// Starts the server, and waits until it says that it's ready.
-fn start() -> exec.Child {
-  program = settings.program("PROGRAM") else panic("PROGRAM isn't set")
-  options = exec.Start {
-    output: :pipe,
-    error: :inherit,
-    overrides: exec.any_environment(),
-    env: [exec.Variable { name: "INSTALLER_TOKENS", value: "ida:{installer_token}" }],
-  }
-
-  :started(server) = exec.start(program, options) else panic("the server didn't start")
-  if Exec.stream(server, :output)?.next() is none { panic("the server didn't start") }
-  server
-}
-
-fn client(token: Str) -> web.Client {
-  url = settings.url("URL") else panic("URL isn't set")
-  web.Client { site: web.site(url), auth: web.bearer_from_secret(copy token, url) }
-}
-
-fn send(caller: web.Client, method: Str, path: Url, body: Str = "") -> json.Doc {
-  request = web.Request { method, body: if body == "" { :empty } else { :json(body) } }
-  reply = caller.request(path, request)
-  json.parse(if reply.status == 204 { "null".bytes } else { reply.body })
-}
 
 // Each panel hangs up to `play` units from its place on the grid.
 fn largest_wall(play: Int = 0) -> Text {
@@ -41,10 +13,7 @@ fn largest_wall(play: Int = 0) -> Text {
   panels = List.filled_by(side * side, i => {
     x = i % side * (1940 + play) + rng.below(play + 1)
     y = i / side * (1100 + play) + rng.below(play + 1)
-    """
-      \{"id": "p{i}", "x": {x}, "y": {y}, "width": 1920, "height": 1080,
-        "frame": \{"top": 10, "right": 10, "bottom": 10, "left": 10}}
-      """
+    panel_json(i, x, y, 1920, 1080, edge: 10)
   })
 
   "\{\"silence_seconds\": 3600, \"settle_seconds\": 3600, \"panels\": [{panels.join(",")}]}"
@@ -76,10 +45,7 @@ fn tickers(priorities: [Str]) -> Text {
 
 // Each panel is a step to the right of the one above, which makes for very many free rectangles.
 fn staircase(width: Int) -> Text {
-  panels = List.filled_by(side * side, i => {
-    "\{\"id\": \"p{i}\", \"x\": {100 * i}, \"y\": {100 * i}, \"width\": {width}, \"height\": 100}"
-  })
-
+  panels = List.filled_by(side * side, i => panel_json(i, 100 * i, 100 * i, width, 100))
   "\{\"silence_seconds\": 3600, \"panels\": [{panels.join(",")}]}"
 }
 
@@ -95,19 +61,11 @@ fn banners() -> Text {
   "\{\"windows\": [{windows.join(",")}]}"
 }
 
-fn check_in(player: web.Client, health: Str) -> json.Doc {
-  send(player, "POST", "/player/check-in", json.object().put("health", health).finish())
-}
-
 // Sets up a wall, cues a scene on it, and returns its players, who have all reported ready.
-fn ready_players(installer: web.Client, id: Str, wall: Str, scene: Str) -> List<web.Client> {
+fn ready_players(installer: Caller, id: Str, wall: Str, scene: Str) -> List<Caller> {
   _ = send(installer, "PUT", "/walls/{id}", wall)
   _ = send(installer, "PUT", "/walls/{id}/scenes/day", scene)
-  var players = List<web.Client>()
-  for i in 0..side * side {
-    players.push(client(send(installer, "POST", "/walls/{id}/panels/p{i}/key").at("key").text()))
-  }
-
+  players = List.filled_by(side * side, i => new_player(installer, id, i))
   _ = tasks.map(players, player => check_in(player, "working"))
   cued = send(installer, "POST", "/walls/{id}/cue", `{"scene": "day"}`)
   readiness = json.object().put("revision", cued.at("next").at("revision").int()).finish()
@@ -116,7 +74,7 @@ fn ready_players(installer: web.Client, id: Str, wall: Str, scene: Str) -> List<
 }
 
 // Each death rearranges two scenes, and is refused if that takes more CPU time than a change may.
-fn fail_an_uneven_wall(installer: web.Client, id: Str, priorities: [Str]) {
+fn fail_an_uneven_wall(installer: Caller, id: Str, priorities: [Str]) {
   var players = ready_players(installer, id, largest_wall(play: 130), tickers(priorities))
   _ = tasks.sleep(3s)
   _ = send(installer, "POST", "/walls/{id}/cue", `{"scene": "day"}`)
@@ -130,7 +88,7 @@ fn fail_an_uneven_wall(installer: web.Client, id: Str, priorities: [Str]) {
 
 // The first ticker is hidden by now, so the hold ends as the panel comes back. That's the most work
 // that a check-in can be, since it plans the current scene twice.
-fn flap_where_needed(player: web.Client) {
+fn flap_where_needed(player: Caller) {
   for death in 1..=3 {
     if check_in(player, "failed").at("held").bool() != (death == 3) {
       panic("a flap was miscounted")
@@ -140,7 +98,7 @@ fn flap_where_needed(player: web.Client) {
   }
 }
 
-fn hold_and_release(installer: web.Client, wall_id: Str, player: web.Client) {
+fn hold_and_release(installer: Caller, wall_id: Str, player: Caller) {
   panel_id = copy check_in(player, "working").at("panel").text()
   path: Url = "/walls/{wall_id}/panels/{panel_id}/hold"
   preview = send(installer, "PUT", path, `{"reason": "cracked", "preview": true}`)
@@ -155,7 +113,7 @@ fn hold_and_release(installer: web.Client, wall_id: Str, player: web.Client) {
   if send(installer, "DELETE", path).at("holds").json() != `{}` { panic("a hold wasn't released") }
 }
 
-fn fail_a_staircase(installer: web.Client, width: Int) {
+fn fail_a_staircase(installer: Caller, width: Int) {
   id = "stairs{width}"
   players = ready_players(installer, id, staircase(width), banners())
   _ = tasks.sleep(3s)
@@ -179,7 +137,7 @@ fn fail_a_staircase(installer: web.Client, width: Int) {
 }
 
 // Cues the scene that's showing again, for a set time, and checks what each player hears of that.
-fn cue_for_a_set_time(installer: web.Client, players: [web.Client]) {
+fn cue_for_a_set_time(installer: Caller, players: [Caller]) {
   at = Clock.now() + 8s
   cued = send(
     installer,
@@ -212,8 +170,8 @@ fn cue_for_a_set_time(installer: web.Client, players: [web.Client]) {
 }
 
 fn main() {
-  var server = start()
-  installer = client(installer_token)
+  var server = built_server.start(log: :inherit)
+  installer = new_installer()
   players = ready_players(installer, "ops", largest_wall(), largest_scene())
   times = tasks.map(players, player => {
     copy check_in(player, "working").at("next").at("switch_at").text()
@@ -226,7 +184,7 @@ fn main() {
   // Every seventh panel fails, and the rearrangement is really on the disk.
   for i in 0..side * side by 7 { _ = check_in(players[i], "failed") }
   _ = exec.stop(server, :kill, 0s)
-  server = start()
+  server = built_server.start(log: :inherit)
 
   for i, player in players {
     if i % 7 != 0 { continue }
@@ -242,5 +200,5 @@ fn main() {
   fail_an_uneven_wall(installer, "uneven", ["critical"])
   fail_an_uneven_wall(installer, "mixed", ["critical", "important", "normal"])
   for width in [16_000, 25_600] { fail_a_staircase(installer, width) }
-  if exec.stop(server, :term, 10s) is not :exited(0) { panic("the server didn't stop cleanly") }
+  built_server.stop(server)
 }
