@@ -54,7 +54,8 @@ A held panel counts as dead, and not as working, in all of these but 11, 12 and 
 - A wall whose panels overlap, a scene whose windows overlap, and a repeated id in either get 422.
 - When a wall is set up again, a panel with the same id keeps its key.
 - The time that the service is down doesn't count as a player's silence. Nor does a stall, beyond
-  about half a second, so a service that's overloaded takes longer to find a dead player.
+  about half a second, so a service that's overloaded takes longer to find a dead player. Setting the
+  clock neither lengthens a silence nor shortens it.
 - A working player's check-in counts for as long as it waits for its reply, and even if it can't be
   saved. A report of failure that's waiting, or can't be saved, gives no more time.
 - During an overload, no automatic hold ends by settling. One that lasts for a second or more doesn't

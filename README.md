@@ -1,43 +1,98 @@
 # Video Wall Tile Director
 
-An HTTP service that tells each player behind a wall of screens which part of each picture to draw.
-When a panel dies, it moves important windows onto working panels, and reports what it had to shrink
-or hide. A new scene gets one switching time for all players, once they're ready for it, and may be
-cued for a set time. Staff can hold a bad panel out of service, and one that keeps dropping out can be
-held automatically.
+An operations room shows dashboards across a wall of screens, and each screen is driven by a small
+player of its own. This HTTP service tells each player which part of each picture to draw, and when to
+change scene. When a screen dies, the service moves the windows that matter onto working screens, and
+reports whatever it had to shrink or hide.
+
+## The words that it uses
+- A **wall** is made of **panels**, each of which is one screen. A panel has **glass**, which shows the
+  picture, and may have a **frame** around that. An **installer** sets the wall up.
+- A **player** drives one panel. It **checks in** every second to say whether the panel works, and the
+  reply tells it what to draw. A panel is **dead** if it has failed or its player has gone silent.
+- A **window** is one picture at one place on the wall, and a **scene** is a saved set of windows. An
+  **operator** arranges those. Installers and operators together are the **staff**.
+- A **tile** is the part of one window that falls on one panel. Its **crop** is the part of the picture
+  to draw, and its **target** is where that goes on the screen.
+- To **cue** a scene is to make it the wall's **next** one. The players load it, and each reports that
+  it's **ready**. The service then gives them all one **switching time**, when it becomes **current**.
+  A cue may have a **set time**, and the scene then waits until that.
+- A **revision** is a number for one layout of a scene. The scene gets a new one when it's cued, and
+  whenever its windows are rearranged or the panels are changed. A player is ready for one revision.
+- A **hold** keeps a panel out of service, so that it counts as dead. Staff can hold a bad panel, and the
+  service can hold one that's **flapping**, which means that it keeps dying and coming back.
 
 ## Running it
-    stet build
-    export INSTALLER_TOKENS=ida:installer-token-change-me OPERATOR_TOKENS=otto:operator-token-change-me
-    tmp/main
+Build the service and start it, with a token for each member of staff:
+
+```sh
+stet build
+export INSTALLER_TOKENS=ida:installer-token-change-me OPERATOR_TOKENS=otto:operator-token-change-me
+tmp/main
+```
 
 It listens on `HOST` and `PORT` (127.0.0.1:8080), and keeps its data in `DATA` (data/). Each token
 setting is a comma-separated list of `name:token`, and `OPERATOR_TOKENS` may be left out. The log has
 a line for each write, and that includes every check-in.
 
-This sets up two panels, shows a window across them, and has one fail:
+### A first wall
+Run these in order, in another shell. They need `curl`, and a service that has no wall named `ops`.
+
+First the installer sets up two panels side by side, and issues a key for each one's player. The players
+then check in. The long `silence_seconds` saves them from having to do that every second.
 
 ```sh
 call() { curl -s -X "$2" "127.0.0.1:8080$3" -H "Authorization: Bearer $1" ${4:+--json} ${4:+"$4"}; echo; }
 installer=installer-token-change-me operator=operator-token-change-me
 
-call $installer PUT /walls/ops '{"silence_seconds": 600, "panels": [
+call $installer PUT /walls/ops '{"silence_seconds": 3600, "panels": [
   {"id": "a", "x": 0,    "y": 0, "width": 1920, "height": 1080, "frame": {"left": 10, "right": 10}},
   {"id": "b", "x": 1940, "y": 0, "width": 1920, "height": 1080, "frame": {"left": 10, "right": 10}}]}'
 a=$(call $installer POST /walls/ops/panels/a/key | sed 's/.*"key":"\([^"]*\)".*/\1/')
 b=$(call $installer POST /walls/ops/panels/b/key | sed 's/.*"key":"\([^"]*\)".*/\1/')
 for key in $a $b; do call $key POST /player/check-in '{"health": "working"}'; done
+```
 
+Next the operator saves a scene with one window across both panels, and cues it. That's the wall's
+first revision, and both players report that they're ready for it.
+
+```sh
 call $operator PUT /walls/ops/scenes/day '{"windows": [{"id": "alarms", "priority": "critical",
   "picture": {"source": "https://dash.example/alarms", "width": 3860, "height": 1080},
   "area": {"x": 10, "y": 0, "width": 3860, "height": 1080}, "min_size": {"width": 960, "height": 260}}]}'
 call $operator POST /walls/ops/cue '{"scene": "day"}'
 for key in $a $b; do call $key POST /player/ready '{"revision": 1}'; done
-call $b POST /player/check-in '{"health": "working"}'  # b's crop starts at x 1940, and there's a time
+call $b POST /player/check-in '{"health": "working"}'
+```
 
+The last reply is the one below, though your times will differ. It tells b's player to draw the right
+half of the picture from `switch_at`. Panel a draws columns 0 to 1919, and the 20 columns between the
+two crops are behind the frames.
+
+```json
+{
+  "now": "2027-01-08T09:00:00.020Z", "wall": "ops", "panel": "b", "held": false,
+  "current": null,
+  "next": {
+    "scene": "day", "revision": 1, "is_ready": true, "switch_at": "2027-01-08T09:00:03.000Z",
+    "tiles": [{
+      "window": "alarms",
+      "picture": {"source": "https://dash.example/alarms", "width": 3860, "height": 1080},
+      "crop": {"x": 1940, "y": 0, "width": 1920, "height": 1080},
+      "target": {"x": 0, "y": 0, "width": 1920, "height": 1080},
+      "rotation": 0
+    }]
+  }
+}
+```
+
+Once the scene is on, panel a fails. The wall's report then says that `alarms` was `shrunk`, and is shown
+on b alone.
+
+```sh
 sleep 3
 call $a POST /player/check-in '{"health": "failed"}'
-call $operator GET /walls/ops                          # alarms has been shrunk onto b
+call $operator GET /walls/ops
 ```
 
 ## The API
@@ -111,7 +166,8 @@ Deaths while it's held don't count, and a release clears its count. Such a hold 
 A new `settle_seconds` applies at once. The default is 0, which turns this off and ends any such holds.
 
 ### Windows
-A window stretches its `picture` over its `area`, and may be shrunk as far as its `min_size`.
+A window stretches its `picture` over its `area`, and may be shrunk as far as its `min_size`. When a
+panel dies or comes back, the current scene is rearranged at once, without waiting for the players.
 
 | `priority` | When a panel under it dies |
 |-|-|
@@ -133,9 +189,19 @@ and an `outcome`: `as_arranged`, `obscured` (in place, but partly on a dead pane
 `moved`, `shrunk` (and maybe moved) or `hidden`. `next.waiting_for` lists who holds up a switch.
 
 ### Cueing a scene for a set time
-Give the cue an `at`, by the service's clock. It needs its date, and a `Z` or an offset from UTC.
+Give the cue an `at`, by the service's clock. It needs its date, and a `Z` or an offset from UTC. This
+goes on from the first wall above. It saves a blank scene and cues it for 10 seconds from now, and the
+one working player reports ready. The second form of `date` is for macOS.
 
-    call $operator POST /walls/ops/cue '{"scene": "night", "at": "2027-01-08T18:00:00.000Z"}'
+```sh
+call $operator PUT /walls/ops/scenes/night '{"windows": []}'
+at=$(date -u -d '+10 seconds' +%FT%TZ 2>/dev/null || date -u -v+10S +%FT%TZ)
+revision=$(call $operator POST /walls/ops/cue "{\"scene\": \"night\", \"at\": \"$at\"}" |
+  sed 's/.*"revision":\([0-9]*\).*/\1/')
+call $b POST /player/ready "{\"revision\": $revision}"
+sleep 11
+call $operator GET /walls/ops  # The current scene is now night.
+```
 
 The scene is the next one at once, and players load it as usual. The report has the time as `next.at`,
 which is null for an ordinary cue. `switch_at` stays null until 3 seconds before, and the wall then
@@ -190,7 +256,7 @@ changes at `at`, or within half a second after.
   rearrangement has the players report again.
 - **A panel whose automatic hold ends as a scene comes on gets tiles that it hasn't loaded.** That happens
   if the scene would have a critical window hidden. Its neighbors' tiles may change too.
-- **A large wall starting up can make another wall's set time late,** by 10 seconds or more.
+- **A large wall starting up can make another wall's set time late.** One test saw 11 seconds.
 - **Many walls with one set time get their switching times in turn,** which takes up to 5 ms each at the
   largest size. So 100 of those may use up the half second, as may a stall.
 - **Setting the clock back in the last 3 seconds brings a scene on before its set time.**
@@ -225,6 +291,7 @@ They don't cover a change that runs out of CPU time or disk, and they take the s
 read back unchanged.
 
 ### Proved
+The compiler proves these for every input, when you run `stet prove`.
 - **Crops.** A saved wall's panels have different ids and don't overlap, and each one's glass is
   inside its outline, however it's turned. The instructions for an unheld panel have one tile for each
   window with a pixel centered on its glass, and no others, and the crop is exactly those pixels. So no
@@ -281,34 +348,37 @@ A change that fails one of these is refused, and saves nothing.
   readiness. No other caller can put off its deadline.
 
 ### Only tested
-- That the routes, the timers and startup call the proved code with the right values, and that its
-  answers are sent as JSON. Also who may call each route, and a report's `dead_panels` and
-  `waiting_for`. One test plays generated events against the server, and compares its replies with a
-  plain account of the room.
-- When a panel is held automatically, that such a hold lasts until it should and no longer, and that a
-  hold outlasts a restart and a new setup. Also previews, that a hold is refused only if it would hide
-  a critical window, and which ones the refusal names. Generated events test most of this against a
-  plain account of holds.
-- That a scene comes on within half a second of its `at`, or as soon as it can after an outage, a full
-  disk or a jump of the clock, and that its `at` outlasts a restart.
-- That the timers run on time, that a start gives a player just `silence_seconds`, that silence is
-  noticed whichever way the clock is set, and that the service's own stalls and refusals aren't
-  counted as silence. Also that no punctual player is marked silent while 5,000 others start up, and
-  that one that has stopped is found afterwards.
-- That the planner passes its check, and finishes in time on walls of 256 panels in many shapes. Also
-  that it keeps windows in shape and off bare wall, leaves a healthy wall as it was arranged, shrinks or
-  moves some windows to fit others in, and takes an important window off dead panels if there's room.
-- That on up to 16 panels it fits up to four critical or important windows whenever they can all fit,
-  and up to four critical ones whenever they can fit by themselves. Also that the usual plan gives such
-  a window its place or its full size back if there's room, and leaves a normal one where any of it
-  still shows.
-- That drawn scenes lose nothing for their normal windows, or for important ones that end up hidden,
-  and that no moved window is mostly out of sight while a panel could show it whole. The search isn't
-  exhaustive, and the limits above give the rare exception.
-- Races, and recovery from crashes and disk faults.
+`stet test --scripts` tries these on examples and on generated inputs.
+- **Routes.** The routes, the timers and startup call the proved code with the right values, and its
+  answers are sent as JSON. Each route takes only the callers that it should, and a report's
+  `dead_panels` and `waiting_for` are right. One test plays generated events against the server, and
+  compares its replies with a plain account of the room.
+- **Holds.** A flapping panel is held when it should be, and for no longer. A hold outlasts a restart and
+  a new setup, and a preview matches the hold. A hold is refused only if it would hide a critical window,
+  and the refusal names the right ones. Most of this is compared with a plain account of holds.
+- **Set times.** A scene comes on within half a second of its `at`, or as soon as it can after an outage,
+  a full disk or a jump of the clock. Its `at` outlasts a restart.
+- **Silence.** The timers run on time, and a start gives a player just `silence_seconds`. Silence is
+  noticed whichever way the clock is set, and the service's own stalls and refusals aren't counted. No
+  punctual player is marked silent while 5,000 others start up, and one that has stopped is found
+  afterwards.
+- **Rearranging.** The planner passes its check, and finishes in time on walls of 256 panels in many
+  shapes. It keeps windows in shape and off bare wall, and leaves a healthy wall as it was arranged. It
+  shrinks or moves some windows to fit others in, and takes an important one off dead panels if there's
+  room. The usual plan gives a critical or important window its place or its full size back if there's
+  room, and leaves a normal one where any of it still shows.
+- **Small walls.** On up to 16 panels, up to four critical or important windows are shown whenever they
+  can all fit, and up to four critical ones whenever they can fit by themselves.
+- **Lower windows.** Generated scenes lose nothing for their normal windows, or for important ones that
+  end up hidden, though the limits above give a rare exception to the second. No moved window is mostly
+  out of sight while a panel could show it whole.
+- **Faults.** Callers that race get answers that agree, and the service recovers from crashes and disk
+  faults.
 
 slow/rush.stet starts four large walls on the built server while 2,560 other players check in. It takes
 two minutes and the whole machine, so it's run by hand:
 
-    stet build && stet build slow/rush.stet -o tmp/rush
-    DATA=$(mktemp -d) PROGRAM=$PWD/tmp/main PORT=8099 URL=http://127.0.0.1:8099 tmp/rush
+```sh
+stet build && stet build slow/rush.stet -o tmp/rush
+DATA=$(mktemp -d) PROGRAM=$PWD/tmp/main PORT=8099 URL=http://127.0.0.1:8099 tmp/rush
+```
