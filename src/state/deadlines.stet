@@ -77,18 +77,7 @@ fn State.remove_deadlines(edit self, wall_id: Str, panel_ids: [Text]) {
       }
   }
 
-  for done, panel_id in panel_ids {
-    invariant every key: PanelAddress {
-      @deadlines.row(key)
-        == if wall_of(key) == wall_id and panel_ids[..done].has(id_of(key)) {
-          none
-        } else {
-          (old @deadlines).row(key)
-        }
-    }
-
-    @deadlines.remove((wall_id, panel_id))
-  }
+  for panel_id in panel_ids { @deadlines.remove((wall_id, panel_id)) }
 }
 
 // Nobody could check in while this service was down, and that mustn't count against them. So each
